@@ -1,0 +1,36 @@
+// These tests break each rule in `State.rules` on purpose. The routes never do, so nothing else
+// would notice if a rule were weakened or removed.
+
+// Bridge "b" has one person in each role, who is named for it.
+fn staffed() -> State {
+  var state = State {}
+  state.bridges.put("b", Bridge { name: "Sound Crossing" })
+  for role in Role.all {
+    state.seats.put(("b", role.name), Seat { name: role.name, role })
+  }
+
+  state
+}
+
+fn is_allowed(user_id: Str, before: State, make_edit: fn(edit State)) -> Bool {
+  var after = copy before, tx = saved_state.fake_tx(user_id, Moment.epoch())
+  make_edit(edit after)
+  saved_state.run_rules(before, after, edit tx)
+  tx.broken_rule is none
+}
+
+test "a bridge is never rewritten" {
+  expect not is_allowed("chief", staffed(), state => state.bridges.remove("b"))
+}
+
+test "nobody changes sides" {
+  seat = Seat { name: "designer", role: :checker }
+  expect not is_allowed("chief", staffed(), state => state.seats.put(("b", "designer"), seat))
+  expect not is_allowed("chief", staffed(), state => state.seats.remove(("b", "designer")))
+}
+
+test "only a chief engineer appoints or removes people" {
+  seat = Seat { name: "bo", role: :checker }
+  expect is_allowed("chief", staffed(), state => state.seats.put(("b", "bo"), seat))
+  expect not is_allowed("checker", staffed(), state => state.seats.put(("b", "bo"), seat))
+}
