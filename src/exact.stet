@@ -1,0 +1,75 @@
+// Exact numbers. Nothing is rounded before it's compared, since a rounding could carry a result
+// across a design limit.
+import big { Integer }
+import decimal
+
+// A fraction, which needn't be in its lowest terms.
+pub data Ratio { top: Integer, bottom: Integer } where bottom.sign() > 0
+
+pub fn whole(n: Int) -> Ratio {
+  Ratio { top: Integer.from_int(n), bottom: Integer.from_int(1) }
+}
+
+pub fn Ratio.times(self, other: Ratio) -> Ratio {
+  claim result.top.value() == @top.value() * other.top.value()
+  claim result.bottom.value() == @bottom.value() * other.bottom.value()
+
+  Ratio { top: @top.mul(other.top), bottom: @bottom.mul(other.bottom) }
+}
+
+pub fn Ratio.over(self, other: Ratio) -> Ratio {
+  require other.top.sign() > 0
+
+  Ratio { top: @top.mul(other.bottom), bottom: @bottom.mul(other.top) }
+}
+
+pub spec fn is_less(a: Ratio, b: Ratio) -> Bool {
+  a.top.value() * b.bottom.value() < b.top.value() * a.bottom.value()
+}
+
+pub fn Ratio.is_above(self, other: Ratio) -> Bool {
+  claim result == is_less(other, self)
+
+  @top.mul(other.bottom).compare(other.top.mul(@bottom)) > 0
+}
+
+// How far apart two numbers are, as a percentage of the larger one's size.
+pub fn percent_apart(a: Ratio, b: Ratio) -> Ratio {
+  (x, y) = (a.top.mul(b.bottom), b.top.mul(a.bottom))
+  larger = if x.abs().compare(y.abs()) > 0 { x.abs() } else { y.abs() }
+  if larger.is_zero() { return whole(0) }
+  Ratio { top: x.sub(y).abs().mul_int(100), bottom: larger }
+}
+
+// A decimal number, such as 12.50 or -1.2e-7. It's shown just as it was written.
+pub type Amount { written: Text, pub readonly exact: Ratio }
+pub Amount is Equal
+
+pub Amount is Shown {
+  fn text(self) -> Text { @written }
+}
+
+const max_amount_bytes = 40
+const max_exponent = 60
+
+pub Amount is FromText {
+  is_number = true
+  misfit = "must be a decimal number of up to 40 characters, with an exponent from -60 to 60"
+
+  fn read(text: Str) -> Amount? {
+    if text.size > max_amount_bytes { return none }
+    parts = try decimal.split(text)
+    if parts.exponent.abs() > max_exponent { return none }
+
+    size = try Integer.parse_decimal(parts.digits())
+    digits = if parts.is_negative { size.neg() } else { size }
+    shift = Integer.from_int(10).pow(parts.scale().abs())
+    exact = if parts.scale() < 0 {
+      Ratio { top: digits, bottom: shift }
+    } else {
+      Ratio { top: digits.mul(shift), bottom: Integer.from_int(1) }
+    }
+
+    Amount { written: text, exact }
+  }
+}
