@@ -33,12 +33,20 @@ pub fn Ratio.is_above(self, other: Ratio) -> Bool {
   @top.mul(other.bottom).compare(other.top.mul(@bottom)) > 0
 }
 
-// How far apart two numbers are, as a percentage of the larger one's size.
-pub fn percent_apart(a: Ratio, b: Ratio) -> Ratio {
+// 100 |a - b| <= percent * max(|a|, |b|), with the denominators multiplied out.
+pub spec fn is_close(a: Ratio, b: Ratio, percent: Ratio) -> Bool {
+  (x, y) = (a.top.value() * b.bottom.value(), b.top.value() * a.bottom.value())
+  max(x - y, y - x) * 100 * percent.bottom.value()
+    <= percent.top.value() * max(max(x, -x), max(y, -y))
+}
+
+// Whether two numbers differ by no more than a percentage of the larger one's size.
+pub fn is_within(a: Ratio, b: Ratio, percent: Ratio) -> Bool {
+  claim result == is_close(a, b, percent)
+
   (x, y) = (a.top.mul(b.bottom), b.top.mul(a.bottom))
   larger = if x.abs().compare(y.abs()) > 0 { x.abs() } else { y.abs() }
-  if larger.is_zero() { return whole(0) }
-  Ratio { top: x.sub(y).abs().mul_int(100), bottom: larger }
+  x.sub(y).abs().mul_int(100).mul(percent.bottom).compare(percent.top.mul(larger)) <= 0
 }
 
 // A decimal number, such as 12.50 or -1.2e-7. It's shown just as it was written.

@@ -29,9 +29,11 @@ test "whole numbers compare as Ints do" (a: Int, b: Int) {
   expect number("{a}").is_above(number("{b}")) == (a > b)
 }
 
+// Whether this is the least tolerance that the two are within.
 fn is_apart_by(a: Str, b: Str, percent: Str) -> Bool {
-  apart = percent_apart(number(a), number(b))
-  not apart.is_above(number(percent)) and not number(percent).is_above(apart)
+  less = number(percent).times(number("0.999999999999999999999999"))
+  is_within(number(a), number(b), number(percent))
+    and (percent == "0" or not is_within(number(a), number(b), less))
 }
 
 expect is_apart_by("98", "100", "2") and is_apart_by("-0.1", "-0.098", "2")

@@ -7,7 +7,7 @@ fn measure(text: Str) -> Measure {
 
 fn is_within(a: Str, b: Str, percent: Str) -> Bool {
   (x, y) = (measure(a), measure(b))
-  x.dimension == y.dimension and not exact.percent_apart(x.si, y.si).is_above(number(percent))
+  x.dimension == y.dimension and exact.is_within(x.si, y.si, number(percent))
 }
 
 test "conversions are exact" {

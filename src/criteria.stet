@@ -1,0 +1,106 @@
+// What a part's results are judged by, and when a pair of them raises a query.
+import json { Json }
+import ./exact { Amount, Ratio, is_less }
+import ./names { Name }
+import ./units { Measure, Unit }
+
+// A design limit. A result that's exactly on it meets it.
+pub data Limit { at_least: Amount? = none, at_most: Amount? = none, unit: Unit }
+  where at_least is not none or at_most is not none, "needs at_least or at_most",
+    is_in_order(at_least, at_most), "at_least is above at_most"
+
+fn is_in_order(at_least: Amount?, at_most: Amount?) -> Bool {
+  not (at_least is some(low) and at_most is some(high) and low.exact.is_above(high.exact))
+}
+
+pub type Percent = Amount where is_percent(it.exact), "must be from 0 to 100"
+
+fn is_percent(n: Ratio) -> Bool { n.top.sign() >= 0 and not n.is_above(exact.whole(100)) }
+
+pub type Limits = Map<Name, Limit> where it.size <= 200, "can have at most 200 entries"
+
+pub data Criteria is Json { tolerance_percent: Percent, limits: Limits = Map() }
+
+// A Limit in SI units.
+pub data Bounds { low: Measure?, high: Measure? }
+
+pub fn Limit.bounds(self) -> Bounds {
+  Bounds {
+    low: @at_least.map(amount => @unit.measure(amount)),
+    high: @at_most.map(amount => @unit.measure(amount)),
+  }
+}
+
+pub const unbounded = Bounds { low: none, high: none }
+
+pub spec fn is_inside(result_given: Measure, bounds: Bounds) -> Bool {
+  Measure { si, dimension } = result_given
+  (if bounds.low is some(low) { dimension == low.dimension and not is_less(si, low.si) })
+    and (if bounds.high is some(high) { dimension == high.dimension and not is_less(high.si, si) })
+}
+
+// A result of another dimension than the limit's doesn't meet it.
+pub fn Bounds.admit(self, given: Measure) -> Bool {
+  claim result == is_inside(given, self)
+
+  if @low is some(low) and (given.dimension != low.dimension or low.si.is_above(given.si)) {
+    return false
+  }
+
+  high = @high else return true
+  given.dimension == high.dimension and not given.si.is_above(high.si)
+}
+
+// Why a quantity raises a query.
+pub type Reason =
+  | missing  // It has a design limit, and neither team gave it.
+  | designer_only
+  | checker_only
+  | different_dimensions
+  | opposite_sides_of_limit
+  | beyond_tolerance
+  | limit_not_met  // The results agree, and neither meets the limit.
+
+pub Reason is Json
+
+// Whether the two calculations differ here, which could explain a difference further on.
+pub table Reason.is_divergence(self) -> Bool {
+  :missing or :limit_not_met      => false
+  :designer_only or :checker_only => true
+  :different_dimensions or :opposite_sides_of_limit or :beyond_tolerance => true
+}
+
+// Returns none if the two results agree.
+pub fn reason_to_query(
+  designer: Measure?,
+  checker: Measure?,
+  bounds: Bounds,
+  tolerance_percent: Ratio,
+) -> Reason? {
+  // Results on opposite sides of a limit raise a query, whatever the tolerance.
+  claim if designer is some(a) and checker is some(b) and a.dimension == b.dimension {
+    (result == :opposite_sides_of_limit) == (is_inside(a, bounds) != is_inside(b, bounds))
+  }
+
+  // Nothing passes unless both teams have worked it out, and both find it safe.
+  claim (result is none)
+    == (designer is some(a)
+      and checker is some(b)
+      and is_inside(a, bounds)
+      and is_inside(b, bounds)
+      and a.dimension == b.dimension
+      and exact.is_close(a.si, b.si, tolerance_percent))
+
+  match (designer, checker) {
+    (none, none) => :missing
+    (some(_), none) => :designer_only
+    (none, some(_)) => :checker_only
+    (some(a), some(b)) => {
+      if a.dimension != b.dimension { return :different_dimensions }
+      is_met = bounds.admit(a)
+      if is_met != bounds.admit(b) { return :opposite_sides_of_limit }
+      if not exact.is_within(a.si, b.si, tolerance_percent) { return :beyond_tolerance }
+      if is_met { none } else { :limit_not_met }
+    }
+  }
+}
