@@ -11,11 +11,13 @@ import server/members
 import server/saved_state
 import ./accounts
 import ./bridges
+import ./parts
 import ./state { database }
 
 fn add_routes(edit router: http.Router<Text>) {
   accounts.add_routes(edit router)
   bridges.add_routes(edit router)
+  parts.add_routes(edit router)
   router.health("/healthz", () => true)
 }
 

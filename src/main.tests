@@ -13,6 +13,7 @@ fn set_up_customer(name: Str) -> Customer {
   job = new_job(name)
   spare = sign_up("{name}-spare")
   expect job.appoint("{name}-spare", "chief") == 200
+  job.define("deck", `{"sag":{"at_most":50,"unit":"mm"},"span":{"at_least":1,"unit":"m"}}`)
   Customer {
     people: [job.chief, job.designer, job.checker],
     leavers: [(spare, job.chief.new_request("DELETE", "{job.path}/people/{name}-spare", ""))],
@@ -68,5 +69,23 @@ test "only a chief engineer appoints and removes people, and one always remains"
     expect job.designer.delete("{job.path}/people/acme-checker").status() == 403
     expect job.chief.delete("{job.path}/people/acme-chief").status() == 409
     expect job.appoint("nobody", "checker") == 404
+  })
+}
+
+test "a chief engineer sets a part's criteria, and each amendment is kept" {
+  with_server(() => {
+    job = new_job()
+    deck = "{job.path}/parts/deck"
+    expect job.designer.put(deck, `{"tolerance_percent":50}`).status() == 403
+    expect job.designer.get(deck).status() == 404
+
+    job.define("deck", `{"sag":{"at_most":50.0,"unit":"mm"}}`)
+    job.define("deck", `{"sag":{"at_most":50.0,"unit":"mm"}}`)
+    expect job.checker.get(deck).int_at("revision") == 1
+
+    job.define("deck", `{"sag":{"at_most":"2","unit":"in"}}`)
+    expect job.checker.get(deck).text_at("criteria.limits.sag.unit") == "in"
+    expect job.checker.get("{deck}?revision=1").text_at("criteria.limits.sag.at_most") == "50.0"
+    expect job.checker.get("{deck}?revision=3").status() == 404
   })
 }

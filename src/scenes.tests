@@ -27,3 +27,9 @@ pub fn new_job(firm: Str = "acme") -> Job {
 pub fn Job.appoint(self, name: Str, role: Str) -> Int {
   @chief.put("{@path}/people/{name}", "\{\"role\":\"{role}\"}").status()
 }
+
+// Adds or amends a part, with a tolerance of 2%.
+pub fn Job.define(self, part: Str, limits: Str = "\{}") {
+  criteria = "\{\"tolerance_percent\":2,\"limits\":{limits}}"
+  expect @chief.put("{@path}/parts/{part}", criteria).status() == 200
+}

@@ -1,6 +1,8 @@
 // The stored data, and the rules that every change to it follows.
 import server/saved_state { Tx }
 import server/store
+import ./criteria { Criteria }
+import ./record { Signature, Stamp }
 import ./roles { Role }
 
 pub type Title = Text where not it.is_blank() and it.size <= 200, "must have 1 to 200 bytes"
@@ -19,10 +21,24 @@ pub SeatIndexes is store.Indexes<(Text, Text), Seat> {
   }
 }
 
+// One revision of a part's criteria. A part exists from its first.
+pub data Part { criteria: Criteria, stamp: Stamp, signed: Signature }
+
+pub data PartIndexes { first_revision: store.Index<Text> }
+
+pub PartIndexes is store.Indexes<(Text, Text, Int), Part> {
+  fn add_keys(edit self, key: (Text, Text, Int), _part: Part) {
+    if key.2 == 1 { @first_revision.add(key.0) }
+  }
+}
+
+// Revisions are numbered from 1 and never removed, so the latest one's number is their count.
 pub type State {
   pub bridges: store.Table<Text, Bridge> = store.Table(),
   // by bridge and member
   pub seats: store.Table<(Text, Text), Seat, store.InMemory, SeatIndexes> = store.Table(),
+  // by bridge, part and revision
+  pub parts: store.Table<(Text, Text, Int), Part, store.InMemory, PartIndexes> = store.Table(),
 }
 
 pub State is store.Tables
@@ -34,13 +50,28 @@ pub fn State.role(self, bridge: Str, member: Str) -> Role? {
   if seat.is_active { seat.role } else { none }
 }
 
+pub fn State.part_names(self, bridge: Str) -> List<Text> {
+  @parts.all_with_key(it => it.first_revision, bridge).keys().map(key => key.1)
+}
+
+// It's 0 if there's no such part.
+pub fn State.part_revision(self, bridge: Str, part: Str) -> Int {
+  @parts.count_under((bridge, part))
+}
+
+pub fn State.latest_part(self, bridge: Str, part: Str) -> Part? {
+  @parts.get((bridge, part, @part_revision(bridge, part)))
+}
+
+pub fn State.next_stamp(self, bridge: Str) -> Stamp { @parts.count_under(bridge) + 1 }
+
 pub State is saved_state.Stored {
   keeps_members = true
 
   // These run after every change, whichever route made it. If one is broken, nothing is saved.
   fn rules(before: State, after: State, edit tx: Tx) {
     // A new table won't compile until it's listed here.
-    State { bridges, seats } = after
+    State { bridges, seats, parts } = after
 
     tx.guard_rule("a bridge is never rewritten", bridges.all_old_rows(before.bridges, _ => false))
 
@@ -53,5 +84,11 @@ pub State is saved_state.Stored {
     })
 
     tx.guard_rule("only a chief engineer appoints or removes people", seated_by_chief)
+
+    set_by_chief = parts.all_changes(before.parts, ((bridge, _, _), was, _) => {
+      was is none and before.role(bridge, tx.user_id) == :chief
+    })
+
+    tx.guard_rule("criteria are only added to, and by a chief engineer", set_by_chief)
   }
 }

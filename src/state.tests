@@ -1,6 +1,8 @@
 // These tests break each rule in `State.rules` on purpose. The routes never do, so nothing else
 // would notice if a rule were weakened or removed.
 
+import json
+
 // Bridge "b" has one person in each role, who is named for it.
 fn staffed() -> State {
   var state = State {}
@@ -33,4 +35,20 @@ test "only a chief engineer appoints or removes people" {
   seat = Seat { name: "bo", role: :checker }
   expect is_allowed("chief", staffed(), state => state.seats.put(("b", "bo"), seat))
   expect not is_allowed("checker", staffed(), state => state.seats.put(("b", "bo"), seat))
+}
+
+fn signature() -> Signature { Signature { name: "ann", at: Moment.epoch() } }
+
+fn add_part(edit state: State) {
+  criteria = json.try_decode<Criteria>(`{"tolerance_percent":2}`) else panic("those are criteria")
+  state.parts.put(("b", "deck", 1), Part { criteria, stamp: 1, signed: signature() })
+}
+
+test "criteria are only added to, and by a chief engineer" {
+  var before = staffed()
+  expect is_allowed("chief", before, state => add_part(edit state))
+  expect not is_allowed("designer", before, state => add_part(edit state))
+
+  add_part(edit before)
+  expect not is_allowed("chief", before, state => state.parts.remove(("b", "deck", 1)))
 }

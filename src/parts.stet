@@ -1,0 +1,65 @@
+// The routes for a bridge's parts, and the criteria that each is judged by.
+import error
+import json { Json }
+import server/http { Request, Response, SignedIn }
+import server/verbs { Verbs }
+import ./access
+import ./criteria { Criteria }
+import ./names { Name }
+import ./record { Signature }
+import ./state { database, Part, State }
+
+const max_parts = 100
+
+pub fn add_routes(edit router: http.Router<Text>) {
+  router.write("PUT /bridges/:bridge/parts/:part", define)
+  router.read("GET /bridges/:bridge/parts/:part", show)
+}
+
+data PartView is Json { part: Text, revision: Int, criteria: Criteria, signed: Signature }
+
+// Without a revision, a route shows the latest.
+pub data WhichRevision is http.Query { revision: Int? = none }
+
+fn view(state: State, bridge: Str, part: Str, wanted: Int?) -> PartView {
+  revision = wanted else state.part_revision(bridge, part)
+  found = error.found(state.parts.get((bridge, part, revision)))
+  PartView { part, revision, criteria: found.criteria, signed: found.signed }
+}
+
+// Adds a part, or amends its criteria.
+fn define(
+  caller: SignedIn<Text>,
+  request: Request,
+  bridge: Str,
+  part: Name,
+  criteria: Criteria,
+) -> Response {
+  database.write(request, caller, (state, tx) => {
+    chief = access.chief_for(state, caller, bridge)
+    latest = state.latest_part(bridge, part)
+    if latest is none and state.part_names(bridge).size >= max_parts {
+      fail error.conflict("A bridge has at most {max_parts} parts.", code: "too_many")
+    }
+
+    if latest?.criteria != criteria {
+      amended = Part { criteria, stamp: state.next_stamp(bridge), signed: chief.sign(tx.now) }
+      state.parts.insert((bridge, part, state.part_revision(bridge, part) + 1), amended)
+    }
+
+    http.json_of(200, view(state, bridge, part, none))
+  })
+}
+
+fn show(
+  caller: SignedIn<Text>,
+  request: Request,
+  bridge: Str,
+  part: Name,
+  which: WhichRevision,
+) -> PartView {
+  database.read(request, state => {
+    viewer = access.viewer_for(state, caller, bridge)
+    view(state, viewer.bridge, part, which.revision)
+  })
+}
