@@ -1,9 +1,11 @@
 // Who may do what on a bridge. Handlers don't test the caller themselves.
 import error
 import server/http { SignedIn }
+import server/private_rows { Private }
 import ./record { Signature }
-import ./roles { Role }
-import ./state { State }
+import ./roles { Role, Team }
+import ./sheet { Sheet }
+import ./state { State, Submission }
 
 // Someone who has a place on a bridge. Only this module can make one.
 pub check Viewer {
@@ -33,4 +35,44 @@ pub fn chief_for(state: State, caller: SignedIn<Text>, bridge: Str) -> Viewer {
   }
 
   viewer
+}
+
+pub fn Viewer.own_team(self) -> Team {
+  @role.team() else fail error.forbidden("Only a team may do this.", code: "not_on_team")
+}
+
+// The only way to read a team's figures. Returns none if there's no such revision, or if the viewer
+// may not see it.
+pub fn read_submission(
+  state: State,
+  viewer: Viewer,
+  part: Str,
+  team: Team,
+  revision: Int,
+) -> Submission? {
+  // Nobody outside a team, not even a chief engineer, sees its figures until both have submitted.
+  claim if result is not none and viewer.role.name != team.name {
+    state.sheets.has((viewer.bridge, part, "designer", 1))
+      and state.sheets.has((viewer.bridge, part, "checker", 1))
+  }
+
+  // What they get is the sheet that they asked for.
+  claim if result is some(found) {
+    state.sheets.get((viewer.bridge, part, team.name, revision)) is some(row)
+      and row.read(private_rows.read_as(team.name)) is some(stored)
+      and identical(stored, found)
+  }
+
+  if not may_see(state, viewer, part, team) { return none }
+  row = try state.sheets.get((viewer.bridge, part, team.name, revision))
+  try row.read(private_rows.read_as(team.name))
+}
+
+pub fn may_see(state: State, viewer: Viewer, part: Str, team: Team) -> Bool {
+  viewer.role.team() == team or state.is_open(viewer.bridge, part)
+}
+
+pub fn latest_sheet(state: State, viewer: Viewer, part: Str, team: Team) -> Frozen<Sheet>? {
+  revision = state.sheet_revision(viewer.bridge, part, team)
+  read_submission(state, viewer, part, team, revision)?.sheet
 }

@@ -8,16 +8,23 @@ import server/auth
 import server/config
 import server/http
 import server/members
+import server/private_rows
 import server/saved_state
+import ./access
 import ./accounts
 import ./bridges
 import ./parts
+import ./sheets
 import ./state { database }
+
+// A saved sheet can only be read through this one function, whose claims say who may see it.
+claim never uses private_rows.read_as except [access.read_submission]
 
 fn add_routes(edit router: http.Router<Text>) {
   accounts.add_routes(edit router)
   bridges.add_routes(edit router)
   parts.add_routes(edit router)
+  sheets.add_routes(edit router)
   router.health("/healthz", () => true)
 }
 

@@ -1,7 +1,10 @@
 // These tests run the real server on a simulated network, disk and clock.
+import tasks
 import server/access_test { Customer }
 import server/request_search
 import server/scenarios { anonymous }
+import server/two_worlds
+import ./roles { Team }
 import ./scenes { new_job, sign_up }
 
 with scenarios
@@ -14,6 +17,8 @@ fn set_up_customer(name: Str) -> Customer {
   spare = sign_up("{name}-spare")
   expect job.appoint("{name}-spare", "chief") == 200
   job.define("deck", `{"sag":{"at_most":50,"unit":"mm"},"span":{"at_least":1,"unit":"m"}}`)
+  job.submit(:designer, "deck", "span 40 m; sag 49 mm span")
+  job.submit(:checker, "deck", "span 40 m; sag 51 mm span")
   Customer {
     people: [job.chief, job.designer, job.checker],
     leavers: [(spare, job.chief.new_request("DELETE", "{job.path}/people/{name}-spare", ""))],
@@ -87,5 +92,105 @@ test "a chief engineer sets a part's criteria, and each amendment is kept" {
     expect job.checker.get(deck).text_at("criteria.limits.sag.unit") == "in"
     expect job.checker.get("{deck}?revision=1").text_at("criteria.limits.sag.at_most") == "50.0"
     expect job.checker.get("{deck}?revision=3").status() == 404
+  })
+}
+
+test "a part's values are sealed until both teams have submitted it" {
+  with_server(() => {
+    job = new_job()
+    for part in ["deck", "pier"] { job.define(part) }
+    job.submit(:designer, "deck", "span 40 m")
+    job.submit(:designer, "deck", "span 41 m")
+    job.submit(:checker, "pier", "height 9 m")
+
+    sheet = "{job.path}/parts/deck/sheets/designer"
+    expect job.designer.get(sheet).text_at("results.span.value") == "41"
+    for outsider in [job.checker, job.chief] {
+      for query in ["", "?revision=1"] {
+        expect outsider.get(sheet + query).text_at("error") == "sealed"
+      }
+    }
+
+    job.submit(:checker, "deck", "span 40 m")
+    job.submit(:designer, "deck", "span 42 m")
+    expect job.checker.get(sheet).text_at("results.span.value") == "42"
+    expect job.checker.get(sheet).json_at("is_blind") == "false"
+    expect job.chief.get("{sheet}?revision=1").text_at("results.span.value") == "40"
+    expect job.chief.get("{sheet}?revision=2").json_at("is_blind") == "true"
+    expect job.designer.get("{job.path}/parts/pier/sheets/checker").status() == 403
+  })
+}
+
+// The deck is sealed, though the pier that rests on it is open. The checker may submit the deck and
+// so open it, which is why that route is left out.
+test "no route gives a sealed figure away" {
+  set_time_limit(10m)
+  two_worlds.run(
+    with_server,
+    worlds => {
+      job = new_job()
+      job.define("deck", `{"weight":{"at_most":900,"unit":"kN"}}`)
+      job.define("pier")
+      job.submit(:designer, "deck", "weight 850 kN")
+      job.submit(:designer, "pier", "load 500 kN deck.weight; height 9 m")
+      job.submit(:checker, "pier", "load 600 kN; height 9 m")
+      _ = worlds.secretly_either(
+        owner: job.designer,
+        outsiders: [job.checker, job.chief],
+        () => job.send(:designer, "deck", 2, "weight 850 kN"),
+        () => job.send(:designer, "deck", 2, "span 3 ft; weight 1 MN span pier.height"),
+      )
+
+      // A refusal mustn't show which names the designer has used.
+      expect job.send(:checker, "pier", 2, "load 600 kN deck.span").status() == 422
+    },
+    except: ["POST /bridges/:bridge/parts/:part/sheets"],
+  )
+}
+
+test "a sheet that doesn't hold together is refused, and says where" {
+  with_server(() => {
+    job = new_job()
+    for part in ["deck", "pier"] { job.define(part) }
+    job.submit(:designer, "deck", "weight 900 kN")
+    job.submit(:designer, "pier", "load 450 kN deck.weight")
+
+    for (team, revision, results, code, field) in [
+      (Team.checker, 1, "weight 900 kN pier.load", "unknown_input", "deck.weight from pier.load"),
+      (:designer, 2, "mass 90 t", "unknown_input", "pier.load from deck.weight"),
+      (
+        :designer,
+        2,
+        "weight 900 kN pier.load",
+        "circular",
+        "deck.weight from pier.load from deck.weight",
+      ),
+    ] {
+      reply = job.send(team, "deck", revision, results)
+      expect reply.status() == 422
+        and reply.text_at("error") == code
+        and reply.text_at("field") == field
+    }
+
+    sheets = "{job.path}/parts/deck/sheets"
+    expect job.send(:checker, "deck", 1, "weight 9 stone").text_at("field") == "results.weight.unit"
+    expect job.checker.post(sheets, `{"revision":1,"results":{}}`).status() == 400
+    expect job.chief.post(sheets, `{"revision":1,"results":{"a":{"value":1,"unit":"m"}}}`).status()
+      == 403
+    expect job.send(:checker, "tower", 1, "weight 9 kN").status() == 404
+  })
+}
+
+test "when two colleagues submit the same revision at once, only one is saved" {
+  with_server(() => {
+    job = new_job()
+    job.define("deck")
+    statuses = simulate(
+      only: [],
+      () => tasks.map_index(2, i => job.send(:designer, "deck", 1, "span {i} m").status()),
+    )
+    expect statuses.sorted() == [201, 409]
+    saved = job.designer.get("{job.path}/parts/deck/sheets/designer")
+    expect statuses.find(201) == saved.text_at("results.span.value").to_int()
   })
 }

@@ -20,4 +20,6 @@ pub fn figures(part: Str, text: Str) -> Map<Text, Figure> {
   found
 }
 
-pub fn first_sheet(part: Str, text: Str) -> Sheet { Sheet {}.revised(figures(part, text), 1) }
+pub fn first_sheet(part: Str, text: Str) -> Frozen<Sheet> {
+  Frozen.of(Sheet {}.revised(figures(part, text), 1))
+}

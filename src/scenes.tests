@@ -1,5 +1,7 @@
 // The steps that the tests of the whole server share.
-import server/scenarios { TestClient, anonymous, as_user }
+import json
+import server/scenarios { Reply, TestClient, anonymous, as_user }
+import ./roles { Team }
 
 pub fn sign_up(name: Str) -> TestClient {
   as_user(name).with_login(anonymous().post("/join", "name={name}&password={name}+password", :form))
@@ -32,4 +34,32 @@ pub fn Job.appoint(self, name: Str, role: Str) -> Int {
 pub fn Job.define(self, part: Str, limits: Str = "\{}") {
   criteria = "\{\"tolerance_percent\":2,\"limits\":{limits}}"
   expect @chief.put("{@path}/parts/{part}", criteria).status() == 200
+}
+
+pub fn Job.client(self, team: Team) -> TestClient {
+  if team is :designer { @designer } else { @checker }
+}
+
+// Sends results such as "span 40 m; weight 900 kN span soil.density", where each has a name, a
+// value, a unit and then any inputs.
+pub fn Job.send(self, team: Team, part: Str, revision: Int, text: Str) -> Reply {
+  var results = json.object()
+  for line in text.split(';') {
+    words = line.words().map(word => Text(word))
+    figure = json.object()
+      .put("value", words[1])
+      .put("unit", words[2])
+      .put("derived_from", copy words[3..])
+    results = results.object(words[0], figure)
+  }
+
+  body = json.object().put("revision", revision).object("results", results).finish()
+  @client(team).post("{@path}/parts/{part}/sheets", body)
+}
+
+// Sends the team's next revision, which has to be accepted.
+pub fn Job.submit(self, team: Team, part: Str, text: Str) {
+  latest = @client(team).get("{@path}/parts/{part}/sheets/{team}")
+  revision = if latest.status() == 200 { latest.int_at("revision") + 1 } else { 1 }
+  expect @send(team, part, revision, text).status() == 201
 }

@@ -50,7 +50,7 @@ pub type Flaw = unknown_input(user: Quantity, input: Quantity) | circular(List<Q
 // Checks one team's sheets, which are by part. Each input has to be one of that team's own figures,
 // and nothing may be derived from itself. The other team's work plays no part, so a refusal can't
 // reveal any of it.
-pub fn find_flaw(sheets: Map<Text, Sheet>) -> Flaw? {
+pub fn find_flaw(sheets: Map<Text, Frozen<Sheet>>) -> Flaw? {
   var nodes = Map<Quantity, Int>()
   for part, sheet in sheets {
     for name, _ in sheet.figures { nodes.put(names.quantity(part, name), nodes.size) }

@@ -1,9 +1,11 @@
 // The stored data, and the rules that every change to it follows.
+import server/private_rows { Private }
 import server/saved_state { Tx }
 import server/store
 import ./criteria { Criteria }
 import ./record { Signature, Stamp }
-import ./roles { Role }
+import ./roles { Role, Team }
+import ./sheet { Sheet }
 
 pub type Title = Text where not it.is_blank() and it.size <= 200, "must have 1 to 200 bytes"
 
@@ -32,6 +34,9 @@ pub PartIndexes is store.Indexes<(Text, Text, Int), Part> {
   }
 }
 
+// One revision of a team's sheet. It's blind if the team hadn't yet been shown the other's.
+pub data Submission { sheet: Frozen<Sheet>, is_blind: Bool, signed: Signature }
+
 // Revisions are numbered from 1 and never removed, so the latest one's number is their count.
 pub type State {
   pub bridges: store.Table<Text, Bridge> = store.Table(),
@@ -39,6 +44,9 @@ pub type State {
   pub seats: store.Table<(Text, Text), Seat, store.InMemory, SeatIndexes> = store.Table(),
   // by bridge, part and revision
   pub parts: store.Table<(Text, Text, Int), Part, store.InMemory, PartIndexes> = store.Table(),
+  // By bridge, part, team and revision. A row's owner is its team, and only access.stet can read
+  // it.
+  pub sheets: store.Table<(Text, Text, Text, Int), Private<Submission>> = store.Table(),
 }
 
 pub State is store.Tables
@@ -63,7 +71,20 @@ pub fn State.latest_part(self, bridge: Str, part: Str) -> Part? {
   @parts.get((bridge, part, @part_revision(bridge, part)))
 }
 
-pub fn State.next_stamp(self, bridge: Str) -> Stamp { @parts.count_under(bridge) + 1 }
+// It's 0 if the team hasn't submitted the part.
+pub fn State.sheet_revision(self, bridge: Str, part: Str, team: Team) -> Int {
+  @sheets.count_under((bridge, part, team.name))
+}
+
+// A part is sealed until both teams have submitted it, and open from then on.
+pub fn State.is_open(self, bridge: Str, part: Str) -> Bool {
+  @sheets.has((bridge, part, Team.designer.name, 1))
+    and @sheets.has((bridge, part, Team.checker.name, 1))
+}
+
+pub fn State.next_stamp(self, bridge: Str) -> Stamp {
+  @parts.count_under(bridge) + @sheets.count_under(bridge) + 1
+}
 
 pub State is saved_state.Stored {
   keeps_members = true
@@ -71,7 +92,7 @@ pub State is saved_state.Stored {
   // These run after every change, whichever route made it. If one is broken, nothing is saved.
   fn rules(before: State, after: State, edit tx: Tx) {
     // A new table won't compile until it's listed here.
-    State { bridges, seats, parts } = after
+    State { bridges, seats, parts, sheets } = after
 
     tx.guard_rule("a bridge is never rewritten", bridges.all_old_rows(before.bridges, _ => false))
 
@@ -90,5 +111,11 @@ pub State is saved_state.Stored {
     })
 
     tx.guard_rule("criteria are only added to, and by a chief engineer", set_by_chief)
+
+    by_own_team = sheets.all_changes(before.sheets, ((bridge, _, team, _), was, now) => {
+      was is none and now?.owner == team and before.role(bridge, tx.user_id)?.team()?.name == team
+    })
+
+    tx.guard_rule("sheets are only added to, and by their own team", by_own_team)
   }
 }

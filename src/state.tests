@@ -52,3 +52,23 @@ test "criteria are only added to, and by a chief engineer" {
   add_part(edit before)
   expect not is_allowed("chief", before, state => state.parts.remove(("b", "deck", 1)))
 }
+
+fn add_sheet(edit state: State, team: Str, owner: Str) {
+  submission = Submission { sheet: Frozen.of(Sheet {}), is_blind: true, signed: signature() }
+  state.sheets.put(("b", "deck", team, 1), Private(owner, submission))
+}
+
+test "sheets are only added to, and by their own team" {
+  var before = staffed()
+  expect is_allowed("checker", before, state => add_sheet(edit state, "checker", "checker"))
+  expect not is_allowed("checker", before, state => add_sheet(edit state, "checker", "designer"))
+  expect not is_allowed("checker", before, state => add_sheet(edit state, "designer", "designer"))
+  expect not is_allowed("chief", before, state => add_sheet(edit state, "chief", "chief"))
+
+  add_sheet(edit before, "checker", "checker")
+  expect not is_allowed(
+    "checker",
+    before,
+    state => state.sheets.remove(("b", "deck", "checker", 1)),
+  )
+}

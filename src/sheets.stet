@@ -1,0 +1,144 @@
+// The routes by which a team submits and revises its results for a part.
+import error
+import json { Json }
+import server/http { Created, Reply, Request, Response, SignedIn }
+import server/private_rows { Private }
+import server/verbs { Verbs }
+import ./access { Viewer }
+import ./exact { Amount }
+import ./names { Name, Reference }
+import ./parts { WhichRevision }
+import ./record { Signature }
+import ./roles { Team }
+import ./sheet { Figure, Flaw, Sheet }
+import ./state { database, State, Submission }
+import ./units { Unit }
+
+// Every change reviews the whole bridge, and these keep that quick.
+const max_results = 200
+const max_inputs = 1_000  // for all of a sheet's results together
+const max_names = 1_000   // that a sheet has had, in all of its revisions
+
+pub fn add_routes(edit router: http.Router<Text>) {
+  router.write("POST /bridges/:bridge/parts/:part/sheets", submit)
+  router.read("GET /bridges/:bridge/parts/:part/sheets/:team", show)
+}
+
+data NewFigure { value: Amount, unit: Unit, derived_from: List<Reference> = [] }
+
+type NewFigures = Map<Name, NewFigure>
+  where 1 <= it.size <= max_results, "must have 1 to 200 entries",
+    it.values().sum(figure => figure.derived_from.size) <= max_inputs,
+    "can have at most 1,000 inputs in all"
+
+// `revision` has to be the team's next, so that nobody overwrites a colleague's work unawares.
+data NewSheet is Json { revision: Int, results: NewFigures }
+
+fn NewSheet.figures(self, part: Str) -> Map<Text, Figure> {
+  var figures = Map<Text, Figure>()
+  for name, new in @results {
+    var derived_from = new.derived_from.map(input => names.resolve(input, part)).sorted()
+    derived_from.dedup()
+    figures[name] = Figure { value: new.value, unit: new.unit, derived_from }
+  }
+
+  figures
+}
+
+data Receipt is Json { part: Text, team: Team, revision: Int, is_open: Bool }
+
+fn submit(
+  caller: SignedIn<Text>,
+  request: Request,
+  bridge: Str,
+  part: Name,
+  new: NewSheet,
+) -> Response {
+  database.write(request, caller, (state, tx) => {
+    viewer = access.viewer_for(state, caller, bridge)
+    team = viewer.own_team()
+    if state.part_revision(bridge, part) == 0 { fail error.not_found() }
+    revision = state.sheet_revision(bridge, part, team) + 1
+    if new.revision != revision {
+      fail error.conflict("Your team's next revision is {revision}.", code: "wrong_revision")
+    }
+
+    sheet = revised_sheet(state, viewer, part, new)
+    submission = Submission {
+      sheet,
+      is_blind: not state.is_open(bridge, part),
+      signed: viewer.sign(tx.now),
+    }
+
+    state.sheets.insert((bridge, part, team.name, revision), Private(team.name, submission))
+    Created(Receipt { part, team, revision, is_open: state.is_open(bridge, part) }).respond()
+  })
+}
+
+// Fails unless the sheet fits with the rest of its team's calculation.
+fn revised_sheet(state: State, viewer: Viewer, part: Str, new: NewSheet) -> Frozen<Sheet> {
+  var calculation = Map<Text, Frozen<Sheet>>()
+  for name in state.part_names(viewer.bridge) {
+    calculation[name] = access.latest_sheet(state, viewer, name, viewer.own_team()) else continue
+  }
+
+  previous = calculation.get(part) else Frozen.of(Sheet {})
+  revised = Frozen.of(previous.revised(new.figures(part), state.next_stamp(viewer.bridge)))
+  if revised.changed_at.size > max_names {
+    fail error.conflict(
+      "A sheet can use at most {max_names} names over its life.",
+      code: "too_many",
+    )
+  }
+
+  calculation[part] = revised
+  if sheet.find_flaw(calculation) is some(flaw) { fail refusal(flaw) }
+  revised
+}
+
+fn refusal(flaw: Flaw) -> error.Error {
+  match flaw {
+    :unknown_input(user, input) => error.with_field(
+      error.new(422, "that input wouldn't be among your team's results", code: "unknown_input"),
+      "{user} from {input}",
+    )
+    :circular(cycle) => error.with_field(
+      error.new(422, "a result can't be derived from itself", code: "circular"),
+      "{cycle.join(" from ")} from {cycle[0]}",
+    )
+  }
+}
+
+data SheetView is Json {
+  part: Text,
+  team: Team,
+  revision: Int,
+  is_blind: Bool,
+  signed: Signature,
+  results: Map<Text, Figure>,
+}
+
+fn show(
+  caller: SignedIn<Text>,
+  request: Request,
+  bridge: Str,
+  part: Name,
+  team: Team,
+  which: WhichRevision,
+) -> SheetView {
+  database.read(request, state => {
+    viewer = access.viewer_for(state, caller, bridge)
+    if state.part_revision(bridge, part) == 0 { fail error.not_found() }
+    if not access.may_see(state, viewer, part, team) {
+      fail error.forbidden(
+        "This part is sealed until both teams have submitted it.",
+        code: "sealed",
+      )
+    }
+
+    revision = which.revision else state.sheet_revision(bridge, part, team)
+    Submission { sheet, is_blind, signed } =
+      error.found(access.read_submission(state, viewer, part, team, revision))
+    SheetView { part, team, revision, is_blind, signed, results: sheet.figures }
+  })
+}
