@@ -24,17 +24,16 @@ pub data Criteria is Json { tolerance_percent: Percent, limits: Limits = Map() }
 // A Limit in SI units.
 pub data Bounds { low: Measure?, high: Measure? }
 
-pub fn Limit.bounds(self) -> Bounds {
+pub fn Criteria.bounds(self, name: Str) -> Bounds {
+  limit = @limits.get(name) else return Bounds { low: none, high: none }
   Bounds {
-    low: @at_least.map(amount => @unit.measure(amount)),
-    high: @at_most.map(amount => @unit.measure(amount)),
+    low: limit.at_least.map(amount => limit.unit.measure(amount)),
+    high: limit.at_most.map(amount => limit.unit.measure(amount)),
   }
 }
 
-pub const unbounded = Bounds { low: none, high: none }
-
-pub spec fn is_inside(result_given: Measure, bounds: Bounds) -> Bool {
-  Measure { si, dimension } = result_given
+pub spec fn is_inside(given: Measure, bounds: Bounds) -> Bool {
+  Measure { si, dimension } = given
   (if bounds.low is some(low) { dimension == low.dimension and not is_less(si, low.si) })
     and (if bounds.high is some(high) { dimension == high.dimension and not is_less(high.si, si) })
 }
