@@ -72,6 +72,10 @@ pub fn may_see(state: State, viewer: Viewer, part: Str, team: Team) -> Bool {
   viewer.role.team() == team or state.is_open(viewer.bridge, part)
 }
 
+pub fn sealed() -> error.Error {
+  error.forbidden("This part is sealed until both teams have submitted it.", code: "sealed")
+}
+
 pub fn latest_sheet(state: State, viewer: Viewer, part: Str, team: Team) -> Frozen<Sheet>? {
   revision = state.sheet_revision(viewer.bridge, part, team)
   read_submission(state, viewer, part, team, revision)?.sheet

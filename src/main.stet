@@ -13,6 +13,7 @@ import server/saved_state
 import ./access
 import ./accounts
 import ./bridges
+import ./comparisons
 import ./parts
 import ./sheets
 import ./state { database }
@@ -25,6 +26,7 @@ fn add_routes(edit router: http.Router<Text>) {
   bridges.add_routes(edit router)
   parts.add_routes(edit router)
   sheets.add_routes(edit router)
+  comparisons.add_routes(edit router)
   router.health("/healthz", () => true)
 }
 

@@ -194,3 +194,25 @@ test "when two colleagues submit the same revision at once, only one is saved" {
     expect statuses.find(201) == saved.text_at("results.span.value").to_int()
   })
 }
+
+test "a comparison converts units, lists inputs first, and shows where derivations differ" {
+  with_server(() => {
+    job = new_job()
+    job.define("deck", `{"sag":{"at_most":2,"unit":"in"},"stress":{"at_most":355,"unit":"MPa"}}`)
+    job.submit(:designer, "deck", "sag 50.8 mm load span; load 10 kN/m span; span 30.48 m")
+    expect job.designer.get("{job.path}/parts/deck/comparison").text_at("error") == "sealed"
+
+    job.submit(:checker, "deck", "sag 2.0001 in load; load 12 N/mm span; span 100 ft")
+    reply = job.chief.get("{job.path}/parts/deck/comparison")
+    expect reply.text_at("quantities.0.quantity") == "deck.stress"
+    expect reply.text_at("quantities.0.query.reason") == "missing"
+    expect reply.text_at("quantities.1.quantity") == "deck.span"
+    expect reply.json_at("quantities.1.checker_in_designer_unit") == "30.48"
+    expect not reply.json_at("quantities.1").contains("query")
+    expect reply.text_at("quantities.2.query.reason") == "beyond_tolerance"
+    expect reply.text_at("quantities.2.query.origin") == "original"
+    expect reply.text_at("quantities.3.query.reason") == "opposite_sides_of_limit"
+    expect reply.text_at("quantities.3.query.origin") == "may_follow"
+    expect reply.json_at("quantities.3.inputs_only_of_designer") == `["deck.span"]`
+  })
+}

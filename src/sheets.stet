@@ -129,12 +129,7 @@ fn show(
   database.read(request, state => {
     viewer = access.viewer_for(state, caller, bridge)
     if state.part_revision(bridge, part) == 0 { fail error.not_found() }
-    if not access.may_see(state, viewer, part, team) {
-      fail error.forbidden(
-        "This part is sealed until both teams have submitted it.",
-        code: "sealed",
-      )
-    }
+    if not access.may_see(state, viewer, part, team) { fail access.sealed() }
 
     revision = which.revision else state.sheet_revision(bridge, part, team)
     Submission { sheet, is_blind, signed } =

@@ -151,3 +151,11 @@ pub Unit is FromText {
 pub fn Unit.measure(self, amount: Amount) -> Measure {
   Measure { si: amount.exact.times(@size.si), dimension: @size.dimension }
 }
+
+// Roughly how many of this unit a measure is. Returns none if it has another dimension, or is too
+// large for a float.
+pub fn Unit.express(self, measure: Measure) -> F64? {
+  if measure.dimension != @size.dimension { return none }
+  count = measure.si.over(@size.si)
+  count.top.divide_to_float(count.bottom)
+}

@@ -1,0 +1,91 @@
+// The route that sets the two teams' results for a part side by side.
+import error
+import json { Json }
+import server/http { Request, SignedIn }
+import server/verbs { Verbs }
+import ./access { Viewer }
+import ./criteria { Reason }
+import ./names { Name, Quantity }
+import ./review { Origin, Review, Sheets, Subject }
+import ./roles { Team }
+import ./sheet { Figure }
+import ./state { database, State }
+
+pub fn add_routes(edit router: http.Router<Text>) {
+  router.read("GET /bridges/:bridge/parts/:part/comparison", show)
+}
+
+// It's the same for every viewer, since it only has the sheets of parts that are open.
+pub fn review_for(state: State, viewer: Viewer) -> Review {
+  var subjects = Map<Text, Subject>()
+  for name in state.part_names(viewer.bridge) {
+    part = state.latest_part(viewer.bridge, name) else panic("a listed part has criteria")
+    sheets = both_sheets(state, viewer, name)
+    subjects[name] = Subject { criteria: part.criteria, criteria_set_at: part.stamp, sheets }
+  }
+
+  Review(subjects)
+}
+
+fn both_sheets(state: State, viewer: Viewer, part: Str) -> Sheets? {
+  Sheets {
+    designer: try access.latest_sheet(state, viewer, part, :designer),
+    checker: try access.latest_sheet(state, viewer, part, :checker),
+  }
+}
+
+pub fn require_open(state: State, viewer: Viewer, part: Str) {
+  if state.part_revision(viewer.bridge, part) == 0 { fail error.not_found() }
+  if not state.is_open(viewer.bridge, part) { fail access.sealed() }
+}
+
+pub data QueryView { reason: Reason, origin: Origin }
+
+pub data QuantityView is Json {
+  quantity: Quantity,
+  designer: Figure?,
+  checker: Figure?,
+  // It's rounded, and only for people to read.
+  checker_in_designer_unit: F64?,
+  // Reaching the same result by another route isn't a disagreement, so these raise no query.
+  inputs_only_of_designer: List<Quantity>,
+  inputs_only_of_checker: List<Quantity>,
+  outdated_for: List<Team>,
+  query: QueryView?,
+}
+
+pub fn quantity_view(review: Review, at: Int) -> QuantityView {
+  finding = review.findings[at]
+  (designer, checker) = (review.figure(at, :designer), review.figure(at, :checker))
+  QuantityView {
+    quantity: finding.quantity,
+    checker_in_designer_unit: converted(checker, like: designer),
+    inputs_only_of_designer: extra_inputs(designer, checker),
+    inputs_only_of_checker: extra_inputs(checker, designer),
+    designer,
+    checker,
+    outdated_for: finding.outdated,
+    query: finding.reason.map(reason => QueryView { reason, origin: review.origin(at) }),
+  }
+}
+
+fn converted(figure: Figure?, like: Figure?) -> F64? {
+  (try like).unit.express((try figure).measure())
+}
+
+fn extra_inputs(figure: Figure?, other: Figure?) -> List<Quantity> {
+  (some(ours), some(theirs)) = (figure, other) else return []
+  shared = Set.of(theirs.derived_from)
+  ours.derived_from.filter(input => not shared.has(input))
+}
+
+data Comparison is Json { part: Text, quantities: List<QuantityView> }
+
+fn show(caller: SignedIn<Text>, request: Request, bridge: Str, part: Name) -> Comparison {
+  database.read(request, state => {
+    viewer = access.viewer_for(state, caller, bridge)
+    require_open(state, viewer, part)
+    found = review_for(state, viewer)
+    Comparison { part, quantities: found.in_part(part).map(at => quantity_view(found, at)) }
+  })
+}
