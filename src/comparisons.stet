@@ -5,7 +5,10 @@ import server/http { Request, SignedIn }
 import server/verbs { Verbs }
 import ./access { Viewer }
 import ./criteria { Reason }
+import ./dispute { Positions, Status }
 import ./names { Name, Quantity }
+import ./progress { Progress }
+import ./record { Stamp }
 import ./review { Origin, Review, Sheets, Subject }
 import ./roles { Team }
 import ./sheet { Figure }
@@ -16,7 +19,7 @@ pub fn add_routes(edit router: http.Router<Text>) {
 }
 
 // It's the same for every viewer, since it only has the sheets of parts that are open.
-pub fn review_for(state: State, viewer: Viewer) -> Review {
+pub fn progress_for(state: State, viewer: Viewer) -> Progress {
   var subjects = Map<Text, Subject>()
   for name in state.part_names(viewer.bridge) {
     part = state.latest_part(viewer.bridge, name) else panic("a listed part has criteria")
@@ -24,7 +27,7 @@ pub fn review_for(state: State, viewer: Viewer) -> Review {
     subjects[name] = Subject { criteria: part.criteria, criteria_set_at: part.stamp, sheets }
   }
 
-  Review(subjects)
+  Progress(Review(subjects), (_, _) => Positions {})
 }
 
 fn both_sheets(state: State, viewer: Viewer, part: Str) -> Sheets? {
@@ -39,7 +42,24 @@ pub fn require_open(state: State, viewer: Viewer, part: Str) {
   if not state.is_open(viewer.bridge, part) { fail access.sealed() }
 }
 
-pub data QueryView { reason: Reason, origin: Origin }
+pub data QueryView {
+  reason: Reason,
+  origin: Origin,
+  status: Status,
+  version: Stamp,
+  positions: Positions,
+}
+
+pub fn query_view(progress: Progress, at: Int) -> QueryView? {
+  dispute = try progress.disputes[at]
+  QueryView {
+    reason: try progress.review.findings[at].reason,
+    origin: progress.review.origin(at),
+    status: dispute.status(),
+    version: progress.versions[at],
+    positions: dispute.positions,
+  }
+}
 
 pub data QuantityView is Json {
   quantity: Quantity,
@@ -54,7 +74,8 @@ pub data QuantityView is Json {
   query: QueryView?,
 }
 
-pub fn quantity_view(review: Review, at: Int) -> QuantityView {
+pub fn quantity_view(progress: Progress, at: Int) -> QuantityView {
+  review = progress.review
   finding = review.findings[at]
   (designer, checker) = (review.figure(at, :designer), review.figure(at, :checker))
   QuantityView {
@@ -65,7 +86,7 @@ pub fn quantity_view(review: Review, at: Int) -> QuantityView {
     designer,
     checker,
     outdated_for: finding.outdated,
-    query: finding.reason.map(reason => QueryView { reason, origin: review.origin(at) }),
+    query: query_view(progress, at),
   }
 }
 
@@ -85,7 +106,10 @@ fn show(caller: SignedIn<Text>, request: Request, bridge: Str, part: Name) -> Co
   database.read(request, state => {
     viewer = access.viewer_for(state, caller, bridge)
     require_open(state, viewer, part)
-    found = review_for(state, viewer)
-    Comparison { part, quantities: found.in_part(part).map(at => quantity_view(found, at)) }
+    progress = progress_for(state, viewer)
+    Comparison {
+      part,
+      quantities: progress.review.in_part(part).map(at => quantity_view(progress, at)),
+    }
   })
 }

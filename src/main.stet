@@ -12,6 +12,7 @@ import server/private_rows
 import server/saved_state
 import ./access
 import ./accounts
+import ./agenda
 import ./bridges
 import ./comparisons
 import ./parts
@@ -27,6 +28,7 @@ fn add_routes(edit router: http.Router<Text>) {
   parts.add_routes(edit router)
   sheets.add_routes(edit router)
   comparisons.add_routes(edit router)
+  agenda.add_routes(edit router)
   router.health("/healthz", () => true)
 }
 

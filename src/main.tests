@@ -5,7 +5,7 @@ import server/request_search
 import server/scenarios { anonymous }
 import server/two_worlds
 import ./roles { Team }
-import ./scenes { new_job, sign_up }
+import ./scenes { Job, new_job, sign_up }
 
 with scenarios
 
@@ -17,7 +17,7 @@ fn set_up_customer(name: Str) -> Customer {
   spare = sign_up("{name}-spare")
   expect job.appoint("{name}-spare", "chief") == 200
   job.define("deck", `{"sag":{"at_most":50,"unit":"mm"},"span":{"at_least":1,"unit":"m"}}`)
-  job.submit(:designer, "deck", "span 40 m; sag 49 mm span")
+  job.submit(:designer, "deck", "span 40 m; sag 49 mm span; {name} 1 m")
   job.submit(:checker, "deck", "span 40 m; sag 51 mm span")
   Customer {
     people: [job.chief, job.designer, job.checker],
@@ -121,31 +121,55 @@ test "a part's values are sealed until both teams have submitted it" {
   })
 }
 
-// The deck is sealed, though the pier that rests on it is open. The checker may submit the deck and
-// so open it, which is why that route is left out.
+// This tries every route with every word of the scene, so the scene has to be small. The checker
+// may submit the deck and so open it, which is why that route is left out.
 test "no route gives a sealed figure away" {
   set_time_limit(10m)
+  is_chief = each(false, true)
   two_worlds.run(
     with_server,
     worlds => {
       job = new_job()
-      job.define("deck", `{"weight":{"at_most":900,"unit":"kN"}}`)
-      job.define("pier")
-      job.submit(:designer, "deck", "weight 850 kN")
-      job.submit(:designer, "pier", "load 500 kN deck.weight; height 9 m")
-      job.submit(:checker, "pier", "load 600 kN; height 9 m")
+      job.define("deck")
       _ = worlds.secretly_either(
         owner: job.designer,
-        outsiders: [job.checker, job.chief],
-        () => job.send(:designer, "deck", 2, "weight 850 kN"),
-        () => job.send(:designer, "deck", 2, "span 3 ft; weight 1 MN span pier.height"),
+        outsiders: [if is_chief { job.chief } else { job.checker }],
+        () => job.send(:designer, "deck", 1, "deck 1 m"),
+        () => job.send(:designer, "deck", 1, "deck 2 m"),
       )
-
-      // A refusal mustn't show which names the designer has used.
-      expect job.send(:checker, "pier", 2, "load 600 kN deck.span").status() == 422
     },
     except: ["POST /bridges/:bridge/parts/:part/sheets"],
   )
+}
+
+test "an open part gives nothing away of a sealed one that it rests on" {
+  with_server(() => {
+    job = new_job()
+    job.define("deck", `{"weight":{"at_most":900,"unit":"kN"}}`)
+    job.define("pier")
+    job.submit(:designer, "deck", "weight 850 kN")
+    job.submit(:designer, "pier", "load 500 kN deck.weight; height 9 m")
+    job.submit(:checker, "pier", "load 600 kN; height 9 m")
+
+    before = seen_by_outsiders(job)
+    job.submit(:designer, "deck", "span 3 ft; weight 1 MN span pier.height")
+    expect seen_by_outsiders(job) == before
+  })
+}
+
+fn seen_by_outsiders(job: Job) -> List<Text> {
+  // A refusal mustn't show which names the designer has used.
+  var seen: List<Text> = [job.send(:checker, "pier", 2, "load 600 kN deck.span").body]
+  for outsider in [job.checker, job.chief] {
+    seen.push(outsider.get("{job.path}/agenda").body)
+    for part in ["deck", "pier"] {
+      for page in ["", "/comparison", "/sheets/designer"] {
+        seen.push(outsider.get("{job.path}/parts/{part}{page}").body)
+      }
+    }
+  }
+
+  seen
 }
 
 test "a sheet that doesn't hold together is refused, and says where" {
@@ -214,5 +238,29 @@ test "a comparison converts units, lists inputs first, and shows where derivatio
     expect reply.text_at("quantities.3.query.reason") == "opposite_sides_of_limit"
     expect reply.text_at("quantities.3.query.origin") == "may_follow"
     expect reply.json_at("quantities.3.inputs_only_of_designer") == `["deck.span"]`
+  })
+}
+
+test "the agenda starts at the earliest divergence, and moves on as teams revise" {
+  with_server(() => {
+    job = new_job()
+    for part in ["pier", "deck"] { job.define(part) }
+    job.submit(:designer, "deck", "density 25 kN/m3; weight 500 kN density")
+    job.submit(:designer, "pier", "load 250 kN deck.weight")
+    expect job.agenda() == "|"
+
+    job.submit(:checker, "pier", "load 300 kN")
+    expect job.agenda() == "deck.weight | pier.load"
+    expect job.checker.get("{job.path}/agenda").json_at("first.0.is_sealed") == "true"
+
+    job.submit(:checker, "deck", "density 30 kN/m3; weight 600 kN density")
+    expect job.agenda() == "deck.density | deck.weight pier.load"
+
+    job.submit(:designer, "deck", "density 30 kN/m3; weight 600 kN density")
+    expect job.agenda() == "pier.load |"
+    expect job.checker.get("{job.path}/agenda").json_at("first.0.outdated_for") == `["designer"]`
+
+    job.submit(:designer, "pier", "load 300 kN deck.weight")
+    expect job.agenda() == "|"
   })
 }

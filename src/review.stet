@@ -23,6 +23,8 @@ pub data Finding {
   // Nothing is known of it, but that a figure in an open part is derived from it.
   is_sealed: Bool = false,
   reason: Reason? = none,
+  // If there's a reason, the teams that gave a figure which meets any limit.
+  sound: List<Team> = [],
   // When each team last revised it, by the team's position in `Team.all`.
   revised_at: [Stamp; 2] = [0, 0],
   // When either team last revised it, or its criteria were set.
@@ -43,7 +45,7 @@ pub type Review {
   pub readonly subjects: Map<Text, Subject>,
   // The other lists, and `derivation`, number the quantities as this does.
   pub readonly findings: List<Finding>,
-  positions: Map<Quantity, Int>,
+  numbers: Map<Quantity, Int>,
   pub readonly derivation: Derivation,
   follows_divergence: List<Bool>,
 }
@@ -62,10 +64,10 @@ pub fn Review.new(take subjects: Map<Text, Subject>) -> Review {
     for team in Team.all { draft.link(part, team, sheets.of(team)) }
   }
 
-  Draft { findings, positions, users } = take draft
+  Draft { findings, numbers, users } = take draft
   derivation = Derivation(users)
   follows_divergence = derivation.comes_after(findings.map(finding => finding.may_diverge()))
-  Review { subjects, findings, positions, derivation, follows_divergence }
+  Review { subjects, findings, numbers, derivation, follows_divergence }
 }
 
 // A quantity with a limit is here even if neither team gave it, so that a team can't avoid a limit
@@ -78,11 +80,12 @@ fn names_in(criteria: Criteria, sheets: Sheets) -> Set<Text> {
 }
 
 fn compare(part: Str, name: Str, subject: Subject, sheets: Sheets) -> Finding {
-  reason = criteria.reason_to_query(
-    sheets.designer.figures.get(name)?.measure(),
-    sheets.checker.figures.get(name)?.measure(),
-    subject.criteria.bounds(name),
-    subject.criteria.tolerance_percent.exact,
+  measures = Team.all.map(team => sheets.of(team).figures.get(name)?.measure())
+  bounds = subject.criteria.bounds(name)
+  tolerance = subject.criteria.tolerance_percent.exact
+  reason = criteria.reason_to_query(measures[0], measures[1], bounds, tolerance)
+  sound = Team.all.filter(
+    team => reason is not none and measures[Int(team)] is some(given) and bounds.admit(given)
   )
 
   by_designer = sheets.designer.changed_at.get(name) else 0
@@ -90,6 +93,7 @@ fn compare(part: Str, name: Str, subject: Subject, sheets: Sheets) -> Finding {
   Finding {
     quantity: names.quantity(part, name),
     reason,
+    sound,
     revised_at: [by_designer, by_checker],
     changed_at: max(subject.criteria_set_at, max(by_designer, by_checker)),
   }
@@ -97,13 +101,13 @@ fn compare(part: Str, name: Str, subject: Subject, sheets: Sheets) -> Finding {
 
 type Draft {
   findings: List<Finding> = [],
-  positions: Map<Quantity, Int> = Map(),
+  numbers: Map<Quantity, Int> = Map(),
   users: List<List<Int>> = [],
 }
 
 fn Draft.add(edit self, take finding: Finding) -> Int {
   at = @findings.size
-  @positions[finding.quantity] = at
+  @numbers[finding.quantity] = at
   @findings.push(finding)
   @users.push([])
   at
@@ -113,9 +117,9 @@ fn Draft.add(edit self, take finding: Finding) -> Int {
 // compared is in a sealed part.
 fn Draft.link(edit self, part: Str, team: Team, sheet: Sheet) {
   for name, figure in sheet.figures {
-    user = @positions.get(names.quantity(part, name)) else panic("every figure was compared")
+    user = @numbers.get(names.quantity(part, name)) else panic("every figure was compared")
     for quantity in figure.derived_from {
-      input = @positions.get(quantity) else @add(Finding { quantity, is_sealed: true })
+      input = @numbers.get(quantity) else @add(Finding { quantity, is_sealed: true })
       @users[input].push(user)
       if @findings[input].revised_at[Int(team)] > sheet.submitted_at {
         @findings[user].outdated.push_unique(team)
@@ -123,6 +127,8 @@ fn Draft.link(edit self, part: Str, team: Team, sheet: Sheet) {
     }
   }
 }
+
+pub fn Review.find(self, quantity: Str) -> Int? { @numbers.get(quantity) }
 
 // A part's quantities, with inputs first.
 pub fn Review.in_part(self, part: Str) -> List<Int> {

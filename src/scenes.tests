@@ -63,3 +63,15 @@ pub fn Job.submit(self, team: Team, part: Str, text: Str) {
   revision = if latest.status() == 200 { latest.int_at("revision") + 1 } else { 1 }
   expect @send(team, part, revision, text).status() == 201
 }
+
+// The quantities to discuss first, then a bar, and then those to leave till later.
+pub fn Job.agenda(self) -> Text {
+  reply = @chief.get("{@path}/agenda")
+  lists = ["first", "later"].map(list => {
+    List
+      .filled_by(reply.int_at("{list}.size"), at => reply.text_at("{list}.{at}.quantity"))
+      .join(" ")
+  })
+
+  lists.join(" | ").trim()
+}
