@@ -31,8 +31,8 @@ fn create(caller: SignedIn<Text>, request: Request, new: NewBridge) -> Response 
   })
 }
 
-type PageSize = Int where 1 <= it <= 200
-data Wanted is http.Query { from: Text = "", limit: PageSize = 50 }
+pub type PageSize = Int where 1 <= it <= 200
+pub data Wanted is http.Query { from: Text = "", limit: PageSize = 50 }
 data BridgeList is Json { bridges: List<BridgeView>, next: Text? }
 
 fn list(caller: SignedIn<Text>, request: Request, wanted: Wanted) -> BridgeList {

@@ -27,7 +27,9 @@ pub fn progress_for(state: State, viewer: Viewer) -> Progress {
     subjects[name] = Subject { criteria: part.criteria, criteria_set_at: part.stamp, sheets }
   }
 
-  Progress(Review(subjects), (_, _) => Positions {})
+  Progress(Review(subjects), (quantity, version) => {
+    state.positions.get((viewer.bridge, quantity, version)) else Positions {}
+  })
 }
 
 fn both_sheets(state: State, viewer: Viewer, part: Str) -> Sheets? {

@@ -16,6 +16,7 @@ import ./agenda
 import ./bridges
 import ./comparisons
 import ./parts
+import ./queries
 import ./sheets
 import ./state { database }
 
@@ -29,6 +30,7 @@ fn add_routes(edit router: http.Router<Text>) {
   sheets.add_routes(edit router)
   comparisons.add_routes(edit router)
   agenda.add_routes(edit router)
+  queries.add_routes(edit router)
   router.health("/healthz", () => true)
 }
 

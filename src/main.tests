@@ -19,6 +19,15 @@ fn set_up_customer(name: Str) -> Customer {
   job.define("deck", `{"sag":{"at_most":50,"unit":"mm"},"span":{"at_least":1,"unit":"m"}}`)
   job.submit(:designer, "deck", "span 40 m; sag 49 mm span; {name} 1 m")
   job.submit(:checker, "deck", "span 40 m; sag 51 mm span")
+  for team in Team.all {
+    expect job.answer(team, "deck.sag", backs: team).status() == 201
+  }
+
+  expect job.rule("deck.sag", adopts: :designer).status() == 201
+  for team in Team.all {
+    expect job.answer(team, "deck.{name}", backs: team).status() == 201
+  }
+
   Customer {
     people: [job.chief, job.designer, job.checker],
     leavers: [(spare, job.chief.new_request("DELETE", "{job.path}/people/{name}-spare", ""))],
@@ -166,6 +175,10 @@ fn seen_by_outsiders(job: Job) -> List<Text> {
       for page in ["", "/comparison", "/sheets/designer"] {
         seen.push(outsider.get("{job.path}/parts/{part}{page}").body)
       }
+
+      for name in ["weight", "span", "load", "height"] {
+        seen.push(outsider.get("{job.path}/queries/{part}.{name}").body)
+      }
     }
   }
 
@@ -262,5 +275,88 @@ test "the agenda starts at the earliest divergence, and moves on as teams revise
 
     job.submit(:designer, "pier", "load 300 kN deck.weight")
     expect job.agenda() == "|"
+  })
+}
+
+fn disputed_deck() -> Job {
+  job = new_job()
+  job.define("deck", `{"sag":{"at_most":50,"unit":"mm"}}`)
+  job.submit(:designer, "deck", "load 10 kN; sag 49.9 mm load")
+  job.submit(:checker, "deck", "load 12 kN; sag 50.1 mm load")
+  job
+}
+
+test "a query is settled when both teams back one figure, and the next comes up" {
+  with_server(() => {
+    job = disputed_deck()
+    expect job.answer(:checker, "deck.load", backs: :checker).text_at("status")
+      == "awaiting_answers"
+    expect job.agenda() == "deck.load | deck.sag"
+    expect job.answer(:designer, "deck.load", backs: :checker).text_at("status") == "settled"
+    expect job.agenda() == "deck.sag |"
+    expect job.answer(:designer, "deck.load", backs: :designer).text_at("error")
+      == "already_decided"
+
+    // The loads still differ, so they may still be the cause.
+    expect job.query("deck.sag").json_at("may_follow_from") == `["deck.load"]`
+  })
+}
+
+test "a chief engineer rules only on a deadlock, and only once" {
+  with_server(() => {
+    job = disputed_deck()
+    for team in Team.all {
+      expect job.rule("deck.sag", adopts: team).text_at("error") == "not_deadlocked"
+      expect job.answer(team, "deck.sag", backs: team).status() == 201
+    }
+
+    path = "{job.path}/queries/deck.sag"
+    expect job.designer.post("{path}/ruling", `{"version":3,"adopts":"designer","text":"Ours."}`)
+        .status()
+      == 403
+    expect job.chief.post("{path}/answers", `{"version":3,"text":"Well?"}`).status() == 403
+    expect job.checker.post("{path}/answers", `{"version":3,"text":"See sheet 4."}`)
+        .text_at("status")
+      == "deadlocked"
+
+    expect job.rule("deck.sag", adopts: :checker).text_at("status") == "revision_needed"
+    expect job.rule("deck.sag", adopts: :designer).text_at("error") == "not_deadlocked"
+    expect job.query("deck.sag").text_at("discussion.2.text") == "See sheet 4."
+    expect job.query("deck.sag").text_at("discussion.3.signed.name") == "acme-chief"
+  })
+}
+
+test "revising an input sets a ruling aside, and an answer to the old figures is refused" {
+  with_server(() => {
+    job = disputed_deck()
+    for team in Team.all { _ = job.answer(team, "deck.sag", backs: team) }
+    expect job.rule("deck.sag", adopts: :designer).int_at("version") == 3
+
+    job.submit(:designer, "deck", "load 10 kN; sag 49.9 mm load; unrelated 1 m")
+    expect job.query("deck.sag").text_at("current.query.status") == "settled"
+
+    job.submit(:designer, "deck", "load 12 kN; sag 49.9 mm load")
+    expect job.query("deck.sag").text_at("current.query.status") == "awaiting_answers"
+    expect job.query("deck.sag").int_at("discussion.size") == 3
+
+    late = `{"version":3,"backs":"designer","text":"Agreed."}`
+    expect job.checker.post("{job.path}/queries/deck.sag/answers", late).text_at("error")
+      == "wrong_version"
+    expect job.checker.post("{job.path}/queries/deck.load/answers", late).status() == 404
+  })
+}
+
+test "a discussion can still be read once its quantity is withdrawn" {
+  with_server(() => {
+    job = new_job()
+    job.define("deck")
+    job.submit(:designer, "deck", "load 10 kN; factor 2 1")
+    job.submit(:checker, "deck", "load 10 kN")
+    for team in Team.all { _ = job.answer(team, "deck.factor", backs: :checker) }
+    expect job.query("deck.factor").text_at("current.query.status") == "revision_needed"
+
+    job.submit(:designer, "deck", "load 10 kN")
+    expect job.agenda() == "|" and job.query("deck.factor").int_at("discussion.size") == 2
+    expect job.query("deck.other").status() == 404
   })
 }

@@ -75,3 +75,19 @@ pub fn Job.agenda(self) -> Text {
 
   lists.join(" | ").trim()
 }
+
+pub fn Job.query(self, quantity: Str) -> Reply { @chief.get("{@path}/queries/{quantity}") }
+
+// Answers a query as it now stands.
+pub fn Job.answer(self, team: Team, quantity: Str, backs: Team) -> Reply {
+  @client(team).post("{@path}/queries/{quantity}/answers", @remark(quantity, "backs", backs))
+}
+
+pub fn Job.rule(self, quantity: Str, adopts: Team) -> Reply {
+  @chief.post("{@path}/queries/{quantity}/ruling", @remark(quantity, "adopts", adopts))
+}
+
+fn Job.remark(self, quantity: Str, field: Str, team: Team) -> Text {
+  version = @query(quantity).int_at("current.query.version")
+  json.object().put("version", version).put(field, team.name).put("text", "As calculated.").finish()
+}

@@ -1,8 +1,10 @@
 // The stored data, and the rules that every change to it follows.
+import json
 import server/private_rows { Private }
 import server/saved_state { Tx }
 import server/store
 import ./criteria { Criteria }
+import ./dispute { Positions }
 import ./record { Signature, Stamp }
 import ./roles { Role, Team }
 import ./sheet { Sheet }
@@ -37,6 +39,17 @@ pub PartIndexes is store.Indexes<(Text, Text, Int), Part> {
 // One revision of a team's sheet. It's blind if the team hadn't yet been shown the other's.
 pub data Submission { sheet: Frozen<Sheet>, is_blind: Bool, signed: Signature }
 
+pub type Words = Text where not it.is_blank() and it.size <= 10_000, "must have 1 to 10,000 bytes"
+
+// An answer to a query, or a chief engineer's ruling on it. Everyone on the bridge sees all of it.
+pub data Remark is json.Json {
+  version: Stamp,
+  role: Role,
+  backs: Team?,
+  text: Words,
+  signed: Signature,
+}
+
 // Revisions are numbered from 1 and never removed, so the latest one's number is their count.
 pub type State {
   pub bridges: store.Table<Text, Bridge> = store.Table(),
@@ -47,6 +60,10 @@ pub type State {
   // By bridge, part, team and revision. A row's owner is its team, and only access.stet can read
   // it.
   pub sheets: store.Table<(Text, Text, Text, Int), Private<Submission>> = store.Table(),
+  // by bridge, quantity and version
+  pub positions: store.Table<(Text, Text, Stamp), Positions> = store.Table(),
+  // by bridge, quantity and number
+  pub remarks: store.Table<(Text, Text, Int), Remark> = store.Table(),
 }
 
 pub State is store.Tables
@@ -92,7 +109,7 @@ pub State is saved_state.Stored {
   // These run after every change, whichever route made it. If one is broken, nothing is saved.
   fn rules(before: State, after: State, edit tx: Tx) {
     // A new table won't compile until it's listed here.
-    State { bridges, seats, parts, sheets } = after
+    State { bridges, seats, parts, sheets, positions, remarks } = after
 
     tx.guard_rule("a bridge is never rewritten", bridges.all_old_rows(before.bridges, _ => false))
 
@@ -117,5 +134,19 @@ pub State is saved_state.Stored {
     })
 
     tx.guard_rule("sheets are only added to, and by their own team", by_own_team)
+
+    speaks_for_self = positions.all_changes(before.positions, ((bridge, _, _), was, now) => {
+      earlier = was else Positions {}
+      earlier.adopted() is none and now is some(later) and match before.role(bridge, tx.user_id) {
+        some(:designer) => later == Positions { ..earlier, designer: later.designer }
+        some(:checker) => later == Positions { ..earlier, checker: later.checker }
+        some(:chief) => later == Positions { ..earlier, ruling: later.ruling }
+        none => false
+      }
+    })
+
+    tx.guard_rule("each role speaks only for itself, and a decision is final", speaks_for_self)
+
+    tx.guard_rule("a remark is never rewritten", remarks.all_old_rows(before.remarks, _ => false))
   }
 }

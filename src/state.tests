@@ -72,3 +72,25 @@ test "sheets are only added to, and by their own team" {
     state => state.sheets.remove(("b", "deck", "checker", 1)),
   )
 }
+
+fn may_save(role: Role, before: State, positions: Positions) -> Bool {
+  is_allowed(role.name, before, state => state.positions.put(("b", "deck.sag", 3), positions))
+}
+
+test "each role speaks only for itself, and a decision is final" {
+  role = each(Role.all)
+  var before = staffed()
+  expect may_save(role, before, Positions { designer: :checker }) == (role is :designer)
+  expect may_save(role, before, Positions { checker: :checker }) == (role is :checker)
+  expect may_save(role, before, Positions { ruling: :checker }) == (role is :chief)
+
+  before.positions.put(("b", "deck.sag", 3), Positions { ruling: :checker })
+  expect not may_save(role, before, Positions { ruling: :designer })
+}
+
+test "a remark is never rewritten" {
+  var before = staffed()
+  remark = Remark { version: 3, role: :checker, backs: none, text: "No.", signed: signature() }
+  before.remarks.put(("b", "deck.sag", 1), remark)
+  expect not is_allowed("checker", before, state => state.remarks.remove(("b", "deck.sag", 1)))
+}
