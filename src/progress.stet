@@ -14,6 +14,7 @@ pub type Progress {
   pub readonly disputes: List<Dispute?>,
 }
   claim @versions.size == @review.findings.size and @disputes.size == @review.findings.size
+  claim @versions.size == @review.derivation.users.size
   claim every at, finding in @review.findings { @versions[at] >= finding.changed_at }
   claim never_falls(@review.derivation.users, @versions)
   claim every at, finding in @review.findings {
@@ -33,8 +34,17 @@ pub fn Progress.new(take review: Review, positions_on: fn(Str, Stamp) -> Positio
   Progress { review, versions, disputes }
 }
 
+pub spec fn is_beyond_dispute(progress: Progress, at: Int) -> Bool {
+  progress.review.findings.get(at) is some(finding)
+    and not finding.is_sealed
+    and finding.outdated.size == 0
+    and (finding.reason is none or (progress.disputes[at] is some(dispute) and dispute.status() is :settled))
+}
+
 // This is about the quantity alone, and not what it's derived from.
 pub fn Progress.is_settled(self, at: Int) -> Bool {
+  claim result == is_beyond_dispute(self, at)
+
   finding = @review.findings[at]
   if finding.is_sealed or not finding.outdated.is_empty() { return false }
   (@disputes[at] else return true).status() is :settled

@@ -20,6 +20,7 @@ pub data Subject { criteria: Criteria, criteria_set_at: Stamp, sheets: Sheets? }
 // What the comparison found for one quantity.
 pub data Finding {
   quantity: Quantity,
+  part: Text,
   // Nothing is known of it, but that a figure in an open part is derived from it.
   is_sealed: Bool = false,
   reason: Reason? = none,
@@ -32,8 +33,6 @@ pub data Finding {
   // The teams that have revised one of its inputs, in another part, since they last submitted it.
   outdated: List<Team> = [],
 }
-
-pub fn Finding.part(self) -> Str { names.split(@quantity).0 }
 
 // Whether it could explain a disagreement in something that's derived from it.
 fn Finding.may_diverge(self) -> Bool { @is_sealed or @reason?.is_divergence() == true }
@@ -92,6 +91,7 @@ fn compare(part: Str, name: Str, subject: Subject, sheets: Sheets) -> Finding {
   by_checker = sheets.checker.changed_at.get(name) else 0
   Finding {
     quantity: names.quantity(part, name),
+    part,
     reason,
     sound,
     revised_at: [by_designer, by_checker],
@@ -119,7 +119,7 @@ fn Draft.link(edit self, part: Str, team: Team, sheet: Sheet) {
   for name, figure in sheet.figures {
     user = @numbers.get(names.quantity(part, name)) else panic("every figure was compared")
     for quantity in figure.derived_from {
-      input = @numbers.get(quantity) else @add(Finding { quantity, is_sealed: true })
+      input = @numbers.get(quantity) else @add(Finding { quantity, part: names.split(quantity).0, is_sealed: true })
       @users[input].push(user)
       if @findings[input].revised_at[Int(team)] > sheet.submitted_at {
         @findings[user].outdated.push_unique(team)
@@ -132,7 +132,7 @@ pub fn Review.find(self, quantity: Str) -> Int? { @numbers.get(quantity) }
 
 // A part's quantities, with inputs first.
 pub fn Review.in_part(self, part: Str) -> List<Int> {
-  @derivation.in_order().filter(at => @findings[at].part() == part)
+  @derivation.in_order().filter(at => @findings[at].part == part)
 }
 
 pub fn Review.figure(self, at: Int, team: Team) -> Figure? {

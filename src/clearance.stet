@@ -1,0 +1,62 @@
+// Which parts may have a certificate.
+import ./derivation { is_chain, never_falls }
+import ./progress { Progress, is_beyond_dispute }
+import ./record { Stamp }
+import ./roles { Team }
+
+pub type Clearance {
+  pub readonly progress: Progress,
+  // It's 1 for a quantity that isn't settled, or is derived from one that isn't, and otherwise 0.
+  doubts: List<Int>,
+}
+  claim @doubts.size == @progress.versions.size
+  claim every at in 0..@doubts.size { @doubts[at] > 0 or is_beyond_dispute(@progress, at) }
+  claim never_falls(@progress.review.derivation.users, @doubts)
+
+pub fn Clearance.new(take progress: Progress) -> Clearance {
+  own = List.filled_by(progress.versions.size, at => if progress.is_settled(at) { 0 } else { 1 })
+  doubts = progress.review.derivation.highest_upstream(own)
+  Clearance { progress, doubts }
+}
+
+// The version of a part that a certificate may be issued for, or none if it may not have one. It's
+// when the part, or anything that it's derived from, last changed. A certificate stands for just
+// as long as this stays the same.
+pub fn Clearance.version(self, part: Str) -> Stamp? {
+  claim if result is some(version) {
+    every at, finding in @progress.review.findings {
+      if finding.part == part { @doubts[at] <= 0 and @progress.versions[at] <= version }
+    }
+  }
+
+  sheets = try @progress.review.subjects.get(part)?.sheets
+
+  // A figure that has been withdrawn has no finding, but that was a change to the part too.
+  var latest = 0
+  for team in Team.all {
+    for _, stamp in sheets.of(team).changed_at { latest = max(latest, stamp) }
+  }
+
+  for at, finding in @progress.review.findings {
+    if finding.part != part { continue }
+    if @doubts[at] > 0 { return none }
+    latest = max(latest, @progress.versions[at])
+  }
+
+  latest
+}
+
+// Take any quantity that leads to a part's figures, through however many others and parts. If the
+// part is cleared, that quantity is settled, and hasn't been revised since the cleared version.
+pub proof fn support_is_settled_and_unrevised(clearance: Clearance, part: Str, chain: [Int]) {
+  require is_chain(clearance.progress.review.derivation.users, chain)
+  require clearance.progress.review.findings[chain[chain.size - 1]].part == part
+  claim if clearance.version(part) is some(version) {
+    is_beyond_dispute(clearance.progress, chain[0])
+      and clearance.progress.review.findings[chain[0]].changed_at <= version
+  }
+
+  users = clearance.progress.review.derivation.users
+  derivation.never_falls_along(users, clearance.doubts, chain)
+  derivation.never_falls_along(users, clearance.progress.versions, chain)
+}
