@@ -14,6 +14,7 @@ import ./access
 import ./accounts
 import ./agenda
 import ./bridges
+import ./certificates
 import ./comparisons
 import ./parts
 import ./queries
@@ -31,6 +32,7 @@ fn add_routes(edit router: http.Router<Text>) {
   comparisons.add_routes(edit router)
   agenda.add_routes(edit router)
   queries.add_routes(edit router)
+  certificates.add_routes(edit router)
   router.health("/healthz", () => true)
 }
 

@@ -28,6 +28,8 @@ fn set_up_customer(name: Str) -> Customer {
     expect job.answer(team, "deck.{name}", backs: team).status() == 201
   }
 
+  job.define(name)
+  for team in Team.all { job.submit(team, name, "width 9 m; length 40 m deck.span") }
   Customer {
     people: [job.chief, job.designer, job.checker],
     leavers: [(spare, job.chief.new_request("DELETE", "{job.path}/people/{name}-spare", ""))],
@@ -172,7 +174,7 @@ fn seen_by_outsiders(job: Job) -> List<Text> {
   for outsider in [job.checker, job.chief] {
     seen.push(outsider.get("{job.path}/agenda").body)
     for part in ["deck", "pier"] {
-      for page in ["", "/comparison", "/sheets/designer"] {
+      for page in ["", "/comparison", "/sheets/designer", "/certificate"] {
         seen.push(outsider.get("{job.path}/parts/{part}{page}").body)
       }
 
@@ -358,5 +360,62 @@ test "a discussion can still be read once its quantity is withdrawn" {
     job.submit(:designer, "deck", "load 10 kN")
     expect job.agenda() == "|" and job.query("deck.factor").int_at("discussion.size") == 2
     expect job.query("deck.other").status() == 404
+  })
+}
+
+test "a part is certified once its queries are settled, on figures that meet its limits" {
+  with_server(() => {
+    job = disputed_deck()
+    for team in Team.all { _ = job.answer(team, "deck.sag", backs: team) }
+    _ = job.rule("deck.sag", adopts: :designer)
+    expect job.certificate("deck").text_at("status") == "unsettled"
+    expect job.certificate("deck").text_at("unsettled.0.quantity") == "deck.load"
+
+    _ = job.answer(:designer, "deck.load", backs: :designer)
+    expect job.answer(:checker, "deck.load", backs: :designer).json_at("certificates.issued")
+      == `["deck"]`
+    certified = job.certificate("deck")
+    expect certified.text_at("status") == "certified" and certified.int_at("number") == 1
+    expect certified.text_at("rests_on.1.designer") == "49.9 mm"
+    expect certified.text_at("rests_on.1.positions.ruling") == "designer"
+
+    // Both figures break the new limit, and no agreement can excuse that.
+    job.define("deck", `{"sag":{"at_most":40,"unit":"mm"}}`)
+    for team in Team.all {
+      expect job.answer(team, "deck.load", backs: :designer).status() == 201
+      expect job.answer(team, "deck.sag", backs: :designer).status() == 409
+    }
+
+    expect job.certificate("deck").text_at("status") == "unsettled"
+  })
+}
+
+test "revising a quantity reopens the certificates that depend on it, and no others" {
+  with_server(() => {
+    job = new_job()
+    for (part, results) in [
+      ("deck", "weight 100 kN; width 9 m"),
+      ("pier", "load 50 kN deck.weight"),
+      ("footing", "pressure 5 kPa pier.load"),
+      ("parapet", "length 9 m deck.width"),
+    ] {
+      job.define(part)
+      for team in Team.all { job.submit(team, part, results) }
+    }
+
+    // The new weight still agrees, so the deck gets a new certificate at once.
+    reply = job.send(:checker, "deck", 2, "weight 101 kN; width 9 m")
+    expect reply.json_at("certificates.reopened") == `["deck","footing","pier"]`
+    expect reply.json_at("certificates.issued") == `["deck"]`
+    expect job.certificate("parapet").int_at("number") == 1
+    expect job.certificate("footing").text_at("unsettled.0.quantity") == "pier.load"
+    expect job.chief.get(job.path).text_at("parts.1.status") == "unsettled"
+
+    reply_to_confirming = job.send(:checker, "pier", 2, "load 50 kN deck.weight")
+    expect reply_to_confirming.json_at("certificates.issued") == `["footing","pier"]`
+    history = job.designer.get("{job.path}/parts/footing/certificates")
+    expect history.int_at("certificates.0.number") == 2
+    expect history.text_at("certificates.1.certificate.reopened.part") == "deck"
+    expect history.text_at("certificates.1.certificate.reopened.signed.name") == "acme-checker"
   })
 }

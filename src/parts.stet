@@ -4,6 +4,7 @@ import json { Json }
 import server/http { Request, Response, SignedIn }
 import server/verbs { Verbs }
 import ./access
+import ./certificates
 import ./criteria { Criteria }
 import ./names { Name }
 import ./record { Signature }
@@ -45,6 +46,7 @@ fn define(
     if latest?.criteria != criteria {
       amended = Part { criteria, stamp: state.next_stamp(bridge), signed: chief.sign(tx.now) }
       state.parts.insert((bridge, part, state.part_revision(bridge, part) + 1), amended)
+      _ = certificates.update(edit state, chief, part, tx.now)
     }
 
     http.json_of(200, view(state, bridge, part, none))

@@ -38,7 +38,8 @@ pub spec fn is_beyond_dispute(progress: Progress, at: Int) -> Bool {
   progress.review.findings.get(at) is some(finding)
     and not finding.is_sealed
     and finding.outdated.size == 0
-    and (finding.reason is none or (progress.disputes[at] is some(dispute) and dispute.status() is :settled))
+    and (finding.reason is none
+      or (progress.disputes[at] is some(dispute) and dispute.status() is :settled))
 }
 
 // This is about the quantity alone, and not what it's derived from.

@@ -5,6 +5,7 @@ import server/http { Created, Reply, Request, Response, SignedIn }
 import server/verbs { Verbs }
 import ./access { Viewer }
 import ./bridges { Wanted }
+import ./certificates
 import ./comparisons { QuantityView }
 import ./dispute { Dispute, Positions, Refusal, Status }
 import ./names { Quantity, Reference }
@@ -100,7 +101,12 @@ fn rule(
   })
 }
 
-data Outcome is Json { quantity: Text, version: Stamp, status: Status }
+data Outcome is Json {
+  quantity: Text,
+  version: Stamp,
+  status: Status,
+  certificates: certificates.Changes,
+}
 
 // Saves a remark, and the positions that `decide` says it leads to. It has to be about the query's
 // current version, so that nobody approves figures that they haven't seen.
@@ -130,7 +136,13 @@ fn add_remark(
   state.remarks.insert((viewer.bridge, quantity, number), remark)
 
   status = Dispute { ..dispute, positions }.status()
-  Created(Outcome { quantity, version: remark.version, status }).respond()
+  changes = if status is :settled and positions != dispute.positions {
+    certificates.update(edit state, viewer, progress.review.findings[at].part, remark.signed.at)
+  } else {
+    certificates.Changes {}
+  }
+
+  Created(Outcome { quantity, version: remark.version, status, certificates: changes }).respond()
 }
 
 fn explain(refusal: Refusal) -> error.Error {

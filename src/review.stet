@@ -119,7 +119,8 @@ fn Draft.link(edit self, part: Str, team: Team, sheet: Sheet) {
   for name, figure in sheet.figures {
     user = @numbers.get(names.quantity(part, name)) else panic("every figure was compared")
     for quantity in figure.derived_from {
-      input = @numbers.get(quantity) else @add(Finding { quantity, part: names.split(quantity).0, is_sealed: true })
+      input = @numbers.get(quantity)
+        else @add(Finding { quantity, part: names.split(quantity).0, is_sealed: true })
       @users[input].push(user)
       if @findings[input].revised_at[Int(team)] > sheet.submitted_at {
         @findings[user].outdated.push_unique(team)

@@ -91,3 +91,5 @@ fn Job.remark(self, quantity: Str, field: Str, team: Team) -> Text {
   version = @query(quantity).int_at("current.query.version")
   json.object().put("version", version).put(field, team.name).put("text", "As calculated.").finish()
 }
+
+pub fn Job.certificate(self, part: Str) -> Reply { @chief.get("{@path}/parts/{part}/certificate") }

@@ -11,6 +11,8 @@ pub data Figure is Json { value: Amount, unit: Unit, derived_from: List<Quantity
 
 pub fn Figure.measure(self) -> Measure { @unit.measure(@value) }
 
+pub fn Figure.text(self) -> Text { "{@value} {@unit}" }
+
 pub data Sheet {
   figures: Map<Text, Figure> = Map(),
   // When each figure was last added, changed or withdrawn.

@@ -5,6 +5,7 @@ import server/http { Created, Reply, Request, Response, SignedIn }
 import server/private_rows { Private }
 import server/verbs { Verbs }
 import ./access { Viewer }
+import ./certificates
 import ./exact { Amount }
 import ./names { Name, Reference }
 import ./parts { WhichRevision }
@@ -45,7 +46,13 @@ fn NewSheet.figures(self, part: Str) -> Map<Text, Figure> {
   figures
 }
 
-data Receipt is Json { part: Text, team: Team, revision: Int, is_open: Bool }
+data Receipt is Json {
+  part: Text,
+  team: Team,
+  revision: Int,
+  is_open: Bool,
+  certificates: certificates.Changes,
+}
 
 fn submit(
   caller: SignedIn<Text>,
@@ -71,7 +78,9 @@ fn submit(
     }
 
     state.sheets.insert((bridge, part, team.name, revision), Private(team.name, submission))
-    Created(Receipt { part, team, revision, is_open: state.is_open(bridge, part) }).respond()
+    changes = certificates.update(edit state, viewer, part, tx.now)
+    is_open = state.is_open(bridge, part)
+    Created(Receipt { part, team, revision, is_open, certificates: changes }).respond()
   })
 }
 

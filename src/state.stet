@@ -50,6 +50,19 @@ pub data Remark is json.Json {
   signed: Signature,
 }
 
+// Who changed which part, and so reopened a certificate.
+pub data Reopening { part: Text, signed: Signature }
+
+// Everyone on the bridge sees all of it. The revisions are those of its own part.
+pub data Certificate is json.Json {
+  version: Stamp,
+  issued_at: Moment,
+  criteria_revision: Int,
+  designer_revision: Int,
+  checker_revision: Int,
+  reopened: Reopening? = none,
+}
+
 // Revisions are numbered from 1 and never removed, so the latest one's number is their count.
 pub type State {
   pub bridges: store.Table<Text, Bridge> = store.Table(),
@@ -64,6 +77,8 @@ pub type State {
   pub positions: store.Table<(Text, Text, Stamp), Positions> = store.Table(),
   // by bridge, quantity and number
   pub remarks: store.Table<(Text, Text, Int), Remark> = store.Table(),
+  // by bridge, part and number
+  pub certificates: store.Table<(Text, Text, Int), Certificate> = store.Table(),
 }
 
 pub State is store.Tables
@@ -99,6 +114,13 @@ pub fn State.is_open(self, bridge: Str, part: Str) -> Bool {
     and @sheets.has((bridge, part, Team.checker.name, 1))
 }
 
+// The certificate that a part has now, and its number. Only its latest can be standing.
+pub fn State.standing_certificate(self, bridge: Str, part: Str) -> (Int, Certificate)? {
+  number = @certificates.count_under((bridge, part))
+  latest = try @certificates.get((bridge, part, number))
+  if latest.reopened is none { (number, latest) } else { none }
+}
+
 pub fn State.next_stamp(self, bridge: Str) -> Stamp {
   @parts.count_under(bridge) + @sheets.count_under(bridge) + 1
 }
@@ -109,7 +131,7 @@ pub State is saved_state.Stored {
   // These run after every change, whichever route made it. If one is broken, nothing is saved.
   fn rules(before: State, after: State, edit tx: Tx) {
     // A new table won't compile until it's listed here.
-    State { bridges, seats, parts, sheets, positions, remarks } = after
+    State { bridges, seats, parts, sheets, positions, remarks, certificates } = after
 
     tx.guard_rule("a bridge is never rewritten", bridges.all_old_rows(before.bridges, _ => false))
 
@@ -148,5 +170,11 @@ pub State is saved_state.Stored {
     tx.guard_rule("each role speaks only for itself, and a decision is final", speaks_for_self)
 
     tx.guard_rule("a remark is never rewritten", remarks.all_old_rows(before.remarks, _ => false))
+
+    only_reopened = certificates.all_changes(before.certificates, (_, was, now) => {
+      was is none or (now is some(later) and was == Certificate { ..later, reopened: none })
+    })
+
+    tx.guard_rule("a certificate can only be reopened, and only once", only_reopened)
   }
 }

@@ -94,3 +94,24 @@ test "a remark is never rewritten" {
   before.remarks.put(("b", "deck.sag", 1), remark)
   expect not is_allowed("checker", before, state => state.remarks.remove(("b", "deck.sag", 1)))
 }
+
+fn may_replace(was: Certificate, now: Certificate) -> Bool {
+  var before = staffed()
+  before.certificates.put(("b", "deck", 1), was)
+  is_allowed("checker", before, state => state.certificates.put(("b", "deck", 1), now))
+}
+
+test "a certificate can only be reopened, and only once" {
+  issued = Certificate {
+    version: 3,
+    issued_at: Moment.epoch(),
+    criteria_revision: 1,
+    designer_revision: 1,
+    checker_revision: 1,
+  }
+
+  reopened = Certificate { ..issued, reopened: Reopening { part: "deck", signed: signature() } }
+  expect may_replace(issued, reopened)
+  expect not may_replace(reopened, issued)
+  expect not may_replace(issued, Certificate { ..issued, version: 4 })
+}
