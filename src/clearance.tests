@@ -24,7 +24,7 @@ fn versions(deck: Str, positions: Positions) -> List<Stamp?> {
     subjects[part] = Subject {
       criteria,
       criteria_set_at: 1,
-      sheets: Sheets { designer, checker: agreed },
+      sheets: Sheets { designer, checker: agreed, opened_at: 1 },
     }
   }
 

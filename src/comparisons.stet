@@ -33,7 +33,14 @@ pub fn progress_for(state: State, viewer: Viewer) -> Progress {
 }
 
 fn both_sheets(state: State, viewer: Viewer, part: Str) -> Sheets? {
+  var opened_at = 0
+  for team in Team.all {
+    first = try access.read_submission(state, viewer, part, team, 1)
+    opened_at = max(opened_at, first.sheet.submitted_at)
+  }
+
   Sheets {
+    opened_at,
     designer: try access.latest_sheet(state, viewer, part, :designer),
     checker: try access.latest_sheet(state, viewer, part, :checker),
   }

@@ -4,6 +4,7 @@ import server/access_test { Customer }
 import server/request_search
 import server/scenarios { anonymous }
 import server/two_worlds
+import ./model
 import ./roles { Team }
 import ./scenes { Job, new_job, sign_up }
 
@@ -417,5 +418,86 @@ test "revising a quantity reopens the certificates that depend on it, and no oth
     expect history.int_at("certificates.0.number") == 2
     expect history.text_at("certificates.1.certificate.reopened.part") == "deck"
     expect history.text_at("certificates.1.certificate.reopened.signed.name") == "acme-checker"
+  })
+}
+
+type Steps = List<model.Step> where it.size <= 30
+
+test "the server agrees with a plain model" (
+  is_deck_sealed: Bool,
+  values: [model.Value; 3],
+  steps: Steps,
+) {
+  set_time_limit(5m)
+  with_server(() => model.play(is_deck_sealed, values, steps))
+}
+
+// Whichever is saved first, the ruling mustn't end up approving a figure that the chief never saw.
+test "a ruling that races with a revision doesn't certify the new figure" {
+  with_server(() => {
+    job = new_job()
+    job.define("deck")
+    job.submit(:designer, "deck", "load 10 kN")
+    job.submit(:checker, "deck", "load 12 kN")
+    for team in Team.all { _ = job.answer(team, "deck.load", backs: team) }
+
+    ruling = `{"version":3,"adopts":"designer","text":"10 kN is right."}`
+    statuses = simulate(only: [], () => tasks.map_index(2, i => match i {
+      0 => job.send(:designer, "deck", 2, "load 5 kN").status()
+      else => job.chief.post("{job.path}/queries/deck.load/ruling", ruling).status()
+    }))
+
+    expect statuses == [201, 201] or statuses == [201, 409]
+    expect job.certificate("deck").text_at("status") == "unsettled"
+    history = job.chief.get("{job.path}/parts/deck/certificates")
+    expect history.int_at("certificates.size") == if statuses[1] == 201 { 1 } else { 0 }
+  })
+}
+
+// This runs with a crash, a power loss, a full disk or a failed sync at each write in turn.
+test "whatever fails, a revision is saved along with its reopenings, or not at all" {
+  with_server(() => {
+    job = new_job()
+    for (part, results) in [("deck", "weight 100 kN"), ("pier", "load 50 kN deck.weight")] {
+      job.define(part)
+      for team in Team.all { job.submit(team, part, results) }
+    }
+
+    reply = simulate(() => job.send(:checker, "deck", 2, "weight 120 kN"))
+    is_saved = job.chief.get("{job.path}/parts/deck/sheets/checker").int_at("revision") == 2
+    if reply.end is :status(201) { expect is_saved }
+    for part in ["deck", "pier"] {
+      expect job.certificate(part).text_at("status")
+        == if is_saved { "unsettled" } else { "certified" }
+    }
+
+    expect job.send(:checker, "deck", 2, "weight 120 kN").status()
+      == if is_saved { 409 } else { 201 }
+  })
+}
+
+test "an answer is set aside when a sealed input comes into view" {
+  with_server(() => {
+    job = new_job()
+    for part in ["deck", "pier"] { job.define(part) }
+    job.submit(:designer, "deck", "weight 100 kN")
+    job.submit(:designer, "pier", "load 50 kN deck.weight")
+    job.submit(:checker, "pier", "load 60 kN")
+    for team in Team.all { _ = job.answer(team, "pier.load", backs: :designer) }
+
+    job.submit(:checker, "deck", "width 9 m")
+    expect job.query("pier.load").text_at("current.query.status") == "awaiting_answers"
+  })
+}
+
+test "withdrawing a certified figure reopens its certificate" {
+  with_server(() => {
+    job = new_job()
+    job.define("deck")
+    job.submit(:designer, "deck", "load 10 kN; factor 2 1")
+    job.submit(:checker, "deck", "load 10 kN")
+    for team in Team.all { _ = job.answer(team, "deck.factor", backs: :designer) }
+    expect job.send(:designer, "deck", 2, "load 10 kN").json_at("certificates.reopened")
+      == `["deck"]`
   })
 }

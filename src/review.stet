@@ -8,7 +8,7 @@ import ./record { Stamp }
 import ./roles { Team }
 import ./sheet { Figure, Sheet }
 
-pub data Sheets { designer: Frozen<Sheet>, checker: Frozen<Sheet> }
+pub data Sheets { designer: Frozen<Sheet>, checker: Frozen<Sheet>, opened_at: Stamp }
 
 pub fn Sheets.of(self, team: Team) -> read Sheet {
   if team is :designer { @designer } else { @checker }
@@ -28,7 +28,7 @@ pub data Finding {
   sound: List<Team> = [],
   // When each team last revised it, by the team's position in `Team.all`.
   revised_at: [Stamp; 2] = [0, 0],
-  // When either team last revised it, or its criteria were set.
+  // When either team last revised it, or its part was opened or given new criteria.
   changed_at: Stamp = 0,
   // The teams that have revised one of its inputs, in another part, since they last submitted it.
   outdated: List<Team> = [],
@@ -89,13 +89,14 @@ fn compare(part: Str, name: Str, subject: Subject, sheets: Sheets) -> Finding {
 
   by_designer = sheets.designer.changed_at.get(name) else 0
   by_checker = sheets.checker.changed_at.get(name) else 0
+  part_changed_at = max(subject.criteria_set_at, sheets.opened_at)
   Finding {
     quantity: names.quantity(part, name),
     part,
     reason,
     sound,
     revised_at: [by_designer, by_checker],
-    changed_at: max(subject.criteria_set_at, max(by_designer, by_checker)),
+    changed_at: max(part_changed_at, max(by_designer, by_checker)),
   }
 }
 

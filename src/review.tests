@@ -8,7 +8,12 @@ fn plain_criteria() -> Criteria {
 fn review(parts: [(Str, Str, Str)]) -> Review {
   var subjects = Map<Text, Subject>()
   for (part, designer, checker) in parts {
-    sheets = Sheets { designer: first_sheet(part, designer), checker: first_sheet(part, checker) }
+    sheets = Sheets {
+      designer: first_sheet(part, designer),
+      checker: first_sheet(part, checker),
+      opened_at: 1,
+    }
+
     subjects[part] = Subject { criteria: plain_criteria(), criteria_set_at: 1, sheets }
   }
 
