@@ -4,6 +4,7 @@ import json { Json }
 import server/http { Created, Reply, Request, Response, SignedIn }
 import server/verbs { Verbs }
 import ./access
+import ./allowance
 import ./roles { Role }
 import ./state { database, Bridge, Seat, Title }
 
@@ -21,8 +22,9 @@ data NewBridge is Json { name: Title }
 data BridgeView is Json { id: Text, name: Text, your_role: Role }
 
 // Whoever creates a bridge is its first chief engineer.
-fn create(caller: SignedIn<Text>, request: Request, new: NewBridge) -> Response {
+fn create(caller: SignedIn<Text>, request: Request, new: NewBridge, body: http.Body) -> Response {
   database.write(request, caller, (state, tx) => {
+    allowance.spend(edit state, caller.id, body)
     id = tx.new_id()
     member = tx.members.get(tx.user_id) else panic("accounts are never deleted")
     state.bridges.insert(id, Bridge { name: new.name })
@@ -66,9 +68,11 @@ fn appoint(
   bridge: Str,
   name: Str,
   appointment: Appointment,
+  body: http.Body,
 ) -> Response {
   database.write(request, caller, (state, tx) => {
     _ = access.chief_for(state, caller, bridge)
+    allowance.spend(edit state, caller.id, body)
     member = tx.members.by_name(name) else fail error.not_found("Nobody has that name.")
     if state.seats.get((bridge, member.id)) is some(seat) {
       if seat.role != appointment.role {

@@ -4,6 +4,7 @@ import json { Json }
 import server/http { Request, Response, SignedIn }
 import server/verbs { Verbs }
 import ./access
+import ./allowance
 import ./certificates
 import ./criteria { Criteria }
 import ./names { Name }
@@ -35,9 +36,11 @@ fn define(
   bridge: Str,
   part: Name,
   criteria: Criteria,
+  body: http.Body,
 ) -> Response {
   database.write(request, caller, (state, tx) => {
     chief = access.chief_for(state, caller, bridge)
+    allowance.spend(edit state, caller.id, body)
     latest = state.latest_part(bridge, part)
     if latest is none and state.part_names(bridge).size >= max_parts {
       fail error.conflict("A bridge has at most {max_parts} parts.", code: "too_many")

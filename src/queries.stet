@@ -4,6 +4,7 @@ import json { Json }
 import server/http { Created, Reply, Request, Response, SignedIn }
 import server/verbs { Verbs }
 import ./access { Viewer }
+import ./allowance
 import ./bridges { Wanted }
 import ./certificates
 import ./comparisons { QuantityView }
@@ -60,9 +61,11 @@ fn answer(
   bridge: Str,
   quantity: Reference,
   new: NewAnswer,
+  body: http.Body,
 ) -> Response {
   database.write(request, caller, (state, tx) => {
     viewer = access.viewer_for(state, caller, bridge)
+    allowance.spend(edit state, caller.id, body)
     team = viewer.own_team()
     remark = Remark {
       version: new.version,
@@ -86,9 +89,11 @@ fn rule(
   bridge: Str,
   quantity: Reference,
   new: NewRuling,
+  body: http.Body,
 ) -> Response {
   database.write(request, caller, (state, tx) => {
     chief = access.chief_for(state, caller, bridge)
+    allowance.spend(edit state, caller.id, body)
     remark = Remark {
       version: new.version,
       role: chief.role,

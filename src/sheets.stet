@@ -5,6 +5,7 @@ import server/http { Created, Reply, Request, Response, SignedIn }
 import server/private_rows { Private }
 import server/verbs { Verbs }
 import ./access { Viewer }
+import ./allowance
 import ./certificates
 import ./exact { Amount }
 import ./names { Name, Reference }
@@ -60,9 +61,11 @@ fn submit(
   bridge: Str,
   part: Name,
   new: NewSheet,
+  body: http.Body,
 ) -> Response {
   database.write(request, caller, (state, tx) => {
     viewer = access.viewer_for(state, caller, bridge)
+    allowance.spend(edit state, caller.id, body)
     team = viewer.own_team()
     if state.part_revision(bridge, part) == 0 { fail error.not_found() }
     revision = state.sheet_revision(bridge, part, team) + 1

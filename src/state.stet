@@ -79,6 +79,8 @@ pub type State {
   pub remarks: store.Table<(Text, Text, Int), Remark> = store.Table(),
   // by bridge, part and number
   pub certificates: store.Table<(Text, Text, Int), Certificate> = store.Table(),
+  // by member
+  pub bytes_stored: store.Table<Text, Int> = store.Table(),
 }
 
 pub State is store.Tables
@@ -131,7 +133,8 @@ pub State is saved_state.Stored {
   // These run after every change, whichever route made it. If one is broken, nothing is saved.
   fn rules(before: State, after: State, edit tx: Tx) {
     // A new table won't compile until it's listed here.
-    State { bridges, seats, parts, sheets, positions, remarks, certificates } = after
+    State { bridges, seats, parts, sheets, positions, remarks, certificates, bytes_stored: _ } =
+      after
 
     tx.guard_rule("a bridge is never rewritten", bridges.all_old_rows(before.bridges, _ => false))
 
