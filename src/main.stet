@@ -27,12 +27,18 @@ claim never uses private_rows.read_as except [access.read_submission]
 fn add_routes(edit router: http.Router<Text>) {
   accounts.add_routes(edit router)
   bridges.add_routes(edit router)
-  parts.add_routes(edit router)
-  sheets.add_routes(edit router)
-  comparisons.add_routes(edit router)
-  agenda.add_routes(edit router)
-  queries.add_routes(edit router)
-  certificates.add_routes(edit router)
+
+  // These compare a whole bridge. The largest takes about half a second, so this leaves room for a
+  // slow or busy machine.
+  router.with(http.Options { cpu: 5s }, group => {
+    parts.add_routes(edit group)
+    sheets.add_routes(edit group)
+    comparisons.add_routes(edit group)
+    agenda.add_routes(edit group)
+    queries.add_routes(edit group)
+    certificates.add_routes(edit group)
+  })
+
   router.health("/healthz", () => true)
 }
 

@@ -1,0 +1,120 @@
+#!/usr/bin/env python3
+# Runs the largest bridge that the limits allow through the built server, with the longest names and
+# numbers and a costly unit. Each part is derived from the one before it, so one revision reopens all.
+import http.client
+import json
+import os
+import subprocess
+import time
+
+PARTS, RESULTS, INPUTS_EACH = 100, 200, 5
+TEAMS = ["designer", "checker"]
+UNIT = "ksi^6*deg^6/mph^6/psf^6"
+tokens, slowest = {}, {}
+
+
+def start():
+    server = subprocess.Popen([os.environ["PROGRAM"]], stdout=subprocess.PIPE, stderr=subprocess.DEVNULL)
+    assert server.stdout.readline(), "the server didn't start"
+    return server
+
+
+def call(who, method, path, body=None, status=200):
+    connection = http.client.HTTPConnection("127.0.0.1", int(os.environ["PORT"]), timeout=120)
+    headers = {"Content-Type": "application/json"}
+    if who:
+        headers["Authorization"] = "Bearer " + tokens[who]
+    began = time.monotonic()
+    connection.request(method, path, body and json.dumps(body), headers)
+    response = connection.getresponse()
+    text = response.read()
+    connection.close()
+    route = method + " " + next(word for word in reversed(path.split("/")) if word.isalpha())
+    slowest[route] = max(slowest.get(route, 0), time.monotonic() - began)
+    assert response.status == status, (method, path, response.status, text[:300])
+    return json.loads(text)
+
+
+def name(prefix, number):
+    return f"{prefix}{number:03}".ljust(64, "_")
+
+
+def number(first_digit):
+    return f"{first_digit}.{'7' * 34}e-60"
+
+
+def sheet(part, revision, first_digit, prefix="q"):
+    results = {}
+    for at in range(RESULTS):
+        earlier = range(part * RESULTS + at - INPUTS_EACH, part * RESULTS + at)
+        inputs = [name("p", n // RESULTS) + "." + name(prefix, n % RESULTS) for n in earlier if n >= 0]
+        results[name(prefix, at)] = {"value": number(first_digit), "unit": UNIT, "derived_from": inputs}
+    return {"revision": revision, "results": results}
+
+
+# Each team's names begin with its prefix, and those of the limits with q.
+def fill(prefixes):
+    bridge = "/bridges/" + call("chief", "POST", "/bridges", {"name": "Long"}, 201)["id"]
+    for team in TEAMS:
+        call("chief", "PUT", f"{bridge}/people/{team}", {"role": team})
+
+    limit = {"at_least": number(1), "at_most": number(8), "unit": UNIT}
+    criteria = {"tolerance_percent": number(1), "limits": {name("q", at): limit for at in range(RESULTS)}}
+    for part in range(PARTS):
+        call("chief", "PUT", f"{bridge}/parts/{name('p', part)}", criteria)
+    call("chief", "PUT", f"{bridge}/parts/another", criteria, 409)
+
+    for team, prefix in zip(TEAMS, prefixes):
+        for part in range(PARTS):
+            call(team, "POST", f"{bridge}/parts/{name('p', part)}/sheets", sheet(part, 1, 2, prefix), 201)
+    return bridge
+
+
+def dispute(bridge):
+    first, last = (f"{bridge}/parts/{name('p', part)}" for part in [0, PARTS - 1])
+    assert len(call("chief", "GET", f"{last}/certificate")["rests_on"]) == PARTS * RESULTS
+    receipt = call("checker", "POST", f"{first}/sheets", sheet(0, 2, 3), 201)
+    assert len(receipt["certificates"]["reopened"]) == PARTS
+
+    agenda = call("chief", "GET", f"{bridge}/agenda")
+    assert [item["quantity"] for item in agenda["first"]] == [name("p", 0) + "." + name("q", 0)]
+    query = f"{bridge}/queries/{agenda['first'][0]['quantity']}"
+    remark = {"version": agenda["first"][0]["query"]["version"], "text": "x" * 10_000}
+    for team in TEAMS:
+        call(team, "POST", f"{query}/answers", {**remark, "backs": team}, 201)
+    assert call("chief", "POST", f"{query}/ruling", {**remark, "adopts": "checker"}, 201)["status"] == "settled"
+    assert len(call("chief", "GET", f"{last}/comparison")["quantities"]) == RESULTS
+    return query
+
+
+# When no names match, there are three queries for each of a team's results.
+def read_most_queries(bridge):
+    agenda = call("chief", "GET", f"{bridge}/agenda")
+    assert len(agenda["first"]) + len(agenda["later"]) == 3 * PARTS * RESULTS
+    last = name("p", PARTS - 1)
+    assert len(call("chief", "GET", f"{bridge}/parts/{last}/certificate")["unsettled"]) > 2 * PARTS * RESULTS
+    thread = call("chief", "GET", f"{bridge}/queries/{last}.{name('d', RESULTS - 1)}")
+    assert len(thread["may_follow_from"]) == PARTS * RESULTS - 1
+
+
+server = start()
+try:
+    for who in ["chief"] + TEAMS:
+        tokens[who] = call(None, "POST", "/join", {"name": who, "password": "a long password"})["token"]
+    bridge = fill("qq")
+    query = dispute(bridge)
+    read_most_queries(fill("dc"))
+
+    # It's all really on the disk.
+    server.kill()
+    server.wait()
+    server = start()
+    assert len(call("checker", "GET", query)["discussion"]) == 3
+    assert all(part["status"] == "unsettled" for part in call("chief", "GET", bridge)["parts"])
+
+    server.terminate()
+    assert server.wait(30) == 0
+finally:
+    server.kill()
+    for route, seconds in slowest.items():
+        print(f"{route}: at most {seconds:.2f} s")
