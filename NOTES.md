@@ -14,7 +14,48 @@
 1. Neither team sees the other's values for a part until both have submitted.
 2. Results on opposite sides of a design limit always raise a query, however close they are.
 3. Revising a quantity reopens every certificate that depends on it.
-4. No part has a certificate while a figure that supports it is unsettled or breaks a design limit.
+4. No part has a certificate while a figure that supports it is unsettled, and nothing is settled on
+   a figure that breaks a design limit.
 5. The units that a team works in never change whether two results agree.
 6. Nobody acts for two sides. Only a team gives its own figures, and only a chief engineer rules.
 7. What was submitted, answered, ruled or certified is never lost or rewritten.
+
+## Other rules
+People
+- Anyone may sign up, and a chief engineer may appoint any member without asking them. The service
+  can't tell if one person has two accounts.
+- Someone who is removed can only come back in the same role. A chief engineer can't remove themselves.
+- A chief engineer sees no sealed figures either.
+- Accounts, bridges and parts can't be renamed or deleted. A member whose name has an @ can't be
+  appointed, since nothing confirms that the address is theirs.
+
+Comparing
+- Results are matched by part and name, and case matters.
+- Two results agree if they differ by no more than the tolerance, as a percentage of the larger one's
+  size. So 0 agrees only with 0, unless the tolerance is 100%.
+- A result that's exactly on a limit meets it. One of another dimension doesn't.
+- Nothing is rounded, except that degrees are converted with 30 decimal places of pi.
+- Temperatures are differences. An angle and a plain ratio have different dimensions.
+- Results that agree raise no query for having different inputs.
+- A quantity depends on whatever either team derived it from. A disagreement may follow from any
+  earlier one, even one that's settled or that lies beyond figures that agree, and from any figure
+  that's still sealed. Quantities that the teams derive from each other are equally early.
+- A team may only derive a result from its own results, so it submits a part's inputs first, and can't
+  withdraw one that's in use.
+
+Settling
+- A team may change its answer until the query is decided. If the chosen figure breaks a limit, or
+  the chosen team gave none, only a revision can settle it.
+- Any change to a figure as it's written is a revision, including its unit and its inputs.
+- A revision sets aside the answers and rulings on that quantity, and on all that's derived from it.
+  Opening a part or amending its criteria does so for all of its quantities.
+- When a team revises a figure, those in its other parts that are derived directly from it are
+  outdated, and so unsettled, until it submits those parts again, even unchanged. That shows only
+  once the revised part is open.
+- A certificate is issued by itself, as soon as all of a part's quantities and all that they're
+  derived from are settled. A reopened one never stands again, but a new one may follow at once.
+
+Sizes
+- A bridge has up to 100 parts and 1,000 people, and a part has up to 200 limits.
+- A sheet has 1 to 200 results, with up to 1,000 inputs in all, and may use 1,000 names over its life.
+- A member may store 200 MB of requests in all, and each counts as 1 KB more than its body.
