@@ -257,6 +257,51 @@ test "a comparison converts units, lists inputs first, and shows where derivatio
   })
 }
 
+test "each part is judged by its own tolerance, as it now stands" {
+  with_server(() => {
+    job = new_job()
+
+    // In each part, one result is exactly at the tolerance and the other is just beyond it.
+    for (part, tolerance, at, beyond) in [
+      ("bearing", "0", "100.0", "99.999"),
+      ("cable", "0.5", "99.5", "99.499"),
+      ("deck", "10", "90", "89.999"),
+      ("earth", "100", "0", "-0.001"),
+    ] {
+      job.define(part, tolerance: tolerance)
+      job.submit(:designer, part, "at 100 kN; beyond 100 kN")
+      job.submit(:checker, part, "at {at} kN; beyond {beyond} kN")
+      expect job.query("{part}.beyond").text_at("current.query.reason") == "beyond_tolerance"
+    }
+
+    expect job.agenda().words().list().sorted()
+      == ["bearing.beyond", "cable.beyond", "deck.beyond", "earth.beyond", "|"]
+
+    job.define("cable", tolerance: "0.501")
+    expect job.certificate("cable").text_at("status") == "certified"
+    job.define("cable", tolerance: "0.499")
+    expect job.certificate("cable").int_at("unsettled.size") == 2
+  })
+}
+
+test "a limit applies to its own quantity in its own part, whatever the tolerance" {
+  with_server(() => {
+    job = new_job()
+    job.define("deck", `{"sag":{"at_most":50,"unit":"mm"}}`, tolerance: "100")
+    job.define("pier", `{"gap":{"at_least":5,"unit":"cm"}}`, tolerance: "100")
+    hair = "0".repeat(30)
+    for part in ["deck", "pier"] {
+      job.submit(:designer, part, "sag 50 mm; gap 50 mm")
+      job.submit(:checker, part, "sag 0.05{hair}1 m; gap 0.04{hair.replace("0", "9")} m")
+    }
+
+    expect job.agenda().words().list().sorted() == ["deck.sag", "pier.gap", "|"]
+    for quantity in ["deck.sag", "pier.gap"] {
+      expect job.query(quantity).text_at("current.query.reason") == "opposite_sides_of_limit"
+    }
+  })
+}
+
 test "the agenda starts at the earliest divergence, and moves on as teams revise" {
   with_server(() => {
     job = new_job()

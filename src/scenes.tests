@@ -30,9 +30,9 @@ pub fn Job.appoint(self, name: Str, role: Str) -> Int {
   @chief.put("{@path}/people/{name}", "\{\"role\":\"{role}\"}").status()
 }
 
-// Adds or amends a part, with a tolerance of 2%.
-pub fn Job.define(self, part: Str, limits: Str = "\{}") {
-  criteria = "\{\"tolerance_percent\":2,\"limits\":{limits}}"
+// Adds or amends a part.
+pub fn Job.define(self, part: Str, limits: Str = "\{}", tolerance: Str = "2") {
+  criteria = "\{\"tolerance_percent\":{tolerance},\"limits\":{limits}}"
   expect @chief.put("{@path}/parts/{part}", criteria).status() == 200
 }
 
