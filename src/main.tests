@@ -468,13 +468,9 @@ test "revising a quantity reopens the certificates that depend on it, and no oth
 
 type Steps = List<model.Step> where it.size <= 30
 
-test "the server agrees with a plain model" (
-  is_deck_sealed: Bool,
-  values: [model.Value; 3],
-  steps: Steps,
-) {
+test "the server agrees with a plain model" (opening: model.Opening, steps: Steps) {
   set_time_limit(5m)
-  with_server(() => model.play(is_deck_sealed, values, steps))
+  with_server(() => model.play(opening, steps))
 }
 
 // Whichever is saved first, the ruling mustn't end up approving a figure that the chief never saw.

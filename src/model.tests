@@ -7,26 +7,49 @@ import ./scenes { Job, new_job }
 
 const parts = ["deck", "pier", "tower"]
 
-// Quantity n is in part n / 2. The first of each part has a limit of 100 m.
+// Quantity n is in part n / 2.
 const quantities = ["deck.a", "deck.b", "pier.a", "pier.b", "tower.a", "tower.b"]
-const limit = 100
 
 pub type Part = Int where 0 <= it < 3
 pub type Quantity = Int where 0 <= it < 6
 
 pub table Value | meters: Int {
-  low           | 90
   usual         | 99
+  low           | 90
   at_limit      | 100
   over          | 101
 }
 
-pub data Given { value: Value, is_in_mm: Bool, input: Quantity? }
+// A figure in kN is a mistake, since all of the limits are lengths.
+pub type Unit = m | mm | kn
+pub type Inputs = List<Quantity> where it.size <= 3
+pub data Given { value: Value, unit: Unit, inputs: Set<Int> }
+
+// In meters.
+pub table Limit | low: Int? | high: Int? | json: Str {
+  upper         | none      | 100        | `{"at_most":0.1,"unit":"km"}`
+  unlimited     | none      | none       | ""
+  lower         | 100       | none       | `{"at_least":10000,"unit":"cm"}`
+  both          | 99        | 100        | `{"at_least":99,"at_most":100,"unit":"m"}`
+}
+
+// 99 and 100 are exactly 1% apart, and 90 and 100 are exactly 10%.
+pub table Tolerance | percent: Int {
+  usual             | 2
+  strict            | 1
+  loose             | 10
+  exact             | 0
+}
+
+pub data Criteria { tolerance: Tolerance, limits: [Limit; 2] }
 
 pub type Step =
-  | revise(Team, Quantity, Given)
+  | revise(Team, Quantity, Value, Unit, Inputs)
+  | revalue(Team, Quantity, Value)
+  | add_input(Team, Quantity, Quantity)
   | withdraw(Team, Quantity)
   | resubmit(Team, Part)
+  | amend(Part, Criteria)
   | answer(Team, Quantity, Team)
   | both_answer(Quantity, Team, Team)
   | rule(Quantity, Team)
@@ -35,9 +58,10 @@ pub type Step =
 data Stance { backs: Map<Team, Team> = Map(), ruling: Team? = none }
 
 type Model {
+  criteria: Map<Int, Criteria> = Map(),
   figures: Map<(Team, Int), Given> = Map(),
   revisions: Map<(Team, Int), Int> = Map(),  // by team and part
-  outdated: Set<(Team, Int)> = Set(),
+  outdated: Set<(Team, Int, Int)> = Set(),   // by team, quantity and the input that was revised
   stances: Map<Int, Stance> = Map(),
   standing: Set<Int> = Set(),
   issued: List<Int> = [0, 0, 0],
@@ -50,7 +74,7 @@ fn Model.support(self, quantity: Int) -> Set<Int> {
   var found = Set.of([quantity])
   for _ in quantities {
     for (_, user), given in @figures {
-      if found.has(user) and @is_open(user / 2) and given.input is some(input) { found.add(input) }
+      if found.has(user) and @is_open(user / 2) { found.add_all(given.inputs) }
     }
   }
 
@@ -61,20 +85,29 @@ fn Model.part_support(self, part: Int) -> Set<Int> {
   @support(2 * part).union(@support(2 * part + 1))
 }
 
-fn Model.meters(self, team: Team, quantity: Int) -> Int? {
-  @figures.get((team, quantity))?.value.meters
+fn Model.criteria_for(self, quantity: Int) -> Criteria {
+  @criteria.get(quantity / 2) else panic("the opening defines each part")
 }
 
+fn Model.limit(self, quantity: Int) -> Limit { @criteria_for(quantity).limits[quantity % 2] }
+
 fn Model.is_safe(self, team: Team, quantity: Int) -> Bool {
-  @meters(team, quantity) is some(meters) and (quantity % 2 == 1 or meters <= limit)
+  given = @figures.get((team, quantity)) else return false
+  (limit, meters) = (@limit(quantity), given.value.meters)
+  limit is :unlimited
+    or (given.unit is not :kn and (limit.low else meters) <= meters <= (limit.high else meters))
 }
 
 fn Model.has_query(self, quantity: Int) -> Bool {
   if not @is_open(quantity / 2) { return false }
-  match (@meters(:designer, quantity), @meters(:checker, quantity)) {
-    (none, none) => quantity % 2 == 0
-    (some(a), some(b)) =>
-      (a - b).abs() * 50 > max(a, b) or not Team.all.all(team => @is_safe(team, quantity))
+  match (@figures.get((:designer, quantity)), @figures.get((:checker, quantity))) {
+    (none, none) => @limit(quantity) is not :unlimited
+    (some(a), some(b)) => {
+      (x, y) = (a.value.meters, b.value.meters)
+      (a.unit is :kn) != (b.unit is :kn)
+        or (x - y).abs() * 100 > @criteria_for(quantity).tolerance.percent * max(x, y)
+        or not Team.all.all(team => @is_safe(team, quantity))
+    }
     _ => true
   }
 }
@@ -91,9 +124,9 @@ fn Model.is_undecided(self, quantity: Int) -> Bool {
 
 // A revision to a sealed part doesn't show until that part opens.
 fn Model.is_seen_outdated(self, team: Team, quantity: Int) -> Bool {
-  @outdated.has((team, quantity))
-    and @figures.get((team, quantity))?.input is some(input)
-    and @is_open(input / 2)
+  @outdated.any(
+    ((owner, user, input)) => owner == team and user == quantity and @is_open(input / 2)
+  )
 }
 
 fn Model.is_settled(self, quantity: Int) -> Bool {
@@ -102,28 +135,54 @@ fn Model.is_settled(self, quantity: Int) -> Bool {
     and (not @has_query(quantity) or (@chosen(quantity) is some(team) and @is_safe(team, quantity)))
 }
 
+// Whether the team could work out its figures one after another.
 fn Model.holds_together(self, team: Team) -> Bool {
-  for (owner, quantity), _ in @figures {
-    if owner != team { continue }
-    var at = quantity
-    for depth in 0..=quantities.size {
-      at = (@figures.get((team, at)) else return false).input else break
-      if depth == quantities.size { return false }
+  var known = Set<Int>()
+  for _ in quantities {
+    for (owner, quantity), given in @figures {
+      if owner == team and known.has_all(given.inputs) { known.add(quantity) }
     }
   }
 
-  true
+  known.size == @figures.count(((owner, _), _) => owner == team)
+}
+
+fn short_name(quantity: Int) -> Str { ["a", "b"][quantity % 2] }
+
+fn Given.text(self) -> Text {
+  amount = match @unit {
+    :m => "{@value.meters} m"
+    :mm => "{@value.meters}000 mm"
+    :kn => "{@value.meters} kN"
+  }
+
+  "{amount} {@inputs.keys().map(input => quantities[input]).join(" ")}"
+}
+
+fn Model.set_aside_stances(edit self, changed: [Int]) {
+  affected = @stances.keys().filter(at => changed.any(one => @support(at).has(one)))
+  @stances.retain((quantity, _) => not affected.has(quantity))
+}
+
+fn Model.reopen(edit self, changed: [Int]) {
+  affected = @standing.keys().filter(part => changed.any(one => @part_support(part).has(one)))
+  @standing.retain(part => not affected.has(part))
+}
+
+fn Model.amend(edit self, job: Job, part: Int, criteria: Criteria) {
+  limited = [0, 1].filter(at => criteria.limits[at] is not :unlimited)
+  limits = limited.map(at => "\"{short_name(at)}\":{criteria.limits[at].json}").join(",")
+  job.define(parts[part], "\{{limits}}", tolerance: "{criteria.tolerance.percent}")
+  if @criteria.put(part, criteria) != criteria and @is_open(part) {
+    @set_aside_stances([2 * part, 2 * part + 1])
+    @reopen([2 * part, 2 * part + 1])
+  }
 }
 
 // Sends the team's sheet as it is in `next`, and takes that on if it should be accepted.
 fn Model.submit(edit self, job: Job, team: Team, part: Int, take next: Model) {
   own = [2 * part, 2 * part + 1]
-  lines = own.filter_map(quantity => {
-    given = try next.figures.get((team, quantity))
-    value = if given.is_in_mm { "{given.value.meters}000 mm" } else { "{given.value.meters} m" }
-    "{quantities[quantity].cut('.').1 else ""} {value} {given.input.map(input => quantities[input]) else ""}"
-  })
-
+  lines = own.filter_map(at => "{short_name(at)} {(try next.figures.get((team, at))).text()}")
   if lines.is_empty() { return }
   revision = (@revisions.get((team, part)) else 0) + 1
   is_valid = next.holds_together(team)
@@ -134,23 +193,20 @@ fn Model.submit(edit self, job: Job, team: Team, part: Int, take next: Model) {
   revised =
     own.filter(quantity => @figures.get((team, quantity)) != next.figures.get((team, quantity)))
   next.revisions[(team, part)] = revision
-  next.outdated.retain(((owner, quantity)) => owner != team or quantity / 2 != part)
+  next.outdated.retain(((owner, user, _)) => owner != team or user / 2 != part)
   for (owner, user), given in @figures {
-    if owner == team and user / 2 != part and given.input is some(input) and revised.has(input) {
-      next.outdated.add((team, user))
+    if owner != team or user / 2 == part { continue }
+    for input in revised {
+      if given.inputs.has(input) { next.outdated.add((team, user, input)) }
     }
   }
 
   if next.is_open(part) {
-    newly_seen = if @is_open(part) { revised } else { copy own[..] }
-    affected = Set.of(
-      List.filled_by(6, at => at).filter(at => newly_seen.any(one => next.support(at).has(one)))
-    )
-    next.stances.retain((quantity, _) => not affected.has(quantity))
-    next.standing.retain(other => not revised.any(one => @part_support(other).has(one)))
+    next.set_aside_stances(if @is_open(part) { revised } else { copy own[..] })
   }
 
-  self = next
+  @reopen(revised)
+  self = Model { ..next, standing: @standing }
 }
 
 fn Model.answer(edit self, job: Job, team: Team, quantity: Int, backs: Team) {
@@ -165,8 +221,21 @@ fn Model.answer(edit self, job: Job, team: Team, quantity: Int, backs: Team) {
 fn Model.take_step(edit self, job: Job, step: Step) {
   var next = copy self
   match step {
-    :revise(team, quantity, given) => {
-      next.figures[(team, quantity)] = given
+    :revise(team, quantity, value, unit, inputs) => {
+      next.figures[(team, quantity)] = Given {
+        value,
+        unit,
+        inputs: Set.of(inputs.map(at => Int(at))),
+      }
+
+      @submit(job, team, quantity / 2, next)
+    }
+    :revalue(team, quantity, value) => {
+      if edit next.figures.get((team, quantity)) is some(given) { given.value = value }
+      @submit(job, team, quantity / 2, next)
+    }
+    :add_input(team, quantity, input) => {
+      if edit next.figures.get((team, quantity)) is some(given) { given.inputs.add(input) }
       @submit(job, team, quantity / 2, next)
     }
     :withdraw(team, quantity) => {
@@ -174,6 +243,7 @@ fn Model.take_step(edit self, job: Job, step: Step) {
       @submit(job, team, quantity / 2, next)
     }
     :resubmit(team, part) => @submit(job, team, part, next)
+    :amend(part, criteria) => @amend(job, part, criteria)
     :answer(team, quantity, backs) => @answer(job, team, quantity, backs)
     :both_answer(quantity, first, second) => {
       @answer(job, :designer, quantity, first)
@@ -223,27 +293,53 @@ fn Model.compare(self, job: Job) {
 
 fn names_of(set: Set<Int>) -> List<Text> { set.keys().sorted().map(at => Text(quantities[at])) }
 
-// Most steps would be wasted on an empty bridge, so it starts with a chain through all three parts.
-fn opening(is_deck_sealed: Bool, values: [Value; 3]) -> List<Step> {
+// How a team's first figure for a quantity is derived. Both teams start with graphs that have no
+// cycle, though the two may run in opposite directions.
+pub type Shape = from_last | from_last_two | from_first | from_nothing
+
+pub data Opening {
+  criteria: [Criteria; 3],
+  is_deck_sealed: Bool,
+  is_checker_backward: Bool,
+  shapes: [[Shape; 6]; 2],
+  checker_values: [Value; 6],
+}
+
+// Most steps would be wasted on an empty bridge, so it starts with figures in all three parts.
+fn Opening.steps(self) -> List<Step> {
+  all = List.filled_by(6, at => Quantity.of(at) else panic("that's a quantity"))
   var steps = List<Step>()
   for team in Team.all {
-    first = if team is :checker and is_deck_sealed { 2 } else { 0 }
-    for at in first..6 {
-      quantity = Quantity.of(at) else panic("that's a quantity")
-      input = if at > first { Quantity.of(at - 1) } else { none }
-      value = if team is :checker and at % 2 == 1 { values[at / 2] } else { :usual }
-      steps.push(:revise(team, quantity, Given { value, is_in_mm: team is :checker, input }))
+    is_checker = team is :checker
+    own = all.filter(at => not (is_checker and @is_deck_sealed and at < 2))
+    order = if is_checker and @is_checker_backward { own.reversed() } else { own }
+    for done, at in order {
+      earlier = order[..done]
+      inputs = match @shapes[Int(team)][at] {
+        :from_last => copy earlier.last_items(1)
+        :from_last_two => copy earlier.last_items(2)
+        :from_first => copy earlier.first_items(1)
+        :from_nothing => []
+      }
+
+      (value, unit) = if is_checker {
+        (@checker_values[at], Unit.mm)
+      } else {
+        (Value.usual, Unit.m)
+      }
+
+      steps.push(:revise(team, at, value, unit, inputs))
     }
   }
 
   steps
 }
 
-pub fn play(is_deck_sealed: Bool, values: [Value; 3], steps: List<Step>) {
+pub fn play(opening: Opening, steps: List<Step>) {
   job = new_job()
-  for part in parts { job.define(part, `{"a":{"at_most":0.1,"unit":"km"}}`) }
   var model = Model {}
-  for step in opening(is_deck_sealed, values) + steps {
+  for part, criteria in opening.criteria { model.amend(job, part, criteria) }
+  for step in opening.steps() + steps {
     model.take_step(job, step)
     model.compare(job)
   }
