@@ -1,6 +1,7 @@
 // The server against a slow model, which is written from the spec and NOTES.md and calls none of
 // the server's code. Where the server compares stamps, the model searches for what a change
 // affects.
+import json
 import server/scenarios { kill, start }
 import ./roles { Team }
 import ./scenes { Job, new_job }
@@ -98,18 +99,44 @@ fn Model.is_safe(self, team: Team, quantity: Int) -> Bool {
     or (given.unit is not :kn and (limit.low else meters) <= meters <= (limit.high else meters))
 }
 
-fn Model.has_query(self, quantity: Int) -> Bool {
-  if not @is_open(quantity / 2) { return false }
+// Why a quantity raises a query, in the API's words.
+fn Model.reason(self, quantity: Int) -> Text? {
+  if not @is_open(quantity / 2) { return none }
   match (@figures.get((:designer, quantity)), @figures.get((:checker, quantity))) {
-    (none, none) => @limit(quantity) is not :unlimited
+    (none, none) => if @limit(quantity) is :unlimited { none } else { "missing" }
+    (some(_), none) => "designer_only"
+    (none, some(_)) => "checker_only"
     (some(a), some(b)) => {
       (x, y) = (a.value.meters, b.value.meters)
-      (a.unit is :kn) != (b.unit is :kn)
-        or (x - y).abs() * 100 > @criteria_for(quantity).tolerance.percent * max(x, y)
-        or not Team.all.all(team => @is_safe(team, quantity))
+      safe_count = Team.all.count(team => @is_safe(team, quantity))
+      if (a.unit is :kn) != (b.unit is :kn) { return "different_dimensions" }
+      if safe_count == 1 { return "opposite_sides_of_limit" }
+      if (x - y).abs() * 100 > @criteria_for(quantity).tolerance.percent * max(x, y) {
+        return "beyond_tolerance"
+      }
+
+      if safe_count == 0 { "limit_not_met" } else { none }
     }
-    _ => true
   }
+}
+
+fn Model.has_query(self, quantity: Int) -> Bool { @reason(quantity) is not none }
+
+fn Model.is_earlier(self, quantity: Int, than: Int) -> Bool {
+  @support(than).has(quantity) and not @support(quantity).has(than)
+}
+
+fn Model.teams_differ(self, quantity: Int) -> Bool {
+  @reason(quantity) is some(reason) and reason != "missing" and reason != "limit_not_met"
+}
+
+// The earlier disagreements, and sealed figures, that a disagreement may follow from.
+fn Model.causes(self, quantity: Int) -> Set<Int> {
+  Set.of(@support(quantity).keys().filter(other => {
+    @teams_differ(quantity)
+      and @is_earlier(other, than: quantity)
+      and (@teams_differ(other) or not @is_open(other / 2))
+  }))
 }
 
 fn Model.chosen(self, quantity: Int) -> Team? {
@@ -120,6 +147,15 @@ fn Model.chosen(self, quantity: Int) -> Team? {
 
 fn Model.is_undecided(self, quantity: Int) -> Bool {
   @chosen(quantity) is none and Team.all.any(team => @is_safe(team, quantity))
+}
+
+fn Model.status(self, quantity: Int) -> Str {
+  if @is_undecided(quantity) {
+    return if @stances.get(quantity)?.backs.size == 2 { "deadlocked" } else { "awaiting_answers" }
+  }
+
+  is_sound = @chosen(quantity) is some(team) and @is_safe(team, quantity)
+  if is_sound { "settled" } else { "revision_needed" }
 }
 
 // A revision to a sealed part doesn't show until that part opens.
@@ -250,7 +286,7 @@ fn Model.take_step(edit self, job: Job, step: Step) {
       @answer(job, :checker, quantity, second)
     }
     :rule(quantity, adopts) => if @has_query(quantity) {
-      is_deadlocked = @is_undecided(quantity) and @stances.get(quantity)?.backs.size == 2
+      is_deadlocked = @status(quantity) == "deadlocked"
       expect job.rule(quantities[quantity], adopts).status()
         == if is_deadlocked { 201 } else { 409 }
       if is_deadlocked { @stances.get_or_insert(quantity, Stance {}).ruling = adopts }
@@ -270,6 +306,69 @@ fn Model.take_step(edit self, job: Job, step: Step) {
   }
 }
 
+// The parts of the server's replies that the model compares.
+data Query { reason: Text, origin: Text, status: Text }
+data Item { quantity: Text, query: Query? = none, outdated_for: List<Team> }
+data Thread is json.Json { current: Item, may_follow_from: List<Text> }
+data Comparison is json.Json { quantities: List<Item> }
+data AgendaLists is json.Json { first: List<Item>, later: List<Item> }
+data Standing is json.Json { rests_on: List<Named>, unsettled: List<Item> }
+data Named { quantity: Text }
+
+fn number(name: Str) -> Int {
+  quantities.find(name) else panic("that's one of the quantities")
+}
+
+fn Model.item(self, quantity: Int) -> Item {
+  Item {
+    quantity: quantities[quantity],
+    query: @reason(quantity).map(reason => Query {
+      reason,
+      origin: if @causes(quantity).is_empty() { "original" } else { "may_follow" },
+      status: @status(quantity),
+    }),
+    outdated_for: Team.all.filter(team => {
+      @is_open(quantity / 2) and @is_seen_outdated(team, quantity)
+    }),
+  }
+}
+
+// A list has to have just these quantities, each once, and with inputs first.
+fn Model.compare_names(self, names: [Text], expected: Set<Int>) {
+  expect names.sorted() == expected.keys().sorted().map(at => Text(quantities[at]))
+  for at, name in names {
+    expect not names[at..].any(later => @is_earlier(number(later), than: number(name)))
+  }
+}
+
+fn Model.compare_items(self, items: [Item], expected: Set<Int>) {
+  @compare_names(items.map(item => item.quantity), expected)
+  for item in items { expect item == @item(number(item.quantity)) }
+}
+
+fn Model.exists(self, quantity: Int) -> Bool {
+  @has_query(quantity) or Team.all.any(team => @figures.has((team, quantity)))
+}
+
+fn Model.compare_open_part(self, job: Job, part: Int) {
+  own = [2 * part, 2 * part + 1].filter(at => @exists(at))
+  reply = job.chief.get("{job.path}/parts/{parts[part]}/comparison")
+  @compare_items(json.decode<Comparison>(reply.body).quantities, Set.of(own))
+  for quantity in own {
+    thread = json.decode<Thread>(job.query(quantities[quantity]).body)
+    expect thread.current == @item(quantity)
+    @compare_names(thread.may_follow_from, @causes(quantity))
+  }
+
+  standing = json.decode<Standing>(job.certificate(parts[part]).body)
+  support = @part_support(part).keys()
+  @compare_items(standing.unsettled, Set.of(support.filter(at => not @is_settled(at))))
+  @compare_names(
+    standing.rests_on.map(row => row.quantity),
+    Set.of(support.filter(at => @standing.has(part) and @exists(at))),
+  )
+}
+
 fn Model.compare(self, job: Job) {
   var unsettled = Set<Int>()
   for part, name in parts {
@@ -277,21 +376,17 @@ fn Model.compare(self, job: Job) {
     expect (reply.text_at("status") == "certified") == @standing.has(part)
     if @standing.has(part) { expect reply.int_at("number") == @issued[part] }
     if @is_open(part) {
+      @compare_open_part(job, part)
       unsettled.extend(@part_support(part).keys().filter(at => not @is_settled(at)))
     }
   }
 
-  waits = Set.of(unsettled.keys().filter(at => {
-    @support(at).keys().any(other => unsettled.has(other) and not @support(other).has(at))
-  }))
-
-  agenda = job.agenda()
-  (first, later) = agenda.cut('|')
-  expect first.words().map(word => Text(word)).sorted() == names_of(unsettled.difference(waits))
-  expect (later else "").words().map(word => Text(word)).sorted() == names_of(waits)
+  waits =
+    Set.of(unsettled.keys().filter(at => unsettled.any(other => @is_earlier(other, than: at))))
+  agenda = json.decode<AgendaLists>(job.chief.get("{job.path}/agenda").body)
+  @compare_items(agenda.first, unsettled.difference(waits))
+  @compare_items(agenda.later, waits)
 }
-
-fn names_of(set: Set<Int>) -> List<Text> { set.keys().sorted().map(at => Text(quantities[at])) }
 
 // How a team's first figure for a quantity is derived. Both teams start with graphs that have no
 // cycle, though the two may run in opposite directions.
