@@ -473,6 +473,14 @@ test "the server agrees with a plain model" (opening: model.Opening, steps: Step
   with_server(() => model.play(opening, steps))
 }
 
+test "the server agrees with a plain model over a long history" (
+  opening: model.Opening,
+  seed: u64,
+) {
+  set_time_limit(5m)
+  with_server(() => model.play_evenly(opening, seed))
+}
+
 // Whichever is saved first, the ruling mustn't end up approving a figure that the chief never saw.
 test "a ruling that races with a revision doesn't certify the new figure" {
   with_server(() => {

@@ -2,6 +2,7 @@
 // the server's code. Where the server compares stamps, the model searches for what a change
 // affects.
 import json
+import random
 import server/scenarios { kill, start }
 import ./roles { Team }
 import ./scenes { Job, new_job }
@@ -13,6 +14,8 @@ const quantities = ["deck.a", "deck.b", "pier.a", "pier.b", "tower.a", "tower.b"
 
 pub type Part = Int where 0 <= it < 3
 pub type Quantity = Int where 0 <= it < 6
+
+const all_quantities: List<Quantity> = [0, 1, 2, 3, 4, 5]
 
 pub table Value | meters: Int {
   usual         | 99
@@ -44,6 +47,8 @@ pub table Tolerance | percent: Int {
 
 pub data Criteria { tolerance: Tolerance, limits: [Limit; 2] }
 
+pub type Way = agreement | ruling
+
 pub type Step =
   | revise(Team, Quantity, Value, Unit, Inputs)
   | revalue(Team, Quantity, Value)
@@ -54,6 +59,7 @@ pub type Step =
   | answer(Team, Quantity, Team)
   | both_answer(Quantity, Team, Team)
   | rule(Quantity, Team)
+  | settle_all(Team, Way)
   | crash
 
 data Stance { backs: Map<Team, Team> = Map(), ruling: Team? = none }
@@ -185,14 +191,21 @@ fn Model.holds_together(self, team: Team) -> Bool {
 
 fn short_name(quantity: Int) -> Str { ["a", "b"][quantity % 2] }
 
-fn Given.text(self) -> Text {
+// Every other revision lists its inputs again, backward, which isn't a change to the figure.
+fn Given.text(self, revision: Int) -> Text {
   amount = match @unit {
     :m => "{@value.meters} m"
     :mm => "{@value.meters}000 mm"
     :kn => "{@value.meters} kN"
   }
 
-  "{amount} {@inputs.keys().map(input => quantities[input]).join(" ")}"
+  listed = if revision % 2 == 0 {
+    @inputs.keys().reversed() + @inputs.keys()
+  } else {
+    @inputs.keys()
+  }
+
+  "{amount} {listed.map(input => quantities[input]).join(" ")}"
 }
 
 fn Model.set_aside_stances(edit self, changed: [Int]) {
@@ -218,9 +231,10 @@ fn Model.amend(edit self, job: Job, part: Int, criteria: Criteria) {
 // Sends the team's sheet as it is in `next`, and takes that on if it should be accepted.
 fn Model.submit(edit self, job: Job, team: Team, part: Int, take next: Model) {
   own = [2 * part, 2 * part + 1]
-  lines = own.filter_map(at => "{short_name(at)} {(try next.figures.get((team, at))).text()}")
-  if lines.is_empty() { return }
   revision = (@revisions.get((team, part)) else 0) + 1
+  lines =
+    own.filter_map(at => "{short_name(at)} {(try next.figures.get((team, at))).text(revision)}")
+  if lines.is_empty() { return }
   is_valid = next.holds_together(team)
   expect job.send(team, parts[part], revision, lines.join(";")).status()
     == if is_valid { 201 } else { 422 }
@@ -251,6 +265,18 @@ fn Model.answer(edit self, job: Job, team: Team, quantity: Int, backs: Team) {
   expect job.answer(team, quantities[quantity], backs).status() == if is_heard { 201 } else { 409 }
   if is_heard {
     @stances.get_or_insert(quantity, Stance {}).backs[team] = backs
+  }
+}
+
+// Single answers seldom add up to a certificate, so this takes a query all the way if it can.
+fn Model.settle(edit self, job: Job, quantity: Quantity, preferred: Team, way: Way) {
+  chosen = if @is_safe(preferred, quantity) { preferred } else { preferred.other() }
+  match way {
+    :agreement => @take_step(job, :both_answer(quantity, chosen, chosen))
+    :ruling => {
+      @take_step(job, :both_answer(quantity, :designer, :checker))
+      @take_step(job, :rule(quantity, chosen))
+    }
   }
 }
 
@@ -291,6 +317,7 @@ fn Model.take_step(edit self, job: Job, step: Step) {
         == if is_deadlocked { 201 } else { 409 }
       if is_deadlocked { @stances.get_or_insert(quantity, Stance {}).ruling = adopts }
     }
+    :settle_all(preferred, way) => for at in all_quantities { @settle(job, at, preferred, way) }
     :crash => {
       kill()
       start([])
@@ -402,11 +429,10 @@ pub data Opening {
 
 // Most steps would be wasted on an empty bridge, so it starts with figures in all three parts.
 fn Opening.steps(self) -> List<Step> {
-  all = List.filled_by(6, at => Quantity.of(at) else panic("that's a quantity"))
   var steps = List<Step>()
   for team in Team.all {
     is_checker = team is :checker
-    own = all.filter(at => not (is_checker and @is_deck_sealed and at < 2))
+    own = all_quantities.filter(at => not (is_checker and @is_deck_sealed and at < 2))
     order = if is_checker and @is_checker_backward { own.reversed() } else { own }
     for done, at in order {
       earlier = order[..done]
@@ -438,4 +464,37 @@ pub fn play(opening: Opening, steps: List<Step>) {
     model.take_step(job, step)
     model.compare(job)
   }
+}
+
+// Generated lists lean toward short runs of the same few values. This is a long history in which
+// every choice is as likely as any other.
+pub fn play_evenly(opening: Opening, seed: u64) {
+  var rng = random.new(seed)
+  play(opening, List.filled_by(60, _ => random_step(edit rng)))
+}
+
+fn pick<T: Copy + Owned>(edit rng: random.Rng, choices: [T]) -> T {
+  choices[rng.below(choices.size)]
+}
+
+fn random_step(edit rng: random.Rng) -> Step {
+  (team, chosen) = (pick(edit rng, Team.all), pick(edit rng, Team.all))
+  (at, input) = (pick(edit rng, all_quantities), pick(edit rng, all_quantities))
+  part = Part.of(at / 2) else panic("that's a part")
+  value = pick(edit rng, Value.all)
+  limits = [pick(edit rng, Limit.all), pick(edit rng, Limit.all)]
+  steps: List<Step> = [
+    :revise(team, at, value, pick(edit rng, Unit.all), []),
+    :revalue(team, at, value),
+    :add_input(team, at, input),
+    :withdraw(team, at),
+    :resubmit(team, part),
+    :amend(part, Criteria { tolerance: pick(edit rng, Tolerance.all), limits }),
+    :answer(team, at, chosen),
+    :rule(at, chosen),
+    :settle_all(chosen, :agreement),
+    :settle_all(chosen, :ruling),
+  ]
+
+  pick(edit rng, steps)
 }
