@@ -2,7 +2,7 @@
 import json { Json }
 import ./exact { Amount, Ratio, is_less }
 import ./names { Name }
-import ./units { Measure, Unit }
+import ./units { Magnitude, Measure, Unit }
 
 // A design limit. A result that's exactly on it meets it.
 pub data Limit { at_least: Amount? = none, at_most: Amount? = none, unit: Unit }
@@ -21,10 +21,31 @@ pub type Limits = Map<Name, Limit> where it.size <= 200, "can have at most 200 e
 
 pub data Criteria is Json { tolerance_percent: Percent, limits: Limits = Map() }
 
+// Whether a result meets the limit that has its name, if there is one.
+pub spec fn Criteria.allows(self, name: Str, given: Magnitude) -> Bool {
+  limit = @limits.get(name) else return true
+  (if limit.at_least is some(low) { is_no_more(limit.unit.magnitude(low), given) })
+    and (if limit.at_most is some(high) { is_no_more(given, limit.unit.magnitude(high)) })
+}
+
+pub spec fn is_no_more(a: Magnitude, b: Magnitude) -> Bool {
+  a.dimension == b.dimension and not is_less(b.si, a.si)
+}
+
+// Whether two results for a quantity need no discussion.
+pub spec fn Criteria.passes(self, name: Str, a: Magnitude, b: Magnitude) -> Bool {
+  @allows(name, a)
+    and @allows(name, b)
+    and a.dimension == b.dimension
+    and exact.is_close(a.si, b.si, @tolerance_percent.exact.value())
+}
+
 // A Limit in SI units.
 pub data Bounds { low: Measure?, high: Measure? }
 
 pub fn Criteria.bounds(self, name: Str) -> Bounds {
+  claim every given: Measure { is_inside(given, result) == @allows(name, given.value()) }
+
   limit = @limits.get(name) else return Bounds { low: none, high: none }
   Bounds {
     low: limit.at_least.map(amount => limit.unit.measure(amount)),
@@ -33,9 +54,8 @@ pub fn Criteria.bounds(self, name: Str) -> Bounds {
 }
 
 pub spec fn is_inside(given: Measure, bounds: Bounds) -> Bool {
-  Measure { si, dimension } = given
-  (if bounds.low is some(low) { dimension == low.dimension and not is_less(si, low.si) })
-    and (if bounds.high is some(high) { dimension == high.dimension and not is_less(high.si, si) })
+  (if bounds.low is some(low) { is_no_more(low.value(), given.value()) })
+    and (if bounds.high is some(high) { is_no_more(given.value(), high.value()) })
 }
 
 // A result of another dimension than the limit's doesn't meet it.
@@ -88,7 +108,7 @@ pub fn reason_to_query(
       and is_inside(a, bounds)
       and is_inside(b, bounds)
       and a.dimension == b.dimension
-      and exact.is_close(a.si, b.si, tolerance_percent))
+      and exact.is_close(a.si.value(), b.si.value(), tolerance_percent.value()))
 
   match (designer, checker) {
     (none, none) => :missing

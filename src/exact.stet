@@ -6,6 +6,13 @@ import decimal
 // A fraction, which needn't be in its lowest terms.
 pub data Ratio { top: Integer, bottom: Integer } where bottom.sign() > 0
 
+// A Ratio as claims see it.
+pub spec data Fraction { top: Int, bottom: Int }
+
+pub spec fn Ratio.value(self) -> Fraction {
+  Fraction { top: @top.value(), bottom: @bottom.value() }
+}
+
 pub fn whole(n: Int) -> Ratio {
   Ratio { top: Integer.from_int(n), bottom: Integer.from_int(1) }
 }
@@ -23,26 +30,23 @@ pub fn Ratio.over(self, other: Ratio) -> Ratio {
   Ratio { top: @top.mul(other.bottom), bottom: @bottom.mul(other.top) }
 }
 
-pub spec fn is_less(a: Ratio, b: Ratio) -> Bool {
-  a.top.value() * b.bottom.value() < b.top.value() * a.bottom.value()
-}
+pub spec fn is_less(a: Fraction, b: Fraction) -> Bool { a.top * b.bottom < b.top * a.bottom }
 
 pub fn Ratio.is_above(self, other: Ratio) -> Bool {
-  claim result == is_less(other, self)
+  claim result == is_less(other.value(), @value())
 
   @top.mul(other.bottom).compare(other.top.mul(@bottom)) > 0
 }
 
 // 100 |a - b| <= percent * max(|a|, |b|), with the denominators multiplied out.
-pub spec fn is_close(a: Ratio, b: Ratio, percent: Ratio) -> Bool {
-  (x, y) = (a.top.value() * b.bottom.value(), b.top.value() * a.bottom.value())
-  max(x - y, y - x) * 100 * percent.bottom.value()
-    <= percent.top.value() * max(max(x, -x), max(y, -y))
+pub spec fn is_close(a: Fraction, b: Fraction, percent: Fraction) -> Bool {
+  (x, y) = (a.top * b.bottom, b.top * a.bottom)
+  max(x - y, y - x) * 100 * percent.bottom <= percent.top * max(max(x, -x), max(y, -y))
 }
 
 // Whether two numbers differ by no more than a percentage of the larger one's size.
 pub fn is_within(a: Ratio, b: Ratio, percent: Ratio) -> Bool {
-  claim result == is_close(a, b, percent)
+  claim result == is_close(a.value(), b.value(), percent.value())
 
   (x, y) = (a.top.mul(b.bottom), b.top.mul(a.bottom))
   larger = if x.abs().compare(y.abs()) > 0 { x.abs() } else { y.abs() }

@@ -17,6 +17,28 @@ pub fn Sheets.of(self, team: Team) -> read Sheet {
 // `sheets` is none while the part is sealed.
 pub data Subject { criteria: Criteria, criteria_set_at: Stamp, sheets: Sheets? }
 
+// These say what a comparison should find, from just the criteria and the sheets.
+pub spec fn Subject.figure(self, team: Team, name: Str) -> Figure? {
+  sheets = try @sheets
+  if team is :designer {
+    sheets.designer.figures.get(name)
+  } else {
+    sheets.checker.figures.get(name)
+  }
+}
+
+// The team gave this figure, and it meets its own limit.
+pub spec fn Subject.is_safe(self, team: Team, name: Str) -> Bool {
+  @figure(team, name) is some(figure) and @criteria.allows(name, figure.magnitude())
+}
+
+// Both teams gave it, and their figures meet its limit and are within this part's tolerance.
+pub spec fn Subject.is_agreed(self, name: Str) -> Bool {
+  @figure(:designer, name) is some(a)
+    and @figure(:checker, name) is some(b)
+    and @criteria.passes(name, a.magnitude(), b.magnitude())
+}
+
 // What the comparison found for one quantity.
 pub data Finding {
   quantity: Quantity,
@@ -79,6 +101,21 @@ fn names_in(criteria: Criteria, sheets: Sheets) -> Set<Text> {
 }
 
 fn compare(part: Str, name: Str, subject: Subject, sheets: Sheets) -> Finding {
+  proved require subject.sheets is some(own) and identical(own, sheets)
+
+  // It raises a query unless the figures agree, by this quantity's limit and this part's tolerance.
+  claim (result.reason is none) == subject.is_agreed(name)
+
+  // If just one team's figure is safe, there's a query, however close the other's is.
+  claim if subject.is_safe(:designer, name) != subject.is_safe(:checker, name) {
+    result.reason is not none
+  }
+
+  // A query can be settled on any figure that meets its limit, and on no other.
+  claim every team: Team {
+    result.sound.has(team) == (result.reason is not none and subject.is_safe(team, name))
+  }
+
   measures = Team.all.map(team => sheets.of(team).figures.get(name)?.measure())
   bounds = subject.criteria.bounds(name)
   tolerance = subject.criteria.tolerance_percent.exact

@@ -4,12 +4,18 @@ import json { Json }
 import ./exact { Amount }
 import ./names { Quantity }
 import ./record { Stamp }
-import ./units { Measure, Unit }
+import ./units { Magnitude, Measure, Unit }
 
 // A result, with the quantities that it was derived from, in order of name.
 pub data Figure is Json { value: Amount, unit: Unit, derived_from: List<Quantity> }
 
-pub fn Figure.measure(self) -> Measure { @unit.measure(@value) }
+pub spec fn Figure.magnitude(self) -> Magnitude { @unit.magnitude(@value) }
+
+pub fn Figure.measure(self) -> Measure {
+  claim result.value() == @magnitude()
+
+  @unit.measure(@value)
+}
 
 pub fn Figure.text(self) -> Text { "{@value} {@unit}" }
 

@@ -1,5 +1,5 @@
 // Units, such as kN*m and lbf/in^2, and their exact sizes in SI units.
-import ./exact { Amount, Ratio }
+import ./exact { Amount, Fraction, Ratio }
 
 // The power of each base unit, in the order of `base_symbols`.
 pub type Dimension = [Int; 5]
@@ -58,6 +58,13 @@ const definitions = [
 
 // An amount of some dimension, in SI units.
 pub data Measure { si: Ratio, dimension: Dimension }
+
+// A Measure as claims see it.
+pub spec data Magnitude { si: Fraction, dimension: Dimension }
+
+pub spec fn Measure.value(self) -> Magnitude {
+  Magnitude { si: @si.value(), dimension: @dimension }
+}
 
 fn one() -> Measure { Measure { si: exact.whole(1), dimension: [0; 5] } }
 
@@ -148,7 +155,15 @@ pub Unit is FromText {
   }
 }
 
+pub spec fn Unit.magnitude(self, amount: Amount) -> Magnitude {
+  (count, size) = (amount.exact.value(), @size.si.value())
+  si = Fraction { top: count.top * size.top, bottom: count.bottom * size.bottom }
+  Magnitude { si, dimension: @size.dimension }
+}
+
 pub fn Unit.measure(self, amount: Amount) -> Measure {
+  claim result.value() == @magnitude(amount)
+
   Measure { si: amount.exact.times(@size.si), dimension: @size.dimension }
 }
 
