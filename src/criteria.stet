@@ -40,6 +40,31 @@ pub spec fn Criteria.passes(self, name: Str, a: Magnitude, b: Magnitude) -> Bool
     and exact.is_close(a.si, b.si, @tolerance_percent.exact.value())
 }
 
+// A team may write a result in any unit. If it's the same amount, it gets the same verdict.
+pub proof fn units_never_matter(
+  criteria: Criteria,
+  name: Str,
+  a: Magnitude,
+  same: Magnitude,
+  other: Magnitude,
+) {
+  require a.dimension == same.dimension, exact.is_same(a.si, same.si), other.si.bottom > 0
+  claim criteria.allows(name, a) == criteria.allows(name, same)
+  claim criteria.passes(name, a, other) == criteria.passes(name, same, other)
+  claim criteria.passes(name, other, a) == criteria.passes(name, other, same)
+
+  exact.closeness_ignores_form(a.si, same.si, other.si, criteria.tolerance_percent.exact.value())
+  if criteria.limits.get(name) is some(limit) {
+    if limit.at_least is some(low) {
+      exact.order_ignores_form(a.si, same.si, limit.unit.magnitude(low).si)
+    }
+
+    if limit.at_most is some(high) {
+      exact.order_ignores_form(a.si, same.si, limit.unit.magnitude(high).si)
+    }
+  }
+}
+
 // A Limit in SI units.
 pub data Bounds { low: Measure?, high: Measure? }
 

@@ -40,8 +40,7 @@ pub fn Ratio.is_above(self, other: Ratio) -> Bool {
 
 // 100 |a - b| <= percent * max(|a|, |b|), with the denominators multiplied out.
 pub spec fn is_close(a: Fraction, b: Fraction, percent: Fraction) -> Bool {
-  (x, y) = (a.top * b.bottom, b.top * a.bottom)
-  max(x - y, y - x) * 100 * percent.bottom <= percent.top * max(max(x, -x), max(y, -y))
+  is_near(a.top * b.bottom, b.top * a.bottom, percent)
 }
 
 // Whether two numbers differ by no more than a percentage of the larger one's size.
@@ -51,6 +50,41 @@ pub fn is_within(a: Ratio, b: Ratio, percent: Ratio) -> Bool {
   (x, y) = (a.top.mul(b.bottom), b.top.mul(a.bottom))
   larger = if x.abs().compare(y.abs()) > 0 { x.abs() } else { y.abs() }
   x.sub(y).abs().mul_int(100).mul(percent.bottom).compare(percent.top.mul(larger)) <= 0
+}
+
+// Whether two fractions are one number, as 1/2 and 2/4 are.
+pub spec fn is_same(a: Fraction, b: Fraction) -> Bool {
+  a.bottom > 0 and b.bottom > 0 and a.top * b.bottom == b.top * a.bottom
+}
+
+pub proof fn order_ignores_form(a: Fraction, same: Fraction, b: Fraction) {
+  require is_same(a, same), b.bottom > 0
+  claim is_less(a, b) == is_less(same, b) and is_less(b, a) == is_less(b, same)
+}
+
+pub proof fn closeness_ignores_form(a: Fraction, same: Fraction, b: Fraction, percent: Fraction) {
+  require is_same(a, same), b.bottom > 0
+  claim is_close(a, b, percent) == is_close(same, b, percent)
+  claim is_close(b, a, percent) == is_close(b, same, percent)
+
+  (x, y) = (a.top * b.bottom, b.top * a.bottom)
+  (u, v) = (same.top * b.bottom, b.top * same.bottom)
+  prove x * same.bottom == u * a.bottom and y * same.bottom == v * a.bottom
+  scaling_keeps_closeness(x, y, same.bottom, percent)
+  scaling_keeps_closeness(u, v, a.bottom, percent)
+}
+
+spec fn is_near(x: Int, y: Int, percent: Fraction) -> Bool {
+  max(x - y, y - x) * 100 * percent.bottom <= percent.top * max(max(x, -x), max(y, -y))
+}
+
+proof fn scaling_keeps_closeness(x: Int, y: Int, scale: Int, percent: Fraction) {
+  require scale > 0
+  claim is_near(x * scale, y * scale, percent) == is_near(x, y, percent)
+
+  (u, v) = (x * scale, y * scale)
+  prove max(u - v, v - u) == max(x - y, y - x) * scale
+  prove max(max(u, -u), max(v, -v)) == max(max(x, -x), max(y, -y)) * scale
 }
 
 // A decimal number, such as 12.50 or -1.2e-7. It's shown just as it was written.
