@@ -12,7 +12,13 @@ pub type Name = Text where is_name(it), "must have 1 to 64 letters, digits, hyph
 // A quantity's full name, such as "deck.weight". No Name has a dot, so it can be split again.
 pub type Quantity = Text
 
-pub fn quantity(part: Str, name: Str) -> Quantity { "{part}.{name}" }
+pub spec fn joined(part: Str, name: Str) -> [u8] { part.bytes + ['.'] + name.bytes }
+
+pub fn quantity(part: Str, name: Str) -> Quantity {
+  claim result.bytes == joined(part, name)
+
+  "{part}.{name}"
+}
 
 // Returns the part and the name within it.
 pub fn split(full_name: Str) -> (Str, Str) {

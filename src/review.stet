@@ -1,5 +1,7 @@
 // Compares the two calculations of a whole bridge. It's worked out afresh whenever it's needed, and
 // is given nothing of a sealed part's sheets, so it can't give them away.
+part draft, review_terms
+
 import json { Json }
 import ./criteria { Criteria, Reason }
 import ./derivation { Derivation }
@@ -17,32 +19,11 @@ pub fn Sheets.of(self, team: Team) -> read Sheet {
 // `sheets` is none while the part is sealed.
 pub data Subject { criteria: Criteria, criteria_set_at: Stamp, sheets: Sheets? }
 
-// These say what a comparison should find, from just the criteria and the sheets.
-pub spec fn Subject.figure(self, team: Team, name: Str) -> Figure? {
-  sheets = try @sheets
-  if team is :designer {
-    sheets.designer.figures.get(name)
-  } else {
-    sheets.checker.figures.get(name)
-  }
-}
-
-// The team gave this figure, and it meets its own limit.
-pub spec fn Subject.is_safe(self, team: Team, name: Str) -> Bool {
-  @figure(team, name) is some(figure) and @criteria.allows(name, figure.magnitude())
-}
-
-// Both teams gave it, and their figures meet its limit and are within this part's tolerance.
-pub spec fn Subject.is_agreed(self, name: Str) -> Bool {
-  @figure(:designer, name) is some(a)
-    and @figure(:checker, name) is some(b)
-    and @criteria.passes(name, a.magnitude(), b.magnitude())
-}
-
 // What the comparison found for one quantity.
 pub data Finding {
   quantity: Quantity,
   part: Text,
+  name: Text,
   // Nothing is known of it, but that a figure in an open part is derived from it.
   is_sealed: Bool = false,
   reason: Reason? = none,
@@ -70,20 +51,23 @@ pub type Review {
   pub readonly derivation: Derivation,
   follows_divergence: List<Bool>,
 }
-
-pub fn Review.new(take subjects: Map<Text, Subject>) -> Review {
-  var draft = Draft {}
-  for part, subject in subjects {
-    sheets = subject.sheets else continue
-    for name in names_in(subject.criteria, sheets) {
-      _ = draft.add(compare(part, name, subject, sheets))
+  claim @derivation.users.size == @findings.size
+  claim is_numbered(@findings, @numbers)
+  // Each finding is the verdict on its own figures, and no quantity of an open part is left out.
+  claim are_verdicts(@subjects, @findings)
+  claim every part, subject in @subjects { has_all_of(@findings, part, subject) }
+  // The graph has every input that either team named.
+  claim every user in 0..@findings.size {
+    every team: Team {
+      is_linked(@subjects, @findings, @numbers, @derivation.users, user, team)
     }
   }
 
-  for part, subject in subjects {
-    sheets = subject.sheets else continue
-    for team in Team.all { draft.link(part, team, sheets.of(team)) }
-  }
+pub fn Review.new(take subjects: Map<Text, Subject>) -> Review {
+  claim identical(result.subjects, old subjects)
+
+  var draft = compare_all(subjects)
+  draft.link_all(subjects)
 
   Draft { findings, numbers, users } = take draft
   derivation = Derivation(users)
@@ -94,8 +78,15 @@ pub fn Review.new(take subjects: Map<Text, Subject>) -> Review {
 // A quantity with a limit is here even if neither team gave it, so that a team can't avoid a limit
 // by calling the quantity something else.
 fn names_in(criteria: Criteria, sheets: Sheets) -> Set<Text> {
-  var found = Set<Text>()
-  for team in Team.all { found.extend(sheets.of(team).figures.keys()) }
+  claim every name: Text {
+    result.has(name)
+      == (sheets.designer.figures.has(name)
+        or sheets.checker.figures.has(name)
+        or criteria.limits.has(name))
+  }
+
+  var found = Set.of(sheets.designer.figures.keys())
+  found.extend(sheets.checker.figures.keys())
   for name, _ in criteria.limits { found.add(name) }
   found
 }
@@ -116,6 +107,8 @@ fn compare(part: Str, name: Str, subject: Subject, sheets: Sheets) -> Finding {
     result.sound.has(team) == (result.reason is not none and subject.is_safe(team, name))
   }
 
+  claim result.name == name and if subject.compares(name) { is_about(result, part, subject) }
+
   measures = Team.all.map(team => sheets.of(team).figures.get(name)?.measure())
   bounds = subject.criteria.bounds(name)
   tolerance = subject.criteria.tolerance_percent.exact
@@ -130,40 +123,11 @@ fn compare(part: Str, name: Str, subject: Subject, sheets: Sheets) -> Finding {
   Finding {
     quantity: names.quantity(part, name),
     part,
+    name,
     reason,
     sound,
     revised_at: [by_designer, by_checker],
     changed_at: max(part_changed_at, max(by_designer, by_checker)),
-  }
-}
-
-type Draft {
-  findings: List<Finding> = [],
-  numbers: Map<Quantity, Int> = Map(),
-  users: List<List<Int>> = [],
-}
-
-fn Draft.add(edit self, take finding: Finding) -> Int {
-  at = @findings.size
-  @numbers[finding.quantity] = at
-  @findings.push(finding)
-  @users.push([])
-  at
-}
-
-// Adds one sheet's edges. An input is always among its team's figures, so one that hasn't been
-// compared is in a sealed part.
-fn Draft.link(edit self, part: Str, team: Team, sheet: Sheet) {
-  for name, figure in sheet.figures {
-    user = @numbers.get(names.quantity(part, name)) else panic("every figure was compared")
-    for quantity in figure.derived_from {
-      input = @numbers.get(quantity)
-        else @add(Finding { quantity, part: names.split(quantity).0, is_sealed: true })
-      @users[input].push(user)
-      if @findings[input].revised_at[Int(team)] > sheet.submitted_at {
-        @findings[user].outdated.push_unique(team)
-      }
-    }
   }
 }
 
@@ -175,9 +139,9 @@ pub fn Review.in_part(self, part: Str) -> List<Int> {
 }
 
 pub fn Review.figure(self, at: Int, team: Team) -> Figure? {
-  (part, name) = names.split(@findings[at].quantity)
-  sheets = try @subjects.get(part)?.sheets
-  try sheets.of(team).figures.get(name)
+  finding = @findings[at]
+  sheets = try @subjects.get(finding.part)?.sheets
+  try sheets.of(team).figures.get(finding.name)
 }
 
 // Results that agree, and only fail a limit, have no disagreement to inherit.

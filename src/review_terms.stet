@@ -1,0 +1,122 @@
+// What a review has to find, for its claims. These read only the criteria and the sheets, and share
+// no code with the comparison.
+part of review
+
+// It's empty while the part is sealed.
+pub spec fn Subject.sheet(self, team: Team) -> Sheet {
+  sheets = @sheets else return Sheet {}
+  if team is :designer { sheets.designer } else { sheets.checker }
+}
+
+pub spec fn Subject.figure(self, team: Team, name: Str) -> Figure? {
+  @sheet(team).figures.get(name)
+}
+
+// The team gave this figure, and it meets its own limit.
+pub spec fn Subject.is_safe(self, team: Team, name: Str) -> Bool {
+  @figure(team, name) is some(figure) and @criteria.allows(name, figure.magnitude())
+}
+
+// Both teams gave it, and their figures meet its limit and are within this part's tolerance.
+pub spec fn Subject.is_agreed(self, name: Str) -> Bool {
+  @figure(:designer, name) is some(a)
+    and @figure(:checker, name) is some(b)
+    and @criteria.passes(name, a.magnitude(), b.magnitude())
+}
+
+// The part is open, and has a quantity of this name.
+pub spec fn Subject.compares(self, name: Str) -> Bool {
+  @sheets is some(sheets)
+    and (sheets.designer.figures.has(name)
+      or sheets.checker.figures.has(name)
+      or @criteria.limits.has(name))
+}
+
+pub spec fn Subject.revised_at(self, team: Team, name: Str) -> Stamp {
+  @sheet(team).changed_at.get(name) else 0
+}
+
+// When either team last revised it, or the part was opened or given new criteria.
+pub spec fn Subject.changed_at(self, name: Str) -> Stamp {
+  revised_at = max(@revised_at(:designer, name), @revised_at(:checker, name))
+  max(revised_at, max(@criteria_set_at, @sheets?.opened_at else 0))
+}
+
+spec fn is_about(finding: Finding, part: Str, subject: Subject) -> Bool {
+  (name, has_query) = (finding.name, finding.reason is not none)
+  not finding.is_sealed
+    and finding.part == part
+    and finding.quantity.bytes == names.joined(part, name)
+    and subject.compares(name)
+    and has_query != subject.is_agreed(name)
+    and finding.sound.has(:designer) == (has_query and subject.is_safe(:designer, name))
+    and finding.sound.has(:checker) == (has_query and subject.is_safe(:checker, name))
+    and finding.revised_at[0] == subject.revised_at(:designer, name)
+    and finding.revised_at[1] == subject.revised_at(:checker, name)
+    and finding.changed_at == subject.changed_at(name)
+}
+
+// No two findings are for the same quantity, and `numbers` says where each is.
+spec fn is_numbered(findings: [Finding], numbers: Map<Quantity, Int>) -> Bool {
+  (every quantity, at in numbers {
+    0 <= at < findings.size and findings[at].quantity == quantity
+  }) and every at, finding in findings { numbers.get(finding.quantity) == at }
+}
+
+spec fn are_verdicts(subjects: Map<Text, Subject>, findings: [Finding]) -> Bool {
+  every finding in findings {
+    finding.is_sealed
+      or (subjects.get(finding.part) is some(subject) and is_about(finding, finding.part, subject))
+  }
+}
+
+spec fn has_finding(findings: [Finding], part: Str, name: Str) -> Bool {
+  any finding in findings {
+    not finding.is_sealed and finding.part == part and finding.name == name
+  }
+}
+
+spec fn has_all_of(findings: [Finding], part: Str, subject: Subject) -> Bool {
+  every name: Text {
+    if subject.compares(name) { has_finding(findings, part, name) }
+  }
+}
+
+// `quantity` leads to `user`, which is outdated if the team revised that input after submitting it.
+spec fn is_edge(
+  findings: [Finding],
+  numbers: Map<Quantity, Int>,
+  users: [List<Int>],
+  quantity: Str,
+  user: Int,
+  team: Team,
+  submitted_at: Stamp,
+) -> Bool {
+  numbers.get(quantity) is some(input)
+    and 0 <= input < users.size
+    and input < findings.size
+    and 0 <= user < findings.size
+    and users[input].has(user)
+    and (if findings[input].revised_at[Int(team)] > submitted_at {
+      findings[user].outdated.has(team)
+    })
+}
+
+// There's an edge from each input of the team's figure for `user`.
+spec fn is_linked(
+  subjects: Map<Text, Subject>,
+  findings: [Finding],
+  numbers: Map<Quantity, Int>,
+  users: [List<Int>],
+  user: Int,
+  team: Team,
+) -> Bool {
+  if findings.get(user) is some(finding)
+      and not finding.is_sealed
+      and subjects.get(finding.part) is some(subject)
+      and subject.figure(team, finding.name) is some(figure) {
+    every quantity in figure.derived_from {
+      is_edge(findings, numbers, users, quantity, user, team, subject.sheet(team).submitted_at)
+    }
+  }
+}
