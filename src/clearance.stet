@@ -1,7 +1,12 @@
 // Which parts may have a certificate.
+part support
+
 import ./derivation { is_chain, never_falls }
+import ./dispute { Dispute }
+import ./names { Quantity }
 import ./progress { Progress, is_beyond_dispute }
 import ./record { Stamp }
+import ./review { Subject }
 import ./roles { Team }
 
 pub type Clearance {
@@ -14,6 +19,8 @@ pub type Clearance {
   claim never_falls(@progress.review.derivation.users, @doubts)
 
 pub fn Clearance.new(take progress: Progress) -> Clearance {
+  claim identical(result.progress, old progress)
+
   own = List.filled_by(progress.versions.size, at => if progress.is_settled(at) { 0 } else { 1 })
   doubts = progress.review.derivation.highest_upstream(own)
   Clearance { progress, doubts }
@@ -29,14 +36,19 @@ pub fn Clearance.version(self, part: Str) -> Stamp? {
     }
   }
 
+  // A sealed part is never cleared, and the version of any other covers its withdrawn figures too.
+  claim if result is some(version) {
+    @progress.review.subjects.get(part) is some(subject)
+      and subject.sheets is not none
+      and every team: Team {
+        every _, stamp in subject.sheet(team).changed_at { stamp <= version }
+      }
+  }
+
   sheets = try @progress.review.subjects.get(part)?.sheets
 
   // A figure that has been withdrawn has no finding, but that was a change to the part too.
-  var latest = 0
-  for team in Team.all {
-    for _, stamp in sheets.of(team).changed_at { latest = max(latest, stamp) }
-  }
-
+  var latest = max(sheets.designer.last_changed_at(), sheets.checker.last_changed_at())
   for at, finding in @progress.review.findings {
     if finding.part != part { continue }
     if @doubts[at] > 0 { return none }

@@ -19,10 +19,20 @@ pub type Progress {
   claim never_falls(@review.derivation.users, @versions)
   claim every at, finding in @review.findings {
     (@disputes[at] is none) == (finding.reason is none)
+      and if @disputes[at] is some(dispute) { dispute.sound == finding.sound }
   }
 
 // `positions_on` is given a quantity and its version.
 pub fn Progress.new(take review: Review, positions_on: fn(Str, Stamp) -> Positions) -> Progress {
+  claim identical(result.review, old review)
+
+  // Only the answers and rulings on a quantity's current version count.
+  claim every at, finding in result.review.findings {
+    if result.disputes[at] is some(dispute) {
+      dispute.positions == positions_on(finding.quantity, result.versions[at])
+    }
+  }
+
   versions = review.derivation.highest_upstream(review.findings.map(finding => finding.changed_at))
   var disputes = List<Dispute?>()
   for at, finding in review.findings {

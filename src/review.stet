@@ -47,7 +47,7 @@ pub type Review {
   pub readonly subjects: Map<Text, Subject>,
   // The other lists, and `derivation`, number the quantities as this does.
   pub readonly findings: List<Finding>,
-  numbers: Map<Quantity, Int>,
+  pub readonly numbers: Map<Quantity, Int>,
   pub readonly derivation: Derivation,
   follows_divergence: List<Bool>,
 }

@@ -27,6 +27,15 @@ pub data Sheet {
   submitted_at: Stamp = 0,
 }
 
+// When any figure was last added, changed or withdrawn.
+pub fn Sheet.last_changed_at(self) -> Stamp {
+  claim every _, stamp in @changed_at { stamp <= result }
+
+  var latest = 0
+  for _, stamp in @changed_at { latest = max(latest, stamp) }
+  latest
+}
+
 // Replaces all of the figures.
 pub fn Sheet.revised(self, figures: Map<Text, Figure>, stamp: Stamp) -> Sheet {
   claim result.figures == figures and result.submitted_at == stamp
