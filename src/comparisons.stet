@@ -4,6 +4,7 @@ import json { Json }
 import server/http { Request, SignedIn }
 import server/verbs { Verbs }
 import ./access { Viewer }
+import ./backing
 import ./criteria { Reason }
 import ./dispute { Positions, Status }
 import ./names { Name, Quantity }
@@ -20,8 +21,14 @@ pub fn add_routes(edit router: http.Router<Text>) {
 
 // It's the same for every viewer, since it only has the sheets of parts that are open.
 pub fn progress_for(state: State, viewer: Viewer) -> Progress {
+  claim backing.is_current(state, viewer.bridge, result)
+
   var subjects = Map<Text, Subject>()
   for name in state.part_names(viewer.bridge) {
+    invariant every done, subject in subjects {
+      backing.is_saved(state, viewer.bridge, done, subject)
+    }
+
     part = state.latest_part(viewer.bridge, name) else panic("a listed part has criteria")
     sheets = both_sheets(state, viewer, name)
     subjects[name] = Subject { criteria: part.criteria, criteria_set_at: part.stamp, sheets }
@@ -33,6 +40,8 @@ pub fn progress_for(state: State, viewer: Viewer) -> Progress {
 }
 
 fn both_sheets(state: State, viewer: Viewer, part: Str) -> Sheets? {
+  claim if result is some(sheets) { backing.are_latest(state, viewer.bridge, part, sheets) }
+
   var opened_at = 0
   for team in Team.all {
     first = try access.read_submission(state, viewer, part, team, 1)

@@ -93,6 +93,10 @@ pub fn State.role(self, bridge: Str, member: Str) -> Role? {
 }
 
 pub fn State.part_names(self, bridge: Str) -> List<Text> {
+  claim every part: Text {
+    result.has(part) == (@parts.row((bridge, part, 1)) is not none)
+  }
+
   @parts.all_with_key(it => it.first_revision, bridge).keys().map(key => key.1)
 }
 
