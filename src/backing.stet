@@ -3,53 +3,147 @@
 import server/private_rows
 import ./clearance { Clearance }
 import ./progress { Progress }
+import ./record { Stamp }
 import ./review { Sheets, Subject }
 import ./roles { Team }
 import ./sheet { Sheet }
-import ./state { State }
+import ./state { Books, State }
 
-// Rows are numbered from 1, so the latest one's number is their count, which the store caps.
-spec fn latest(count: Int) -> Int { min(count, 1 << 50) }
+// Rows are numbered from 1, so the latest one's number is their count.
+spec fn latest(count: Int) -> Int { min(count, Int.max_value()) }
 
-pub spec fn saved_sheet(state: State, bridge: Str, part: Str, team: Team, revision: Int) -> Sheet? {
-  row = try state.sheets.row((bridge, part, team.name, revision))
+pub spec fn saved_sheet(books: Books, bridge: Str, part: Str, team: Team, revision: Int) -> Sheet? {
+  row = try books.sheets.row((bridge, part, team.name, revision))
   (try row.read(private_rows.read_as(team.name))).sheet
 }
 
-pub spec fn latest_saved_sheet(state: State, bridge: Str, part: Str, team: Team) -> Sheet? {
+pub spec fn latest_saved_sheet(books: Books, bridge: Str, part: Str, team: Team) -> Sheet? {
   saved_sheet(
-    state,
+    books,
     bridge,
     part,
     team,
-    latest(state.sheets.count_in(:under((bridge, part, team.name)))),
+    latest(books.sheets.count_in(:under((bridge, part, team.name)))),
   )
 }
 
-pub spec fn are_latest(state: State, bridge: Str, part: Str, sheets: Sheets) -> Bool {
-  latest_saved_sheet(state, bridge, part, :designer) is some(designer)
-    and latest_saved_sheet(state, bridge, part, :checker) is some(checker)
+pub spec fn are_latest(books: Books, bridge: Str, part: Str, sheets: Sheets) -> Bool {
+  latest_saved_sheet(books, bridge, part, :designer) is some(designer)
+    and latest_saved_sheet(books, bridge, part, :checker) is some(checker)
     and identical(designer, sheets.designer)
     and identical(checker, sheets.checker)
 }
 
 // It has the part's latest criteria, and if it has sheets, they're each team's latest.
-pub spec fn is_saved(state: State, bridge: Str, part: Str, subject: Subject) -> Bool {
-  state.parts.row((bridge, part, 1)) is not none
-    and state.parts.row((bridge, part, latest(state.parts.count_in(:under((bridge, part))))))
+pub spec fn is_saved(books: Books, bridge: Str, part: Str, subject: Subject) -> Bool {
+  books.parts.row((bridge, part, 1)) is not none
+    and books.parts.row((bridge, part, latest(books.parts.count_in(:under((bridge, part))))))
       is some(saved)
     and identical(subject.criteria, saved.criteria)
     and subject.criteria_set_at == saved.stamp
-    and if subject.sheets is some(sheets) { are_latest(state, bridge, part, sheets) }
+    and if subject.sheets is some(sheets) { are_latest(books, bridge, part, sheets) }
 }
 
 // It's about the bridge as it's saved now, and each decision in it was saved for that quantity's
 // current version.
-pub spec fn is_current(state: State, bridge: Str, progress: Progress) -> Bool {
-  (every part, subject in progress.review.subjects { is_saved(state, bridge, part, subject) })
+pub spec fn is_current(books: Books, bridge: Str, progress: Progress) -> Bool {
+  (every part, subject in progress.review.subjects { is_saved(books, bridge, part, subject) })
     and every at, finding in progress.review.findings {
       if progress.disputes[at] is some(dispute) and dispute.positions.adopted() is not none {
-        state.positions.row((bridge, finding.quantity, progress.versions[at])) == dispute.positions
+        books.positions.row((bridge, finding.quantity, progress.versions[at])) == dispute.positions
       }
     }
+}
+
+// The version of the part's certificate, if it has one that stands.
+pub spec fn certified_version(books: Books, bridge: Str, part: Str) -> Stamp? {
+  number = latest(books.certificates.count_in(:under((bridge, part))))
+  certificate = try books.certificates.row((bridge, part, number))
+  if certificate.reopened is none { certificate.version } else { none }
+}
+
+// If the part has a certificate, then what's saved now clears it at that version. support.stet
+// proves what follows for the figures.
+pub spec fn is_backed(books: Books, bridge: Str, part: Str) -> Bool {
+  opaque
+  if certified_version(books, bridge, part) is some(version) {
+    any clearance: Clearance {
+      is_current(books, bridge, clearance.progress) and clearance.clears(part, version)
+    }
+  }
+}
+
+pub spec fn backs_every_certificate(books: Books) -> Bool {
+  every bridge: Text {
+    every part: Text { is_backed(books, bridge, part) }
+  }
+}
+
+// Between saving something and `certificates.update`, one bridge's parts may be out of date.
+pub spec fn backs_other_bridges(books: Books, changed: Str) -> Bool {
+  every bridge: Text {
+    every part: Text {
+      is_backed(books, bridge, part)
+        or (bridge == changed and books.parts.row((bridge, part, 1)) is not none)
+    }
+  }
+}
+
+pub proof fn new_state_backs_every_certificate() { claim backs_every_certificate(State {}.books()) }
+
+// The bridge has the same criteria and sheets, and has lost no decision.
+pub spec fn is_undisturbed(before: Books, after: Books, bridge: Str) -> Bool {
+  (every part: Text {
+    every subject: Subject {
+      if is_saved(before, bridge, part, subject) { is_saved(after, bridge, part, subject) }
+    }
+  })
+    and every quantity: Text {
+      every version: Stamp {
+        if before.positions.row((bridge, quantity, version)) is some(positions)
+            and positions.adopted() is not none {
+          after.positions.row((bridge, quantity, version)) == positions
+        }
+      }
+    }
+}
+
+proof fn stays_backed(before: Books, after: Books, bridge: Text, part: Text) {
+  require is_backed(before, bridge, part), is_undisturbed(before, after, bridge)
+  require certified_version(after, bridge, part) == certified_version(before, bridge, part)
+  claim is_backed(after, bridge, part)
+
+  prove every clearance: Clearance {
+    if is_current(before, bridge, clearance.progress) {
+      is_current(after, bridge, clearance.progress)
+    }
+  }
+}
+
+pub proof fn undisturbed_stay_backed(before: Books, after: Books) {
+  claim every bridge: Text {
+    every part: Text {
+      if is_backed(before, bridge, part)
+          and is_undisturbed(before, after, bridge)
+          and certified_version(after, bridge, part) == certified_version(before, bridge, part) {
+        is_backed(after, bridge, part)
+      }
+    }
+  } by {
+    stays_backed(before, after, bridge, part)
+  }
+}
+
+pub proof fn others_stay_backed(before: Books, after: Books, changed: Str) {
+  require identical(after.certificates, before.certificates)
+  require every bridge: Text { bridge == changed or is_undisturbed(before, after, bridge) }
+  require every part: Text {
+    if before.parts.row((changed, part, 1)) is not none {
+      after.parts.row((changed, part, 1)) is not none
+    }
+  }
+
+  claim if backs_every_certificate(before) { backs_other_bridges(after, changed) }
+
+  undisturbed_stay_backed(before, after)
 }

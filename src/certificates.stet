@@ -5,12 +5,14 @@ import server/http { Request, SignedIn }
 import server/verbs { Verbs }
 import ./access { Viewer }
 import ./agenda { Item }
+import ./backing { certified_version }
 import ./bridges { Wanted }
 import ./clearance { Clearance }
 import ./comparisons
 import ./dispute { Positions }
 import ./names { Name, Quantity }
 import ./progress { Progress }
+import ./record { Stamp }
 import ./roles { Team }
 import ./state { database, Certificate, Reopening, State }
 
@@ -26,34 +28,77 @@ pub data Changes is Json { reopened: List<Text> = [], issued: List<Text> = [] }
 // Brings all of a bridge's certificates up to date. Call it in any change that saves criteria or a
 // sheet, or that settles a query.
 pub fn update(edit state: State, viewer: Viewer, changed_part: Str, now: Moment) -> Changes {
-  clearance = Clearance(comparisons.progress_for(state, viewer))
-  bridge = viewer.bridge
-  var changes = Changes {}
-  for part in state.part_names(bridge) {
-    cleared = clearance.version(part)
-    if state.standing_certificate(bridge, part) is some((number, standing)) {
-      if cleared == standing.version { continue }
-      reopened = Reopening { part: changed_part, signed: viewer.sign(now) }
-      state.certificates.put((bridge, part, number), Certificate { ..standing, reopened })
-      changes.reopened.push(part)
-    }
-
-    certificate = Certificate {
-      version: cleared else continue,
-      issued_at: now,
-      criteria_revision: state.part_revision(bridge, part),
-      designer_revision: state.sheet_revision(bridge, part, :designer),
-      checker_revision: state.sheet_revision(bridge, part, :checker),
-    }
-
-    state.certificates.insert(
-      (bridge, part, state.certificates.count_under((bridge, part)) + 1),
-      certificate,
-    )
-    changes.issued.push(part)
+  claim identical(state, State { ..old state, certificates: state.certificates })
+  claim if backing.backs_other_bridges(old state.books(), viewer.bridge) {
+    backing.backs_every_certificate(state.books())
   }
 
+  clearance = Clearance(comparisons.progress_for(state, viewer))
+  var changes = Changes {}
+  reopening = Reopening { part: changed_part, signed: viewer.sign(now) }
+  parts = state.part_names(viewer.bridge)
+  for done, part in parts {
+    invariant identical(state, State { ..old state, certificates: state.certificates })
+    invariant every bridge: Text {
+      every other: Text {
+        if bridge == viewer.bridge and parts[..done].has(other) {
+          if certified_version(state.books(), bridge, other) is some(version) {
+            clearance.clears(other, version)
+          }
+        } else {
+          certified_version(state.books(), bridge, other)
+            == certified_version(old state.books(), bridge, other)
+        }
+      }
+    }
+
+    certify(edit state, viewer.bridge, part, clearance.version(part), reopening, edit changes)
+  }
+
+  proof backing.undisturbed_stay_backed(old state.books(), state.books())
+  prove backing.is_current(state.books(), viewer.bridge, clearance.progress)
+  prove every part in parts { backing.is_backed(state.books(), viewer.bridge, part) }
   changes
+}
+
+// Leaves the part with a certificate for the version that's `cleared`, or with none.
+fn certify(
+  edit state: State,
+  bridge: Str,
+  part: Str,
+  cleared: Stamp?,
+  reopened: Reopening,
+  edit changes: Changes,
+) {
+  claim certified_version(state.books(), bridge, part) == cleared
+  claim identical(state, State { ..old state, certificates: state.certificates })
+  claim every other_bridge: Text {
+    every other: Text {
+      (other_bridge == bridge and other == part)
+        or certified_version(state.books(), other_bridge, other)
+          == certified_version(old state.books(), other_bridge, other)
+    }
+  }
+
+  if state.standing_certificate(bridge, part) is some((number, standing)) {
+    if cleared == standing.version { return }
+    state.certificates.put((bridge, part, number), Certificate { ..standing, reopened })
+    changes.reopened.push(part)
+  }
+
+  certificate = Certificate {
+    version: cleared else return,
+    issued_at: reopened.signed.at,
+    criteria_revision: state.part_revision(bridge, part),
+    designer_revision: state.sheet_revision(bridge, part, :designer),
+    checker_revision: state.sheet_revision(bridge, part, :checker),
+  }
+
+  state.certificates.insert(
+    (bridge, part, state.certificates.count_under((bridge, part)) + 1),
+    certificate,
+  )
+  changes.issued.push(part)
 }
 
 type PartStatus = sealed | unsettled | certified

@@ -26,24 +26,23 @@ pub fn Clearance.new(take progress: Progress) -> Clearance {
   Clearance { progress, doubts }
 }
 
+// The part is open, none of its quantities is in doubt, and nothing has changed since `version`.
+pub spec fn Clearance.clears(self, part: Str, version: Stamp) -> Bool {
+  @progress.review.subjects.get(part) is some(subject)
+    and subject.sheets is not none
+    and (every team: Team {
+      every _, stamp in subject.sheet(team).changed_at { stamp <= version }
+    })
+    and every at, finding in @progress.review.findings {
+      if finding.part == part { @doubts[at] <= 0 and @progress.versions[at] <= version }
+    }
+}
+
 // The version of a part that a certificate may be issued for, or none if it may not have one. It's
 // when the part, or anything that it's derived from, last changed. A certificate stands for just
 // as long as this stays the same.
 pub fn Clearance.version(self, part: Str) -> Stamp? {
-  claim if result is some(version) {
-    every at, finding in @progress.review.findings {
-      if finding.part == part { @doubts[at] <= 0 and @progress.versions[at] <= version }
-    }
-  }
-
-  // A sealed part is never cleared, and the version of any other covers its withdrawn figures too.
-  claim if result is some(version) {
-    @progress.review.subjects.get(part) is some(subject)
-      and subject.sheets is not none
-      and every team: Team {
-        every _, stamp in subject.sheet(team).changed_at { stamp <= version }
-      }
-  }
+  claim if result is some(version) { @clears(part, version) }
 
   sheets = try @progress.review.subjects.get(part)?.sheets
 

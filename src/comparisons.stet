@@ -21,12 +21,17 @@ pub fn add_routes(edit router: http.Router<Text>) {
 
 // It's the same for every viewer, since it only has the sheets of parts that are open.
 pub fn progress_for(state: State, viewer: Viewer) -> Progress {
-  claim backing.is_current(state, viewer.bridge, result)
+  claim backing.is_current(state.books(), viewer.bridge, result)
+  claim every at, finding in result.review.findings {
+    if result.disputes[at] is some(dispute) {
+      dispute.positions == state.positions_on(viewer.bridge, finding.quantity, result.versions[at])
+    }
+  }
 
   var subjects = Map<Text, Subject>()
   for name in state.part_names(viewer.bridge) {
     invariant every done, subject in subjects {
-      backing.is_saved(state, viewer.bridge, done, subject)
+      backing.is_saved(state.books(), viewer.bridge, done, subject)
     }
 
     part = state.latest_part(viewer.bridge, name) else panic("a listed part has criteria")
@@ -35,12 +40,14 @@ pub fn progress_for(state: State, viewer: Viewer) -> Progress {
   }
 
   Progress(Review(subjects), (quantity, version) => {
-    state.positions.get((viewer.bridge, quantity, version)) else Positions {}
+    state.positions_on(viewer.bridge, quantity, version)
   })
 }
 
 fn both_sheets(state: State, viewer: Viewer, part: Str) -> Sheets? {
-  claim if result is some(sheets) { backing.are_latest(state, viewer.bridge, part, sheets) }
+  claim if result is some(sheets) {
+    backing.are_latest(state.books(), viewer.bridge, part, sheets)
+  }
 
   var opened_at = 0
   for team in Team.all {

@@ -48,7 +48,7 @@ fn define(
 
     if latest?.criteria != criteria {
       amended = Part { criteria, stamp: state.next_stamp(bridge), signed: chief.sign(tx.now) }
-      state.parts.insert((bridge, part, state.part_revision(bridge, part) + 1), amended)
+      state.add_criteria(bridge, part, amended)
       _ = certificates.update(edit state, chief, part, tx.now)
     }
 

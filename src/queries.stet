@@ -134,7 +134,7 @@ fn add_remark(
 
   positions = decide(dispute) catch refusal { fail explain(refusal) }
   if positions != dispute.positions {
-    state.positions.put((viewer.bridge, quantity, remark.version), positions)
+    state.set_positions(viewer.bridge, quantity, remark.version, positions)
   }
 
   number = state.remarks.count_under((viewer.bridge, quantity)) + 1

@@ -2,7 +2,6 @@
 import error
 import json { Json }
 import server/http { Created, Reply, Request, Response, SignedIn }
-import server/private_rows { Private }
 import server/verbs { Verbs }
 import ./access { Viewer }
 import ./allowance
@@ -80,7 +79,7 @@ fn submit(
       signed: viewer.sign(tx.now),
     }
 
-    state.sheets.insert((bridge, part, team.name, revision), Private(team.name, submission))
+    state.add_sheet(bridge, part, team, submission)
     changes = certificates.update(edit state, viewer, part, tx.now)
     is_open = state.is_open(bridge, part)
     Created(Receipt { part, team, revision, is_open, certificates: changes }).respond()

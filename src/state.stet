@@ -3,6 +3,7 @@ import json
 import server/private_rows { Private }
 import server/saved_state { Tx }
 import server/store
+import ./backing
 import ./criteria { Criteria }
 import ./dispute { Positions }
 import ./record { Signature, Stamp }
@@ -85,6 +86,18 @@ pub type State {
 
 pub State is store.Tables
 
+// The tables that certificates are about, for claims.
+pub spec data Books {
+  parts: store.Table<(Text, Text, Int), Part, store.InMemory, PartIndexes>,
+  sheets: store.Table<(Text, Text, Text, Int), Private<Submission>>,
+  positions: store.Table<(Text, Text, Stamp), Positions>,
+  certificates: store.Table<(Text, Text, Int), Certificate>,
+}
+
+pub spec fn State.books(self) -> Books {
+  Books { parts: @parts, sheets: @sheets, positions: @positions, certificates: @certificates }
+}
+
 pub const database = saved_state.Database<State>.new()
 
 pub fn State.role(self, bridge: Str, member: Str) -> Role? {
@@ -122,6 +135,9 @@ pub fn State.is_open(self, bridge: Str, part: Str) -> Bool {
 
 // The certificate that a part has now, and its number. Only its latest can be standing.
 pub fn State.standing_certificate(self, bridge: Str, part: Str) -> (Int, Certificate)? {
+  claim backing.certified_version(@books(), bridge, part)
+    == if result is some((_, found)) { some(found.version) } else { none }
+
   number = @certificates.count_under((bridge, part))
   latest = try @certificates.get((bridge, part, number))
   if latest.reopened is none { (number, latest) } else { none }
@@ -129,6 +145,46 @@ pub fn State.standing_certificate(self, bridge: Str, part: Str) -> (Int, Certifi
 
 pub fn State.next_stamp(self, bridge: Str) -> Stamp {
   @parts.count_under(bridge) + @sheets.count_under(bridge) + 1
+}
+
+// A change that calls this or `add_sheet` has to call `certificates.update` afterward.
+pub fn State.add_criteria(edit self, bridge: Str, part: Str, take row: Part) {
+  claim if backing.backs_every_certificate(old @books()) {
+    backing.backs_other_bridges(@books(), bridge)
+  }
+
+  @parts.insert((bridge, part, @part_revision(bridge, part) + 1), row)
+  proof backing.others_stay_backed(old @books(), @books(), bridge)
+}
+
+pub fn State.add_sheet(edit self, bridge: Str, part: Str, team: Team, take submission: Submission) {
+  claim if backing.backs_every_certificate(old @books()) {
+    backing.backs_other_bridges(@books(), bridge)
+  }
+
+  revision = @sheet_revision(bridge, part, team) + 1
+  @sheets.insert((bridge, part, team.name, revision), Private(team.name, submission))
+  proof backing.others_stay_backed(old @books(), @books(), bridge)
+}
+
+pub fn State.positions_on(self, bridge: Str, quantity: Str, version: Stamp) -> Positions {
+  @positions.get((bridge, quantity, version)) else Positions {}
+}
+
+pub fn State.set_positions(
+  edit self,
+  bridge: Str,
+  quantity: Str,
+  version: Stamp,
+  positions: Positions,
+) {
+  proved require @positions_on(bridge, quantity, version).adopted() is none
+  claim if backing.backs_every_certificate(old @books()) {
+    backing.backs_every_certificate(@books())
+  }
+
+  @positions.put((bridge, quantity, version), positions)
+  proof backing.undisturbed_stay_backed(old @books(), @books())
 }
 
 pub State is saved_state.Stored {
@@ -183,5 +239,13 @@ pub State is saved_state.Stored {
     })
 
     tx.guard_rule("a certificate can only be reopened, and only once", only_reopened)
+
+    // No change leaves a certificate standing unless what's saved clears its part at that version.
+    // Checking that would take a second review of the bridge, so it's proved and never runs.
+    if not tx.skips_proof {
+      proved require if backing.backs_every_certificate(before.books()) {
+        backing.backs_every_certificate(after.books())
+      }
+    }
   }
 }

@@ -41,24 +41,22 @@ spec fn is_firm(progress: Progress, quantity: Quantity, version: Stamp) -> Bool 
 pub proof fn cleared_part_rests_on_firm_figures(
   clearance: Clearance,
   part: Text,
+  version: Stamp,
   name: Text,
   trail: [Quantity],
 ) {
   spec subjects = clearance.progress.review.subjects
 
+  require clearance.clears(part, version)
   require subjects.get(part) is some(subject) and subject.compares(name)
   require trail.size > 0, trail[0].bytes == names.joined(part, name)
   require every step in 1..trail.size { is_input_of(subjects, trail[step], trail[step - 1]) }
 
-  claim if clearance.version(part) is some(version) {
-    is_firm(clearance.progress, trail[trail.size - 1], version)
-  }
+  claim is_firm(clearance.progress, trail[trail.size - 1], version)
 
-  if clearance.version(part) is some(version) {
-    prove is_cleared(clearance, trail[0], version)
-    trail_is_cleared(clearance, trail, version)
-    cleared_is_firm(clearance, trail[trail.size - 1], version)
-  }
+  prove is_cleared(clearance, trail[0], version)
+  trail_is_cleared(clearance, trail, version)
+  cleared_is_firm(clearance, trail[trail.size - 1], version)
 }
 
 spec fn is_cleared(clearance: Clearance, quantity: Quantity, version: Stamp) -> Bool {
