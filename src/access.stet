@@ -2,6 +2,7 @@
 import error
 import server/http { SignedIn }
 import server/private_rows { Private }
+import server/saved_state { Tx }
 import ./record { Signature }
 import ./roles { Role, Team }
 import ./sheet { Sheet }
@@ -21,15 +22,27 @@ pub fn viewer_for(state: State, caller: SignedIn<Text>, bridge: Str) -> Viewer {
     result.bridge == bridge and state.role(bridge, caller.id) == result.role
   }
 
-  seat = error.found(state.seats.get((bridge, caller.id)))
+  seated(state, caller.id, bridge)
+}
+
+// The same for a change, since the store's rules are about `tx.user_id`.
+pub fn writer_for(state: State, tx: Tx, bridge: Str) -> Viewer { seated(state, tx.user_id, bridge) }
+
+fn seated(state: State, member: Str, bridge: Str) -> Viewer {
+  claim succeeds == (state.role(bridge, member) is not none)
+  claim if succeeds {
+    result.bridge == bridge and state.role(bridge, member) == result.role
+  }
+
+  seat = error.found(state.seats.get((bridge, member)))
   if not seat.is_active { fail error.not_found() }
-  Viewer { bridge, id: caller.id, role: seat.role, name: seat.name }
+  Viewer { bridge, id: member, role: seat.role, name: seat.name }
 }
 
 pub fn Viewer.sign(self, now: Moment) -> Signature { Signature { name: @name, at: now } }
 
-pub fn chief_for(state: State, caller: SignedIn<Text>, bridge: Str) -> Viewer {
-  viewer = viewer_for(state, caller, bridge)
+pub fn chief_for(state: State, tx: Tx, bridge: Str) -> Viewer {
+  viewer = writer_for(state, tx, bridge)
   if viewer.role is not :chief {
     fail error.forbidden("Only a chief engineer may do this.", code: "not_chief")
   }

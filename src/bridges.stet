@@ -71,7 +71,7 @@ fn appoint(
   body: http.Body,
 ) -> Response {
   database.write(request, caller, (state, tx) => {
-    _ = access.chief_for(state, caller, bridge)
+    _ = access.chief_for(state, tx, bridge)
     allowance.spend(edit state, caller.id, body)
     member = tx.members.by_name(name) else fail error.not_found("Nobody has that name.")
     if state.seats.get((bridge, member.id)) is some(seat) {
@@ -89,7 +89,7 @@ fn appoint(
 
 fn remove(caller: SignedIn<Text>, request: Request, bridge: Str, name: Str) -> Response {
   database.write(request, caller, (state, tx) => {
-    chief = access.chief_for(state, caller, bridge)
+    chief = access.chief_for(state, tx, bridge)
     member = error.found(tx.members.by_name(name))
 
     // This way a bridge always has a chief engineer.

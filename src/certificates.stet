@@ -25,10 +25,20 @@ pub fn add_routes(edit router: http.Router<Text>) {
 // These are parts' names. A part is in both if its revised figures are settled already.
 pub data Changes is Json { reopened: List<Text> = [], issued: List<Text> = [] }
 
+spec fn only_adds_and_reopens(before: State, after: State) -> Bool {
+  identical(after, State { ..before, certificates: after.certificates })
+    and every key: (Text, Text, Int) {
+      if before.certificates.row(key) is some(was) {
+        after.certificates.row(key) is some(now)
+          and (identical(was, now) or was == Certificate { ..now, reopened: none })
+      }
+    }
+}
+
 // Brings all of a bridge's certificates up to date. Call it in any change that saves criteria or a
 // sheet, or that settles a query.
 pub fn update(edit state: State, viewer: Viewer, changed_part: Str, now: Moment) -> Changes {
-  claim identical(state, State { ..old state, certificates: state.certificates })
+  claim only_adds_and_reopens(old state, state)
   claim if backing.backs_other_bridges(old state.books(), viewer.bridge) {
     backing.backs_every_certificate(state.books())
   }
@@ -38,7 +48,7 @@ pub fn update(edit state: State, viewer: Viewer, changed_part: Str, now: Moment)
   reopening = Reopening { part: changed_part, signed: viewer.sign(now) }
   parts = state.part_names(viewer.bridge)
   for done, part in parts {
-    invariant identical(state, State { ..old state, certificates: state.certificates })
+    invariant only_adds_and_reopens(old state, state)
     invariant every bridge: Text {
       every other: Text {
         if bridge == viewer.bridge and parts[..done].has(other) {
@@ -71,7 +81,7 @@ fn certify(
   edit changes: Changes,
 ) {
   claim certified_version(state.books(), bridge, part) == cleared
-  claim identical(state, State { ..old state, certificates: state.certificates })
+  claim only_adds_and_reopens(old state, state)
   claim every other_bridge: Text {
     every other: Text {
       (other_bridge == bridge and other == part)

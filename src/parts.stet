@@ -39,7 +39,7 @@ fn define(
   body: http.Body,
 ) -> Response {
   database.write(request, caller, (state, tx) => {
-    chief = access.chief_for(state, caller, bridge)
+    chief = access.chief_for(state, tx, bridge)
     allowance.spend(edit state, caller.id, body)
     latest = state.latest_part(bridge, part)
     if latest is none and state.part_names(bridge).size >= max_parts {

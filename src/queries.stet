@@ -64,7 +64,7 @@ fn answer(
   body: http.Body,
 ) -> Response {
   database.write(request, caller, (state, tx) => {
-    viewer = access.viewer_for(state, caller, bridge)
+    viewer = access.writer_for(state, tx, bridge)
     allowance.spend(edit state, caller.id, body)
     team = viewer.own_team()
     remark = Remark {
@@ -92,7 +92,7 @@ fn rule(
   body: http.Body,
 ) -> Response {
   database.write(request, caller, (state, tx) => {
-    chief = access.chief_for(state, caller, bridge)
+    chief = access.chief_for(state, tx, bridge)
     allowance.spend(edit state, caller.id, body)
     remark = Remark {
       version: new.version,

@@ -63,7 +63,7 @@ fn submit(
   body: http.Body,
 ) -> Response {
   database.write(request, caller, (state, tx) => {
-    viewer = access.viewer_for(state, caller, bridge)
+    viewer = access.writer_for(state, tx, bridge)
     allowance.spend(edit state, caller.id, body)
     team = viewer.own_team()
     if state.part_revision(bridge, part) == 0 { fail error.not_found() }

@@ -196,29 +196,37 @@ pub State is saved_state.Stored {
     State { bridges, seats, parts, sheets, positions, remarks, certificates, bytes_stored: _ } =
       after
 
-    tx.guard_rule("a bridge is never rewritten", bridges.all_old_rows(before.bridges, _ => false))
+    bridges_are_fixed = bridges.all_old_rows(before.bridges, _ => false)
+    kept_bridges_are_fixed = tx.keeps_rule("a bridge is never rewritten", bridges_are_fixed)
+    proved require kept_bridges_are_fixed
 
     roles_are_fixed =
       seats.all_changes(before.seats, (_, was, now) => { was is none or now?.role == was?.role })
-    tx.guard_rule("nobody changes sides", roles_are_fixed)
+    kept_roles_are_fixed = tx.keeps_rule("nobody changes sides", roles_are_fixed)
+    proved require kept_roles_are_fixed
 
     seated_by_chief = seats.all_changes(before.seats, ((bridge, _), _, _) => {
       not before.bridges.has(bridge) or before.role(bridge, tx.user_id) == :chief
     })
 
-    tx.guard_rule("only a chief engineer appoints or removes people", seated_by_chief)
+    kept_seated_by_chief =
+      tx.keeps_rule("only a chief engineer appoints or removes people", seated_by_chief)
+    proved require kept_seated_by_chief
 
     set_by_chief = parts.all_changes(before.parts, ((bridge, _, _), was, _) => {
       was is none and before.role(bridge, tx.user_id) == :chief
     })
 
-    tx.guard_rule("criteria are only added to, and by a chief engineer", set_by_chief)
+    kept_set_by_chief =
+      tx.keeps_rule("criteria are only added to, and by a chief engineer", set_by_chief)
+    proved require kept_set_by_chief
 
     by_own_team = sheets.all_changes(before.sheets, ((bridge, _, team, _), was, now) => {
       was is none and now?.owner == team and before.role(bridge, tx.user_id)?.team()?.name == team
     })
 
-    tx.guard_rule("sheets are only added to, and by their own team", by_own_team)
+    kept_by_own_team = tx.keeps_rule("sheets are only added to, and by their own team", by_own_team)
+    proved require kept_by_own_team
 
     speaks_for_self = positions.all_changes(before.positions, ((bridge, _, _), was, now) => {
       earlier = was else Positions {}
@@ -230,15 +238,32 @@ pub State is saved_state.Stored {
       }
     })
 
-    tx.guard_rule("each role speaks only for itself, and a decision is final", speaks_for_self)
+    kept_speaks_for_self =
+      tx.keeps_rule("each role speaks only for itself, and a decision is final", speaks_for_self)
+    proved require kept_speaks_for_self
 
-    tx.guard_rule("a remark is never rewritten", remarks.all_old_rows(before.remarks, _ => false))
+    on_deadlock = positions.all_changes(before.positions, (_, was, now) => {
+      now?.ruling is none or (was?.designer is some(a) and was?.checker is some(b) and a != b)
+    })
+
+    kept_on_deadlock = tx.keeps_rule("a ruling is only made on a deadlock", on_deadlock)
+    proved require kept_on_deadlock
+
+    in_own_role = remarks.all_changes(before.remarks, ((bridge, _, _), was, now) => {
+      was is none and now is some(remark) and before.role(bridge, tx.user_id) == remark.role
+    })
+
+    kept_in_own_role =
+      tx.keeps_rule("remarks are only added to, and in their author's own role", in_own_role)
+    proved require kept_in_own_role
 
     only_reopened = certificates.all_changes(before.certificates, (_, was, now) => {
       was is none or (now is some(later) and was == Certificate { ..later, reopened: none })
     })
 
-    tx.guard_rule("a certificate can only be reopened, and only once", only_reopened)
+    kept_only_reopened =
+      tx.keeps_rule("a certificate can only be reopened, and only once", only_reopened)
+    proved require kept_only_reopened
 
     // No change leaves a certificate standing unless what's saved clears its part at that version.
     // Checking that would take a second review of the bridge, so it's proved and never runs.

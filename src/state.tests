@@ -82,15 +82,30 @@ test "each role speaks only for itself, and a decision is final" {
   var before = staffed()
   expect may_save(role, before, Positions { designer: :checker }) == (role is :designer)
   expect may_save(role, before, Positions { checker: :checker }) == (role is :checker)
-  expect may_save(role, before, Positions { ruling: :checker }) == (role is :chief)
 
-  before.positions.put(("b", "deck.sag", 3), Positions { ruling: :checker })
-  expect not may_save(role, before, Positions { ruling: :designer })
+  deadlock = Positions { designer: :designer, checker: :checker }
+  before.positions.put(("b", "deck.sag", 3), deadlock)
+  expect may_save(role, before, Positions { ..deadlock, ruling: :checker }) == (role is :chief)
+
+  before.positions.put(("b", "deck.sag", 3), Positions { ..deadlock, ruling: :checker })
+  expect not may_save(role, before, Positions { ..deadlock, ruling: :designer })
 }
 
-test "a remark is never rewritten" {
+test "a ruling is only made on a deadlock" {
+  unheard = each(Positions {}, Positions { designer: :designer }, Positions { checker: :checker })
+  var before = staffed()
+  before.positions.put(("b", "deck.sag", 3), unheard)
+  expect not may_save(:chief, before, Positions { ..unheard, ruling: :checker })
+}
+
+test "remarks are only added to, and in their author's own role" {
   var before = staffed()
   remark = Remark { version: 3, role: :checker, backs: none, text: "No.", signed: signature() }
+  for role in Role.all {
+    expect is_allowed(role.name, before, state => state.remarks.put(("b", "deck.sag", 1), remark))
+      == (role is :checker)
+  }
+
   before.remarks.put(("b", "deck.sag", 1), remark)
   expect not is_allowed("checker", before, state => state.remarks.remove(("b", "deck.sag", 1)))
 }
