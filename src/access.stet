@@ -3,6 +3,7 @@ import error
 import server/http { SignedIn }
 import server/private_rows { Private }
 import server/saved_state { Tx }
+import ./backing
 import ./record { Signature }
 import ./roles { Role, Team }
 import ./sheet { Sheet }
@@ -74,6 +75,12 @@ pub fn read_submission(
     state.sheets.get((viewer.bridge, part, team.name, revision)) is some(row)
       and row.read(private_rows.read_as(team.name)) is some(stored)
       and identical(stored, found)
+  }
+
+  // A team can always read its own sheets, and anyone on the bridge can read an open part's.
+  claim if viewer.role.name == team.name or state.is_open(viewer.bridge, part) {
+    (result is none)
+      == (backing.saved_sheet(state.books(), viewer.bridge, part, team, revision) is none)
   }
 
   if not may_see(state, viewer, part, team) { return none }

@@ -147,3 +147,25 @@ pub proof fn others_stay_backed(before: Books, after: Books, changed: Str) {
 
   undisturbed_stay_backed(before, after)
 }
+
+// Any new sheet follows its team's latest, and marks what it changes with the bridge's next stamp.
+pub spec fn marks_revisions(before: State, after: State) -> Bool {
+  every bridge: Text {
+    every part: Text {
+      every team: Team {
+        every revision: Int {
+          if before.sheets.row((bridge, part, team.name, revision)) is none
+              and saved_sheet(after.books(), bridge, part, team, revision) is some(sheet) {
+            revision == before.sheets.count_in(:under((bridge, part, team.name))) + 1
+              and is_next_sheet(before.books(), bridge, part, team, sheet)
+          }
+        }
+      }
+    }
+  }
+}
+
+pub spec fn is_next_sheet(books: Books, bridge: Str, part: Str, team: Team, sheet: Sheet) -> Bool {
+  stamp = books.parts.count_in(:under(bridge)) + books.sheets.count_in(:under(bridge)) + 1
+  sheet.is_revision_of(latest_saved_sheet(books, bridge, part, team) else Sheet {}, stamp)
+}

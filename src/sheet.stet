@@ -36,15 +36,23 @@ pub fn Sheet.last_changed_at(self) -> Stamp {
   latest
 }
 
+// Each figure that differs from the earlier sheet's is marked with `stamp`, and the rest keep
+// theirs.
+pub spec fn Sheet.is_revision_of(self, earlier: Sheet, stamp: Stamp) -> Bool {
+  @submitted_at == stamp and every name: Text {
+    @changed_at.get(name)
+      == if @figures.get(name) == earlier.figures.get(name) {
+        earlier.changed_at.get(name)
+      } else {
+        some(stamp)
+      }
+  }
+}
+
 // Replaces all of the figures.
 pub fn Sheet.revised(self, figures: Map<Text, Figure>, stamp: Stamp) -> Sheet {
-  claim result.figures == figures and result.submitted_at == stamp
-
-  // Every figure that's different is marked as revised, and no other.
-  claim every name: Text {
-    result.changed_at.get(name)
-      == if figures.get(name) == @figures.get(name) { @changed_at.get(name) } else { some(stamp) }
-  }
+  claim result.figures == figures
+  claim result.is_revision_of(self, stamp)
 
   var changed_at = copy @changed_at
   different =

@@ -5,6 +5,7 @@ import server/http { Created, Reply, Request, Response, SignedIn }
 import server/verbs { Verbs }
 import ./access { Viewer }
 import ./allowance
+import ./backing
 import ./certificates
 import ./exact { Amount }
 import ./names { Name, Reference }
@@ -88,12 +89,17 @@ fn submit(
 
 // Fails unless the sheet fits with the rest of its team's calculation.
 fn revised_sheet(state: State, viewer: Viewer, part: Str, new: NewSheet) -> Frozen<Sheet> {
+  claim if succeeds {
+    viewer.role.team() is some(team)
+      and backing.is_next_sheet(state.books(), viewer.bridge, part, team, result)
+  }
+
   var calculation = Map<Text, Frozen<Sheet>>()
   for name in state.part_names(viewer.bridge) {
     calculation[name] = access.latest_sheet(state, viewer, name, viewer.own_team()) else continue
   }
 
-  previous = calculation.get(part) else Frozen.of(Sheet {})
+  previous = access.latest_sheet(state, viewer, part, viewer.own_team()) else Frozen.of(Sheet {})
   revised = Frozen.of(previous.revised(new.figures(part), state.next_stamp(viewer.bridge)))
   if revised.changed_at.size > max_names {
     fail error.conflict(

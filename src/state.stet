@@ -265,9 +265,37 @@ pub State is saved_state.Stored {
       tx.keeps_rule("a certificate can only be reopened, and only once", only_reopened)
     proved require kept_only_reopened
 
-    // No change leaves a certificate standing unless what's saved clears its part at that version.
-    // Checking that would take a second review of the bridge, so it's proved and never runs.
+    // With the next rule, this makes each change later than every certificate issued before it.
+    stamped_in_order = parts.all_changes(before.parts, ((bridge, part, revision), _, now) => {
+      now?.stamp == before.next_stamp(bridge) and revision == before.part_revision(bridge, part) + 1
+    })
+
+    kept_stamped_in_order =
+      tx.keeps_rule("criteria take the next stamp and revision", stamped_in_order)
+    proved require kept_stamped_in_order
+
+    issued_in_turn = certificates.all_changes(
+      before.certificates,
+      ((bridge, part, number), was, now) => {
+        was is not none
+          or (now is some(new)
+            and new.version < after.next_stamp(bridge)
+            and number == before.certificates.count_under((bridge, part)) + 1
+            and (number == 1 or certificates.get((bridge, part, number - 1))?.reopened is not none))
+      },
+    )
+
+    tx.guard_rule(
+      "a new certificate is for a saved version, and follows a reopened one",
+      issued_in_turn,
+    )
+
+    // These are proved and never run, since they read sealed sheets and review whole bridges.
     if not tx.skips_proof {
+      proved require backing.marks_revisions(before, after)
+
+      // No change leaves a certificate standing unless what's saved clears its part at that
+      // version.
       proved require if backing.backs_every_certificate(before.books()) {
         backing.backs_every_certificate(after.books())
       }

@@ -53,6 +53,17 @@ test "criteria are only added to, and by a chief engineer" {
   expect not is_allowed("chief", before, state => state.parts.remove(("b", "deck", 1)))
 }
 
+test "criteria take the next stamp and revision" {
+  var before = staffed()
+  add_part(edit before)
+  first = before.latest_part("b", "deck") else panic("it was just added")
+  (stamp, revision) = (each(1..=3), each(2..=3))
+  expect is_allowed("chief", before, state => state.parts.put(("b", "deck", revision), Part {
+    ..first,
+    stamp,
+  })) == (stamp == 2 and revision == 2)
+}
+
 fn add_sheet(edit state: State, team: Str, owner: Str) {
   submission = Submission { sheet: Frozen.of(Sheet {}), is_blind: true, signed: signature() }
   state.sheets.put(("b", "deck", team, 1), Private(owner, submission))
@@ -116,17 +127,43 @@ fn may_replace(was: Certificate, now: Certificate) -> Bool {
   is_allowed("checker", before, state => state.certificates.put(("b", "deck", 1), now))
 }
 
-test "a certificate can only be reopened, and only once" {
-  issued = Certificate {
-    version: 3,
+fn certificate(version: Stamp) -> Certificate {
+  Certificate {
+    version,
     issued_at: Moment.epoch(),
     criteria_revision: 1,
     designer_revision: 1,
     checker_revision: 1,
   }
+}
 
-  reopened = Certificate { ..issued, reopened: Reopening { part: "deck", signed: signature() } }
+fn Certificate.as_reopened(self) -> Certificate {
+  Certificate { ..self, reopened: Reopening { part: "deck", signed: signature() } }
+}
+
+test "a certificate can only be reopened, and only once" {
+  (issued, reopened) = (certificate(3), certificate(3).as_reopened())
   expect may_replace(issued, reopened)
   expect not may_replace(reopened, issued)
   expect not may_replace(issued, Certificate { ..issued, version: 4 })
+}
+
+fn may_issue(before: State, number: Int, version: Stamp) -> Bool {
+  is_allowed(
+    "checker",
+    before,
+    state => state.certificates.put(("b", "deck", number), certificate(version)),
+  )
+}
+
+test "a new certificate is for a saved version, and follows a reopened one" {
+  var before = staffed()
+  add_part(edit before)
+  expect may_issue(before, 1, version: 1) and not may_issue(before, 1, version: 2)
+
+  before.certificates.put(("b", "deck", 1), certificate(1))
+  expect not may_issue(before, 2, version: 1)
+
+  before.certificates.put(("b", "deck", 1), certificate(1).as_reopened())
+  expect may_issue(before, 2, version: 1) and not may_issue(before, 3, version: 1)
 }
