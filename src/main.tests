@@ -133,8 +133,11 @@ test "a part's values are sealed until both teams have submitted it" {
   })
 }
 
-// This tries every route with every word of the scene, so the scene has to be small. The checker
-// may submit the deck and so open it, which is why that route is left out.
+// A checker who submits the deck opens it, and then rightly sees the secret. So the next two tests
+// don't make up the checker's sheets, and the second sends those that leave the deck sealed.
+const submit_route = "POST /bridges/:bridge/parts/:part/sheets"
+
+// This tries every route with every word of the scene, so the scene has to be small.
 test "no route gives a sealed figure away" {
   set_time_limit(10m)
   is_chief = each(false, true)
@@ -150,8 +153,51 @@ test "no route gives a sealed figure away" {
         () => job.send(:designer, "deck", 1, "deck 2 m"),
       )
     },
-    except: ["POST /bridges/:bridge/parts/:part/sheets"],
+    except: if is_chief { [] } else { [submit_route] },
   )
+}
+
+// The pier is open and deadlocked, and rests on the deck, which is sealed. The two worlds' decks
+// differ in their values, units, names and inputs, and in which side of the limit they're on.
+test "no route gives a sealed figure away through a part that rests on it" {
+  set_time_limit(10m)
+  is_chief = each(false, true)
+  two_worlds.run(
+    with_server,
+    worlds => {
+      job = new_job()
+      job.define("deck", `{"load":{"at_most":2,"unit":"m"}}`)
+      job.define("pier")
+      job.submit(:designer, "deck", "load 1 m")
+      job.submit(:designer, "pier", "load 1 m deck.load")
+      job.submit(:checker, "pier", "load 2 m")
+      _ = worlds.secretly_either(
+        owner: job.designer,
+        outsiders: [if is_chief { job.chief } else { job.checker }],
+        () => job.send(:designer, "deck", 2, "load 1 m"),
+        () => job.send(:designer, "deck", 2, "load 1 km span; span 1 m"),
+      )
+      if not is_chief { probe_with_sheets(job) }
+      for team in Team.all {
+        expect job.answer(team, "pier.load", backs: team).status() == 201
+      }
+    },
+    except: if is_chief { [] } else { [submit_route] },
+  )
+}
+
+fn probe_with_sheets(job: Job) {
+  for (part, revision, results, status) in [
+    ("deck", 2, "load 1 m", 409),
+    ("deck", 1, "load 1 m span", 422),
+    ("deck", 1, "span 1 m span", 422),
+    ("pier", 2, "load 2 m deck.load", 422),
+    ("pier", 2, "load 2 m deck.span", 422),
+    ("pier", 2, "load 1 m", 201),
+    ("pier", 3, "load 2 m", 201),
+  ] {
+    expect job.send(:checker, part, revision, results).status() == status
+  }
 }
 
 test "an open part gives nothing away of a sealed one that it rests on" {
