@@ -29,13 +29,12 @@ pub fn progress_for(state: State, viewer: Viewer) -> Progress {
   }
 
   var subjects = Map<Text, Subject>()
-  for name in state.part_names(viewer.bridge) {
+  for (name, sheets) in open_sheets(state, viewer) {
     invariant every done, subject in subjects {
       backing.is_saved(state.books(), viewer.bridge, done, subject)
     }
 
     part = state.latest_part(viewer.bridge, name) else panic("a listed part has criteria")
-    sheets = both_sheets(state, viewer, name)
     subjects[name] = Subject { criteria: part.criteria, criteria_set_at: part.stamp, sheets }
   }
 
@@ -44,19 +43,20 @@ pub fn progress_for(state: State, viewer: Viewer) -> Progress {
   })
 }
 
+// Each part's name, and its sheets unless it's sealed.
+pub fn open_sheets(state: State, viewer: Viewer) -> List<(Text, Sheets?)> {
+  state.part_names(viewer.bridge).map(part => (part, both_sheets(state, viewer, part)))
+}
+
 fn both_sheets(state: State, viewer: Viewer, part: Str) -> Sheets? {
   claim if result is some(sheets) {
     backing.are_latest(state.books(), viewer.bridge, part, sheets)
   }
 
-  var opened_at = 0
-  for team in Team.all {
-    first = try access.read_submission(state, viewer, part, team, 1)
-    opened_at = max(opened_at, first.sheet.submitted_at)
-  }
-
+  by_designer = try access.read_submission(state, viewer, part, :designer, 1)
+  by_checker = try access.read_submission(state, viewer, part, :checker, 1)
   Sheets {
-    opened_at,
+    opened_at: max(by_designer.sheet.submitted_at, by_checker.sheet.submitted_at),
     designer: try access.latest_sheet(state, viewer, part, :designer),
     checker: try access.latest_sheet(state, viewer, part, :checker),
   }

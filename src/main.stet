@@ -18,11 +18,19 @@ import ./certificates
 import ./comparisons
 import ./parts
 import ./queries
+import ./secrecy
 import ./sheets
 import ./state { database }
 
 // A saved sheet can only be read through this one function, whose claims say who may see it.
 claim never uses private_rows.read_as except [access.read_submission]
+
+// Only these call it, and secrecy.stet proves that no sealed figure makes a difference to them.
+claim never uses access.read_submission except [
+  sheets.view,
+  sheets.revised_sheet,
+  comparisons.open_sheets,
+]
 
 fn add_routes(edit router: http.Router<Text>) {
   accounts.add_routes(edit router)

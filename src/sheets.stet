@@ -26,15 +26,15 @@ pub fn add_routes(edit router: http.Router<Text>) {
   router.read("GET /bridges/:bridge/parts/:part/sheets/:team", show)
 }
 
-data NewFigure { value: Amount, unit: Unit, derived_from: List<Reference> = [] }
+pub data NewFigure { value: Amount, unit: Unit, derived_from: List<Reference> = [] }
 
-type NewFigures = Map<Name, NewFigure>
+pub type NewFigures = Map<Name, NewFigure>
   where 1 <= it.size <= max_results, "must have 1 to 200 entries",
     it.values().sum(figure => figure.derived_from.size) <= max_inputs,
     "can have at most 1,000 inputs in all"
 
 // `revision` has to be the team's next, so that nobody overwrites a colleague's work unawares.
-data NewSheet is Json { revision: Int, results: NewFigures }
+pub data NewSheet is Json { revision: Int, results: NewFigures }
 
 fn NewSheet.figures(self, part: Str) -> Map<Text, Figure> {
   var figures = Map<Text, Figure>()
@@ -88,18 +88,18 @@ fn submit(
 }
 
 // Fails unless the sheet fits with the rest of its team's calculation.
-fn revised_sheet(state: State, viewer: Viewer, part: Str, new: NewSheet) -> Frozen<Sheet> {
+pub fn revised_sheet(state: State, viewer: Viewer, part: Str, new: NewSheet) -> Frozen<Sheet> {
   claim if succeeds {
     viewer.role.team() is some(team)
       and backing.is_next_sheet(state.books(), viewer.bridge, part, team, result)
   }
 
-  var calculation = Map<Text, Frozen<Sheet>>()
-  for name in state.part_names(viewer.bridge) {
-    calculation[name] = access.latest_sheet(state, viewer, name, viewer.own_team()) else continue
-  }
-
-  previous = access.latest_sheet(state, viewer, part, viewer.own_team()) else Frozen.of(Sheet {})
+  team = viewer.own_team()
+  var calculation = by_part(
+    state.part_names(viewer.bridge)
+      .map(name => (name, access.latest_sheet(state, viewer, name, team)))
+  )
+  previous = access.latest_sheet(state, viewer, part, team) else Frozen.of(Sheet {})
   revised = Frozen.of(previous.revised(new.figures(part), state.next_stamp(viewer.bridge)))
   if revised.changed_at.size > max_names {
     fail error.conflict(
@@ -111,6 +111,12 @@ fn revised_sheet(state: State, viewer: Viewer, part: Str, new: NewSheet) -> Froz
   calculation[part] = revised
   if sheet.find_flaw(calculation) is some(flaw) { fail refusal(flaw) }
   revised
+}
+
+fn by_part(sheets: [(Text, Frozen<Sheet>?)]) -> Map<Text, Frozen<Sheet>> {
+  var found = Map<Text, Frozen<Sheet>>()
+  for (part, sheet) in sheets { found[part] = sheet else continue }
+  found
 }
 
 fn refusal(flaw: Flaw) -> error.Error {
@@ -126,7 +132,7 @@ fn refusal(flaw: Flaw) -> error.Error {
   }
 }
 
-data SheetView is Json {
+pub data SheetView is Json {
   part: Text,
   team: Team,
   revision: Int,
@@ -144,13 +150,16 @@ fn show(
   which: WhichRevision,
 ) -> SheetView {
   database.read(request, state => {
-    viewer = access.viewer_for(state, caller, bridge)
-    if state.part_revision(bridge, part) == 0 { fail error.not_found() }
-    if not access.may_see(state, viewer, part, team) { fail access.sealed() }
-
-    revision = which.revision else state.sheet_revision(bridge, part, team)
-    Submission { sheet, is_blind, signed } =
-      error.found(access.read_submission(state, viewer, part, team, revision))
-    SheetView { part, team, revision, is_blind, signed, results: sheet.figures }
+    view(state, access.viewer_for(state, caller, bridge), part, team, which.revision)
   })
+}
+
+pub fn view(state: State, viewer: Viewer, part: Str, team: Team, wanted: Int?) -> SheetView {
+  if state.part_revision(viewer.bridge, part) == 0 { fail error.not_found() }
+  if not access.may_see(state, viewer, part, team) { fail access.sealed() }
+
+  revision = wanted else state.sheet_revision(viewer.bridge, part, team)
+  Submission { sheet, is_blind, signed } =
+    error.found(access.read_submission(state, viewer, part, team, revision))
+  SheetView { part, team, revision, is_blind, signed, results: sheet.figures }
 }
