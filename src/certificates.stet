@@ -36,7 +36,7 @@ spec fn only_adds_and_reopens(before: State, after: State) -> Bool {
 }
 
 // Brings all of a bridge's certificates up to date. Call it in any change that saves criteria or a
-// sheet, or that settles a query.
+// sheet, or that decides a query.
 pub fn update(edit state: State, viewer: Viewer, changed_part: Str, now: Moment) -> Changes {
   claim only_adds_and_reopens(old state, state)
   claim if backing.backs_other_bridges(old state.books(), viewer.bridge) {

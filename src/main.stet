@@ -20,7 +20,7 @@ import ./parts
 import ./queries
 import ./secrecy
 import ./sheets
-import ./state { database }
+import ./state { database, State }
 
 // A saved sheet can only be read through this one function, whose claims say who may see it.
 claim never uses private_rows.read_as except [access.read_submission]
@@ -31,6 +31,9 @@ claim never uses access.read_submission except [
   sheets.revised_sheet,
   comparisons.open_sheets,
 ]
+
+// Answers and rulings are saved in one place, which updates the certificates after a decision.
+claim never uses State.set_positions except [queries.add_remark]
 
 fn add_routes(edit router: http.Router<Text>) {
   accounts.add_routes(edit router)

@@ -122,6 +122,10 @@ fn add_remark(
   remark: Remark,
   decide: fn(Dispute) -> Positions fails Refusal,
 ) -> Response {
+  claim after State.set_positions(_, _, _, _, saved) returned _ {
+    saved.adopted() is none or certificates.update called
+  }
+
   progress = comparisons.progress_for(state, viewer)
   at = error.found(progress.review.find(quantity))
   dispute = progress.disputes[at] else fail error.not_found("That quantity raises no query.")
@@ -141,7 +145,7 @@ fn add_remark(
   state.remarks.insert((viewer.bridge, quantity, number), remark)
 
   status = Dispute { ..dispute, positions }.status()
-  changes = if status is :settled and positions != dispute.positions {
+  changes = if positions.adopted() is not none and positions != dispute.positions {
     certificates.update(edit state, viewer, progress.review.findings[at].part, remark.signed.at)
   } else {
     certificates.Changes {}
