@@ -112,12 +112,6 @@ proof fn stays_backed(before: Books, after: Books, bridge: Text, part: Text) {
   require is_backed(before, bridge, part), is_undisturbed(before, after, bridge)
   require certified_version(after, bridge, part) == certified_version(before, bridge, part)
   claim is_backed(after, bridge, part)
-
-  prove every clearance: Clearance {
-    if is_current(before, bridge, clearance.progress) {
-      is_current(after, bridge, clearance.progress)
-    }
-  }
 }
 
 pub proof fn undisturbed_stay_backed(before: Books, after: Books) {

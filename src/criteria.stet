@@ -54,15 +54,6 @@ pub proof fn units_never_matter(
   claim criteria.passes(name, other, a) == criteria.passes(name, other, same)
 
   exact.closeness_ignores_form(a.si, same.si, other.si, criteria.tolerance_percent.exact.value())
-  if criteria.limits.get(name) is some(limit) {
-    if limit.at_least is some(low) {
-      exact.order_ignores_form(a.si, same.si, limit.unit.magnitude(low).si)
-    }
-
-    if limit.at_most is some(high) {
-      exact.order_ignores_form(a.si, same.si, limit.unit.magnitude(high).si)
-    }
-  }
 }
 
 // A Limit in SI units.

@@ -24,14 +24,7 @@ fn compare_all(subjects: Map<Text, Subject>) -> Draft {
   claim every part, subject in subjects { has_all_of(result.findings, part, subject) }
 
   var draft = Draft {}
-  for part, subject in subjects {
-    invariant are_verdicts(subjects, draft.findings)
-    invariant every other, done in subjects {
-      _rest.has(other) or has_all_of(draft.findings, other, done)
-    }
-
-    draft.compare_part(part, subject)
-  }
+  for part, subject in subjects { draft.compare_part(part, subject) }
 
   draft
 }

@@ -57,11 +57,6 @@ pub spec fn is_same(a: Fraction, b: Fraction) -> Bool {
   a.bottom > 0 and b.bottom > 0 and a.top * b.bottom == b.top * a.bottom
 }
 
-pub proof fn order_ignores_form(a: Fraction, same: Fraction, b: Fraction) {
-  require is_same(a, same), b.bottom > 0
-  claim is_less(a, b) == is_less(same, b) and is_less(b, a) == is_less(b, same)
-}
-
 pub proof fn closeness_ignores_form(a: Fraction, same: Fraction, b: Fraction, percent: Fraction) {
   require is_same(a, same), b.bottom > 0
   claim is_close(a, b, percent) == is_close(same, b, percent)
@@ -69,6 +64,8 @@ pub proof fn closeness_ignores_form(a: Fraction, same: Fraction, b: Fraction, pe
 
   (x, y) = (a.top * b.bottom, b.top * a.bottom)
   (u, v) = (same.top * b.bottom, b.top * same.bottom)
+
+  // The two pairs are the same, once each is scaled by the other's denominator.
   prove x * same.bottom == u * a.bottom and y * same.bottom == v * a.bottom
   scaling_keeps_closeness(x, y, same.bottom, percent)
   scaling_keeps_closeness(u, v, a.bottom, percent)
@@ -84,7 +81,6 @@ proof fn scaling_keeps_closeness(x: Int, y: Int, scale: Int, percent: Fraction) 
 
   (u, v) = (x * scale, y * scale)
   prove max(u - v, v - u) == max(x - y, y - x) * scale
-  prove max(max(u, -u), max(v, -v)) == max(max(x, -x), max(y, -y)) * scale
 }
 
 // A decimal number, such as 12.50 or -1.2e-7. It's shown just as it was written.

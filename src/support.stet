@@ -54,9 +54,7 @@ pub proof fn cleared_part_rests_on_firm_figures(
 
   claim is_firm(clearance.progress, trail[trail.size - 1], version)
 
-  prove is_cleared(clearance, trail[0], version)
   trail_is_cleared(clearance, trail, version)
-  cleared_is_firm(clearance, trail[trail.size - 1], version)
 }
 
 spec fn is_cleared(clearance: Clearance, quantity: Quantity, version: Stamp) -> Bool {
@@ -64,11 +62,6 @@ spec fn is_cleared(clearance: Clearance, quantity: Quantity, version: Stamp) -> 
     and 0 <= at < clearance.doubts.size
     and clearance.doubts[at] <= 0
     and clearance.progress.versions[at] <= version
-}
-
-proof fn cleared_is_firm(clearance: Clearance, quantity: Quantity, version: Stamp) {
-  require is_cleared(clearance, quantity, version)
-  claim is_firm(clearance.progress, quantity, version)
 }
 
 proof fn input_is_cleared(clearance: Clearance, input: Quantity, user: Quantity, version: Stamp) {
