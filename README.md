@@ -71,25 +71,53 @@ up to four of these, as in `kN*m`, `N/mm2`, `m^-1` or `1/K`:
     K deltaC deltaF   rad mrad deg
 
 ## What's proved, and what isn't
-Proved:
-- A saved sheet can be read through only one function, and that gives it to someone outside its team
-  only once both teams have submitted the part. That the routes pass it the real caller, and that
-  nothing leaks by a refusal, is only tested.
-- Of two results in SI units, if one meets a limit and the other doesn't, they raise a query. A pair
-  raises none exactly when both were given, have one dimension, meet the limit and are within
-  tolerance. Reading numbers, converting units and finding a quantity's limit are only tested.
-- A query is settled exactly when both teams back one figure, or a ruling adopts it, and that figure
-  is listed as sound. Listing those that meet their limit is only tested. A ruling needs both teams
-  to have answered and to differ, and is made once.
-- A new sheet marks each figure that it adds, changes or withdraws as revised, and no other.
-- If a part is cleared for a certificate, every quantity that leads to it in the dependency graph is
-  settled, and was last changed no later than the cleared version. Building that graph, clearing a
-  part when it's due, and issuing and reopening certificates to match are only tested.
+The numbers are those of the rules in NOTES.md. The proofs take the store and the other libraries on
+trust, and don't show that a request is answered.
 
-Checked on every change, which is refused otherwise: nobody changes sides, each role writes only its
-own entries, and no criteria, sheet, remark or decision is rewritten. A certificate can only be
-marked as reopened.
+**Sealed figures (1).** Proved: only one function can read a saved sheet, and it gives one to someone
+outside its team only once both teams have submitted the part. Changing what's in a sealed sheet makes
+no difference, for such a person, to asking for a sheet, to the checks on a sheet that they submit, or
+to the sheets that are compared. That includes refusals, and no other code may read a sheet
+(src/secrecy.stet). Only tested: that routes pass the real caller, and that whole replies give nothing
+away. Those tests try every route in two worlds, with one part and with two, except that the checker's
+submissions are listed by hand. How long a reply takes isn't checked, and the number of submissions
+isn't secret.
 
-Only tested: which disagreements are original, the agenda, keeping bridges apart, races, and crashes
-and disk faults. Generated histories are run against a plain model. test/largest.py runs the largest
-bridge, where a request takes up to about half a second, and other writes wait for a write.
+**Verdicts (2, 5).** Proved: every result on an open part's latest sheets is compared, and so is every
+name that has a limit. A quantity raises no query exactly when both teams gave it, in one dimension,
+and both figures meet its own limit and are within its own part's tolerance. Writing the same amount
+in another unit never changes that. Only tested: reading numbers and units, the table of units,
+saving what a request sent, finding every open part, and showing a query and its reason.
+
+**Settling (4).** Proved: a query is settled exactly when both teams back one figure, or a ruling
+adopts it, and that figure meets its limit. A ruling needs both teams to have answered and to differ,
+and is made once.
+
+**Certificates (3, 4).** Proved for every route:
+- A certificate is left standing only if all of its part's quantities are settled, and so is all that
+  either team's latest sheets derive them from, through any number of figures and parts. None of those
+  is sealed or outdated, or has been revised or given new criteria since the certificate's version
+  (src/backing.stet and src/support.stet).
+- A new sheet marks each figure that it adds, changes or withdraws as revised, and no other. New
+  sheets and criteria take the bridge's next version.
+
+Checked on every change, which is refused otherwise: a new certificate's version comes before the
+bridge's next, so any later revision is later than it, and the part's previous one has been reopened.
+Nothing checks certificates that were saved before these rules, until the bridge's next revision,
+amendment or decision.
+
+It's also proved that certificates are updated after each decision on a query. That one is then
+issued when it's due, that no others are reopened, and that opening a part sets answers aside are
+only tested.
+
+**People and the record (6, 7).** Proved for every route, and checked on every change too: nobody
+changes sides, only a chief engineer appoints people, sets criteria or rules, and each role writes only
+its own entries. No criteria, sheet, remark or decision is removed or rewritten, and a certificate can
+only be marked as reopened.
+
+**Only tested:** which disagreements are original and what they may follow from, the agenda, keeping
+bridges apart, that valid requests are accepted, races, and crashes and disk faults. Generated
+histories, with amended criteria and several inputs to a figure, are run against a plain model, which
+checks each query's reason, origin, status and possible causes, the agenda and the certificates.
+test/largest.py runs the largest bridge, where a request takes up to about half a second, and other
+writes wait for a write.
