@@ -303,6 +303,23 @@ test "a comparison converts units, lists inputs first, and shows where derivatio
   })
 }
 
+test "a stiffness in MNm2 is refused, and one in MN*m2 is compared" {
+  with_server(() => {
+    job = new_job()
+    job.define("deck")
+    refused = job.send(:designer, "deck", 1, "EI 1 MNm2")
+    expect refused.status() == 400 and refused.text_at("field") == "results.EI.unit"
+    limited = `{"tolerance_percent":2,"limits":{"EI":{"at_least":1,"unit":"kNm2"}}}`
+    expect job.chief.put("{job.path}/parts/deck", limited).status() == 400
+
+    job.submit(:designer, "deck", "EI 1 MN*m2")
+    job.submit(:checker, "deck", "EI 1e6 kN*m2")
+    expect job.certificate("deck").text_at("status") == "unsettled"
+    job.submit(:checker, "deck", "EI 1000 kN*m2")
+    expect job.certificate("deck").text_at("status") == "certified"
+  })
+}
+
 test "each part is judged by its own tolerance, as it now stands" {
   with_server(() => {
     job = new_job()
