@@ -61,6 +61,30 @@ test "an unknown or ambiguous unit is refused" {
   for text in too_large { expect Unit.read(text) is none }
 }
 
+// Whether a symbol is two others written together for their product, as kNm is and min isn't.
+fn is_product(symbol: Str) -> Bool {
+  for at in 1..symbol.size {
+    product = "{symbol[..at]}*{symbol[at..]}"
+    if Unit.read(product) is not none and is_within("1 {symbol}", "1 {product}", "0") {
+      return true
+    }
+  }
+
+  false
+}
+
+expect is_product("kNm") and not is_product("min")
+
+// This goes through the whole table, so it covers the symbols that are added later.
+test "a symbol takes a power, unless that could be meant for just its last unit" {
+  power = each("2", "6", "^3", "^-1", "^-2", "^-6")
+  (before, after) = each(("", ""), ("s*", ""), ("1/", ""), ("", "*s"), ("m/s/", "/K"))
+  for symbol in symbols.keys().filter(symbol => symbol != "1") {
+    expect Unit.read("{before}{symbol}{after}") is not none
+    expect (Unit.read("{before}{symbol}{power}{after}") is none) == is_product(symbol)
+  }
+}
+
 test "any text is read or refused without a panic" (text: Text) {
   if Unit.read(text) is some(unit) { expect "{unit}" == text }
 }
