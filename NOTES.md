@@ -9,6 +9,10 @@
   no waiver, but a chief engineer can amend the limit, on the record.
 - **What is a deadlock?** We take it to be that both teams have answered a query, and they back
   different figures. A team that stays silent can't be ruled against.
+- **Does a saved sheet or limit have a unit such as `kNm2` or `Nmm^-2`?** New ones are refused. A saved
+  one is read as a power of the whole symbol, which its author probably didn't mean, and so a
+  certificate on it may be wrong. We leave it for its author to revise. The alternative is to read
+  it as `kN*m2`, which changes verdicts that are on the record.
 
 ## Rules that must always hold
 1. Neither team sees the other's values for a part until both have submitted.

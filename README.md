@@ -70,6 +70,8 @@ up to four of these, as in `kN*m`, `N/mm2`, `m^-1` or `1/K`:
     N kN MN kgf tf lbf kip   Nmm Nm kNm MNm J kJ   Pa kPa MPa GPa psi ksi psf ksf
     K deltaC deltaF   rad mrad deg
 
+`Nmm`, `Nm`, `kNm` and `MNm` take no power, so write `kN*m2` and not `kNm2`.
+
 ## What's proved, and what isn't
 The numbers are those of the rules in NOTES.md. The proofs take the store and the other libraries on
 trust, and don't show that a request is answered.

@@ -146,10 +146,25 @@ pub Unit is Shown {
 
 const max_unit_bytes = 40
 
+// These take no power, since kNm2 may mean kN*m2 or the square of kN*m.
+const joined_symbols = ["Nmm", "Nm", "kNm", "MNm"]
+
+fn has_ambiguous_power(text: Str) -> Bool {
+  text.replace("/", "*").split('*').any(factor => {
+    parse_factor(factor) is some((symbol, power)) and power != 1 and joined_symbols.has(symbol)
+  })
+}
+
 pub Unit is FromText {
-  misfit = "must be a known unit, such as kN*m, N/mm2 or 1"
+  misfit = "must be a known unit, such as kN*m, kN*m2, N/mm2 or 1"
 
   fn read(text: Str) -> Unit? {
+    if has_ambiguous_power(text) { return none }
+    Unit.read_saved(text)
+  }
+
+  // A unit is saved as its text. The record may have one such as kNm2, and has to stay readable.
+  fn read_saved(text: Str) -> Unit? {
     if text.size > max_unit_bytes { return none }
     Unit { written: text, size: try parse(text, symbols) }
   }

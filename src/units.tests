@@ -1,3 +1,5 @@
+import bytes
+
 // Reads text such as "12.5 kN".
 fn measure(text: Str) -> Measure {
   (amount, unit) = text.cut(' ')
@@ -87,4 +89,12 @@ test "a symbol takes a power, unless that could be meant for just its last unit"
 
 test "any text is read or refused without a panic" (text: Text) {
   if Unit.read(text) is some(unit) { expect "{unit}" == text }
+}
+
+data Row is bytes.Bytes { unit: Unit }
+
+test "a saved unit with an ambiguous power is still read, as a power of the whole symbol" {
+  row = Row { unit: Unit { written: "kNm2", size: measure("1 kN2*m2") } }
+  found = bytes.try_decode<Row>(bytes.encode(row))?.unit
+  expect found?.written == "kNm2" and found?.express(row.unit.size) == 1.0
 }
