@@ -1,0 +1,79 @@
+#!/usr/bin/env python3
+# One member writes for as long as they're let. Their allowance of 200 MB has to stop them before the
+# server is full, which would refuse everyone's writes. It's full at three quarters of STET_MEMORY.
+import http.client
+import itertools
+import json
+import os
+import subprocess
+import tempfile
+
+METER = {"value": 1, "unit": "m"}
+tokens = {}
+
+
+def send(who, method, path, body):
+    headers = {"Content-Type": "application/json"}
+    if who:
+        headers["Authorization"] = "Bearer " + tokens[who]
+    connection = http.client.HTTPConnection("127.0.0.1", int(os.environ["PORT"]), timeout=120)
+    connection.request(method, path, json.dumps(body, separators=(",", ":")), headers)
+    response = connection.getresponse()
+    reply = json.loads(response.read())
+    connection.close()
+    return response.status, reply
+
+
+def call(*request):
+    status, reply = send(*request)
+    assert status < 300, (request[:3], status, reply)
+    return reply
+
+
+def long_name(number):
+    return str(number).ljust(64, "_")
+
+
+def criteria(bridge, part, tolerance, limits={}):
+    return "chief", "PUT", f"{bridge}/parts/{part}", {"tolerance_percent": tolerance, "limits": limits}
+
+
+def sheet(bridge, part, revision, results, team="designer"):
+    return team, "POST", f"{bridge}/parts/{part}/sheets", {"revision": revision, "results": results}
+
+
+# Each revision keeps the names of all the figures that were withdrawn before it.
+def withdrawn_names(bridge):
+    yield criteria(bridge, "deck", 2)
+    for at in range(5):
+        yield sheet(bridge, "deck", at + 1, {long_name(at * 200 + n): METER for n in range(199)})
+    for revision in itertools.count(6):
+        yield sheet(bridge, "deck", revision, {"a": METER})
+
+
+def exhaust(requests):
+    for who in ["chief", "designer", "checker", "bystander"]:
+        tokens[who] = call(None, "POST", "/join", {"name": who, "password": "a long password"})["token"]
+    bridge = "/bridges/" + call("chief", "POST", "/bridges", {"name": "Full"})["id"]
+    for team in ["designer", "checker"]:
+        call("chief", "PUT", f"{bridge}/people/{team}", {"role": team})
+
+    for count, request in enumerate(requests(bridge)):
+        status, reply = send(*request)
+        if status >= 300:
+            break
+    print(f"{requests.__name__}: {status} {reply['error']} after {count} requests", flush=True)
+    assert reply["error"] == "over_allowance"
+    call("bystander", "POST", "/bridges", {"name": "Another"})
+
+
+for requests in [withdrawn_names]:
+    with tempfile.TemporaryDirectory(dir=".") as folder:
+        settings = {**os.environ, "DATA": folder, "STET_MEMORY": "400M"}
+        server = subprocess.Popen([os.environ["PROGRAM"]], env=settings, stdout=subprocess.PIPE, stderr=subprocess.DEVNULL)
+        try:
+            assert server.stdout.readline(), "the server didn't start"
+            exhaust(requests)
+        finally:
+            server.kill()
+            server.wait()
