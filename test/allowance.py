@@ -1,14 +1,17 @@
 #!/usr/bin/env python3
 # One member writes for as long as they're let. Their allowance of 200 MB has to stop them before the
 # server is full, which would refuse everyone's writes. It's full at three quarters of STET_MEMORY.
+# There's a run for each way that a request can keep much more than it sends.
 import http.client
 import itertools
 import json
 import os
+import string
 import subprocess
 import tempfile
 
 METER = {"value": 1, "unit": "m"}
+COSTLY_UNIT = "deg6*deg6*deg6*deg6"  # Its exact size has over 1,500 digits.
 tokens = {}
 
 
@@ -51,6 +54,37 @@ def withdrawn_names(bridge):
         yield sheet(bridge, "deck", revision, {"a": METER})
 
 
+# Each input is kept with its part's name.
+def short_inputs(bridge):
+    names = string.ascii_letters[:45]
+    results = {name: {**METER, "derived_from": list(names[:at])} for at, name in enumerate(names)}
+    yield criteria(bridge, long_name(0), 2)
+    for revision in itertools.count(1):
+        yield sheet(bridge, long_name(0), revision, results)
+
+
+def costly_figures(bridge):
+    yield criteria(bridge, "deck", 2)
+    for revision in itertools.count(1):
+        yield sheet(bridge, "deck", revision, {n: {"value": 1e-60, "unit": COSTLY_UNIT} for n in range(200)})
+
+
+def costly_limits(bridge):
+    for most in itertools.count():
+        yield criteria(bridge, "deck", 2, {n: {"at_most": most, "unit": COSTLY_UNIT} for n in range(200)})
+
+
+# All of the parts rest on the first, so each amendment of it issues 100 certificates.
+def reissued_certificates(bridge):
+    for part in range(100):
+        yield criteria(bridge, long_name(part), 2)
+        figure = {**METER, "derived_from": [long_name(0) + ".a"] if part else []}
+        for team in ["designer", "checker"]:
+            yield sheet(bridge, long_name(part), 1, {"a": figure}, team)
+    for tolerance in itertools.cycle([3, 4]):
+        yield criteria(bridge, long_name(0), tolerance)
+
+
 def exhaust(requests):
     for who in ["chief", "designer", "checker", "bystander"]:
         tokens[who] = call(None, "POST", "/join", {"name": who, "password": "a long password"})["token"]
@@ -67,7 +101,7 @@ def exhaust(requests):
     call("bystander", "POST", "/bridges", {"name": "Another"})
 
 
-for requests in [withdrawn_names]:
+for requests in [withdrawn_names, short_inputs, costly_figures, costly_limits, reissued_certificates]:
     with tempfile.TemporaryDirectory(dir=".") as folder:
         settings = {**os.environ, "DATA": folder, "STET_MEMORY": "400M"}
         server = subprocess.Popen([os.environ["PROGRAM"]], env=settings, stdout=subprocess.PIPE, stderr=subprocess.DEVNULL)
