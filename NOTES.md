@@ -13,6 +13,10 @@
   one is read as a power of the whole symbol, which its author probably didn't mean, and so a
   certificate on it may be wrong. We leave it for its author to revise. The alternative is to read
   it as `kN*m2`, which changes verdicts that are on the record.
+- **Should anyone be able to sign up, and is 200 MB each right?** That's about 1,300 sheets of 200
+  results, or 360 of the largest, for life. It only bounds one account, so a stranger with several
+  can fill the server, or keep everyone's writes waiting behind those to a very large bridge. The
+  alternative is accounts by invitation, with a larger allowance.
 
 ## Rules that must always hold
 1. Neither team sees the other's values for a part until both have submitted.
@@ -62,4 +66,5 @@ Settling
 Sizes
 - A bridge has up to 100 parts and 1,000 people, and a part has up to 200 limits.
 - A sheet has 1 to 200 results, with up to 1,000 inputs in all, and may use 1,000 names over its life.
-- A member may store 200 MB of requests in all, and each counts as 1 KB more than its body.
+- A member may store 200 MB in all. Each request counts as 1 KB more than its body, plus the memory
+  that it adds to the record, including any certificates that it issues. The last may go a little over.

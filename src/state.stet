@@ -3,6 +3,7 @@ import json
 import server/private_rows { Private }
 import server/saved_state { Tx }
 import server/store
+import ./allowance
 import ./backing
 import ./criteria { Criteria }
 import ./dispute { Positions }
@@ -190,11 +191,14 @@ pub fn State.set_positions(
 pub State is saved_state.Stored {
   keeps_members = true
 
+  fn add_to_change(before: State, edit after: State, edit tx: Tx) {
+    allowance.charge_for_rows(before, edit after, tx.user_id)
+  }
+
   // These run after every change, whichever route made it. If one is broken, nothing is saved.
   fn rules(before: State, after: State, edit tx: Tx) {
     // A new table won't compile until it's listed here.
-    State { bridges, seats, parts, sheets, positions, remarks, certificates, bytes_stored: _ } =
-      after
+    State { bridges, seats, parts, sheets, positions, remarks, certificates, bytes_stored } = after
 
     bridges_are_fixed = bridges.all_old_rows(before.bridges, _ => false)
     kept_bridges_are_fixed = tx.keeps_rule("a bridge is never rewritten", bridges_are_fixed)
@@ -289,6 +293,9 @@ pub State is saved_state.Stored {
       "a new certificate is for a saved version, and follows a reopened one",
       issued_in_turn,
     )
+
+    had_room = bytes_stored.all_old_rows(before.bytes_stored, total => total <= allowance.max_bytes)
+    tx.guard_rule("nobody who is over their allowance stores more", had_room)
 
     // These are proved and never run, since they read sealed sheets and review whole bridges.
     if not tx.skips_proof {

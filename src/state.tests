@@ -167,3 +167,19 @@ test "a new certificate is for a saved version, and follows a reopened one" {
   before.certificates.put(("b", "deck", 1), certificate(1).as_reopened())
   expect may_issue(before, 2, version: 1) and not may_issue(before, 3, version: 1)
 }
+
+test "nobody who is over their allowance stores more" {
+  total = each(allowance.max_bytes, allowance.max_bytes + 1)
+  var before = staffed()
+  before.bytes_stored.put("chief", total)
+  expect is_allowed("chief", before, state => {
+    add_part(edit state)
+    allowance.charge_for_rows(before, edit state, "chief")
+  }) == (total == allowance.max_bytes)
+
+  // They can still remove someone.
+  expect is_allowed("chief", before, state => {
+    state.seats.put(("b", "checker"), Seat { name: "checker", role: :checker, is_active: false })
+    allowance.charge_for_rows(before, edit state, "chief")
+  })
+}
