@@ -267,6 +267,30 @@ test "a sheet that doesn't hold together is refused, and says where" {
   })
 }
 
+// Results named q0, q1 and so on, starting at `first`.
+fn numbered_results(first: Int, count: Int) -> Text {
+  List.filled_by(count, at => "q{first + at} 1 m").join(";")
+}
+
+test "a sheet may be as large as its limits, and no larger" {
+  with_server(() => {
+    job = new_job()
+    for part in ["deck", "pier"] { job.define(part) }
+    expect job.send(:designer, "deck", 1, numbered_results(0, 201)).status() == 400
+    for at in 0..5 {
+      job.submit(:designer, "deck", numbered_results(at * 200, 200))
+    }
+
+    expect job.send(:designer, "deck", 6, numbered_results(1_000, 1)).text_at("error") == "too_many"
+    job.submit(:designer, "deck", numbered_results(0, 200))
+
+    inputs = List.filled_by(200, at => "deck.q{at}").join(" ")
+    most_inputs = List.filled_by(5, at => "p{at} 1 m {inputs}").join(";")
+    expect job.send(:designer, "pier", 1, "{most_inputs}; extra 1 m p0").status() == 400
+    job.submit(:designer, "pier", "{most_inputs}; extra 1 m")
+  })
+}
+
 test "when two colleagues submit the same revision at once, only one is saved" {
   with_server(() => {
     job = new_job()
@@ -526,6 +550,24 @@ test "revising a quantity reopens the certificates that depend on it, and no oth
     expect history.int_at("certificates.0.number") == 2
     expect history.text_at("certificates.1.certificate.reopened.part") == "deck"
     expect history.text_at("certificates.1.certificate.reopened.signed.name") == "acme-checker"
+  })
+}
+
+test "a certificate names the criteria and the sheets that it was issued on" {
+  with_server(() => {
+    job = new_job()
+    for tolerance in ["1", "2"] { job.define("deck", tolerance: tolerance) }
+    for load in 7..=10 { job.submit(:designer, "deck", "load {load} kN") }
+    for load in ["12", "11", "10.1"] { job.submit(:checker, "deck", "load {load} kN") }
+
+    // Sending the same figures again revises nothing.
+    job.submit(:designer, "deck", "load 10 kN")
+    certified = job.certificate("deck")
+    expect certified.int_at("number") == 1
+    expect certified.int_at("certificate.criteria_revision") == 2
+    expect certified.int_at("certificate.designer_revision") == 4
+    expect certified.int_at("certificate.checker_revision") == 3
+    expect certified.text_at("rests_on.0.checker") == "10.1 kN"
   })
 }
 
