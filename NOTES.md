@@ -1,12 +1,18 @@
 # Notes
 
 ## Open questions
+- **May a certificate rest on a figure that was derived from a rejected one?** Today it may. Say that
+  the designer gets a sag of 45 mm from a load of 10 kN, the checker gets 54 mm from 12 kN, and the
+  limit is 50 mm. If both back 45 mm, and a ruling then adopts 12 kN, the part is certified. The spec
+  only asks that each figure is settled. The alternative is that the team whose input was rejected
+  has to revise it, which sets aside the answers on all that follows.
 - **Is a token submission a submission?** The spec opens a part once both teams have submitted, so a
   team could send one figure, read the other's, and then revise. We follow the spec, keep every
-  revision, and show which were made blind.
+  revision, and show which were made blind. A certificate doesn't show that.
 - **May a part be certified when its figures break a design limit?** The spec only speaks of results
   on opposite sides of one. We say no, even if both teams agree or a chief engineer rules. There's
-  no waiver, but a chief engineer can amend the limit, on the record.
+  no waiver, but a chief engineer can amend the limit, on the record. They can also widen the
+  tolerance until a query goes away, with no deadlock and no ruling.
 - **What is a deadlock?** We take it to be that both teams have answered a query, and they back
   different figures. A team that stays silent can't be ruled against.
 - **Does a saved sheet or limit have a unit such as `kNm2` or `Nmm^-2`?** New ones are refused. A saved
@@ -17,6 +23,12 @@
   results, or 360 of the largest, for life. It only bounds one account, so a stranger with several
   can fill the server, or keep everyone's writes waiting behind those to a very large bridge. The
   alternative is accounts by invitation, with a larger allowance.
+- **Should an appointment need the member's consent?** It doesn't, so a stranger can add bridges to
+  anyone's list, and they can't leave. Being removed from any bridge also means that a repeat of an
+  earlier request, by its idempotency key, gets 409 and not the first reply.
+- **Are 30 places of pi enough?** It's the one exception to rule 2. An angle in `deg` may be put on the
+  wrong side of a limit in `rad`, or the other way around, if the two agree to about 30 digits. The
+  alternative is to refuse to compare degrees with radians.
 
 ## Rules that must always hold
 1. Neither team sees the other's values for a part until both have submitted.
@@ -64,7 +76,8 @@ Settling
   derived from are settled. A reopened one never stands again, but a new one may follow at once.
 
 Sizes
-- A bridge has up to 100 parts and 1,000 people, and a part has up to 200 limits.
+- A bridge has up to 100 parts and 1,000 people, counting those who were removed. A part has up to
+  200 limits.
 - A sheet has 1 to 200 results, with up to 1,000 inputs in all, and may use 1,000 names over its life.
 - A member may store 200 MB in all. Each request counts as 1 KB more than its body, plus the memory
   that it adds to the record, including any certificates that it issues. The last may go a little over.

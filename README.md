@@ -83,7 +83,8 @@ to the sheets that are compared. That includes refusals, and no other code may r
 (src/secrecy.stet). Only tested: that routes pass the real caller, and that whole replies give nothing
 away. Those tests try every route in two worlds, with one part and with two, except that the checker's
 submissions are listed by hand. How long a reply takes isn't checked, and the number of submissions
-isn't secret.
+isn't secret. The proofs also don't stop code from measuring a sealed sheet's size, which only the
+allowance does, to charge the member who submits it.
 
 **Verdicts (2, 5).** Proved: every result on an open part's latest sheets is compared, and so is every
 name that has a limit. A quantity raises no query exactly when both teams gave it, in one dimension,
@@ -109,8 +110,9 @@ Nothing checks certificates that were saved before these rules, until the bridge
 amendment or decision.
 
 It's also proved that certificates are updated after each decision on a query. That one is then
-issued when it's due, that no others are reopened, and that opening a part sets answers aside are
-only tested.
+issued when it's due, that it names the right revisions, that no others are reopened, and that opening
+a part sets answers aside are only tested. Each figure is settled by itself, so nothing says that the
+chosen ones belong to one calculation (the first question in NOTES.md).
 
 **People and the record (6, 7).** Proved for every route, and checked on every change too: nobody
 changes sides, only a chief engineer appoints people, sets criteria or rules, and each role writes only
@@ -121,5 +123,6 @@ only be marked as reopened.
 bridges apart, that valid requests are accepted, races, and crashes and disk faults. Generated
 histories, with amended criteria and several inputs to a figure, are run against a plain model, which
 checks each query's reason, origin, status and possible causes, the agenda and the certificates.
-test/largest.py runs the largest bridge, where a request takes up to about half a second, and other
-writes wait for a write.
+test/largest.py runs the largest bridge, where a request takes up to about half a second, or twice
+that if it decides a query, and other writes wait for a write. test/allowance.py checks that a
+member's allowance stops them before they fill the server's memory.

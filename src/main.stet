@@ -39,7 +39,7 @@ fn add_routes(edit router: http.Router<Text>) {
   accounts.add_routes(edit router)
   bridges.add_routes(edit router)
 
-  // These compare a whole bridge. The largest takes about half a second, so this leaves room for a
+  // These compare a whole bridge. The largest takes up to about a second, so this leaves room for a
   // slow or busy machine.
   router.with(http.Options { cpu: 5s }, group => {
     parts.add_routes(edit group)
