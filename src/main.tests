@@ -655,3 +655,47 @@ test "withdrawing a certified figure reopens its certificate" {
       == `["deck"]`
   })
 }
+
+fn both_back(job: Job, quantity: Str, chosen: Team) -> scenarios.Reply {
+  expect job.answer(:designer, quantity, backs: chosen).status() == 201
+  reply = job.answer(:checker, quantity, backs: chosen)
+  expect reply.status() == 201
+  reply
+}
+
+fn adopt_by_ruling(job: Job, quantity: Str, chosen: Team) -> scenarios.Reply {
+  for team in Team.all {
+    expect job.answer(team, quantity, backs: team).status() == 201
+  }
+
+  reply = job.rule(quantity, adopts: chosen)
+  expect reply.status() == 201
+  reply
+}
+
+// Each team gets its sag from its own load.
+fn sagging_deck(limit_mm: Int) -> Job {
+  job = new_job()
+  job.define("deck", "\{\"sag\":\{\"at_most\":{limit_mm},\"unit\":\"mm\"}}")
+  job.submit(:designer, "deck", "load 10 kN; sag 45 mm load")
+  job.submit(:checker, "deck", "load 12 kN; sag 54 mm load")
+  job
+}
+
+test "a figure that both teams chose is unsettled once its input is rejected" {
+  with_server(() => {
+    job = sagging_deck(limit_mm: 50)
+    _ = both_back(job, "deck.sag", :designer)
+    ruling = adopt_by_ruling(job, "deck.load", :checker)
+    expect ruling.text_at("status") == "settled" and ruling.json_at("certificates.issued") == "[]"
+    expect job.certificate("deck").text_at("status") == "unsettled"
+
+    expect job.agenda() == "deck.sag |"
+    agenda = job.chief.get("{job.path}/agenda")
+    expect agenda.text_at("first.0.query.reason") == "opposite_sides_of_limit"
+    expect agenda.text_at("first.0.query.status") == "revision_needed"
+    expect agenda.json_at("first.0.undermined_for") == `["designer"]`
+    expect job.query("deck.sag").json_at("rejected_inputs") == `["deck.load"]`
+    expect job.query("deck.load").json_at("rejected_inputs") == "[]"
+  })
+}
