@@ -1,6 +1,7 @@
 // The server against a slow model, which is written from the spec and NOTES.md and calls none of
 // the server's code. Where the server compares stamps, the model searches for what a change
 // affects.
+import arrays
 import json
 import random
 import server/scenarios { kill, start }
@@ -49,6 +50,9 @@ pub data Criteria { tolerance: Tolerance, limits: [Limit; 2] }
 
 pub type Way = agreement | ruling
 
+// Whose figure to prefer for each quantity, and which end of the bridge to start from.
+pub data Picks { preferred: [Team; 6], is_backward: Bool }
+
 pub type Step =
   | revise(Team, Quantity, Value, Unit, Inputs)
   | revalue(Team, Quantity, Value)
@@ -60,6 +64,7 @@ pub type Step =
   | both_answer(Quantity, Team, Team)
   | rule(Quantity, Team)
   | settle_all(Team, Way)
+  | settle_each(Picks, Way)
   | crash
 
 data Stance { backs: Map<Team, Team> = Map(), ruling: Team? = none }
@@ -151,8 +156,30 @@ fn Model.chosen(self, quantity: Int) -> Team? {
     else Team.all.first_where(one => Team.all.all(team => stance.backs.get(team) == one))
 }
 
+// The team's rejected figures that it derived this one from, by its own inputs on open sheets.
+fn Model.rejected_inputs(self, team: Team, quantity: Int) -> Set<Int> {
+  var inputs = Set<Int>()
+  for _ in quantities {
+    for (owner, user), given in @figures {
+      if owner == team and (user == quantity or inputs.has(user)) and @is_open(user / 2) {
+        inputs.add_all(given.inputs)
+      }
+    }
+  }
+
+  Set.of(inputs.keys().filter(input => @has_query(input) and @chosen(input) == team.other()))
+}
+
+fn Model.is_undermined(self, team: Team, quantity: Int) -> Bool {
+  not @rejected_inputs(team, quantity).is_empty()
+}
+
+fn Model.may_settle_on(self, team: Team, quantity: Int) -> Bool {
+  @is_safe(team, quantity) and not @is_undermined(team, quantity)
+}
+
 fn Model.is_undecided(self, quantity: Int) -> Bool {
-  @chosen(quantity) is none and Team.all.any(team => @is_safe(team, quantity))
+  @chosen(quantity) is none and Team.all.any(team => @may_settle_on(team, quantity))
 }
 
 fn Model.status(self, quantity: Int) -> Str {
@@ -160,7 +187,7 @@ fn Model.status(self, quantity: Int) -> Str {
     return if @stances.get(quantity)?.backs.size == 2 { "deadlocked" } else { "awaiting_answers" }
   }
 
-  is_sound = @chosen(quantity) is some(team) and @is_safe(team, quantity)
+  is_sound = @chosen(quantity) is some(team) and @may_settle_on(team, quantity)
   if is_sound { "settled" } else { "revision_needed" }
 }
 
@@ -174,7 +201,8 @@ fn Model.is_seen_outdated(self, team: Team, quantity: Int) -> Bool {
 fn Model.is_settled(self, quantity: Int) -> Bool {
   @is_open(quantity / 2)
     and not Team.all.any(team => @is_seen_outdated(team, quantity))
-    and (not @has_query(quantity) or (@chosen(quantity) is some(team) and @is_safe(team, quantity)))
+    and not Team.all.all(team => @is_undermined(team, quantity))
+    and (not @has_query(quantity) or @status(quantity) == "settled")
 }
 
 // Whether the team could work out its figures one after another.
@@ -318,6 +346,10 @@ fn Model.take_step(edit self, job: Job, step: Step) {
       if is_deadlocked { @stances.get_or_insert(quantity, Stance {}).ruling = adopts }
     }
     :settle_all(preferred, way) => for at in all_quantities { @settle(job, at, preferred, way) }
+    :settle_each(picks, way) => {
+      order = if picks.is_backward { all_quantities.reversed() } else { all_quantities }
+      for at in order { @settle(job, at, picks.preferred[at], way) }
+    }
     :crash => {
       kill()
       start([])
@@ -483,6 +515,11 @@ fn random_step(edit rng: random.Rng) -> Step {
   part = Part.of(at / 2) else panic("that's a part")
   value = pick(edit rng, Value.all)
   limits = [pick(edit rng, Limit.all), pick(edit rng, Limit.all)]
+  picks = Picks {
+    preferred: arrays.map([0; 6], _ => pick(edit rng, Team.all)),
+    is_backward: pick(edit rng, [false, true]),
+  }
+
   steps: List<Step> = [
     :revise(team, at, value, pick(edit rng, Unit.all), []),
     :revalue(team, at, value),
@@ -494,6 +531,7 @@ fn random_step(edit rng: random.Rng) -> Step {
     :rule(at, chosen),
     :settle_all(chosen, :agreement),
     :settle_all(chosen, :ruling),
+    :settle_each(picks, pick(edit rng, Way.all)),
   ]
 
   pick(edit rng, steps)

@@ -1,37 +1,69 @@
 // What a part's clearance means for the figures on the sheets. Nothing calls this code.
 part of clearance
 
-// One of the teams lists `input` for its figure `user`, which is in an open part.
-spec fn is_input_of(subjects: Map<Text, Subject>, input: Quantity, user: Quantity) -> Bool {
+// The team lists `input` for its figure `user`, which is in an open part.
+spec fn is_own_input(
+  subjects: Map<Text, Subject>,
+  team: Team,
+  input: Quantity,
+  user: Quantity,
+) -> Bool {
   any part, subject in subjects {
     any name: Text {
-      user.bytes == names.joined(part, name) and any team: Team {
-        subject.figure(team, name) is some(figure) and figure.derived_from.has(input)
-      }
+      user.bytes == names.joined(part, name)
+        and subject.figure(team, name) is some(figure)
+        and figure.derived_from.has(input)
     }
   }
 }
 
-// The figures agree, or else both teams or a ruling have chosen one that meets its limit.
-spec fn is_resolved(subject: Subject, name: Str, dispute: Dispute?) -> Bool {
-  subject.is_agreed(name)
-    or (dispute?.positions is some(positions) and any team: Team {
-      subject.is_safe(team, name)
-        and (positions.ruling == team
-          or (positions.ruling is none
-            and positions.designer == team
-            and positions.checker == team))
-    })
+spec fn is_input_of(subjects: Map<Text, Subject>, input: Quantity, user: Quantity) -> Bool {
+  any team: Team { is_own_input(subjects, team, input, user) }
 }
 
-// The quantity is in an open part, is resolved, and hasn't changed since `version`.
+// There's a query, and both teams or a ruling have chosen this team's figure.
+spec fn is_chosen(dispute: Dispute?, team: Team) -> Bool {
+  dispute?.positions is some(positions)
+    and (positions.ruling == team
+      or (positions.ruling is none and positions.designer == team and positions.checker == team))
+}
+
+spec fn was_overruled(progress: Progress, team: Team, quantity: Quantity) -> Bool {
+  progress.review.numbers.get(quantity) is some(at)
+    and any winner: Team { winner != team and is_chosen(progress.disputes[at], winner) }
+}
+
+// The team derived the first of these from the second, that from any third, and so on.
+spec fn is_own_trail(subjects: Map<Text, Subject>, team: Team, trail: [Quantity]) -> Bool {
+  trail.size > 1
+    and every step in 1..trail.size { is_own_input(subjects, team, trail[step], trail[step - 1]) }
+}
+
+spec fn is_from_nothing_rejected(progress: Progress, team: Team, quantity: Quantity) -> Bool {
+  every trail: List<Quantity> {
+    if is_own_trail(progress.review.subjects, team, trail) and trail[0] == quantity {
+      not was_overruled(progress, team, trail[trail.size - 1])
+    }
+  }
+}
+
+// The figures agree, or else this team's was chosen and meets its limit.
+spec fn is_resolved(subject: Subject, name: Str, dispute: Dispute?, team: Team) -> Bool {
+  subject.is_agreed(name) or (subject.is_safe(team, name) and is_chosen(dispute, team))
+}
+
+// The quantity is in an open part, is resolved on a figure that its team derived from nothing
+// rejected, and hasn't changed since `version`.
 spec fn is_firm(progress: Progress, quantity: Quantity, version: Stamp) -> Bool {
   progress.review.numbers.get(quantity) is some(at)
     and progress.review.findings.get(at) is some(finding)
     and quantity.bytes == names.joined(finding.part, finding.name)
     and progress.review.subjects.get(finding.part) is some(subject)
     and subject.compares(finding.name)
-    and is_resolved(subject, finding.name, progress.disputes[at])
+    and (any team: Team {
+      is_resolved(subject, finding.name, progress.disputes[at], team)
+        and is_from_nothing_rejected(progress, team, quantity)
+    })
     and finding.outdated.size == 0
     and subject.changed_at(finding.name) <= version
 }
