@@ -1,11 +1,6 @@
 # Notes
 
 ## Open questions
-- **May a certificate rest on a figure that was derived from a rejected one?** Today it may. Say that
-  the designer gets a sag of 45 mm from a load of 10 kN, the checker gets 54 mm from 12 kN, and the
-  limit is 50 mm. If both back 45 mm, and a ruling then adopts 12 kN, the part is certified. The spec
-  only asks that each figure is settled. The alternative is that the team whose input was rejected
-  has to revise it, which sets aside the answers on all that follows.
 - **Is a token submission a submission?** The spec opens a part once both teams have submitted, so a
   team could send one figure, read the other's, and then revise. We follow the spec, keep every
   revision, and show which were made blind. A certificate doesn't show that.
@@ -39,6 +34,8 @@
 5. The units that a team works in never change whether two results agree.
 6. Nobody acts for two sides. Only a team gives its own figures, and only a chief engineer rules.
 7. What was submitted, answered, ruled or certified is never lost or rewritten.
+8. No certificate is issued unless every quantity that it rests on is settled on a figure that its
+   team derived from nothing rejected.
 
 ## Other rules
 People
@@ -64,8 +61,12 @@ Comparing
   withdraw one that's in use.
 
 Settling
-- A team may change its answer until the query is decided. If the chosen figure breaks a limit, or
-  the chosen team gave none, only a revision can settle it.
+- A team may change its answer until the query is decided. If the chosen figure breaks a limit or is
+  undermined, or the chosen team gave none, only a revision can settle it. The same goes if neither
+  team has a figure to settle on.
+- A figure is rejected even if the one that was chosen can't be settled on. It undermines figures
+  that were chosen before it was rejected too.
+- Results that agree raise no query for being undermined. They're unsettled if both are.
 - Any change to a figure as it's written is a revision, including its unit and its inputs.
 - A revision sets aside the answers and rulings on that quantity, and on all that's derived from it.
   Opening a part or amending its criteria does so for all of its quantities.
@@ -74,6 +75,8 @@ Settling
   once the revised part is open.
 - A certificate is issued by itself, as soon as all of a part's quantities and all that they're
   derived from are settled. A reopened one never stands again, but a new one may follow at once.
+- A saved certificate that breaks rule 8 stands until its bridge's next sheet, amendment or decision,
+  which reopens it.
 
 Sizes
 - A bridge has up to 100 parts and 1,000 people, counting those who were removed. A part has up to

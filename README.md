@@ -50,7 +50,7 @@ api $chief $bridge/parts/deck/certificate  # It's certified.
 | `GET /parts/PART/sheets/TEAM` | | A team's results, if they're yours or both have submitted. It also takes `?revision=` |
 | `GET /parts/PART/comparison` | | The results side by side, and where their inputs differ |
 | `GET /agenda` | | What isn't settled. Discuss those in `first`, since those in `later` are derived from them |
-| `GET /queries/PART.NAME` | | A query, what it may follow from, and its discussion |
+| `GET /queries/PART.NAME` | | A query, what it may follow from, its `rejected_inputs`, and its discussion |
 | `POST /queries/PART.NAME/answers` | team | Takes the query's `version`, a `text`, and the team whose figure it `backs`. Without `backs`, it's a comment |
 | `POST /queries/PART.NAME/ruling` | chief | Takes the `version`, a `text`, and the team whose figure it `adopts` |
 | `GET /parts/PART/certificate` | | The certificate and the figures that it rests on, or what's holding it up |
@@ -60,6 +60,11 @@ A query's `reason` is `opposite_sides_of_limit`, `beyond_tolerance`, `different_
 `designer_only`, `checker_only`, `limit_not_met` (the results agree, and both break it) or `missing`
 (it has a limit, and neither team gave it). Its `origin` is `original` or `may_follow`. Its `status`
 is `awaiting_answers`, `deadlocked`, `revision_needed` or `settled`.
+
+A team's figure is *rejected* while its query is decided for the other team. Any figure that the team
+derived from it, through any chain of its own inputs on open sheets, is *undermined*, and nothing is
+settled on that. A quantity's `undermined_for` lists the teams whose figure is, and `rejected_inputs`
+lists the rejected quantities that undermine either.
 
 A reply that has `next` goes on at `?from=NEXT`. An error is `{"error": CODE, "message": …}`.
 
@@ -92,15 +97,19 @@ and both figures meet its own limit and are within its own part's tolerance. Wri
 in another unit never changes that. Only tested: reading numbers and units, the table of units,
 saving what a request sent, finding every open part, and showing a query and its reason.
 
-**Settling (4).** Proved: a query is settled exactly when both teams back one figure, or a ruling
-adopts it, and that figure meets its limit. A ruling needs both teams to have answered and to differ,
-and is made once.
+**Settling (4, 8).** Proved: a query is settled exactly when both teams back one figure, or a ruling
+adopts it, and that figure meets its limit and isn't marked as undermined. Every figure that its team
+derived from a rejected one is marked. A ruling needs both teams to have answered and to differ, and
+is made once. Only tested: that no other figure is marked, and showing `undermined_for` and
+`rejected_inputs`.
 
-**Certificates (3, 4).** Proved for every route:
+**Certificates (3, 4, 8).** Proved for every route:
 - A certificate is left standing only if all of its part's quantities are settled, and so is all that
   either team's latest sheets derive them from, through any number of figures and parts. None of those
   is sealed or outdated, or has been revised or given new criteria since the certificate's version
   (src/backing.stet and src/support.stet).
+- Each of those is settled on a figure that its team derived from nothing rejected, by any chain of
+  its own inputs. Where the results agree, that holds for at least one of the two.
 - A new sheet marks each figure that it adds, changes or withdraws as revised, and no other. New
   sheets and criteria take the bridge's next version.
 
@@ -111,8 +120,7 @@ amendment or decision.
 
 It's also proved that certificates are updated after each decision on a query. That one is then
 issued when it's due, that it names the right revisions, that no others are reopened, and that opening
-a part sets answers aside are only tested. Each figure is settled by itself, so nothing says that the
-chosen ones belong to one calculation (the first question in NOTES.md).
+a part sets answers aside are only tested.
 
 **People and the record (6, 7).** Proved for every route, and checked on every change too: nobody
 changes sides, only a chief engineer appoints people, sets criteria or rules, and each role writes only
@@ -122,7 +130,8 @@ only be marked as reopened.
 **Only tested:** which disagreements are original and what they may follow from, the agenda, keeping
 bridges apart, that valid requests are accepted, races, and crashes and disk faults. Generated
 histories, with amended criteria and several inputs to a figure, are run against a plain model, which
-checks each query's reason, origin, status and possible causes, the agenda and the certificates.
+checks each query's reason, origin, status and possible causes, what's undermined and by what, the
+agenda and the certificates.
 test/largest.py runs the largest bridge, where a request takes up to about half a second, or twice
 that if it decides a query, and other writes wait for a write. test/allowance.py checks that a
 member's allowance stops them before they fill the server's memory.

@@ -19,6 +19,7 @@ pub data Item is Json {
   query: QueryView?,
   is_sealed: Bool,
   outdated_for: List<Team>,
+  undermined_for: List<Team>,
 }
 
 pub fn item(progress: Progress, at: Int) -> Item {
@@ -28,6 +29,7 @@ pub fn item(progress: Progress, at: Int) -> Item {
     query: comparisons.query_view(progress, at),
     is_sealed: finding.is_sealed,
     outdated_for: finding.outdated,
+    undermined_for: progress.undermined[at],
   }
 }
 

@@ -96,6 +96,7 @@ pub data QuantityView is Json {
   inputs_only_of_designer: List<Quantity>,
   inputs_only_of_checker: List<Quantity>,
   outdated_for: List<Team>,
+  undermined_for: List<Team>,
   query: QueryView?,
 }
 
@@ -111,6 +112,7 @@ pub fn quantity_view(progress: Progress, at: Int) -> QuantityView {
     designer,
     checker,
     outdated_for: finding.outdated,
+    undermined_for: progress.undermined[at],
     query: query_view(progress, at),
   }
 }

@@ -59,6 +59,50 @@ pub fn Derivation.highest_upstream(self, values: [Int]) -> List<Int> {
   highest
 }
 
+// Whether each quantity is derived from one that's marked, directly or through others.
+pub fn Derivation.derived_from_any(self, is_marked: [Bool]) -> List<Bool> {
+  require is_marked.size == @users.size
+  claim result.size == @users.size
+  claim every input in 0..@users.size {
+    every user in @users[input] {
+      0 <= user < result.size and if is_marked[input] or result[input] { result[user] }
+    }
+  }
+
+  highest = @highest_upstream(is_marked.map(marked => if marked { 1 } else { 0 }))
+  var is_derived = List.filled(@users.size, false)
+  for input, users in @users {
+    invariant every at in 0..@users.size {
+      if is_derived[at] { highest[at] > 0 }
+    }
+
+    invariant every done in 0..input {
+      if highest[done] > 0 {
+        every user in @users[done] { is_derived[user] }
+      }
+    }
+
+    if highest[input] <= 0 { continue }
+    for count, user in users {
+      invariant every at in 0..@users.size {
+        if is_derived[at] { highest[at] > 0 }
+      }
+
+      invariant every done in 0..input {
+        if highest[done] > 0 {
+          every other in @users[done] { is_derived[other] }
+        }
+      }
+
+      invariant every other in users[..count] { is_derived[other] }
+
+      is_derived[user] = true
+    }
+  }
+
+  is_derived
+}
+
 // Whether each quantity comes after one that's marked. Those in a cycle don't come after each
 // other, so if any are marked, at least one of them comes first.
 pub fn Derivation.comes_after(self, is_marked: [Bool]) -> List<Bool> {

@@ -30,6 +30,16 @@ test "a value reaches what's derived from it, and nothing else" (
   }
 }
 
+test "a mark is passed on to just what's derived from it" (
+  edges: List<(Node, Node)>,
+  is_marked: [Bool; size],
+) {
+  for at, is_derived in derivation(edges).derived_from_any(is_marked) {
+    expect is_derived
+      == edges.any(((input, user)) => is_marked[input] and leads_to(edges, user, at))
+  }
+}
+
 test "one quantity comes before another if it leads to it, and not back" (
   edges: List<(Node, Node)>,
   is_marked: [Bool; size],

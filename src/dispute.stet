@@ -13,11 +13,12 @@ pub fn Positions.adopted(self) -> Team? {
 pub type Status = awaiting_answers | deadlocked | revision_needed | settled
 pub Status is Json
 
-// `sound` is the teams that gave a figure which meets its limit, if it has one.
+// `sound` is the teams whose figure it can be settled on, since that meets any limit and isn't
+// undermined.
 pub data Dispute { positions: Positions, sound: List<Team> }
 
 pub fn Dispute.status(self) -> Status {
-  // One team can't settle a query alone, and nobody can settle on a figure that breaks a limit.
+  // One team can't settle a query alone, and nobody can settle on a figure that isn't sound.
   claim (result is :settled) == @sound.any(team => match @positions.ruling {
     some(ruled) => ruled == team
     none => @positions.designer == team and @positions.checker == team

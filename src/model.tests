@@ -367,8 +367,15 @@ fn Model.take_step(edit self, job: Job, step: Step) {
 
 // The parts of the server's replies that the model compares.
 data Query { reason: Text, origin: Text, status: Text }
-data Item { quantity: Text, query: Query? = none, outdated_for: List<Team> }
-data Thread is json.Json { current: Item, may_follow_from: List<Text> }
+
+data Item {
+  quantity: Text,
+  query: Query? = none,
+  outdated_for: List<Team>,
+  undermined_for: List<Team>,
+}
+
+data Thread is json.Json { current: Item, may_follow_from: List<Text>, rejected_inputs: List<Text> }
 data Comparison is json.Json { quantities: List<Item> }
 data AgendaLists is json.Json { first: List<Item>, later: List<Item> }
 data Standing is json.Json { rests_on: List<Named>, unsettled: List<Item> }
@@ -389,6 +396,7 @@ fn Model.item(self, quantity: Int) -> Item {
     outdated_for: Team.all.filter(team => {
       @is_open(quantity / 2) and @is_seen_outdated(team, quantity)
     }),
+    undermined_for: Team.all.filter(team => @is_undermined(team, quantity)),
   }
 }
 
@@ -417,6 +425,8 @@ fn Model.compare_open_part(self, job: Job, part: Int) {
     thread = json.decode<Thread>(job.query(quantities[quantity]).body)
     expect thread.current == @item(quantity)
     @compare_names(thread.may_follow_from, @causes(quantity))
+    rejected = @rejected_inputs(:designer, quantity).union(@rejected_inputs(:checker, quantity))
+    expect thread.rejected_inputs == rejected.keys().sorted().map(at => Text(quantities[at]))
   }
 
   standing = json.decode<Standing>(job.certificate(parts[part]).body)

@@ -1,8 +1,10 @@
 // How far the discussion of a bridge has got.
 import ./derivation { never_falls }
 import ./dispute { Dispute, Positions }
+import ./names { Quantity }
 import ./record { Stamp }
 import ./review { Finding, Review }
+import ./roles { Team }
 
 // Its lists number the quantities as the review does.
 pub type Progress {
@@ -12,14 +14,31 @@ pub type Progress {
   pub readonly versions: List<Stamp>,
   // A quantity has one if it raises a query.
   pub readonly disputes: List<Dispute?>,
+  // For each quantity, the teams that derived it from a rejected figure, by their own inputs.
+  pub readonly undermined: List<List<Team>>,
 }
   claim @versions.size == @review.findings.size and @disputes.size == @review.findings.size
-  claim @versions.size == @review.derivation.users.size
+  claim @versions.size == @review.derivation.users.size and @versions.size == @undermined.size
   claim every at, finding in @review.findings { @versions[at] >= finding.changed_at }
   claim never_falls(@review.derivation.users, @versions)
   claim every at, finding in @review.findings {
     (@disputes[at] is none) == (finding.reason is none)
-      and if @disputes[at] is some(dispute) { dispute.sound == finding.sound }
+      and if @disputes[at] is some(dispute) {
+        every team: Team {
+          dispute.sound.has(team) == (finding.sound.has(team) and not @undermined[at].has(team))
+        }
+      }
+  }
+  // A figure is undermined if one of its own inputs is rejected or undermined.
+  claim every team: Team {
+    every input in 0..@undermined.size {
+      every user in 0..@undermined.size {
+        if @review.derives(team, input, user)
+            and (is_rejected(@disputes[input]?.positions, team) or @undermined[input].has(team)) {
+          @undermined[user].has(team)
+        }
+      }
+    }
   }
 
 // `positions_on` is given a quantity and its version.
@@ -34,30 +53,72 @@ pub fn Progress.new(take review: Review, positions_on: fn(Str, Stamp) -> Positio
   }
 
   versions = review.derivation.highest_upstream(review.findings.map(finding => finding.changed_at))
-  var disputes = List<Dispute?>()
+  var positions = List<Positions?>()
   for at, finding in review.findings {
-    disputes.push(finding.reason.map(_ => {
-      Dispute { positions: positions_on(finding.quantity, versions[at]), sound: finding.sound }
-    }))
+    positions.push(finding.reason.map(_ => positions_on(finding.quantity, versions[at])))
   }
 
-  Progress { review, versions, disputes }
+  by_team = [
+    undermined_figures(review, positions, :designer),
+    undermined_figures(review, positions, :checker),
+  ]
+  undermined = List.filled_by(versions.size, at => Team.all.filter(team => by_team[Int(team)][at]))
+  disputes = List.filled_by(versions.size, at => positions[at].map(taken => Dispute {
+    positions: taken,
+    sound: review.findings[at].sound.filter(team => not undermined[at].has(team)),
+  }))
+
+  Progress { review, versions, disputes, undermined }
+}
+
+// Whether there's a query, which has been decided for the other team.
+fn is_rejected(positions: Positions?, team: Team) -> Bool { positions?.adopted() == team.other() }
+
+// Whether the team's figure for each quantity is undermined.
+fn undermined_figures(review: Review, positions: [Positions?], team: Team) -> List<Bool> {
+  require positions.size == review.findings.size
+  claim result.size == positions.size
+  claim every input in 0..result.size {
+    every user in 0..result.size {
+      if review.derives(team, input, user)
+          and (is_rejected(positions[input], team) or result[input]) {
+        result[user]
+      }
+    }
+  }
+
+  rejected = positions.map(taken => is_rejected(taken, team))
+  if not rejected.has(true) { return rejected }
+  review.derivation_by(team).derived_from_any(rejected)
+}
+
+// The rejected quantities that undermine either team's figure for this one, in order of name.
+pub fn Progress.rejected_inputs(self, at: Int) -> List<Quantity> {
+  // Only one team's figure for a quantity can be rejected, so none is found twice.
+  found = @undermined[at].flat_map(team => {
+    inputs = @review.derivation_by(team).before(at)
+    inputs.filter(input => is_rejected(@disputes[input]?.positions, team))
+  })
+
+  found.map(input => @review.findings[input].quantity).sorted()
 }
 
 pub spec fn is_beyond_dispute(progress: Progress, at: Int) -> Bool {
   progress.review.findings.get(at) is some(finding)
     and not finding.is_sealed
     and finding.outdated.size == 0
+    and (any team: Team { not progress.undermined[at].has(team) })
     and (finding.reason is none
       or (progress.disputes[at] is some(dispute) and dispute.status() is :settled))
 }
 
-// This is about the quantity alone, and not what it's derived from.
+// What it's derived from may still be unsettled.
 pub fn Progress.is_settled(self, at: Int) -> Bool {
   claim result == is_beyond_dispute(self, at)
 
   finding = @review.findings[at]
   if finding.is_sealed or not finding.outdated.is_empty() { return false }
+  if Team.all.all(team => @undermined[at].has(team)) { return false }
   (@disputes[at] else return true).status() is :settled
 }
 

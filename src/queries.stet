@@ -23,6 +23,7 @@ pub fn add_routes(edit router: http.Router<Text>) {
 data Thread is Json {
   current: QuantityView?,  // It's none if the quantity has been withdrawn.
   may_follow_from: List<Quantity>,
+  rejected_inputs: List<Quantity>,
   discussion: List<Remark>,
   next: Text?,
 }
@@ -46,6 +47,7 @@ fn show(
     Thread {
       current: found.map(at => comparisons.quantity_view(progress, at)),
       may_follow_from: found.map(at => progress.review.possible_causes(at)) else [],
+      rejected_inputs: found.map(at => progress.rejected_inputs(at)) else [],
       discussion: page.items,
       next: page.next,
     }

@@ -144,6 +144,31 @@ pub fn Review.figure(self, at: Int, team: Team) -> Figure? {
   try sheets.of(team).figures.get(finding.name)
 }
 
+// One team's own graph, which has no cycle. It has no edges into a sealed part.
+pub fn Review.derivation_by(self, team: Team) -> Derivation {
+  claim result.users.size == @findings.size
+  claim @has_edges_to(team, @findings.size, result.users)
+
+  var users = List.filled(@findings.size, List<Int>())
+  for user, finding in @findings {
+    invariant @has_edges_to(team, user, users)
+
+    sheets = @subjects.get(finding.part)?.sheets else continue
+    figure = sheets.of(team).figures.get(finding.name) else continue
+    for done, quantity in figure.derived_from {
+      invariant @has_edges_to(team, user, users)
+      invariant every listed in figure.derived_from[..done] {
+        @numbers.get(listed) is some(at) and 0 <= at < users.size and users[at].has(user)
+      }
+
+      input = @numbers.get(quantity) else panic("every input has a finding")
+      users[input].push(user)
+    }
+  }
+
+  Derivation(users)
+}
+
 // Results that agree, and only fail a limit, have no disagreement to inherit.
 pub fn Review.origin(self, at: Int) -> Origin {
   if @findings[at].may_diverge() and @follows_divergence[at] { :may_follow } else { :original }

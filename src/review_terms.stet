@@ -42,6 +42,24 @@ pub spec fn Subject.changed_at(self, name: Str) -> Stamp {
   max(revised_at, max(@criteria_set_at, @sheets?.opened_at else 0))
 }
 
+// The team lists one quantity as an input of its figure for the other, which is in an open part.
+pub spec fn Review.derives(self, team: Team, input: Int, user: Int) -> Bool {
+  @findings.get(input) is some(earlier)
+    and @findings.get(user) is some(later)
+    and @subjects.get(later.part) is some(subject)
+    and subject.figure(team, later.name) is some(figure)
+    and figure.derived_from.has(earlier.quantity)
+}
+
+// `users` has each of the team's edges that leads to one of the first `count` quantities.
+pub spec fn Review.has_edges_to(self, team: Team, count: Int, users: [List<Int>]) -> Bool {
+  every input in 0..users.size {
+    every user in 0..count {
+      if @derives(team, input, user) { users[input].has(user) }
+    }
+  }
+}
+
 spec fn is_about(finding: Finding, part: Str, subject: Subject) -> Bool {
   (name, has_query) = (finding.name, finding.reason is not none)
   not finding.is_sealed

@@ -87,6 +87,8 @@ pub proof fn cleared_part_rests_on_firm_figures(
   claim is_firm(clearance.progress, trail[trail.size - 1], version)
 
   trail_is_cleared(clearance, trail, version)
+  any_rejection_undermines(clearance.progress, :designer, trail[trail.size - 1])
+  any_rejection_undermines(clearance.progress, :checker, trail[trail.size - 1])
 }
 
 spec fn is_cleared(clearance: Clearance, quantity: Quantity, version: Stamp) -> Bool {
@@ -113,5 +115,38 @@ proof fn trail_is_cleared(clearance: Clearance, trail: [Quantity], version: Stam
   if trail.size > 1 {
     trail_is_cleared(clearance, trail[..trail.size - 1], version)
     input_is_cleared(clearance, trail[trail.size - 1], trail[trail.size - 2], version)
+  }
+}
+
+spec fn is_undermined(progress: Progress, team: Team, quantity: Quantity) -> Bool {
+  progress.review.numbers.get(quantity) is some(at) and progress.undermined[at].has(team)
+}
+
+proof fn input_undermines(progress: Progress, team: Team, input: Quantity, user: Quantity) {
+  require is_own_input(progress.review.subjects, team, input, user)
+  require was_overruled(progress, team, input) or is_undermined(progress, team, input)
+  claim is_undermined(progress, team, user)
+}
+
+proof fn trail_undermines(progress: Progress, team: Team, trail: [Quantity]) {
+  require is_own_trail(progress.review.subjects, team, trail)
+  require was_overruled(progress, team, trail[trail.size - 1])
+  claim is_undermined(progress, team, trail[0])
+
+  if trail.size > 2 { trail_undermines(progress, team, trail[1..]) }
+  input_undermines(progress, team, trail[1], trail[0])
+}
+
+proof fn any_rejection_undermines(progress: Progress, team: Team, quantity: Quantity) {
+  claim is_undermined(progress, team, quantity)
+    or is_from_nothing_rejected(progress, team, quantity)
+
+  prove every trail: List<Quantity> {
+    if is_own_trail(progress.review.subjects, team, trail)
+        and was_overruled(progress, team, trail[trail.size - 1]) {
+      is_undermined(progress, team, trail[0])
+    }
+  } by {
+    trail_undermines(progress, team, trail)
   }
 }

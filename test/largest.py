@@ -87,6 +87,19 @@ def dispute(bridge):
     return query
 
 
+# The designer's first figure has been rejected. Rejecting the checker's second undermines the rest.
+def undermine(bridge):
+    first, second = (name("p", 0) + "." + name("q", at) for at in range(2))
+    version = call("chief", "GET", f"{bridge}/queries/{second}")["current"]["query"]["version"]
+    answer = {"version": version, "backs": "designer", "text": "x" * 10_000}
+    for team in TEAMS:
+        call(team, "POST", f"{bridge}/queries/{second}/answers", answer, 201)
+
+    later = call("chief", "GET", f"{bridge}/agenda")["later"]
+    assert [item["undermined_for"] for item in later] == [TEAMS] * (PARTS * RESULTS - 2)
+    assert call("chief", "GET", f"{bridge}/queries/{later[-1]['quantity']}")["rejected_inputs"] == [first, second]
+
+
 # When no names match, there are three queries for each of a team's results.
 def read_most_queries(bridge):
     agenda = call("chief", "GET", f"{bridge}/agenda")
@@ -103,6 +116,7 @@ try:
         tokens[who] = call(None, "POST", "/join", {"name": who, "password": "a long password"})["token"]
     bridge = fill("qq")
     query = dispute(bridge)
+    undermine(bridge)
     read_most_queries(fill("dc"))
 
     # It's all really on the disk.
