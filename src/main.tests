@@ -818,3 +818,32 @@ test "no certificate is issued when a figure is chosen just as its input is reje
     expect job.chief.get("{job.path}/parts/deck/certificates").int_at("certificates.size") == 0
   })
 }
+
+// Each figure that a part's certificate rests on, and the teams that revised it after it opened.
+fn revised_after_opening(job: Job, part: Str) -> List<Text> {
+  reply = job.certificate(part)
+  List
+    .filled_by(reply.int_at("rests_on.size"), at => {
+      reply.text_at("rests_on.{at}.quantity") + reply.json_at("rests_on.{at}.revised_after_opening")
+    })
+    .sorted()
+}
+
+test "a certificate shows that a check was copied, and so do those that rest on it" {
+  with_server(() => {
+    job = new_job()
+    for part in ["deck", "pier"] { job.define(part) }
+    job.submit(:designer, "deck", "load 90 kN")
+    job.submit(:designer, "deck", "load 100 kN; M 200 kNm load")
+    job.submit(:checker, "deck", "x 1 1")
+    job.submit(:checker, "deck", "load 100 kN; M 200 kNm load")
+    expect job.certificate("deck").text_at("status") == "certified"
+    expect revised_after_opening(job, "deck") == [`deck.M["checker"]`, `deck.load["checker"]`]
+
+    for team in [Team.designer, :checker, :checker] {
+      job.submit(team, "pier", "R 50 kN deck.load")
+    }
+
+    expect revised_after_opening(job, "pier") == [`deck.load["checker"]`, "pier.R[]"]
+  })
+}
