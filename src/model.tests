@@ -72,8 +72,9 @@ data Stance { backs: Map<Team, Team> = Map(), ruling: Team? = none }
 type Model {
   criteria: Map<Int, Criteria> = Map(),
   figures: Map<(Team, Int), Given> = Map(),
-  revisions: Map<(Team, Int), Int> = Map(),  // by team and part
-  outdated: Set<(Team, Int, Int)> = Set(),   // by team, quantity and the input that was revised
+  revisions: Map<(Team, Int), Int> = Map(),   // by team and part
+  outdated: Set<(Team, Int, Int)> = Set(),    // by team, quantity and the input that was revised
+  revised_in_view: Set<(Team, Int)> = Set(),  // once the team could read the other's sheet
   stances: Map<Int, Stance> = Map(),
   standing: Set<Int> = Set(),
   issued: List<Int> = [0, 0, 0],
@@ -271,6 +272,10 @@ fn Model.submit(edit self, job: Job, team: Team, part: Int, take next: Model) {
   revised =
     own.filter(quantity => @figures.get((team, quantity)) != next.figures.get((team, quantity)))
   next.revisions[(team, part)] = revision
+  if @is_open(part) {
+    next.revised_in_view.extend(revised.map(quantity => (team, quantity)))
+  }
+
   next.outdated.retain(((owner, user, _)) => owner != team or user / 2 != part)
   for (owner, user), given in @figures {
     if owner != team or user / 2 == part { continue }
@@ -378,8 +383,8 @@ data Item {
 data Thread is json.Json { current: Item, may_follow_from: List<Text>, rejected_inputs: List<Text> }
 data Comparison is json.Json { quantities: List<Item> }
 data AgendaLists is json.Json { first: List<Item>, later: List<Item> }
-data Standing is json.Json { rests_on: List<Named>, unsettled: List<Item> }
-data Named { quantity: Text }
+data Standing is json.Json { rests_on: List<Support>, unsettled: List<Item> }
+data Support { quantity: Text, revised_after_opening: List<Team> = [] }
 
 fn number(name: Str) -> Int {
   quantities.find(name) else panic("that's one of the quantities")
@@ -436,6 +441,11 @@ fn Model.compare_open_part(self, job: Job, part: Int) {
     standing.rests_on.map(row => row.quantity),
     Set.of(support.filter(at => @standing.has(part) and @exists(at))),
   )
+
+  for row in standing.rests_on {
+    expect row.revised_after_opening
+      == Team.all.filter(team => @revised_in_view.has((team, number(row.quantity))))
+  }
 }
 
 fn Model.compare(self, job: Job) {
