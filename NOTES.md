@@ -1,9 +1,6 @@
 # Notes
 
 ## Open questions
-- **Is a token submission a submission?** The spec opens a part once both teams have submitted, so a
-  team could send one figure, read the other's, and then revise. We follow the spec, keep every
-  revision, and show which were made blind. A certificate doesn't show that.
 - **May a part be certified when its figures break a design limit?** The spec only speaks of results
   on opposite sides of one. We say no, even if both teams agree or a chief engineer rules. There's
   no waiver, but a chief engineer can amend the limit, on the record. They can also widen the
@@ -36,6 +33,7 @@
 7. What was submitted, answered, ruled or certified is never lost or rewritten.
 8. No certificate is issued unless every quantity that it rests on is settled on a figure that its
    team derived from nothing rejected.
+9. A certificate names every team that revised one of its figures after that figure's part opened.
 
 ## Other rules
 People
@@ -47,6 +45,7 @@ People
   appointed, since nothing confirms that the address is theirs.
 
 Comparing
+- Any sheet counts toward opening a part, even one with a token figure. The one that opens it is blind.
 - Results are matched by part and name, and case matters.
 - Two results agree if they differ by no more than the tolerance, as a percentage of the larger one's
   size. So 0 agrees only with 0, unless the tolerance is 100%.

@@ -66,6 +66,9 @@ derived from it, through any chain of its own inputs on open sheets, is *undermi
 settled on that. A quantity's `undermined_for` lists the teams whose figure is, and `rejected_inputs`
 lists the rejected quantities that undermine either.
 
+Each figure in a certificate's `rests_on` has `revised_after_opening`: the teams that added, changed or
+withdrew it after its own part opened, even if they changed it back. They could have copied it.
+
 A reply that has `next` goes on at `?from=NEXT`. An error is `{"error": CODE, "message": …}`.
 
 A value is a JSON number or a string, and comes back as a string, just as it was written. A unit is
@@ -122,6 +125,10 @@ It's also proved that certificates are updated after each decision on a query. T
 issued when it's due, that it names the right revisions, that no others are reopened, and that opening
 a part sets answers aside are only tested.
 
+**Revisions after opening (9).** Proved: a team is found to have revised a figure after opening exactly
+when its latest sheet marks that figure as revised later than both teams' first sheets for the part.
+Only tested: that a certificate's reply shows this, for each figure that it rests on.
+
 **People and the record (6, 7).** Proved for every route, and checked on every change too: nobody
 changes sides, only a chief engineer appoints people, sets criteria or rules, and each role writes only
 its own entries. No criteria, sheet, remark or decision is removed or rewritten, and a certificate can
@@ -131,7 +138,7 @@ only be marked as reopened.
 bridges apart, that valid requests are accepted, races, and crashes and disk faults. Generated
 histories, with amended criteria and several inputs to a figure, are run against a plain model, which
 checks each query's reason, origin, status and possible causes, what's undermined and by what, the
-agenda and the certificates.
+agenda, the certificates and who revised their figures.
 test/largest.py runs the largest bridge, where a request takes up to about half a second, or twice
 that if it decides a query, and other writes wait for a write. test/allowance.py checks that a
 member's allowance stops them before they fill the server's memory.

@@ -27,11 +27,19 @@ pub spec fn latest_saved_sheet(books: Books, bridge: Str, part: Str, team: Team)
   )
 }
 
+// A part opens with the later of the teams' first sheets.
+spec fn opened_at(books: Books, bridge: Str, part: Str) -> Stamp? {
+  by_designer = try saved_sheet(books, bridge, part, :designer, 1)
+  by_checker = try saved_sheet(books, bridge, part, :checker, 1)
+  max(by_designer.submitted_at, by_checker.submitted_at)
+}
+
 pub spec fn are_latest(books: Books, bridge: Str, part: Str, sheets: Sheets) -> Bool {
   latest_saved_sheet(books, bridge, part, :designer) is some(designer)
     and latest_saved_sheet(books, bridge, part, :checker) is some(checker)
     and identical(designer, sheets.designer)
     and identical(checker, sheets.checker)
+    and opened_at(books, bridge, part) == sheets.opened_at
 }
 
 // It has the part's latest criteria, and if it has sheets, they're each team's latest.

@@ -135,7 +135,13 @@ fn show_bridge(caller: SignedIn<Text>, request: Request, bridge: Str) -> Overvie
 }
 
 // A figure that a certificate rests on. It has positions if it was settled by way of a query.
-data Support { quantity: Quantity, designer: Text?, checker: Text?, positions: Positions? }
+data Support {
+  quantity: Quantity,
+  designer: Text?,
+  checker: Text?,
+  positions: Positions?,
+  revised_after_opening: List<Team>,
+}
 
 fn support(progress: Progress, at: Int) -> Support {
   Support {
@@ -143,6 +149,7 @@ fn support(progress: Progress, at: Int) -> Support {
     designer: progress.review.figure(at, :designer)?.text(),
     checker: progress.review.figure(at, :checker)?.text(),
     positions: progress.disputes[at]?.positions,
+    revised_after_opening: progress.review.revised_after_opening(at),
   }
 }
 

@@ -748,6 +748,8 @@ test "results that agree are unsettled while both are undermined" {
 
     revised = job.send(:designer, "deck", 2, "load 12 kN; EI 1 MN*m2; sag 45 mm load EI")
     expect revised.json_at("certificates.issued") == `["deck"]`
+    expect revised_after_opening(job, "deck")
+      == ["deck.EI[]", `deck.load["designer"]`, "deck.sag[]"]
   })
 }
 
@@ -845,5 +847,25 @@ test "a certificate shows that a check was copied, and so do those that rest on 
     }
 
     expect revised_after_opening(job, "pier") == [`deck.load["checker"]`, "pier.R[]"]
+  })
+}
+
+test "a certificate shows a figure that was changed back, or that one team withdrew" {
+  with_server(() => {
+    job = new_job()
+    job.define("deck")
+    for team in Team.all { job.submit(team, "deck", "back 1 m; gone 2 m; kept 3 m") }
+    for team in [Team.checker, :designer] {
+      job.submit(team, "deck", "back 9 m; gone 2 m; kept 3 m")
+    }
+
+    job.submit(:checker, "deck", "back 1 m; kept 3 m")
+    job.submit(:designer, "deck", "back 1 m; gone 2 m; kept 3 m")
+
+    // Amending the criteria revises no figure, and hides no revision.
+    job.define("deck", tolerance: "3")
+    _ = both_back(job, "deck.gone", :designer)
+    expect revised_after_opening(job, "deck")
+      == [`deck.back["designer","checker"]`, `deck.gone["checker"]`, "deck.kept[]"]
   })
 }

@@ -384,7 +384,7 @@ data Thread is json.Json { current: Item, may_follow_from: List<Text>, rejected_
 data Comparison is json.Json { quantities: List<Item> }
 data AgendaLists is json.Json { first: List<Item>, later: List<Item> }
 data Standing is json.Json { rests_on: List<Support>, unsettled: List<Item> }
-data Support { quantity: Text, revised_after_opening: List<Team> = [] }
+data Support { quantity: Text, revised_after_opening: List<Team> }
 
 fn number(name: Str) -> Int {
   quantities.find(name) else panic("that's one of the quantities")

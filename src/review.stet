@@ -144,6 +144,21 @@ pub fn Review.figure(self, at: Int, team: Team) -> Figure? {
   try sheets.of(team).figures.get(finding.name)
 }
 
+// The teams that have added, changed or withdrawn this figure since they could read the other's.
+pub fn Review.revised_after_opening(self, at: Int) -> List<Team> {
+  claim if not @findings[at].is_sealed
+      and @subjects.get(@findings[at].part) is some(subject)
+      and subject.sheets is some(sheets) {
+    every team: Team {
+      result.has(team) == (subject.revised_at(team, @findings[at].name) > sheets.opened_at)
+    }
+  }
+
+  finding = @findings[at]
+  sheets = @subjects.get(finding.part)?.sheets else return []
+  Team.all.filter(team => finding.revised_at[Int(team)] > sheets.opened_at)
+}
+
 // One team's own graph, which has no cycle. It has no edges into a sealed part.
 pub fn Review.derivation_by(self, team: Team) -> Derivation {
   claim result.users.size == @findings.size
