@@ -1,8 +1,9 @@
 // These tests run the real server on a simulated network, disk and clock.
+import json
 import tasks
 import server/access_test { Customer }
 import server/request_search
-import server/scenarios { anonymous }
+import server/scenarios { anonymous, as_user }
 import server/two_worlds
 import ./model
 import ./roles { Team }
@@ -867,5 +868,27 @@ test "a certificate shows a figure that was changed back, or that one team withd
     _ = both_back(job, "deck.gone", :designer)
     expect revised_after_opening(job, "deck")
       == [`deck.back["designer","checker"]`, `deck.gone["checker"]`, "deck.kept[]"]
+  })
+}
+
+fn try_to_join(name: Str, is_form: Bool) -> scenarios.Reply {
+  if is_form {
+    return anonymous().post("/join", "name={name.percent_encode()}&password=a+long+password", :form)
+  }
+
+  anonymous()
+    .post("/join", json.object().put("name", name).put("password", "a long password").finish())
+}
+
+test "a name with an @ can't sign up" {
+  is_form = each(false, true)
+  with_server(() => {
+    refusal = try_to_join("a@b.c", is_form)
+    expect refusal.status() == 400 and refusal.text_at("message").contains("@")
+    expect anonymous().post("/login", "name=a@b.c&password=a+long+password", :form).status() == 401
+
+    joined = try_to_join("abc", is_form)
+    expect joined.status() == 200 and joined.text_at("name") == "abc"
+    expect as_user("abc").with_login(joined).get("/bridges").status() == 200
   })
 }
