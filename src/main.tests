@@ -892,3 +892,21 @@ test "a name with an @ can't sign up" {
     expect as_user("abc").with_login(joined).get("/bridges").status() == 200
   })
 }
+
+// These could mean something in an address, a path or a form, or be folded into another character.
+const name_pieces = ["", "a", "B.c", "@", "＠", ".", " ", "/", "\\", "%40", "+", "?", "#", "é", "İ"]
+
+test "whoever can sign up can be appointed and removed by that name" {
+  first = each(name_pieces)
+  names = Set.of(name_pieces.flat_map(second => name_pieces.map(third => "{first}{second}{third}")))
+  with_server(() => {
+    job = new_job()
+    for name in names {
+      joined = try_to_join(name, is_form: false)
+      if joined.status() == 400 { continue }
+      expect job.appoint(name.percent_encode(), "checker") == 200
+      expect as_user("new").with_login(joined).get(job.path).status() == 200
+      expect job.chief.delete("{job.path}/people/{name.percent_encode()}").status() == 204
+    }
+  })
+}
