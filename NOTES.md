@@ -41,8 +41,9 @@ People
   can't tell if one person has two accounts.
 - Someone who is removed can only come back in the same role. A chief engineer can't remove themselves.
 - A chief engineer sees no sealed figures either.
-- Accounts, bridges and parts can't be renamed or deleted. A member whose name has an @ can't be
-  appointed, since nothing confirms that the address is theirs.
+- Accounts, bridges and parts can't be renamed or deleted.
+- A saved account whose name has an @ can log in, but can't be appointed, since nothing confirms that
+  the address is theirs.
 
 Comparing
 - Any sheet counts toward opening a part, even one with a token figure. The one that opens it is blind.

@@ -35,8 +35,9 @@ api $chief $bridge/parts/deck/certificate  # It's certified.
 
 ## Routes
 `POST /join` and `POST /login` take a `name` and a `password`, and return a bearer `token`, which
-`POST /logout` ends. `POST /bridges` takes a `name`, and makes you that bridge's chief engineer.
-`GET /bridges` lists yours. The rest are under `/bridges/ID`, and anyone on the bridge may read.
+`POST /logout` ends. A new member's name can't have an @. `POST /bridges` takes a `name`, and makes you
+that bridge's chief engineer. `GET /bridges` lists yours. The rest are under `/bridges/ID`, and anyone
+on the bridge may read.
 
 | Route | Who | What |
 |-|-|-|
