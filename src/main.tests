@@ -3,7 +3,7 @@ import json
 import tasks
 import server/access_test { Customer }
 import server/request_search
-import server/scenarios { anonymous, as_user }
+import server/scenarios { anonymous, as_user, wait }
 import server/two_worlds
 import ./model
 import ./roles { Team }
@@ -908,5 +908,34 @@ test "whoever can sign up can be appointed and removed by that name" {
       expect as_user("new").with_login(joined).get(job.path).status() == 200
       expect job.chief.delete("{job.path}/people/{name.percent_encode()}").status() == 204
     }
+  })
+}
+
+test "a part may have 200 limits, and no more" {
+  with_server(() => {
+    job = new_job()
+    for (count, status) in [(200, 200), (201, 400)] {
+      limits = List.filled_by(count, at => "\"q{at}\":\{\"at_most\":1,\"unit\":\"m\"}").join(",")
+      criteria = "\{\"tolerance_percent\":2,\"limits\":\{{limits}}}"
+      expect job.chief.put("{job.path}/parts/deck", criteria).status() == status
+    }
+  })
+}
+
+test "a bridge may have 1,000 people, counting those who were removed, and no more" {
+  set_time_limit(2m)
+  with_server(() => {
+    job = new_job()
+    for count in 4..=1_001 {
+      if count % 500 == 0 { wait(1h) }  // One address may only sign up 600 an hour.
+      _ = sign_up("person{count}")
+    }
+
+    for count in 4..=999 { expect job.appoint("person{count}", "checker") == 200 }
+    expect job.chief.delete("{job.path}/people/person4").status() == 204
+    expect job.appoint("person1000", "checker") == 200
+    refusal = job.chief.put("{job.path}/people/person1001", `{"role":"checker"}`)
+    expect refusal.status() == 409 and refusal.text_at("error") == "too_many"
+    expect job.appoint("person4", "checker") == 200
   })
 }
