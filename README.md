@@ -142,4 +142,5 @@ checks each query's reason, origin, status and possible causes, what's undermine
 agenda, the certificates and who revised their figures.
 test/largest.py runs the largest bridge, where a request takes up to about half a second, or twice
 that if it decides a query, and other writes wait for a write. test/allowance.py checks that a
-member's allowance stops them before they fill the server's memory.
+member's allowance stops them before they fill the server's memory. test/old_data.py opens data from
+before rules 8 and 9, and checks its certificates and accounts.

@@ -1,0 +1,74 @@
+#!/usr/bin/env python3
+# Opens data that was saved before rules 8 and 9, by the build of commit 7f59a01. It has the accounts
+# chief, designer, checker and a@b.c, and one bridge:
+# - The deck is certified on the designer's sag, though the load that it's from was ruled against.
+# - The pier is certified on a figure that the checker sent after a token sheet.
+# - The tower has a query, on which the designer has backed its own height.
+import contextlib
+import http.client
+import json
+import os
+import subprocess
+import tarfile
+import tempfile
+
+ARCHIVE = os.path.join(os.path.dirname(__file__), "old_data.tar.gz")
+tokens = {}
+
+
+def call(who, method, path, body=None):
+    headers = {"Content-Type": "application/json"}
+    if who:
+        headers["Authorization"] = "Bearer " + tokens[who]
+    connection = http.client.HTTPConnection("127.0.0.1", int(os.environ["PORT"]), timeout=120)
+    connection.request(method, path, body and json.dumps(body), headers)
+    response = connection.getresponse()
+    reply = json.loads(response.read())
+    connection.close()
+    assert response.status < 300, (method, path, response.status, reply)
+    return reply
+
+
+@contextlib.contextmanager
+def old_bridge():
+    with tempfile.TemporaryDirectory(dir=".") as folder, tarfile.open(ARCHIVE) as archive:
+        archive.extractall(folder)
+        settings = {**os.environ, "DATA": folder}
+        server = subprocess.Popen([os.environ["PROGRAM"]], env=settings, stdout=subprocess.PIPE, stderr=subprocess.DEVNULL)
+        try:
+            assert server.stdout.readline(), "the server didn't start"
+            for who in ["chief", "designer", "checker", "a@b.c"]:
+                tokens[who] = call(None, "POST", "/login", {"name": who, "password": "a long password"})["token"]
+            yield "/bridges/" + call("chief", "GET", "/bridges")["bridges"][0]["id"]
+        finally:
+            server.kill()
+            server.wait()
+
+
+# None of these changes has anything to do with the deck.
+def sheet(bridge):
+    results = {"height": {"value": 95, "unit": "m"}}
+    call("checker", "POST", f"{bridge}/parts/tower/sheets", {"revision": 2, "results": results})
+
+
+def amendment(bridge):
+    call("chief", "PUT", f"{bridge}/parts/tower", {"tolerance_percent": 3})
+
+
+def decision(bridge):
+    query = f"{bridge}/queries/tower.height"
+    version = call("checker", "GET", query)["current"]["query"]["version"]
+    call("checker", "POST", f"{query}/answers", {"version": version, "backs": "designer", "text": "Agreed."})
+
+
+for change in [sheet, amendment, decision]:
+    with old_bridge() as bridge:
+        pier = call("chief", "GET", f"{bridge}/parts/pier/certificate")
+        assert [row["revised_after_opening"] for row in pier["rests_on"]] == [["checker"]]
+
+        change(bridge)
+        deck = call("chief", "GET", f"{bridge}/parts/deck/certificate")
+        assert [(item["quantity"], item["undermined_for"]) for item in deck["unsettled"]] == [("deck.sag", ["designer"])]
+        [issued] = call("chief", "GET", f"{bridge}/parts/deck/certificates")["certificates"]
+        assert "reopened" in issued["certificate"]
+        assert call("chief", "GET", f"{bridge}/parts/pier/certificate") == pier
