@@ -1,30 +1,13 @@
 # Notes
 
 ## Open questions
-- **May a part be certified when its figures break a design limit?** The spec only speaks of results
-  on opposite sides of one. We say no, even if both teams agree or a chief engineer rules. There's
-  no waiver, but a chief engineer can amend the limit, on the record. They can also widen the
-  tolerance until a query goes away, with no deadlock and no ruling.
-- **What is a deadlock?** We take it to be that both teams have answered a query, and they back
-  different figures. A team that stays silent can't be ruled against.
-- **Does a saved sheet or limit have a unit such as `kNm2` or `Nmm^-2`?** New ones are refused. A saved
-  one is read as a power of the whole symbol, which its author probably didn't mean, and so a
-  certificate on it may be wrong. We leave it for its author to revise. The alternative is to read
-  it as `kN*m2`, which changes verdicts that are on the record.
-- **Should anyone be able to sign up, and is 200 MB each right?** That's about 1,300 sheets of 200
-  results, or 360 of the largest, for life. It only bounds one account, so a stranger with several
-  can fill the server, or keep everyone's writes waiting behind those to a very large bridge. The
-  alternative is accounts by invitation, with a larger allowance.
-- **Should an appointment need the member's consent?** It doesn't, so a stranger can add bridges to
-  anyone's list, and they can't leave. Being removed from any bridge also means that a repeat of an
-  earlier request, by its idempotency key, gets 409 and not the first reply.
-- **Are 30 places of pi enough?** It's the one exception to rule 2. An angle in `deg` may be put on the
-  wrong side of a limit in `rad`, or the other way around, if the two agree to about 30 digits. The
-  alternative is to refuse to compare degrees with radians.
+None.
 
 ## Rules that must always hold
 1. Neither team sees the other's values for a part until both have submitted.
-2. Results on opposite sides of a design limit always raise a query, however close they are.
+2. Results on opposite sides of a design limit always raise a query, however close they are. The one
+   exception is an angle in `deg` against a limit in `rad`, or the other way around, if the two agree
+   to about 30 digits.
 3. Revising a quantity reopens every certificate that depends on it.
 4. No part has a certificate while a figure that supports it is unsettled, and nothing is settled on
    a figure that breaks a design limit.
@@ -37,8 +20,10 @@
 
 ## Other rules
 People
-- Anyone may sign up, and a chief engineer may appoint any member without asking them. The service
-  can't tell if one person has two accounts.
+- Anyone may sign up, and a chief engineer may appoint any member without asking them. A member can't
+  leave a bridge. The service can't tell if one person has two accounts.
+- Once someone is removed from any bridge, a repeat of any earlier request of theirs, by its
+  idempotency key, gets 409 and not the first reply.
 - Someone who is removed can only come back in the same role. A chief engineer can't remove themselves.
 - A chief engineer sees no sealed figures either.
 - Accounts, bridges and parts can't be renamed or deleted.
@@ -52,6 +37,8 @@ Comparing
   size. So 0 agrees only with 0, unless the tolerance is 100%.
 - A result that's exactly on a limit meets it. One of another dimension doesn't.
 - Nothing is rounded, except that degrees are converted with 30 decimal places of pi.
+- A saved unit such as `kNm2` or `Nmm^-2` is read as a power of the whole symbol. A certificate on it
+  may be wrong until its author revises it.
 - Temperatures are differences. An angle and a plain ratio have different dimensions.
 - Results that agree raise no query for having different inputs.
 - A quantity depends on whatever either team derived it from. A disagreement may follow from any
@@ -64,8 +51,13 @@ Settling
 - A team may change its answer until the query is decided. If the chosen figure breaks a limit or is
   undermined, or the chosen team gave none, only a revision can settle it. The same goes if neither
   team has a figure to settle on.
+- A query is deadlocked once both teams have answered, and they back different figures. A team that
+  stays silent can't be ruled against.
+- There's no waiver for a figure that breaks a limit. A chief engineer may amend the criteria, on the
+  record, even so that a query goes away with no ruling.
 - A figure is rejected even if the one that was chosen can't be settled on. It undermines figures
   that were chosen before it was rejected too.
+- Only the inputs that a team lists can undermine its figure.
 - Results that agree raise no query for being undermined. They're unsettled if both are.
 - Any change to a figure as it's written is a revision, including its unit and its inputs.
 - A revision sets aside the answers and rulings on that quantity, and on all that's derived from it.
@@ -84,3 +76,4 @@ Sizes
 - A sheet has 1 to 200 results, with up to 1,000 inputs in all, and may use 1,000 names over its life.
 - A member may store 200 MB in all. Each request counts as 1 KB more than its body, plus the memory
   that it adds to the record, including any certificates that it issues. The last may go a little over.
+  That's about 1,300 sheets of 200 results, or 360 of the largest, for life.

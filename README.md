@@ -7,6 +7,10 @@ discussion to the earliest quantities where they diverge.
 Build it with `stet build`, and run `tmp/main`. It listens on `HOST` and `PORT` (127.0.0.1:8080), and
 keeps its data in the folder `DATA` (data/). If other machines call it, set `HOSTS` to its names.
 
+**Run it only where trusted people can reach it.** Anyone who can reach it may sign up, and appoint any
+member to a bridge of their own. Someone with several accounts can fill the server, or keep everyone's
+writes waiting behind those to a very large bridge.
+
 ```sh
 api() { curl -s "127.0.0.1:8080$2" -H "Authorization: Bearer $1" "${@:3}"; echo; }
 field() { python3 -c "import json, sys; print(json.load(sys.stdin)['$1'])"; }
