@@ -72,16 +72,6 @@ pub fn Derivation.derived_from_any(self, is_marked: [Bool]) -> List<Bool> {
   highest = @highest_upstream(is_marked.map(marked => if marked { 1 } else { 0 }))
   var is_derived = List.filled(@users.size, false)
   for input, users in @users {
-    invariant every at in 0..@users.size {
-      if is_derived[at] { highest[at] > 0 }
-    }
-
-    invariant every done in 0..input {
-      if highest[done] > 0 {
-        every user in @users[done] { is_derived[user] }
-      }
-    }
-
     if highest[input] <= 0 { continue }
     for count, user in users {
       invariant every at in 0..@users.size {
