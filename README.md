@@ -144,6 +144,7 @@ bridges apart, that valid requests are accepted, races, and crashes and disk fau
 histories, with amended criteria and several inputs to a figure, are run against a plain model, which
 checks each query's reason, origin, status and possible causes, what's undermined and by what, the
 agenda, the certificates and who revised their figures.
+
 test/largest.py runs the largest bridge, where a request takes up to about half a second, or twice
 that if it decides a query, and other writes wait for a write. test/allowance.py checks that a
 member's allowance stops them before they fill the server's memory. test/old_data.py opens data from

@@ -1,7 +1,6 @@
 // The server against a slow model, which is written from the spec and NOTES.md and calls none of
 // the server's code. Where the server compares stamps, the model searches for what a change
 // affects.
-import arrays
 import json
 import random
 import server/scenarios { kill, start }
@@ -535,10 +534,8 @@ fn random_step(edit rng: random.Rng) -> Step {
   part = Part.of(at / 2) else panic("that's a part")
   value = pick(edit rng, Value.all)
   limits = [pick(edit rng, Limit.all), pick(edit rng, Limit.all)]
-  picks = Picks {
-    preferred: arrays.map([0; 6], _ => pick(edit rng, Team.all)),
-    is_backward: pick(edit rng, [false, true]),
-  }
+  var picks = Picks { preferred: [chosen; 6], is_backward: pick(edit rng, [false, true]) }
+  for edit preferred in picks.preferred { preferred = pick(edit rng, Team.all) }
 
   steps: List<Step> = [
     :revise(team, at, value, pick(edit rng, Unit.all), []),

@@ -28,7 +28,7 @@ spec fn is_chosen(dispute: Dispute?, team: Team) -> Bool {
       or (positions.ruling is none and positions.designer == team and positions.checker == team))
 }
 
-spec fn was_overruled(progress: Progress, team: Team, quantity: Quantity) -> Bool {
+spec fn was_rejected(progress: Progress, team: Team, quantity: Quantity) -> Bool {
   progress.review.numbers.get(quantity) is some(at)
     and any winner: Team { winner != team and is_chosen(progress.disputes[at], winner) }
 }
@@ -42,7 +42,7 @@ spec fn is_own_trail(subjects: Map<Text, Subject>, team: Team, trail: [Quantity]
 spec fn is_from_nothing_rejected(progress: Progress, team: Team, quantity: Quantity) -> Bool {
   every trail: List<Quantity> {
     if is_own_trail(progress.review.subjects, team, trail) and trail[0] == quantity {
-      not was_overruled(progress, team, trail[trail.size - 1])
+      not was_rejected(progress, team, trail[trail.size - 1])
     }
   }
 }
@@ -124,13 +124,13 @@ spec fn is_undermined(progress: Progress, team: Team, quantity: Quantity) -> Boo
 
 proof fn input_undermines(progress: Progress, team: Team, input: Quantity, user: Quantity) {
   require is_own_input(progress.review.subjects, team, input, user)
-  require was_overruled(progress, team, input) or is_undermined(progress, team, input)
+  require was_rejected(progress, team, input) or is_undermined(progress, team, input)
   claim is_undermined(progress, team, user)
 }
 
 proof fn trail_undermines(progress: Progress, team: Team, trail: [Quantity]) {
   require is_own_trail(progress.review.subjects, team, trail)
-  require was_overruled(progress, team, trail[trail.size - 1])
+  require was_rejected(progress, team, trail[trail.size - 1])
   claim is_undermined(progress, team, trail[0])
 
   if trail.size > 2 { trail_undermines(progress, team, trail[1..]) }
@@ -143,7 +143,7 @@ proof fn any_rejection_undermines(progress: Progress, team: Team, quantity: Quan
 
   prove every trail: List<Quantity> {
     if is_own_trail(progress.review.subjects, team, trail)
-        and was_overruled(progress, team, trail[trail.size - 1]) {
+        and was_rejected(progress, team, trail[trail.size - 1]) {
       is_undermined(progress, team, trail[0])
     }
   } by {
