@@ -1,14 +1,19 @@
 # Notes
 
 ## Open questions
-None.
+- Should `{"a": {"checker": "b"}, "b": {}}` get 400? It lists the checker's `b` only once, so it's
+  accepted. But no result of the checker's can then count as `b`, whose query needs an amendment.
+- A team gave both `L` and `span` blind, withdrew `span` after the part opened, and `L` is then
+  scheduled as `span`. Should `revised_after_opening` name that team? It doesn't, since it follows the
+  team's own result, and `L` never changed.
 
 ## Rules that must always hold
 1. Neither team sees the other's values for a part until both have submitted.
 2. Results on opposite sides of a design limit always raise a query, however close they are. The one
    exception is an angle in `deg` against a limit in `rad`, or the other way around, if the two agree
    to about 30 digits.
-3. Revising a quantity reopens every certificate that depends on it.
+3. Revising a result reopens every certificate that depends on it, whatever it's called, and even if
+   it's working.
 4. No part has a certificate while a figure that supports it is unsettled, and nothing is settled on
    a figure that breaks a design limit.
 5. The units that a team works in never change whether two results agree.
@@ -17,6 +22,9 @@ None.
 8. No certificate is issued unless every quantity that it rests on is settled on a figure that its
    team derived from nothing rejected.
 9. A certificate names every team that revised one of its figures after that figure's part opened.
+10. No certificate stands unless both teams gave every scheduled quantity that it rests on.
+11. No name hides a result: each one on an open part's latest sheets is compared, queried or shown as
+    working.
 
 ## Other rules
 People
@@ -32,7 +40,7 @@ People
 
 Comparing
 - Any sheet counts toward opening a part, even one with a token figure. The one that opens it is blind.
-- Results are matched by part and name, and case matters.
+- Results are matched by part and by the name that they count as, and case matters.
 - Two results agree if they differ by no more than the tolerance, as a percentage of the larger one's
   size. So 0 agrees only with 0, unless the tolerance is 100%.
 - A result that's exactly on a limit meets it. One of another dimension doesn't.
@@ -42,10 +50,19 @@ Comparing
 - Temperatures are differences. An angle and a plain ratio have different dimensions.
 - Results that agree raise no query for having different inputs.
 - A quantity depends on whatever either team derived it from. A disagreement may follow from any
-  earlier one, even one that's settled or that lies beyond figures that agree, and from any figure
-  that's still sealed. Quantities that the teams derive from each other are equally early.
+  earlier one, even one that's settled or that lies beyond working or figures that agree, and from any
+  figure that's still sealed. Quantities that the teams derive from each other are equally early.
 - A team may only derive a result from its own results, so it submits a part's inputs first, and can't
   withdraw one that's in use.
+
+Schedules
+- A part with no schedule shows `"schedule": {}`. The order of a schedule's entries doesn't matter.
+- An own name that's the same as its quantity's still counts as listed, so it needs an open part.
+- A team that has an own name for a quantity may give it under the scheduled name instead, unless
+  that name is listed for the team too.
+- A team's own result for a quantity is the one on its latest sheet that counts as it. If there's
+  none, it's the last such result that the team withdrew.
+- Working takes no answers or comments. Those that were made on its query stay on its page.
 
 Settling
 - A team may change its answer until the query is decided. If the chosen figure breaks a limit or is
@@ -72,7 +89,7 @@ Settling
 
 Sizes
 - A bridge has up to 100 parts and 1,000 people, counting those who were removed. A part has up to
-  200 limits.
+  200 limits, and up to 200 scheduled quantities.
 - A sheet has 1 to 200 results, with up to 1,000 inputs in all, and may use 1,000 names over its life.
 - A member may store 200 MB in all. Each request counts as 1 KB more than its body, plus the memory
   that it adds to the record, including any certificates that it issues. The last may go a little over.
