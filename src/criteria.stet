@@ -2,6 +2,7 @@
 import json { Json }
 import ./exact { Amount, Ratio, is_less }
 import ./names { Name }
+import ./schedule { Schedule }
 import ./units { Magnitude, Measure, Unit }
 
 // A design limit. A result that's exactly on it meets it.
@@ -19,7 +20,11 @@ fn is_percent(n: Ratio) -> Bool { n.top.sign() >= 0 and not n.is_above(exact.who
 
 pub type Limits = Map<Name, Limit> where it.size <= 200, "can have at most 200 entries"
 
-pub data Criteria is Json { tolerance_percent: Percent, limits: Limits = Map() }
+pub data Criteria is Json {
+  tolerance_percent: Percent,
+  limits: Limits = Map(),
+  schedule: Schedule = Map(),
+}
 
 // Whether a result meets the limit that has its name, if there is one.
 pub spec fn Criteria.allows(self, name: Str, given: Magnitude) -> Bool {
@@ -88,7 +93,7 @@ pub fn Bounds.admit(self, given: Measure) -> Bool {
 
 // Why a quantity raises a query.
 pub type Reason =
-  | missing  // It has a design limit, and neither team gave it.
+  | missing  // It's scheduled or has a design limit, and neither team gave it.
   | designer_only
   | checker_only
   | different_dimensions

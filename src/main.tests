@@ -939,3 +939,57 @@ test "a bridge may have 1,000 people, counting those who were removed, and no mo
     expect job.appoint("person4", "checker") == 200
   })
 }
+
+// A query's reason, origin and status.
+fn verdict(job: Job, quantity: Str) -> Text {
+  reply = job.query(quantity)
+  ["reason", "origin", "status"].map(field => reply.text_at("current.query.{field}")).join(" ")
+}
+
+test "only a revision settles a scheduled quantity that a team hasn't given" {
+  with_server(() => {
+    job = new_job()
+    expect job.schedule("deck", `{"sag":{},"crack":{}}`).status() == 200
+    job.submit(:designer, "deck", "load 10 kN; sag 45 mm load")
+    job.submit(:checker, "deck", "load 10 kN")
+    expect verdict(job, "deck.sag") == "designer_only original revision_needed"
+    expect verdict(job, "deck.crack") == "missing original revision_needed"
+    refusal = job.answer(:checker, "deck.sag", backs: :designer)
+    expect refusal.status() == 409 and refusal.text_at("error") == "already_decided"
+
+    job.submit(:checker, "deck", "load 10 kN; sag 50 mm load; crack 0.2 mm")
+    expect verdict(job, "deck.crack") == "checker_only original revision_needed"
+    expect both_back(job, "deck.sag", :checker).text_at("status") == "settled"
+    expect job.send(:designer, "deck", 2, "load 10 kN; sag 45 mm load; crack 0.2 mm")
+        .json_at("certificates.issued")
+      == `["deck"]`
+  })
+}
+
+test "a schedule is amended like the other criteria, and an empty one is the same as none" {
+  with_server(() => {
+    job = disputed_deck()
+    limits = `{"sag":{"at_most":50,"unit":"mm"}}`
+    for quantity in ["deck.load", "deck.sag"] { _ = both_back(job, quantity, :designer) }
+    expect job.schedule("deck", `{}`, limits).int_at("revision") == 1
+    expect job.certificate("deck").text_at("status") == "certified"
+
+    expect job.schedule("deck", `{"sag":{}}`, limits).int_at("revision") == 2
+    expect job.certificate("deck").text_at("status") == "unsettled"
+    expect verdict(job, "deck.load") == "beyond_tolerance original awaiting_answers"
+
+    deck = "{job.path}/parts/deck"
+    expect job.checker.get(deck).json_at("criteria.schedule") == `{"sag":{}}`
+    expect job.checker.get("{deck}?revision=1").json_at("criteria.schedule") == `{}`
+  })
+}
+
+test "a part may have 200 scheduled quantities, and no more" {
+  with_server(() => {
+    job = new_job()
+    for (count, status) in [(200, 200), (201, 400)] {
+      entries = List.filled_by(count, at => "\"q{at}\":\{}").join(",")
+      expect job.schedule("deck", "\{{entries}}").status() == status
+    }
+  })
+}

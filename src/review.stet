@@ -27,7 +27,8 @@ pub data Finding {
   // Nothing is known of it, but that a figure in an open part is derived from it.
   is_sealed: Bool = false,
   reason: Reason? = none,
-  // If there's a reason, the teams that gave a figure which meets any limit.
+  // If there's a reason, the teams that gave a figure which meets any limit. It's empty for a
+  // scheduled quantity, until both teams have given it.
   sound: List<Team> = [],
   // When each team last revised it, by the team's position in `Team.all`.
   revised_at: [Stamp; 2] = [0, 0],
@@ -75,19 +76,21 @@ pub fn Review.new(take subjects: Map<Text, Subject>) -> Review {
   Review { subjects, findings, numbers, derivation, follows_divergence }
 }
 
-// A quantity with a limit is here even if neither team gave it, so that a team can't avoid a limit
-// by calling the quantity something else.
+// A quantity that's scheduled or has a limit is here even if neither team gave it, so that a team
+// can't avoid a check by calling the quantity something else.
 fn names_in(criteria: Criteria, sheets: Sheets) -> Set<Text> {
   claim every name: Text {
     result.has(name)
       == (sheets.designer.figures.has(name)
         or sheets.checker.figures.has(name)
-        or criteria.limits.has(name))
+        or criteria.limits.has(name)
+        or criteria.schedule.has(name))
   }
 
   var found = Set.of(sheets.designer.figures.keys())
   found.extend(sheets.checker.figures.keys())
   for name, _ in criteria.limits { found.add(name) }
+  for name, _ in criteria.schedule { found.add(name) }
   found
 }
 
@@ -102,9 +105,11 @@ fn compare(part: Str, name: Str, subject: Subject, sheets: Sheets) -> Finding {
     result.reason is not none
   }
 
-  // A query can be settled on any figure that meets its limit, and on no other.
+  // A query can be settled on any figure that meets its limit, and on no other. But it can't be
+  // settled at all while a team owes a scheduled figure.
   claim every team: Team {
-    result.sound.has(team) == (result.reason is not none and subject.is_safe(team, name))
+    result.sound.has(team)
+      == (result.reason is not none and subject.is_safe(team, name) and not subject.is_owed(name))
   }
 
   claim result.name == name and if subject.compares(name) { is_about(result, part, subject) }
@@ -113,8 +118,12 @@ fn compare(part: Str, name: Str, subject: Subject, sheets: Sheets) -> Finding {
   bounds = subject.criteria.bounds(name)
   tolerance = subject.criteria.tolerance_percent.exact
   reason = criteria.reason_to_query(measures[0], measures[1], bounds, tolerance)
+  is_owed = subject.criteria.schedule.has(name) and measures.any(given => given is none)
   sound = Team.all.filter(
-    team => reason is not none and measures[Int(team)] is some(given) and bounds.admit(given)
+    team => reason is not none
+      and not is_owed
+      and measures[Int(team)] is some(given)
+      and bounds.admit(given)
   )
 
   by_designer = sheets.designer.changed_at.get(name) else 0

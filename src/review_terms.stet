@@ -24,12 +24,19 @@ pub spec fn Subject.is_agreed(self, name: Str) -> Bool {
     and @criteria.passes(name, a.magnitude(), b.magnitude())
 }
 
+// It's scheduled, and at least one team hasn't given it.
+pub spec fn Subject.is_owed(self, name: Str) -> Bool {
+  @criteria.schedule.has(name)
+    and (@figure(:designer, name) is none or @figure(:checker, name) is none)
+}
+
 // The part is open, and has a quantity of this name.
 pub spec fn Subject.compares(self, name: Str) -> Bool {
   @sheets is some(sheets)
     and (sheets.designer.figures.has(name)
       or sheets.checker.figures.has(name)
-      or @criteria.limits.has(name))
+      or @criteria.limits.has(name)
+      or @criteria.schedule.has(name))
 }
 
 pub spec fn Subject.revised_at(self, team: Team, name: Str) -> Stamp {
@@ -62,13 +69,14 @@ pub spec fn Review.has_edges_to(self, team: Team, count: Int, users: [List<Int>]
 
 spec fn is_about(finding: Finding, part: Str, subject: Subject) -> Bool {
   (name, has_query) = (finding.name, finding.reason is not none)
+  can_settle = has_query and not subject.is_owed(name)
   not finding.is_sealed
     and finding.part == part
     and finding.quantity.bytes == names.joined(part, name)
     and subject.compares(name)
     and has_query != subject.is_agreed(name)
-    and finding.sound.has(:designer) == (has_query and subject.is_safe(:designer, name))
-    and finding.sound.has(:checker) == (has_query and subject.is_safe(:checker, name))
+    and finding.sound.has(:designer) == (can_settle and subject.is_safe(:designer, name))
+    and finding.sound.has(:checker) == (can_settle and subject.is_safe(:checker, name))
     and finding.revised_at[0] == subject.revised_at(:designer, name)
     and finding.revised_at[1] == subject.revised_at(:checker, name)
     and finding.changed_at == subject.changed_at(name)

@@ -36,6 +36,12 @@ pub fn Job.define(self, part: Str, limits: Str = "\{}", tolerance: Str = "2") {
   expect @chief.put("{@path}/parts/{part}", criteria).status() == 200
 }
 
+// Adds or amends a part, with a schedule and a tolerance of 2%.
+pub fn Job.schedule(self, part: Str, schedule: Str, limits: Str = "\{}") -> Reply {
+  criteria = "\{\"tolerance_percent\":2,\"limits\":{limits},\"schedule\":{schedule}}"
+  @chief.put("{@path}/parts/{part}", criteria)
+}
+
 pub fn Job.client(self, team: Team) -> TestClient {
   if team is :designer { @designer } else { @checker }
 }
