@@ -14,6 +14,7 @@ import ./names { Name, Quantity }
 import ./progress { Progress }
 import ./record { Stamp }
 import ./roles { Team }
+import ./schedule { OwnNames }
 import ./state { database, Certificate, Reopening, State }
 
 pub fn add_routes(edit router: http.Router<Text>) {
@@ -139,6 +140,7 @@ data Support {
   quantity: Quantity,
   designer: Text?,
   checker: Text?,
+  own_names: OwnNames,
   positions: Positions?,
   revised_after_opening: List<Team>,
 }
@@ -148,6 +150,7 @@ fn support(progress: Progress, at: Int) -> Support {
     quantity: progress.review.findings[at].quantity,
     designer: progress.review.figure(at, :designer)?.text(),
     checker: progress.review.figure(at, :checker)?.text(),
+    own_names: progress.review.own_names(at),
     positions: progress.disputes[at]?.positions,
     revised_after_opening: progress.review.revised_after_opening(at),
   }

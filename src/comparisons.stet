@@ -12,6 +12,7 @@ import ./progress { Progress }
 import ./record { Stamp }
 import ./review { Origin, Review, Sheets, Subject }
 import ./roles { Team }
+import ./schedule { OwnNames }
 import ./sheet { Figure }
 import ./state { database, State }
 
@@ -90,6 +91,7 @@ pub data QuantityView is Json {
   quantity: Quantity,
   designer: Figure?,
   checker: Figure?,
+  own_names: OwnNames,
   // It's rounded, and only for people to read.
   checker_in_designer_unit: F64?,
   // Reaching the same result by another route isn't a disagreement, so these raise no query.
@@ -111,6 +113,7 @@ pub fn quantity_view(progress: Progress, at: Int) -> QuantityView {
     inputs_only_of_checker: extra_inputs(checker, designer),
     designer,
     checker,
+    own_names: review.own_names(at),
     outdated_for: finding.outdated,
     undermined_for: progress.undermined[at],
     query: query_view(progress, at),

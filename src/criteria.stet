@@ -23,7 +23,7 @@ pub type Limits = Map<Name, Limit> where it.size <= 200, "can have at most 200 e
 pub data Criteria is Json {
   tolerance_percent: Percent,
   limits: Limits = Map(),
-  schedule: Schedule = Map(),
+  schedule: Schedule = Schedule(),
 }
 
 // Whether a result meets the limit that has its name, if there is one.

@@ -83,16 +83,24 @@ fn Draft.link(edit self, subjects: Map<Text, Subject>, user: Int, team: Team) {
   claim @extends(old self)
   claim is_linked(subjects, @findings, @numbers, @users, user, team)
 
-  sheets = subjects.get(@findings[user].part)?.sheets else return
-  sheet = sheets.of(team)
-  figure = sheet.figures.get(@findings[user].name) else return
+  subject = subjects.get(@findings[user].part) else return
+  sheet = (subject.sheets else return).of(team)
+  figure = subject.given(team, @findings[user].name) else return
   for done, quantity in figure.derived_from {
     invariant @extends(old self)
     invariant every input in figure.derived_from[..done] {
-      is_edge(@findings, @numbers, @users, input, user, team, sheet.submitted_at)
+      is_edge(
+        @findings,
+        @numbers,
+        @users,
+        counted(subjects, team, input),
+        user,
+        team,
+        sheet.submitted_at,
+      )
     }
 
-    @add_edge(quantity, user, team, sheet.submitted_at)
+    @add_edge(counted(subjects, team, quantity), user, team, sheet.submitted_at)
   }
 }
 

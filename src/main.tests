@@ -32,6 +32,8 @@ fn set_up_customer(name: Str) -> Customer {
 
   job.define(name)
   for team in Team.all { job.submit(team, name, "width 9 m; length 40 m deck.span") }
+  schedule = `{"b":{"designer":"width","checker":"width"},"length":{}}`
+  expect job.schedule(name, schedule).status() == 200
   Customer {
     people: [job.chief, job.designer, job.checker],
     leavers: [(spare, job.chief.new_request("DELETE", "{job.path}/people/{name}-spare", ""))],
@@ -991,5 +993,155 @@ test "a part may have 200 scheduled quantities, and no more" {
       entries = List.filled_by(count, at => "\"q{at}\":\{}").join(",")
       expect job.schedule("deck", "\{{entries}}").status() == status
     }
+  })
+}
+
+fn refusal_of(reply: scenarios.Reply) -> Text { "{reply.status()} {reply.text_at("error")}" }
+
+test "limits, and inputs from other parts, use the names that results count as" {
+  with_server(() => {
+    job = new_job()
+    limits = `{"sag":{"at_most":50,"unit":"mm"}}`
+    job.define("deck", limits)
+    job.define("pier")
+    job.submit(:designer, "deck", "load 10 kN; d_max 49.9 mm load")
+    job.submit(:checker, "deck", "F 10 kN; delta 50.1 mm F")
+    job.submit(:designer, "pier", "R 100 kN deck.load")
+    job.submit(:checker, "pier", "R 100 kN deck.F")
+    expect job.certificate("pier").text_at("status") == "unsettled"
+
+    schedule = `{"load":{"checker":"F"},"sag":{"designer":"d_max","checker":"delta"}}`
+    expect job.schedule("deck", schedule, limits).json_at("criteria.schedule") == schedule
+    expect revised_after_opening(job, "pier") == [`deck.load[]`, `pier.R[]`]
+    expect job.agenda() == "deck.sag |"
+    expect verdict(job, "deck.sag") == "opposite_sides_of_limit original awaiting_answers"
+    comparison = job.chief.get("{job.path}/parts/pier/comparison")
+    for team in Team.all {
+      expect comparison.json_at("quantities.0.{team}.derived_from") == `["deck.load"]`
+      expect comparison.json_at("quantities.0.inputs_only_of_{team}") == `[]`
+    }
+
+    sheet = job.chief.get("{job.path}/parts/pier/sheets/checker")
+    expect sheet.json_at("results.R.derived_from") == `["deck.F"]`
+    expect job.send(:checker, "pier", 2, "R 100 kN deck.load").text_at("error") == "unknown_input"
+
+    expect job.send(:checker, "deck", 2, "F 10.1 kN; delta 50.1 mm F").json_at("certificates")
+      == `{"reopened":["pier"],"issued":[]}`
+    expect job.query("pier.R").json_at("current.outdated_for") == `["checker"]`
+  })
+}
+
+test "two names can be swapped, and a schedule that's refused saves nothing" {
+  with_server(() => {
+    job = new_job()
+    job.define("deck")
+    job.submit(:designer, "deck", "a 1 m; b 2 m")
+    swapped = `{"a":{"checker":"b"},"b":{"checker":"a"}}`
+    expect refusal_of(job.schedule("deck", swapped)) == "409 not_open"
+    expect refusal_of(job.schedule("pier", swapped)) == "409 not_open"
+    expect refusal_of(job.schedule("deck", `{"a":{"designer":"a"}}`)) == "409 not_open"
+    expect job.schedule("deck", `{"a":{"checker":"b"},"c":{"checker":"b"}}`).status() == 400
+
+    job.submit(:checker, "deck", "a 2 m; b 1 m")
+    for malformed in [
+      `{"a":{"checker":"b"},"c":{"checker":"b"}}`,
+      `{"a":{"designer":"a"},"c":{"designer":"a"}}`,
+      `{"a":{"chief":"b"}}`,
+      `{"a":{"checker":"deck.b"}}`,
+      `{"a":{"checker":""}}`,
+      `{"a":{"checker":"b","checker":"c"}}`,
+      `{"a":{},"a":{"checker":"c"}}`,
+      `{"deck.a":{}}`,
+      `{"a":"b"}`,
+      `["a"]`,
+    ] {
+      expect job.schedule("deck", malformed).status() == 400
+    }
+
+    for clashing in [`{"a":{"checker":"b"}}`, `{"b":{"designer":"a"}}`] {
+      expect refusal_of(job.schedule("deck", clashing)) == "422 name_clash"
+    }
+
+    expect job.chief.get("{job.path}/parts/deck").int_at("revision") == 1
+    expect job.chief.get(job.path).int_at("parts.size") == 1
+
+    for schedule in [swapped, `{"b":{"checker":"a"},"a":{"checker":"b"}}`] {
+      expect job.schedule("deck", schedule).int_at("revision") == 2
+      expect job.certificate("deck").int_at("number") == 1
+    }
+
+    job.define("deck")
+    expect job.certificate("deck").text_at("status") == "unsettled"
+    for quantity in ["deck.a", "deck.b"] {
+      expect verdict(job, quantity) == "beyond_tolerance original awaiting_answers"
+    }
+  })
+}
+
+// The designer's span is the checker's L.
+fn differently_named_deck() -> Job {
+  job = new_job()
+  job.define("deck")
+  job.submit(:designer, "deck", "span 40 m")
+  job.submit(:checker, "deck", "L 40 m")
+  job
+}
+
+test "remarks stay under their name, and a team may take up the scheduled name instead of its own" {
+  with_server(() => {
+    job = differently_named_deck()
+    comment = `{"version":3,"text":"Is this the span?"}`
+    expect job.designer.post("{job.path}/queries/deck.L/answers", comment).status() == 201
+    expect job.schedule("deck", `{"span":{"checker":"L"}}`).status() == 200
+    expect job.certificate("deck").json_at("rests_on.0.own_names") == `{"checker":"L"}`
+    expect job.query("deck.span").json_at("current.own_names") == `{"checker":"L"}`
+    expect job.query("deck.span").json_at("discussion") == `[]`
+    expect job.query("deck.L").text_at("discussion.0.text") == "Is this the span?"
+    expect not job.query("deck.L").body.contains("current")
+
+    expect refusal_of(job.send(:checker, "deck", 2, "L 40 m; span 40 m")) == "422 name_clash"
+    expect job.send(:checker, "deck", 2, "span 40 m").json_at("certificates")
+      == `{"reopened":["deck"],"issued":["deck"]}`
+    expect job.certificate("deck").json_at("rests_on.0.own_names") == `{}`
+    expect revised_after_opening(job, "deck") == [`deck.span["checker"]`]
+  })
+}
+
+test "withdrawing a result sets aside the answers on the quantity that it counted as" {
+  with_server(() => {
+    job = differently_named_deck()
+    expect job.schedule("deck", `{"span":{"checker":"L"}}`).status() == 200
+    job.submit(:checker, "deck", "L 44 m")
+    expect job.answer(:designer, "deck.span", backs: :designer).status() == 201
+    job.submit(:checker, "deck", "width 9 m")
+    expect verdict(job, "deck.span") == "designer_only original revision_needed"
+    expect job.query("deck.span").json_at("current.query.positions") == `{}`
+    expect job.query("deck.span").json_at("current.own_names") == `{}`
+  })
+}
+
+test "a schedule tells a chief engineer nothing of the names on a sealed sheet" {
+  with_server(() => {
+    job = new_job()
+    job.define("deck")
+    replies = ["L 40 m; span 40 m", "width 9 m"].map(results => {
+      job.submit(:checker, "deck", results)
+      job.schedule("deck", `{"span":{"checker":"L"}}`).body
+    })
+
+    expect replies[0] == replies[1]
+  })
+}
+
+test "when a schedule races with a sheet that clashes with it, only one is saved" {
+  with_server(() => {
+    job = differently_named_deck()
+    statuses = simulate(only: [], () => tasks.map_index(2, i => match i {
+      0 => job.schedule("deck", `{"span":{"checker":"L"}}`).status()
+      else => job.send(:checker, "deck", 2, "L 40 m; span 50 m").status()
+    }))
+
+    expect statuses == [200, 422] or statuses == [422, 201]
+    expect (job.certificate("deck").text_at("status") == "certified") == (statuses[0] == 200)
   })
 }

@@ -3,12 +3,16 @@ import error
 import json { Json }
 import server/http { Request, Response, SignedIn }
 import server/verbs { Verbs }
-import ./access
+import ./access { Viewer }
 import ./allowance
 import ./certificates
+import ./comparisons
 import ./criteria { Criteria }
 import ./names { Name }
 import ./record { Signature }
+import ./roles { Team }
+import ./schedule { Schedule }
+import ./sheet { Sheet }
 import ./state { database, Part, State }
 
 const max_parts = 100
@@ -47,6 +51,7 @@ fn define(
     }
 
     if latest?.criteria != criteria {
+      check_own_names(state, chief, part, criteria.schedule)
       amended = Part { criteria, stamp: state.next_stamp(bridge), signed: chief.sign(tx.now) }
       state.add_criteria(bridge, part, amended)
       _ = certificates.update(edit state, chief, part, tx.now)
@@ -54,6 +59,23 @@ fn define(
 
     http.json_of(200, view(state, bridge, part, none))
   })
+}
+
+// Own names wait until the part is open, or they'd tell one team how the other went about it, and a
+// clash would tell the chief engineer what's on a sealed sheet.
+fn check_own_names(state: State, chief: Viewer, part: Str, schedule: Schedule) {
+  if not schedule.has_own_names() { return }
+  sheets = comparisons.open_sheets(state, chief).first_where(((name, _)) => name == part)?.1
+    else fail error.conflict("Own names have to wait until the part is open.", code: "not_open")
+  for team in Team.all { refuse_clash(schedule, team, sheets.of(team)) }
+}
+
+pub fn refuse_clash(schedule: Schedule, team: Team, sheet: Sheet) {
+  name = schedule.find_clash(team, sheet) else return
+  fail error.with_field(
+    error.new(422, "two of the {team}'s results would count as it", code: "name_clash"),
+    name,
+  )
 }
 
 fn show(

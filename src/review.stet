@@ -5,9 +5,10 @@ part draft, review_terms
 import json { Json }
 import ./criteria { Criteria, Reason }
 import ./derivation { Derivation }
-import ./names { Quantity }
+import ./names { Name, Quantity }
 import ./record { Stamp }
 import ./roles { Team }
+import ./schedule { OwnNames }
 import ./sheet { Figure, Sheet }
 
 pub data Sheets { designer: Frozen<Sheet>, checker: Frozen<Sheet>, opened_at: Stamp }
@@ -18,6 +19,21 @@ pub fn Sheets.of(self, team: Team) -> read Sheet {
 
 // `sheets` is none while the part is sealed.
 pub data Subject { criteria: Criteria, criteria_set_at: Stamp, sheets: Sheets? }
+
+// The team's figure for a quantity, as it's written on its sheet.
+fn Subject.given(self, team: Team, name: Str) -> read Figure? {
+  claim identical(result, @figure(team, name))
+
+  sheet = (try @sheets).of(team)
+  sheet.figures.get(try @criteria.schedule.result_for(team, name, sheet))
+}
+
+// The quantity that one of a team's inputs counts as, by the schedule of the input's own part.
+pub fn counted(subjects: Map<Text, Subject>, team: Team, input: Str) -> Quantity {
+  (part, own) = input.cut('.')
+  name = subjects.get(part)?.criteria.schedule.counts_as(team, own else return input)
+  if name is some(other) and other != own { names.quantity(part, other) } else { input }
+}
 
 // What the comparison found for one quantity.
 pub data Finding {
@@ -81,16 +97,17 @@ pub fn Review.new(take subjects: Map<Text, Subject>) -> Review {
 fn names_in(criteria: Criteria, sheets: Sheets) -> Set<Text> {
   claim every name: Text {
     result.has(name)
-      == (sheets.designer.figures.has(name)
-        or sheets.checker.figures.has(name)
+      == (criteria.schedule.result_for(:designer, name, sheets.designer) is not none
+        or criteria.schedule.result_for(:checker, name, sheets.checker) is not none
         or criteria.limits.has(name)
         or criteria.schedule.has(name))
   }
 
-  var found = Set.of(sheets.designer.figures.keys())
-  found.extend(sheets.checker.figures.keys())
+  var found = Set<Text>()
+  for own, _ in sheets.designer.figures { found.add(criteria.schedule.counts_as(:designer, own)) }
+  for own, _ in sheets.checker.figures { found.add(criteria.schedule.counts_as(:checker, own)) }
   for name, _ in criteria.limits { found.add(name) }
-  for name, _ in criteria.schedule { found.add(name) }
+  for name, _ in criteria.schedule.entries { found.add(name) }
   found
 }
 
@@ -114,7 +131,7 @@ fn compare(part: Str, name: Str, subject: Subject, sheets: Sheets) -> Finding {
 
   claim result.name == name and if subject.compares(name) { is_about(result, part, subject) }
 
-  measures = Team.all.map(team => sheets.of(team).figures.get(name)?.measure())
+  measures = Team.all.map(team => subject.given(team, name)?.measure())
   bounds = subject.criteria.bounds(name)
   tolerance = subject.criteria.tolerance_percent.exact
   reason = criteria.reason_to_query(measures[0], measures[1], bounds, tolerance)
@@ -126,8 +143,8 @@ fn compare(part: Str, name: Str, subject: Subject, sheets: Sheets) -> Finding {
       and bounds.admit(given)
   )
 
-  by_designer = sheets.designer.changed_at.get(name) else 0
-  by_checker = sheets.checker.changed_at.get(name) else 0
+  by_designer = subject.criteria.schedule.revised_at(:designer, name, sheets.designer)
+  by_checker = subject.criteria.schedule.revised_at(:checker, name, sheets.checker)
   part_changed_at = max(subject.criteria_set_at, sheets.opened_at)
   Finding {
     quantity: names.quantity(part, name),
@@ -147,10 +164,24 @@ pub fn Review.in_part(self, part: Str) -> List<Int> {
   @derivation.in_order().filter(at => @findings[at].part == part)
 }
 
+// Its inputs have the names that they count as.
 pub fn Review.figure(self, at: Int, team: Team) -> Figure? {
   finding = @findings[at]
-  sheets = try @subjects.get(finding.part)?.sheets
-  try sheets.of(team).figures.get(finding.name)
+  figure = try @subjects.get(finding.part)?.given(team, finding.name)
+  derived_from = figure.derived_from.map(input => counted(@subjects, team, input)).sorted()
+  Figure { ..figure, derived_from }
+}
+
+// What each team calls its figure, if it gave one under another name.
+pub fn Review.own_names(self, at: Int) -> OwnNames {
+  OwnNames { designer: @own_name(at, :designer), checker: @own_name(at, :checker) }
+}
+
+fn Review.own_name(self, at: Int, team: Team) -> Name? {
+  finding = @findings[at]
+  subject = try @subjects.get(finding.part)
+  own = try subject.criteria.schedule.entries.get(finding.name)?.of(team)
+  if own != finding.name and (try subject.sheets).of(team).figures.has(own) { own } else { none }
 }
 
 // The teams that have added, changed or withdrawn this figure since they could read the other's.
@@ -177,15 +208,17 @@ pub fn Review.derivation_by(self, team: Team) -> Derivation {
   for user, finding in @findings {
     invariant @has_edges_to(team, user, users)
 
-    sheets = @subjects.get(finding.part)?.sheets else continue
-    figure = sheets.of(team).figures.get(finding.name) else continue
+    figure = @subjects.get(finding.part)?.given(team, finding.name) else continue
     for done, quantity in figure.derived_from {
       invariant @has_edges_to(team, user, users)
       invariant every listed in figure.derived_from[..done] {
-        @numbers.get(listed) is some(at) and 0 <= at < users.size and users[at].has(user)
+        @numbers.get(counted(@subjects, team, listed)) is some(at)
+          and 0 <= at < users.size
+          and users[at].has(user)
       }
 
-      input = @numbers.get(quantity) else panic("every input has a finding")
+      input =
+        @numbers.get(counted(@subjects, team, quantity)) else panic("every input has a finding")
       users[input].push(user)
     }
   }

@@ -8,8 +8,13 @@ pub spec fn Subject.sheet(self, team: Team) -> Sheet {
   if team is :designer { sheets.designer } else { sheets.checker }
 }
 
+// The name of the team's result that counts as this quantity.
+pub spec fn Subject.own_result(self, team: Team, name: Str) -> Text? {
+  @criteria.schedule.result_for(team, name, @sheet(team))
+}
+
 pub spec fn Subject.figure(self, team: Team, name: Str) -> Figure? {
-  @sheet(team).figures.get(name)
+  @sheet(team).figures.get(try @own_result(team, name))
 }
 
 // The team gave this figure, and it meets its own limit.
@@ -32,15 +37,15 @@ pub spec fn Subject.is_owed(self, name: Str) -> Bool {
 
 // The part is open, and has a quantity of this name.
 pub spec fn Subject.compares(self, name: Str) -> Bool {
-  @sheets is some(sheets)
-    and (sheets.designer.figures.has(name)
-      or sheets.checker.figures.has(name)
+  @sheets is not none
+    and (@own_result(:designer, name) is not none
+      or @own_result(:checker, name) is not none
       or @criteria.limits.has(name)
       or @criteria.schedule.has(name))
 }
 
 pub spec fn Subject.revised_at(self, team: Team, name: Str) -> Stamp {
-  @sheet(team).changed_at.get(name) else 0
+  @criteria.schedule.revised_at(team, name, @sheet(team))
 }
 
 // When either team last revised it, or the part was opened or given new criteria.
@@ -55,7 +60,7 @@ pub spec fn Review.derives(self, team: Team, input: Int, user: Int) -> Bool {
     and @findings.get(user) is some(later)
     and @subjects.get(later.part) is some(subject)
     and subject.figure(team, later.name) is some(figure)
-    and figure.derived_from.has(earlier.quantity)
+    and any listed in figure.derived_from { counted(@subjects, team, listed) == earlier.quantity }
 }
 
 // `users` has each of the team's edges that leads to one of the first `count` quantities.
@@ -141,7 +146,8 @@ spec fn is_linked(
       and not finding.is_sealed
       and subjects.get(finding.part) is some(subject)
       and subject.figure(team, finding.name) is some(figure) {
-    every quantity in figure.derived_from {
+    every listed in figure.derived_from {
+      quantity = counted(subjects, team, listed)
       is_edge(findings, numbers, users, quantity, user, team, subject.sheet(team).submitted_at)
     }
   }

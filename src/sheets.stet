@@ -108,6 +108,10 @@ pub fn revised_sheet(state: State, viewer: Viewer, part: Str, new: NewSheet) -> 
     )
   }
 
+  if state.latest_part(viewer.bridge, part) is some(latest) {
+    parts.refuse_clash(latest.criteria.schedule, team, revised)
+  }
+
   calculation[part] = revised
   if sheet.find_flaw(calculation) is some(flaw) { fail refusal(flaw) }
   revised

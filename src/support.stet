@@ -12,7 +12,7 @@ spec fn is_own_input(
     any name: Text {
       user.bytes == names.joined(part, name)
         and subject.figure(team, name) is some(figure)
-        and figure.derived_from.has(input)
+        and any listed in figure.derived_from { counted(subjects, team, listed) == input }
     }
   }
 }
