@@ -141,6 +141,7 @@ data Support {
   designer: Text?,
   checker: Text?,
   own_names: OwnNames,
+  is_working: Bool,
   positions: Positions?,
   revised_after_opening: List<Team>,
 }
@@ -151,6 +152,7 @@ fn support(progress: Progress, at: Int) -> Support {
     designer: progress.review.figure(at, :designer)?.text(),
     checker: progress.review.figure(at, :checker)?.text(),
     own_names: progress.review.own_names(at),
+    is_working: progress.is_working[at],
     positions: progress.disputes[at]?.positions,
     revised_after_opening: progress.review.revised_after_opening(at),
   }

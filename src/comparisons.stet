@@ -8,9 +8,9 @@ import ./backing
 import ./criteria { Reason }
 import ./dispute { Positions, Status }
 import ./names { Name, Quantity }
-import ./progress { Progress }
+import ./progress { Origin, Progress }
 import ./record { Stamp }
-import ./review { Origin, Review, Sheets, Subject }
+import ./review { Review, Sheets, Subject }
 import ./roles { Team }
 import ./schedule { OwnNames }
 import ./sheet { Figure }
@@ -26,6 +26,13 @@ pub fn progress_for(state: State, viewer: Viewer) -> Progress {
   claim every at, finding in result.review.findings {
     if result.disputes[at] is some(dispute) {
       dispute.positions == state.positions_on(viewer.bridge, finding.quantity, result.versions[at])
+    }
+  }
+
+  claim every at, finding in result.review.findings {
+    if result.is_working[at] and finding.working_of is some(team) {
+      saved = state.positions_on(viewer.bridge, finding.quantity, result.versions[at])
+      saved.adopted() != team.other()
     }
   }
 
@@ -80,7 +87,7 @@ pub fn query_view(progress: Progress, at: Int) -> QueryView? {
   dispute = try progress.disputes[at]
   QueryView {
     reason: try progress.review.findings[at].reason,
-    origin: progress.review.origin(at),
+    origin: progress.origin(at),
     status: dispute.status(),
     version: progress.versions[at],
     positions: dispute.positions,
@@ -92,6 +99,7 @@ pub data QuantityView is Json {
   designer: Figure?,
   checker: Figure?,
   own_names: OwnNames,
+  is_working: Bool,
   // It's rounded, and only for people to read.
   checker_in_designer_unit: F64?,
   // Reaching the same result by another route isn't a disagreement, so these raise no query.
@@ -114,6 +122,7 @@ pub fn quantity_view(progress: Progress, at: Int) -> QuantityView {
     designer,
     checker,
     own_names: review.own_names(at),
+    is_working: progress.is_working[at],
     outdated_for: finding.outdated,
     undermined_for: progress.undermined[at],
     query: query_view(progress, at),

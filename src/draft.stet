@@ -36,6 +36,12 @@ fn Draft.compare_part(edit self, part: Str, subject: Subject) {
 
   sheets = subject.sheets else return
   listed = names_in(subject.criteria, sheets)
+  inputs = if subject.criteria.schedule.is_empty() {
+    [Set<Quantity>(), Set()]
+  } else {
+    [inputs_in(sheets.designer), inputs_in(sheets.checker)]
+  }
+
   for name in listed {
     invariant (old @findings).is_prefix_of(@findings)
     invariant every at in (old @findings.size)..@findings.size {
@@ -44,7 +50,7 @@ fn Draft.compare_part(edit self, part: Str, subject: Subject) {
 
     invariant every other in listed { _rest.has(other) or has_finding(@findings, part, other) }
 
-    _ = @add(compare(part, name, subject, sheets))
+    _ = @add(compare(part, name, subject, sheets, inputs))
   }
 }
 

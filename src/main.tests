@@ -3,7 +3,7 @@ import json
 import tasks
 import server/access_test { Customer }
 import server/request_search
-import server/scenarios { anonymous, as_user, wait }
+import server/scenarios { anonymous, as_user, kill, start, wait }
 import server/two_worlds
 import ./model
 import ./roles { Team }
@@ -1143,5 +1143,172 @@ test "when a schedule races with a sheet that clashes with it, only one is saved
 
     expect statuses == [200, 422] or statuses == [422, 201]
     expect (job.certificate("deck").text_at("status") == "certified") == (statuses[0] == 200)
+  })
+}
+
+// Each figure that a part's certificate rests on, with its own names, and whether it's working.
+fn rests_on(job: Job, part: Str) -> List<Text> {
+  reply = job.certificate(part)
+  rows = List.filled_by(reply.int_at("rests_on.size"), at => {
+    named = reply.text_at("rests_on.{at}.quantity") + reply.json_at("rests_on.{at}.own_names")
+    if reply.json_at("rests_on.{at}.is_working") == "true" { "{named} working" } else { named }
+  })
+
+  rows.sorted()
+}
+
+const checkers_loads = "L 40 m; g_k 100 kN/m; M_Ed 20000 kNm L g_k"
+
+// The two calculations agree in full, but share only the name of the stress.
+fn independent_deck() -> Job {
+  job = new_job()
+  job.define("deck")
+  loads = "span 40 m; w_dead 100 kN/m; M_mid 20000 kNm span w_dead"
+  job.submit(:designer, "deck", "{loads}; W_el 0.1 m3; stress 200 MPa M_mid W_el")
+  job.submit(:checker, "deck", "{checkers_loads}; I 0.1 m4; y 1 m; stress 200 MPa M_Ed I y")
+  expect job.agenda().count("deck.") == 9
+  schedule = `{"span":{"checker":"L"},"M":{"designer":"M_mid","checker":"M_Ed"},"stress":{}}`
+  expect job.schedule("deck", schedule).status() == 200
+  job
+}
+
+test "a schedule certifies two calculations that share no working, and a restart keeps that" {
+  with_server(() => {
+    job = independent_deck()
+    for _ in 0..2 {
+      expect job.agenda() == "|" and job.certificate("deck").int_at("number") == 1
+      expect rests_on(job, "deck") == [
+        `deck.I{} working`,
+        `deck.M{"designer":"M_mid","checker":"M_Ed"}`,
+        `deck.W_el{} working`,
+        `deck.g_k{} working`,
+        `deck.span{"checker":"L"}`,
+        `deck.stress{}`,
+        `deck.w_dead{} working`,
+        `deck.y{} working`,
+      ]
+      expect revised_after_opening(job, "deck").all(row => row.ends_with("[]"))
+      expect job.chief.get("{job.path}/parts/deck/sheets/checker").text_at("results.L.value")
+        == "40"
+      expect job.query("deck.L").status() == 404
+      expect job.query("deck.y").json_at("current.is_working") == "true"
+      kill()
+      start([])
+    }
+  })
+}
+
+test "a disagreement is traced through own names, and never to working" {
+  with_server(() => {
+    job = independent_deck()
+    loads = "L 44 m; g_k 100 kN/m; M_Ed 24200 kNm L g_k"
+    expect job.send(:checker, "deck", 2, "{loads}; I 0.1 m4; y 1 m; stress 242 MPa M_Ed I y")
+        .json_at("certificates")
+      == `{"reopened":["deck"],"issued":[]}`
+    expect job.agenda() == "deck.span | deck.M deck.stress"
+    expect verdict(job, "deck.span") == "beyond_tolerance original awaiting_answers"
+    expect job.query("deck.stress").json_at("may_follow_from") == `["deck.span","deck.M"]`
+  })
+}
+
+test "a disagreement that comes from working is original" {
+  with_server(() => {
+    job = independent_deck()
+    job.submit(:checker, "deck", "{checkers_loads}; I 0.08 m4; y 1 m; stress 250 MPa M_Ed I y")
+    expect job.agenda() == "deck.stress |"
+    expect verdict(job, "deck.stress") == "beyond_tolerance original awaiting_answers"
+  })
+}
+
+test "revising working reopens a certificate" {
+  with_server(() => {
+    job = independent_deck()
+    results = "{checkers_loads}; I 0.1 m4; y 1000 mm; stress 200 MPa M_Ed I y"
+    expect job.send(:checker, "deck", 2, results).json_at("certificates")
+      == `{"reopened":["deck"],"issued":["deck"]}`
+    expect revised_after_opening(job, "deck").filter(row => not row.ends_with("[]"))
+      == [`deck.y["checker"]`]
+  })
+}
+
+const buckling_unused = "I 0.1 m4; buckling 3 1 I; stress 200 MPa"
+const buckling_used = "{buckling_unused} buckling"
+
+// Only the checker has checked for buckling.
+fn deck_with_extra_check() -> Job {
+  job = new_job()
+  expect job.schedule("deck", `{"stress":{}}`).status() == 200
+  job.submit(:designer, "deck", "stress 200 MPa")
+  job.submit(:checker, "deck", buckling_unused)
+  job
+}
+
+test "a figure is only working while its team uses it, and while it isn't rejected" {
+  with_server(() => {
+    job = deck_with_extra_check()
+    expect job.agenda() == "deck.buckling |"
+    expect verdict(job, "deck.buckling") == "checker_only original awaiting_answers"
+    expect job.send(:checker, "deck", 2, buckling_used).json_at("certificates.issued") == `["deck"]`
+    expect job.send(:checker, "deck", 3, buckling_unused).json_at("certificates")
+      == `{"reopened":["deck"],"issued":[]}`
+    expect job.agenda() == "deck.buckling |"
+
+    _ = both_back(job, "deck.buckling", :designer)
+    expect job.send(:checker, "deck", 4, buckling_used).json_at("certificates.issued") == `[]`
+    expect job.query("deck.buckling").json_at("current.is_working") == "false"
+    expect verdict(job, "deck.buckling") == "checker_only original revision_needed"
+    expect job.query("deck.stress").json_at("current.undermined_for") == `["checker"]`
+  })
+}
+
+test "a query returns with its answers, and reopens another part that rests on it" {
+  with_server(() => {
+    job = deck_with_extra_check()
+    job.define("pier")
+    job.submit(:designer, "pier", "R 100 kN")
+    job.submit(:checker, "pier", "R 100 kN deck.buckling")
+    expect job.agenda() == "deck.buckling |"  // A use in another part doesn't make it working.
+    expect job.answer(:checker, "deck.buckling", backs: :checker).status() == 201
+
+    expect job.send(:checker, "deck", 2, buckling_used).json_at("certificates.issued")
+      == `["deck","pier"]`
+    answer = `{"version":3,"backs":"designer","text":"Withdraw it."}`
+    expect job.designer.post("{job.path}/queries/deck.buckling/answers", answer).status() == 404
+
+    expect job.send(:checker, "deck", 3, buckling_unused).json_at("certificates.reopened")
+      == `["deck","pier"]`
+    expect job.answer(:designer, "deck.buckling", backs: :checker).json_at("certificates.issued")
+      == `["deck","pier"]`
+  })
+}
+
+test "a figure with a limit isn't working, and nor is one in a part with no schedule" {
+  with_server(() => {
+    job = deck_with_extra_check()
+    job.submit(:checker, "deck", buckling_used)
+    limits = `{"buckling":{"at_least":4,"unit":"1"}}`
+    expect job.schedule("deck", `{"stress":{}}`, limits).status() == 200
+    expect verdict(job, "deck.buckling") == "checker_only original revision_needed"
+    expect job.schedule("deck", `{}`).status() == 200
+    expect job.agenda() == "deck.I | deck.buckling"
+  })
+}
+
+test "working that's undermined is on the agenda, with no query" {
+  with_server(() => {
+    job = new_job()
+    expect job.schedule("deck", `{"load":{},"stress":{}}`).status() == 200
+    job.submit(:designer, "deck", "load 10 kN; M 100 kNm load; stress 200 MPa M")
+    job.submit(:checker, "deck", "load 12 kN; stress 240 MPa load")
+    expect job.query("deck.stress").json_at("may_follow_from") == `["deck.load"]`
+    for quantity in ["deck.load", "deck.stress"] { _ = both_back(job, quantity, :checker) }
+    expect job.certificate("deck").text_at("status") == "unsettled"
+    expect job.agenda() == "deck.M |"
+    agenda = job.chief.get("{job.path}/agenda")
+    expect agenda.json_at("first.0.undermined_for") == `["designer"]`
+    expect not agenda.body.contains("query")
+
+    revised = "load 12 kN; M 120 kNm load; stress 240 MPa M"
+    expect job.send(:designer, "deck", 2, revised).json_at("certificates.issued") == `["deck"]`
   })
 }

@@ -1,4 +1,5 @@
 // How far the discussion of a bridge has got.
+import json { Json }
 import ./derivation { never_falls }
 import ./dispute { Dispute, Positions }
 import ./names { Quantity }
@@ -12,17 +13,22 @@ pub type Progress {
   // A quantity's version is when it, or anything that it's derived from, last changed. Answers and
   // rulings are about one version, so a revision sets aside all of those that come after it.
   pub readonly versions: List<Stamp>,
+  // Whether it's a step in one team's calculation, which the other needn't give.
+  pub readonly is_working: List<Bool>,
   // A quantity has one if it raises a query.
   pub readonly disputes: List<Dispute?>,
   // For each quantity, the teams that derived it from a rejected figure, by their own inputs.
   pub readonly undermined: List<List<Team>>,
+  follows_divergence: List<Bool>,
 }
+  claim @is_working.size == @review.findings.size
   claim @versions.size == @review.findings.size and @disputes.size == @review.findings.size
   claim @versions.size == @review.derivation.users.size and @versions.size == @undermined.size
   claim every at, finding in @review.findings { @versions[at] >= finding.changed_at }
   claim never_falls(@review.derivation.users, @versions)
   claim every at, finding in @review.findings {
-    (@disputes[at] is none) == (finding.reason is none)
+    (@disputes[at] is none) == (finding.reason is none or @is_working[at])
+      and (if @is_working[at] { finding.working_of is not none })
       and if @disputes[at] is some(dispute) {
         every team: Team {
           dispute.sound.has(team) == (finding.sound.has(team) and not @undermined[at].has(team))
@@ -52,10 +58,19 @@ pub fn Progress.new(take review: Review, positions_on: fn(Str, Stamp) -> Positio
     }
   }
 
+  claim every at, finding in result.review.findings {
+    result.is_working[at]
+      == (finding.working_of is some(team)
+        and positions_on(finding.quantity, result.versions[at]).adopted() != team.other())
+  }
+
   versions = review.derivation.highest_upstream(review.findings.map(finding => finding.changed_at))
   var positions = List<Positions?>()
+  var is_working = List<Bool>()
   for at, finding in review.findings {
-    positions.push(finding.reason.map(_ => positions_on(finding.quantity, versions[at])))
+    taken = finding.reason.map(_ => positions_on(finding.quantity, versions[at]))
+    is_working.push(finding.working_of is some(team) and not is_rejected(taken, team))
+    positions.push(if is_working[at] { none } else { taken })
   }
 
   by_team = [
@@ -68,7 +83,33 @@ pub fn Progress.new(take review: Review, positions_on: fn(Str, Stamp) -> Positio
     sound: review.findings[at].sound.filter(team => not undermined[at].has(team)),
   }))
 
-  Progress { review, versions, disputes, undermined }
+  diverging = List.filled_by(versions.size, at => may_diverge(review.findings[at], is_working[at]))
+  follows_divergence = review.derivation.comes_after(diverging)
+  Progress { review, versions, is_working, disputes, undermined, follows_divergence }
+}
+
+// Whether it could explain a disagreement in something that's derived from it.
+fn may_diverge(finding: Finding, is_working: Bool) -> Bool {
+  finding.is_sealed or (finding.reason?.is_divergence() == true and not is_working)
+}
+
+fn Progress.may_diverge(self, at: Int) -> Bool {
+  may_diverge(@review.findings[at], @is_working[at])
+}
+
+pub type Origin = original | may_follow
+pub Origin is Json
+
+// Results that agree, and only fail a limit, have no disagreement to inherit.
+pub fn Progress.origin(self, at: Int) -> Origin {
+  if @may_diverge(at) and @follows_divergence[at] { :may_follow } else { :original }
+}
+
+// The earlier quantities that could explain a disagreement in this one, earliest first.
+pub fn Progress.possible_causes(self, at: Int) -> List<Quantity> {
+  if @origin(at) is :original { return [] }
+  earlier = @review.derivation.before(at).filter(other => @may_diverge(other))
+  earlier.map(other => @review.findings[other].quantity)
 }
 
 // Whether there's a query, which has been decided for the other team.
@@ -109,6 +150,7 @@ pub spec fn is_beyond_dispute(progress: Progress, at: Int) -> Bool {
     and finding.outdated.size == 0
     and (any team: Team { not progress.undermined[at].has(team) })
     and (finding.reason is none
+      or (progress.is_working[at] and progress.undermined[at].size == 0)
       or (progress.disputes[at] is some(dispute) and dispute.status() is :settled))
 }
 
@@ -118,6 +160,7 @@ pub fn Progress.is_settled(self, at: Int) -> Bool {
 
   finding = @review.findings[at]
   if finding.is_sealed or not finding.outdated.is_empty() { return false }
+  if @is_working[at] { return @undermined[at].is_empty() }
   if Team.all.all(team => @undermined[at].has(team)) { return false }
   (@disputes[at] else return true).status() is :settled
 }

@@ -46,7 +46,7 @@ fn show(
     page = remarks.page(wanted.from, wanted.limit, (_, remark) => remark)
     Thread {
       current: found.map(at => comparisons.quantity_view(progress, at)),
-      may_follow_from: found.map(at => progress.review.possible_causes(at)) else [],
+      may_follow_from: found.map(at => progress.possible_causes(at)) else [],
       rejected_inputs: found.map(at => progress.rejected_inputs(at)) else [],
       discussion: page.items,
       next: page.next,

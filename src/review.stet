@@ -2,7 +2,6 @@
 // is given nothing of a sealed part's sheets, so it can't give them away.
 part draft, review_terms
 
-import json { Json }
 import ./criteria { Criteria, Reason }
 import ./derivation { Derivation }
 import ./names { Name, Quantity }
@@ -46,6 +45,8 @@ pub data Finding {
   // If there's a reason, the teams that gave a figure which meets any limit. It's empty for a
   // scheduled quantity, until both teams have given it.
   sound: List<Team> = [],
+  // The team whose working it is, unless it has been rejected.
+  working_of: Team? = none,
   // When each team last revised it, by the team's position in `Team.all`.
   revised_at: [Stamp; 2] = [0, 0],
   // When either team last revised it, or its part was opened or given new criteria.
@@ -54,19 +55,12 @@ pub data Finding {
   outdated: List<Team> = [],
 }
 
-// Whether it could explain a disagreement in something that's derived from it.
-fn Finding.may_diverge(self) -> Bool { @is_sealed or @reason?.is_divergence() == true }
-
-pub type Origin = original | may_follow
-pub Origin is Json
-
 pub type Review {
   pub readonly subjects: Map<Text, Subject>,
   // The other lists, and `derivation`, number the quantities as this does.
   pub readonly findings: List<Finding>,
   pub readonly numbers: Map<Quantity, Int>,
   pub readonly derivation: Derivation,
-  follows_divergence: List<Bool>,
 }
   claim @derivation.users.size == @findings.size
   claim is_numbered(@findings, @numbers)
@@ -87,9 +81,7 @@ pub fn Review.new(take subjects: Map<Text, Subject>) -> Review {
   draft.link_all(subjects)
 
   Draft { findings, numbers, users } = take draft
-  derivation = Derivation(users)
-  follows_divergence = derivation.comes_after(findings.map(finding => finding.may_diverge()))
-  Review { subjects, findings, numbers, derivation, follows_divergence }
+  Review { subjects, findings, numbers, derivation: Derivation(users) }
 }
 
 // A quantity that's scheduled or has a limit is here even if neither team gave it, so that a team
@@ -111,7 +103,33 @@ fn names_in(criteria: Criteria, sheets: Sheets) -> Set<Text> {
   found
 }
 
-fn compare(part: Str, name: Str, subject: Subject, sheets: Sheets) -> Finding {
+// All that a team derives its results in one part from, in its own names.
+fn inputs_in(sheet: Sheet) -> Set<Quantity> {
+  claim every input: Quantity { result.has(input) == uses(sheet, input) }
+
+  var found = Set<Quantity>()
+  for _, figure in sheet.figures { found.extend(figure.derived_from) }
+  found
+}
+
+// `inputs` has what each team's sheet uses, if the part has a schedule.
+fn working_of(part: Str, name: Str, subject: Subject, inputs: [Set<Quantity>; 2]) -> Team? {
+  schedule = subject.criteria.schedule
+  if schedule.is_empty() or schedule.has(name) or subject.criteria.limits.has(name) { return none }
+  Team.all.first_where(
+    team => subject.given(team, name) is not none
+      and subject.given(team.other(), name) is none
+      and inputs[Int(team)].has(names.quantity(part, name))
+  )
+}
+
+fn compare(
+  part: Str,
+  name: Str,
+  subject: Subject,
+  sheets: Sheets,
+  inputs: [Set<Quantity>; 2],
+) -> Finding {
   proved require subject.sheets is some(own) and identical(own, sheets)
 
   // It raises a query unless the figures agree, by this quantity's limit and this part's tolerance.
@@ -152,6 +170,7 @@ fn compare(part: Str, name: Str, subject: Subject, sheets: Sheets) -> Finding {
     name,
     reason,
     sound,
+    working_of: working_of(part, name, subject, inputs),
     revised_at: [by_designer, by_checker],
     changed_at: max(part_changed_at, max(by_designer, by_checker)),
   }
@@ -224,16 +243,4 @@ pub fn Review.derivation_by(self, team: Team) -> Derivation {
   }
 
   Derivation(users)
-}
-
-// Results that agree, and only fail a limit, have no disagreement to inherit.
-pub fn Review.origin(self, at: Int) -> Origin {
-  if @findings[at].may_diverge() and @follows_divergence[at] { :may_follow } else { :original }
-}
-
-// The earlier quantities that could explain a disagreement in this one, earliest first.
-pub fn Review.possible_causes(self, at: Int) -> List<Quantity> {
-  if @origin(at) is :original { return [] }
-  earlier = @derivation.before(at).filter(other => @findings[other].may_diverge())
-  earlier.map(other => @findings[other].quantity)
 }

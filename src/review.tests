@@ -1,3 +1,6 @@
+import json
+import ./dispute { Positions }
+import ./progress { Progress }
 import ./samples { figures, first_sheet }
 
 fn plain_criteria() -> Criteria {
@@ -22,9 +25,12 @@ fn review(parts: [(Str, Str, Str)]) -> Review {
 
 // Lists each query, with what it may follow from.
 fn Review.summary(self) -> Text {
+  progress = Progress(copy self, (_, _) => Positions {})
   queries = @derivation.in_order().filter(at => @findings[at].reason is not none)
   queries
-    .map(at => @findings[at].quantity + @possible_causes(at).map(cause => "<{cause}").join(""))
+    .map(
+      at => @findings[at].quantity + progress.possible_causes(at).map(cause => "<{cause}").join("")
+    )
     .sorted()
     .join(" ")
 }

@@ -35,6 +35,23 @@ pub spec fn Subject.is_owed(self, name: Str) -> Bool {
     and (@figure(:designer, name) is none or @figure(:checker, name) is none)
 }
 
+spec fn uses(sheet: Sheet, input: Quantity) -> Bool {
+  any _, figure in sheet.figures { figure.derived_from.has(input) }
+}
+
+// In a part with a schedule, only this team gave it, it's neither scheduled nor limited, and the
+// team derives another result in the part directly from it.
+pub spec fn Subject.may_be_working(self, team: Team, part: Str, name: Str) -> Bool {
+  @criteria.schedule.entries.size > 0
+    and not @criteria.schedule.has(name)
+    and not @criteria.limits.has(name)
+    and @own_result(team, name) is some(own)
+    and @own_result(team.other(), name) is none
+    and any input: Quantity {
+      input.bytes == names.joined(part, own) and uses(@sheet(team), input)
+    }
+}
+
 // The part is open, and has a quantity of this name.
 pub spec fn Subject.compares(self, name: Str) -> Bool {
   @sheets is not none
@@ -82,6 +99,8 @@ spec fn is_about(finding: Finding, part: Str, subject: Subject) -> Bool {
     and has_query != subject.is_agreed(name)
     and finding.sound.has(:designer) == (can_settle and subject.is_safe(:designer, name))
     and finding.sound.has(:checker) == (can_settle and subject.is_safe(:checker, name))
+    and (finding.working_of == :designer) == subject.may_be_working(:designer, part, name)
+    and (finding.working_of == :checker) == subject.may_be_working(:checker, part, name)
     and finding.revised_at[0] == subject.revised_at(:designer, name)
     and finding.revised_at[1] == subject.revised_at(:checker, name)
     and finding.changed_at == subject.changed_at(name)

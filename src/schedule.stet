@@ -56,6 +56,8 @@ pub Schedule is StandIn {
   }
 }
 
+pub fn Schedule.is_empty(self) -> Bool { @entries.is_empty() }
+
 pub fn Schedule.has(self, name: Str) -> Bool { @entries.has(name) }
 
 pub fn Schedule.has_own_names(self) -> Bool { @listed.any(by_team => not by_team.is_empty()) }
