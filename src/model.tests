@@ -9,7 +9,7 @@ import ./scenes { Job, new_job }
 
 const parts = ["deck", "pier", "tower"]
 
-// Quantity n is in part n / 2.
+// Quantity n is in part n / 2. A team's own results have the same names and numbers.
 const quantities = ["deck.a", "deck.b", "pier.a", "pier.b", "tower.a", "tower.b"]
 
 pub type Part = Int where 0 <= it < 3
@@ -47,6 +47,15 @@ pub table Tolerance | percent: Int {
 
 pub data Criteria { tolerance: Tolerance, limits: [Limit; 2] }
 
+// A quantity's place in the schedule, and the teams that call it by the part's other name.
+pub table Entry | renaming: [Team] {
+  unscheduled   | []
+  plain         | []
+  by_designer   | [:designer]
+  by_checker    | [:checker]
+  by_both       | [:designer, :checker]
+}
+
 pub type Way = agreement | ruling
 
 // Whose figure to prefer for each quantity, and which end of the bridge to start from.
@@ -59,6 +68,9 @@ pub type Step =
   | withdraw(Team, Quantity)
   | resubmit(Team, Part)
   | amend(Part, Criteria)
+  | schedule(Part, [Entry; 2])
+  | drop_input(Team, Quantity, Quantity)
+  | make_working(Team, Quantity, Entry)
   | answer(Team, Quantity, Team)
   | both_answer(Quantity, Team, Team)
   | rule(Quantity, Team)
@@ -70,6 +82,8 @@ data Stance { backs: Map<Team, Team> = Map(), ruling: Team? = none }
 
 type Model {
   criteria: Map<Int, Criteria> = Map(),
+  schedule: [Entry; 6] = [:unscheduled; 6],
+  // These four are in the teams' own names.
   figures: Map<(Team, Int), Given> = Map(),
   revisions: Map<(Team, Int), Int> = Map(),   // by team and part
   outdated: Set<(Team, Int, Int)> = Set(),    // by team, quantity and the input that was revised
@@ -81,12 +95,40 @@ type Model {
 
 fn Model.is_open(self, part: Int) -> Bool { Team.all.all(team => @revisions.has((team, part))) }
 
+// The other name in the same part.
+fn sibling(quantity: Int) -> Quantity { Quantity.of(quantity ^ 1) else panic("that's a quantity") }
+
+fn Model.counts_as(self, team: Team, own: Int) -> Int {
+  if @schedule[sibling(own)].renaming.has(team) { sibling(own) } else { own }
+}
+
+// The results on a team's sheets that count as this quantity. Two would be a clash.
+fn Model.results_for(self, team: Team, quantity: Int) -> List<Int> {
+  [quantity, sibling(quantity)].filter(
+    own => @figures.has((team, own)) and @counts_as(team, own) == quantity
+  )
+}
+
+fn Model.has_clash(self) -> Bool {
+  Team.all.any(team => all_quantities.any(at => @results_for(team, at).size > 1))
+}
+
+fn Model.given(self, team: Team, quantity: Int) -> Given? {
+  try @figures.get((team, try @results_for(team, quantity).first()))
+}
+
+fn Model.inputs(self, team: Team, given: Given) -> List<Int> {
+  given.inputs.keys().map(own => @counts_as(team, own))
+}
+
 // A quantity and all that it's derived from, as far as both teams can see.
 fn Model.support(self, quantity: Int) -> Set<Int> {
   var found = Set.of([quantity])
   for _ in quantities {
-    for (_, user), given in @figures {
-      if found.has(user) and @is_open(user / 2) { found.add_all(given.inputs) }
+    for (team, user), given in @figures {
+      if found.has(@counts_as(team, user)) and @is_open(user / 2) {
+        found.extend(@inputs(team, given))
+      }
     }
   }
 
@@ -104,17 +146,32 @@ fn Model.criteria_for(self, quantity: Int) -> Criteria {
 fn Model.limit(self, quantity: Int) -> Limit { @criteria_for(quantity).limits[quantity % 2] }
 
 fn Model.is_safe(self, team: Team, quantity: Int) -> Bool {
-  given = @figures.get((team, quantity)) else return false
+  given = @given(team, quantity) else return false
   (limit, meters) = (@limit(quantity), given.value.meters)
   limit is :unlimited
     or (given.unit is not :kn and (limit.low else meters) <= meters <= (limit.high else meters))
 }
 
+fn Model.is_required(self, quantity: Int) -> Bool {
+  @schedule[quantity] is not :unscheduled or @limit(quantity) is not :unlimited
+}
+
+fn Model.is_working(self, quantity: Int) -> Bool {
+  givers = Team.all.filter(team => @given(team, quantity) is not none)
+  @is_open(quantity / 2)
+    and @schedule[sibling(quantity)] is not :unscheduled
+    and givers is [team]
+    and not @is_required(quantity)
+    and @given(team, sibling(quantity)) is some(user)
+    and @inputs(team, user).has(quantity)
+    and @chosen(quantity) != team.other()
+}
+
 // Why a quantity raises a query, in the API's words.
 fn Model.reason(self, quantity: Int) -> Text? {
-  if not @is_open(quantity / 2) { return none }
-  match (@figures.get((:designer, quantity)), @figures.get((:checker, quantity))) {
-    (none, none) => if @limit(quantity) is :unlimited { none } else { "missing" }
+  if not @is_open(quantity / 2) or @is_working(quantity) { return none }
+  match (@given(:designer, quantity), @given(:checker, quantity)) {
+    (none, none) => if @is_required(quantity) { "missing" } else { none }
     (some(_), none) => "designer_only"
     (none, some(_)) => "checker_only"
     (some(a), some(b)) => {
@@ -160,9 +217,10 @@ fn Model.chosen(self, quantity: Int) -> Team? {
 fn Model.rejected_inputs(self, team: Team, quantity: Int) -> Set<Int> {
   var inputs = Set<Int>()
   for _ in quantities {
-    for (owner, user), given in @figures {
+    for (owner, own), given in @figures {
+      user = @counts_as(owner, own)
       if owner == team and (user == quantity or inputs.has(user)) and @is_open(user / 2) {
-        inputs.add_all(given.inputs)
+        inputs.extend(@inputs(team, given))
       }
     }
   }
@@ -175,7 +233,9 @@ fn Model.is_undermined(self, team: Team, quantity: Int) -> Bool {
 }
 
 fn Model.may_settle_on(self, team: Team, quantity: Int) -> Bool {
-  @is_safe(team, quantity) and not @is_undermined(team, quantity)
+  @is_safe(team, quantity)
+    and not @is_undermined(team, quantity)
+    and (@schedule[quantity] is :unscheduled or @given(team.other(), quantity) is not none)
 }
 
 fn Model.is_undecided(self, quantity: Int) -> Bool {
@@ -194,7 +254,9 @@ fn Model.status(self, quantity: Int) -> Str {
 // A revision to a sealed part doesn't show until that part opens.
 fn Model.is_seen_outdated(self, team: Team, quantity: Int) -> Bool {
   @outdated.any(
-    ((owner, user, input)) => owner == team and user == quantity and @is_open(input / 2)
+    ((owner, user, input)) => owner == team
+      and @counts_as(team, user) == quantity
+      and @is_open(input / 2)
   )
 }
 
@@ -202,6 +264,7 @@ fn Model.is_settled(self, quantity: Int) -> Bool {
   @is_open(quantity / 2)
     and not Team.all.any(team => @is_seen_outdated(team, quantity))
     and not Team.all.all(team => @is_undermined(team, quantity))
+    and not (@is_working(quantity) and Team.all.any(team => @is_undermined(team, quantity)))
     and (not @has_query(quantity) or @status(quantity) == "settled")
 }
 
@@ -246,11 +309,30 @@ fn Model.reopen(edit self, changed: [Int]) {
   @standing.retain(part => not affected.has(part))
 }
 
-fn Model.amend(edit self, job: Job, part: Int, criteria: Criteria) {
+fn Entry.json(self, at: Int) -> Text {
+  own_names = @renaming.map(team => "\"{team}\":\"{short_name(sibling(at))}\"")
+  "\"{short_name(at)}\":\{{own_names.join(",")}}"
+}
+
+fn Model.entries(self, part: Int) -> [Entry; 2] { [@schedule[2 * part], @schedule[2 * part + 1]] }
+
+fn Model.amend(edit self, job: Job, part: Int, criteria: Criteria, entries: [Entry; 2]) {
+  var next = copy self
+  for at, entry in entries { next.schedule[2 * part + at] = entry }
+  is_too_early = not @is_open(part) and entries.any(entry => not entry.renaming.is_empty())
+  status = if is_too_early { 409 } else if next.has_clash() { 422 } else { 200 }
+
+  scheduled = [0, 1].filter(at => entries[at] is not :unscheduled)
+  schedule = scheduled.map(at => entries[at].json(at)).join(",")
   limited = [0, 1].filter(at => criteria.limits[at] is not :unlimited)
   limits = limited.map(at => "\"{short_name(at)}\":{criteria.limits[at].json}").join(",")
-  job.define(parts[part], "\{{limits}}", tolerance: "{criteria.tolerance.percent}")
-  if @criteria.put(part, criteria) != criteria and @is_open(part) {
+  tolerance = "{criteria.tolerance.percent}"
+  expect job.schedule(parts[part], "\{{schedule}}", "\{{limits}}", tolerance).status() == status
+  if status != 200 { return }
+
+  is_amended = @criteria.put(part, criteria) != criteria or @schedule != next.schedule
+  @schedule = next.schedule
+  if is_amended and @is_open(part) {
     @set_aside_stances([2 * part, 2 * part + 1])
     @reopen([2 * part, 2 * part + 1])
   }
@@ -263,7 +345,7 @@ fn Model.submit(edit self, job: Job, team: Team, part: Int, take next: Model) {
   lines =
     own.filter_map(at => "{short_name(at)} {(try next.figures.get((team, at))).text(revision)}")
   if lines.is_empty() { return }
-  is_valid = next.holds_together(team)
+  is_valid = next.holds_together(team) and not next.has_clash()
   expect job.send(team, parts[part], revision, lines.join(";")).status()
     == if is_valid { 201 } else { 422 }
   if not is_valid { return }
@@ -283,11 +365,12 @@ fn Model.submit(edit self, job: Job, team: Team, part: Int, take next: Model) {
     }
   }
 
+  counted = revised.map(result => @counts_as(team, result))
   if next.is_open(part) {
-    next.set_aside_stances(if @is_open(part) { revised } else { copy own[..] })
+    next.set_aside_stances(if @is_open(part) { counted } else { copy own[..] })
   }
 
-  @reopen(revised)
+  @reopen(counted)
   self = Model { ..next, standing: @standing }
 }
 
@@ -312,7 +395,29 @@ fn Model.settle(edit self, job: Job, quantity: Quantity, preferred: Team, way: W
   }
 }
 
+// Single steps seldom add up to working, so this has one team do without a result, and the other
+// derive the part's scheduled quantity from it.
+fn Model.make_working(edit self, job: Job, team: Team, own: Quantity, entry: Entry) {
+  part = Part.of(own / 2) else panic("that's a part")
+  for user in all_quantities {
+    if @figures.get((team.other(), user))?.inputs.has(own) == true {
+      @take_step(job, :drop_input(team.other(), user, own))
+    }
+  }
+
+  @take_step(job, :withdraw(team.other(), own))
+  @take_step(job, :drop_input(team, own, sibling(own)))
+  @take_step(job, :add_input(team, sibling(own), own))
+
+  var (criteria, entries) = (@criteria_for(own), [entry; 2])
+  criteria.limits[own % 2] = :unlimited
+  entries[own % 2] = :unscheduled
+  @take_step(job, :amend(part, criteria))
+  @take_step(job, :schedule(part, entries))
+}
+
 fn Model.take_step(edit self, job: Job, step: Step) {
+  was_working = all_quantities.filter(at => @is_working(at))
   var next = copy self
   match step {
     :revise(team, quantity, value, unit, inputs) => {
@@ -332,12 +437,21 @@ fn Model.take_step(edit self, job: Job, step: Step) {
       if edit next.figures.get((team, quantity)) is some(given) { given.inputs.add(input) }
       @submit(job, team, quantity / 2, next)
     }
+    :drop_input(team, quantity, input) => {
+      if edit next.figures.get((team, quantity)) is some(given) {
+        given.inputs.retain(at => at != input)
+      }
+
+      @submit(job, team, quantity / 2, next)
+    }
     :withdraw(team, quantity) => {
       _ = next.figures.swap_remove((team, quantity))
       @submit(job, team, quantity / 2, next)
     }
     :resubmit(team, part) => @submit(job, team, part, next)
-    :amend(part, criteria) => @amend(job, part, criteria)
+    :amend(part, criteria) => @amend(job, part, criteria, @entries(part))
+    :schedule(part, entries) => @amend(job, part, @criteria_for(2 * part), entries)
+    :make_working(team, own, entry) => @make_working(job, team, own, entry)
     :answer(team, quantity, backs) => @answer(job, team, quantity, backs)
     :both_answer(quantity, first, second) => {
       @answer(job, :designer, quantity, first)
@@ -360,6 +474,7 @@ fn Model.take_step(edit self, job: Job, step: Step) {
     }
   }
 
+  @reopen(was_working.filter(at => not @is_working(at) and not @is_settled(at)).map(at => Int(at)))
   for part in 0..parts.size {
     is_due = @part_support(part).keys().all(quantity => @is_settled(quantity))
     if is_due and not @standing.has(part) {
@@ -384,6 +499,8 @@ data Comparison is json.Json { quantities: List<Item> }
 data AgendaLists is json.Json { first: List<Item>, later: List<Item> }
 data Standing is json.Json { rests_on: List<Support>, unsettled: List<Item> }
 data Support { quantity: Text, revised_after_opening: List<Team> }
+data Naming { quantity: Text, is_working: Bool, own_names: Map<Text, Text> }
+data Namings is json.Json { quantities: List<Naming> = [], rests_on: List<Naming> = [] }
 
 fn number(name: Str) -> Int {
   quantities.find(name) else panic("that's one of the quantities")
@@ -418,13 +535,36 @@ fn Model.compare_items(self, items: [Item], expected: Set<Int>) {
 }
 
 fn Model.exists(self, quantity: Int) -> Bool {
-  @has_query(quantity) or Team.all.any(team => @figures.has((team, quantity)))
+  @has_query(quantity) or Team.all.any(team => @given(team, quantity) is not none)
+}
+
+fn Model.compare_namings(self, body: Str) {
+  Namings { quantities: compared, rests_on } = json.decode<Namings>(body)
+  for row in compared + rests_on {
+    at = number(row.quantity)
+    expect row.is_working == @is_working(at)
+    for team in Team.all {
+      own = @results_for(team, at).first_where(own => own != at)
+      expect row.own_names.get(team.name) == own.map(other => Text(short_name(other)))
+    }
+  }
+}
+
+// With no result for it now, a team's own are any that it withdrew.
+fn Model.was_revised_in_view(self, team: Team, quantity: Int) -> Bool {
+  results = @results_for(team, quantity)
+  @revised_in_view.any(
+    ((owner, own)) => owner == team
+      and @counts_as(team, own) == quantity
+      and (results.is_empty() or results.has(own))
+  )
 }
 
 fn Model.compare_open_part(self, job: Job, part: Int) {
   own = [2 * part, 2 * part + 1].filter(at => @exists(at))
   reply = job.chief.get("{job.path}/parts/{parts[part]}/comparison")
   @compare_items(json.decode<Comparison>(reply.body).quantities, Set.of(own))
+  @compare_namings(reply.body)
   for quantity in own {
     thread = json.decode<Thread>(job.query(quantities[quantity]).body)
     expect thread.current == @item(quantity)
@@ -433,7 +573,9 @@ fn Model.compare_open_part(self, job: Job, part: Int) {
     expect thread.rejected_inputs == rejected.keys().sorted().map(at => Text(quantities[at]))
   }
 
-  standing = json.decode<Standing>(job.certificate(parts[part]).body)
+  certificate = job.certificate(parts[part]).body
+  @compare_namings(certificate)
+  standing = json.decode<Standing>(certificate)
   support = @part_support(part).keys()
   @compare_items(standing.unsettled, Set.of(support.filter(at => not @is_settled(at))))
   @compare_names(
@@ -443,7 +585,7 @@ fn Model.compare_open_part(self, job: Job, part: Int) {
 
   for row in standing.rests_on {
     expect row.revised_after_opening
-      == Team.all.filter(team => @revised_in_view.has((team, number(row.quantity))))
+      == Team.all.filter(team => @was_revised_in_view(team, number(row.quantity)))
   }
 }
 
@@ -510,7 +652,7 @@ fn Opening.steps(self) -> List<Step> {
 pub fn play(opening: Opening, steps: List<Step>) {
   job = new_job()
   var model = Model {}
-  for part, criteria in opening.criteria { model.amend(job, part, criteria) }
+  for part, criteria in opening.criteria { model.amend(job, part, criteria, [:unscheduled; 2]) }
   for step in opening.steps() + steps {
     model.take_step(job, step)
     model.compare(job)
@@ -534,6 +676,7 @@ fn random_step(edit rng: random.Rng) -> Step {
   part = Part.of(at / 2) else panic("that's a part")
   value = pick(edit rng, Value.all)
   limits = [pick(edit rng, Limit.all), pick(edit rng, Limit.all)]
+  entries = [pick(edit rng, Entry.all), pick(edit rng, Entry.all)]
   var picks = Picks { preferred: [chosen; 6], is_backward: pick(edit rng, [false, true]) }
   for edit preferred in picks.preferred { preferred = pick(edit rng, Team.all) }
 
@@ -544,6 +687,9 @@ fn random_step(edit rng: random.Rng) -> Step {
     :withdraw(team, at),
     :resubmit(team, part),
     :amend(part, Criteria { tolerance: pick(edit rng, Tolerance.all), limits }),
+    :schedule(part, entries),
+    :drop_input(team, at, sibling(at)),
+    :make_working(team, at, entries[0]),
     :answer(team, at, chosen),
     :rule(at, chosen),
     :settle_all(chosen, :agreement),
