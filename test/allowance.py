@@ -37,8 +37,9 @@ def long_name(number):
     return str(number).ljust(64, "_")
 
 
-def criteria(bridge, part, tolerance, limits={}):
-    return "chief", "PUT", f"{bridge}/parts/{part}", {"tolerance_percent": tolerance, "limits": limits}
+def criteria(bridge, part, tolerance, limits={}, schedule={}):
+    body = {"tolerance_percent": tolerance, "limits": limits, "schedule": schedule}
+    return "chief", "PUT", f"{bridge}/parts/{part}", body
 
 
 def sheet(bridge, part, revision, results, team="designer"):
@@ -74,6 +75,16 @@ def costly_limits(bridge):
         yield criteria(bridge, "deck", 2, {n: {"at_most": most, "unit": COSTLY_UNIT} for n in range(200)})
 
 
+# A schedule is kept with an index of each team's own names.
+def short_own_names(bridge):
+    yield criteria(bridge, "deck", 2)
+    for team in ["designer", "checker"]:
+        yield sheet(bridge, "deck", 1, {"a": METER}, team)
+    schedule = {n: {"designer": str(n), "checker": str(n)} for n in range(200)}
+    for tolerance in itertools.cycle([3, 4]):
+        yield criteria(bridge, "deck", tolerance, schedule=schedule)
+
+
 # All of the parts rest on the first, so each amendment of it issues 100 certificates.
 def reissued_certificates(bridge):
     for part in range(100):
@@ -101,7 +112,7 @@ def exhaust(requests):
     call("bystander", "POST", "/bridges", {"name": "Another"})
 
 
-for requests in [withdrawn_names, short_inputs, costly_figures, costly_limits, reissued_certificates]:
+for requests in [withdrawn_names, short_inputs, costly_figures, costly_limits, short_own_names, reissued_certificates]:
     with tempfile.TemporaryDirectory(dir=".") as folder:
         settings = {**os.environ, "DATA": folder, "STET_MEMORY": "400M"}
         server = subprocess.Popen([os.environ["PROGRAM"]], env=settings, stdout=subprocess.PIPE, stderr=subprocess.DEVNULL)

@@ -53,7 +53,7 @@ def sheet(part, revision, first_digit, prefix="q"):
 
 
 # Each team's names begin with its prefix, and those of the limits with q.
-def fill(prefixes):
+def fill(prefixes, schedule=None):
     bridge = "/bridges/" + call("chief", "POST", "/bridges", {"name": "Long"}, 201)["id"]
     for team in TEAMS:
         call("chief", "PUT", f"{bridge}/people/{team}", {"role": team})
@@ -64,16 +64,25 @@ def fill(prefixes):
         call("chief", "PUT", f"{bridge}/parts/{name('p', part)}", criteria)
     call("chief", "PUT", f"{bridge}/parts/another", criteria, 409)
 
+    # Own names need an open part. Token sheets open it, while amendments are still quick.
+    if schedule:
+        token = {"revision": 1, "results": {"token": {"value": 1, "unit": "m"}}}
+        for part in range(PARTS):
+            for team in TEAMS:
+                call(team, "POST", f"{bridge}/parts/{name('p', part)}/sheets", token, 201)
+            call("chief", "PUT", f"{bridge}/parts/{name('p', part)}", {**criteria, "schedule": schedule})
+
     for team, prefix in zip(TEAMS, prefixes):
         for part in range(PARTS):
-            call(team, "POST", f"{bridge}/parts/{name('p', part)}/sheets", sheet(part, 1, 2, prefix), 201)
+            results = sheet(part, 2 if schedule else 1, 2, prefix)
+            call(team, "POST", f"{bridge}/parts/{name('p', part)}/sheets", results, 201)
     return bridge
 
 
-def dispute(bridge):
+def dispute(bridge, revision=2, prefix="q"):
     first, last = (f"{bridge}/parts/{name('p', part)}" for part in [0, PARTS - 1])
     assert len(call("chief", "GET", f"{last}/certificate")["rests_on"]) == PARTS * RESULTS
-    receipt = call("checker", "POST", f"{first}/sheets", sheet(0, 2, 3), 201)
+    receipt = call("checker", "POST", f"{first}/sheets", sheet(0, revision, 3, prefix), 201)
     assert len(receipt["certificates"]["reopened"]) == PARTS
 
     agenda = call("chief", "GET", f"{bridge}/agenda")
@@ -110,25 +119,36 @@ def read_most_queries(bridge):
     assert len(thread["may_follow_from"]) == PARTS * RESULTS - 1
 
 
-server = start()
-try:
-    for who in ["chief"] + TEAMS:
-        tokens[who] = call(None, "POST", "/join", {"name": who, "password": "a long password"})["token"]
+# `build` returns a bridge, and its query that was ruled on.
+def run(build):
+    server = start()
+    try:
+        for who in ["chief"] + TEAMS:
+            tokens[who] = call(None, "POST", "/join", {"name": who, "password": "a long password"})["token"]
+        bridge, query = build()
+
+        # It's all really on the disk.
+        server.kill()
+        server.wait()
+        server = start()
+        assert len(call("checker", "GET", query)["discussion"]) == 3
+        assert all(part["status"] == "unsettled" for part in call("chief", "GET", bridge)["parts"])
+
+        server.terminate()
+        assert server.wait(30) == 0
+    finally:
+        server.kill()
+        for route, seconds in slowest.items():
+            print(f"{route}: at most {seconds:.2f} s")
+
+
+def without_schedules():
     bridge = fill("qq")
     query = dispute(bridge)
     undermine(bridge)
     read_most_queries(fill("dc"))
+    return bridge, query
 
-    # It's all really on the disk.
-    server.kill()
-    server.wait()
-    server = start()
-    assert len(call("checker", "GET", query)["discussion"]) == 3
-    assert all(part["status"] == "unsettled" for part in call("chief", "GET", bridge)["parts"])
 
-    server.terminate()
-    assert server.wait(30) == 0
-finally:
-    server.kill()
-    for route, seconds in slowest.items():
-        print(f"{route}: at most {seconds:.2f} s")
+if __name__ == "__main__":
+    run(without_schedules)

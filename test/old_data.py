@@ -72,3 +72,13 @@ for change in [sheet, amendment, decision]:
         [issued] = call("chief", "GET", f"{bridge}/parts/deck/certificates")["certificates"]
         assert "reopened" in issued["certificate"]
         assert call("chief", "GET", f"{bridge}/parts/pier/certificate") == pier
+
+# Criteria that were saved with no schedule have an empty one, and can be given another.
+with old_bridge() as bridge:
+    tower = call("chief", "GET", f"{bridge}/parts/tower")
+    assert tower["criteria"]["schedule"] == {}
+    assert call("chief", "PUT", f"{bridge}/parts/tower", tower["criteria"]) == tower
+
+    own_names = {"designer": "height", "checker": "height"}
+    call("chief", "PUT", f"{bridge}/parts/tower", {**tower["criteria"], "schedule": {"H": own_names}})
+    assert call("chief", "GET", f"{bridge}/queries/tower.H")["current"]["own_names"] == own_names
