@@ -6,7 +6,7 @@ import ./dispute { Dispute }
 import ./names { Quantity }
 import ./progress { Progress, is_beyond_dispute }
 import ./record { Stamp }
-import ./review { Subject, counted }
+import ./review { Review, Subject, lists }
 import ./roles { Team }
 
 pub type Clearance {

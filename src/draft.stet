@@ -35,6 +35,10 @@ fn Draft.compare_part(edit self, part: Str, subject: Subject) {
   claim has_all_of(@findings, part, subject)
 
   sheets = subject.sheets else return
+  if Team.all.any(team => subject.criteria.schedule.find_clash(team, sheets.of(team)) is not none) {
+    panic("criteria and sheets that clash are refused")
+  }
+
   listed = names_in(subject.criteria, sheets)
   inputs = if subject.criteria.schedule.is_empty() {
     [Set<Quantity>(), Set()]
@@ -94,19 +98,13 @@ fn Draft.link(edit self, subjects: Map<Text, Subject>, user: Int, team: Team) {
   figure = subject.given(team, @findings[user].name) else return
   for done, quantity in figure.derived_from {
     invariant @extends(old self)
-    invariant every input in figure.derived_from[..done] {
-      is_edge(
-        @findings,
-        @numbers,
-        @users,
-        counted(subjects, team, input),
-        user,
-        team,
-        sheet.submitted_at,
-      )
+    invariant every input: Quantity {
+      if lists(subjects, team, figure.derived_from[..done], input) {
+        is_edge(@findings, @numbers, @users, input, user, team, sheet.submitted_at)
+      }
     }
 
-    @add_edge(counted(subjects, team, quantity), user, team, sheet.submitted_at)
+    @add_edge(renamed(subjects, team, quantity) else quantity, user, team, sheet.submitted_at)
   }
 }
 

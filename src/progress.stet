@@ -61,17 +61,23 @@ pub fn Progress.new(take review: Review, positions_on: fn(Str, Stamp) -> Positio
   claim every at, finding in result.review.findings {
     result.is_working[at]
       == (finding.working_of is some(team)
+        and finding.reason is not none
         and positions_on(finding.quantity, result.versions[at]).adopted() != team.other())
   }
 
   versions = review.derivation.highest_upstream(review.findings.map(finding => finding.changed_at))
-  var positions = List<Positions?>()
-  var is_working = List<Bool>()
+  var saved = List<Positions?>()
   for at, finding in review.findings {
-    taken = finding.reason.map(_ => positions_on(finding.quantity, versions[at]))
-    is_working.push(finding.working_of is some(team) and not is_rejected(taken, team))
-    positions.push(if is_working[at] { none } else { taken })
+    saved.push(finding.reason.map(_ => positions_on(finding.quantity, versions[at])))
   }
+
+  is_working = List.filled_by(versions.size, at => {
+    review.findings[at].working_of is some(team)
+      and saved[at] is some(taken)
+      and not is_rejected(taken, team)
+  })
+
+  positions = List.filled_by(versions.size, at => if is_working[at] { none } else { saved[at] })
 
   by_team = [
     undermined_figures(review, positions, :designer),

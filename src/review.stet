@@ -7,7 +7,7 @@ import ./derivation { Derivation }
 import ./names { Name, Quantity }
 import ./record { Stamp }
 import ./roles { Team }
-import ./schedule { OwnNames }
+import ./schedule { OwnNames, Schedule }
 import ./sheet { Figure, Sheet }
 
 pub data Sheets { designer: Frozen<Sheet>, checker: Frozen<Sheet>, opened_at: Stamp }
@@ -27,11 +27,13 @@ fn Subject.given(self, team: Team, name: Str) -> read Figure? {
   sheet.figures.get(try @criteria.schedule.result_for(team, name, sheet))
 }
 
-// The quantity that one of a team's inputs counts as, by the schedule of the input's own part.
-pub fn counted(subjects: Map<Text, Subject>, team: Team, input: Str) -> Quantity {
+// The quantity that one of a team's inputs counts as, if its own part's schedule renames it.
+fn renamed(subjects: Map<Text, Subject>, team: Team, input: Str) -> Quantity? {
+  claim (result else input).bytes == counted(subjects, team, input)
+
   (part, own) = input.cut('.')
-  name = subjects.get(part)?.criteria.schedule.counts_as(team, own else return input)
-  if name is some(other) and other != own { names.quantity(part, other) } else { input }
+  name = try subjects.get(part)?.criteria.schedule.counts_as(team, try own)
+  if name != own { names.quantity(part, name) } else { none }
 }
 
 // What the comparison found for one quantity.
@@ -96,11 +98,33 @@ fn names_in(criteria: Criteria, sheets: Sheets) -> Set<Text> {
   }
 
   var found = Set<Text>()
-  for own, _ in sheets.designer.figures { found.add(criteria.schedule.counts_as(:designer, own)) }
-  for own, _ in sheets.checker.figures { found.add(criteria.schedule.counts_as(:checker, own)) }
-  for name, _ in criteria.limits { found.add(name) }
-  for name, _ in criteria.schedule.entries { found.add(name) }
+  add_results(edit found, criteria.schedule, :designer, sheets.designer)
+  add_results(edit found, criteria.schedule, :checker, sheets.checker)
+  found.extend(criteria.limits.keys())
+  found.extend(criteria.schedule.entries.keys())
   found
+}
+
+fn add_results(edit found: Set<Text>, schedule: Schedule, team: Team, sheet: Sheet) {
+  claim every name: Text {
+    found.has(name) == ((old found).has(name) or schedule.result_for(team, name, sheet) is not none)
+  }
+
+  for own, _ in sheet.figures {
+    invariant every name: Text {
+      if (old found).has(name) { found.has(name) }
+    }
+
+    invariant every name in found {
+      (old found).has(name) or schedule.result_for(team, name, sheet) is not none
+    }
+
+    invariant every done, _ in sheet.figures {
+      _rest.has(done) or found.has(schedule.counts_as(team, done))
+    }
+
+    found.add(schedule.counts_as(team, own))
+  }
 }
 
 // All that a team derives its results in one part from, in its own names.
@@ -112,15 +136,20 @@ fn inputs_in(sheet: Sheet) -> Set<Quantity> {
   found
 }
 
-// `inputs` has what each team's sheet uses, if the part has a schedule.
 fn working_of(part: Str, name: Str, subject: Subject, inputs: [Set<Quantity>; 2]) -> Team? {
+  proved require are_inputs_of(subject, inputs)
+  claim every team: Team { (result == team) == subject.may_be_working(team, part, name) }
+
   schedule = subject.criteria.schedule
   if schedule.is_empty() or schedule.has(name) or subject.criteria.limits.has(name) { return none }
-  Team.all.first_where(
-    team => subject.given(team, name) is not none
-      and subject.given(team.other(), name) is none
-      and inputs[Int(team)].has(names.quantity(part, name))
-  )
+  team = match (subject.given(:designer, name), subject.given(:checker, name)) {
+    (some(_), none) => Team.designer
+    (none, some(_)) => Team.checker
+    else => return none
+  }
+
+  // It isn't scheduled, so it's under its own name.
+  if inputs[Int(team)].has(names.quantity(part, name)) { team } else { none }
 }
 
 fn compare(
@@ -131,6 +160,7 @@ fn compare(
   inputs: [Set<Quantity>; 2],
 ) -> Finding {
   proved require subject.sheets is some(own) and identical(own, sheets)
+  proved require are_inputs_of(subject, inputs)
 
   // It raises a query unless the figures agree, by this quantity's limit and this part's tolerance.
   claim (result.reason is none) == subject.is_agreed(name)
@@ -187,7 +217,8 @@ pub fn Review.in_part(self, part: Str) -> List<Int> {
 pub fn Review.figure(self, at: Int, team: Team) -> Figure? {
   finding = @findings[at]
   figure = try @subjects.get(finding.part)?.given(team, finding.name)
-  derived_from = figure.derived_from.map(input => counted(@subjects, team, input)).sorted()
+  derived_from =
+    figure.derived_from.map(input => renamed(@subjects, team, input) else input).sorted()
   Figure { ..figure, derived_from }
 }
 
@@ -230,14 +261,14 @@ pub fn Review.derivation_by(self, team: Team) -> Derivation {
     figure = @subjects.get(finding.part)?.given(team, finding.name) else continue
     for done, quantity in figure.derived_from {
       invariant @has_edges_to(team, user, users)
-      invariant every listed in figure.derived_from[..done] {
-        @numbers.get(counted(@subjects, team, listed)) is some(at)
-          and 0 <= at < users.size
-          and users[at].has(user)
+      invariant every at in 0..users.size {
+        if lists(@subjects, team, figure.derived_from[..done], @findings[at].quantity) {
+          users[at].has(user)
+        }
       }
 
-      input =
-        @numbers.get(counted(@subjects, team, quantity)) else panic("every input has a finding")
+      input = @numbers.get(renamed(@subjects, team, quantity) else quantity)
+        else panic("every input has a finding")
       users[input].push(user)
     }
   }

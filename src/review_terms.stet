@@ -1,5 +1,5 @@
-// What a review has to find, for its claims. These read only the criteria and the sheets, and share
-// no code with the comparison.
+// What a review has to find, for its claims. These read only the criteria and the sheets. All that
+// they share with the comparison is looking up names, which has claims of its own.
 part of review
 
 // It's empty while the part is sealed.
@@ -39,9 +39,19 @@ spec fn uses(sheet: Sheet, input: Quantity) -> Bool {
   any _, figure in sheet.figures { figure.derived_from.has(input) }
 }
 
+// If the part has a schedule, these are the inputs on each team's sheet.
+spec fn are_inputs_of(subject: Subject, inputs: [Set<Quantity>; 2]) -> Bool {
+  subject.criteria.schedule.is_empty() or every team: Team {
+    every input: Quantity {
+      inputs[Int(team)].has(input) == uses(subject.sheet(team), input)
+    }
+  }
+}
+
 // In a part with a schedule, only this team gave it, it's neither scheduled nor limited, and the
 // team derives another result in the part directly from it.
 pub spec fn Subject.may_be_working(self, team: Team, part: Str, name: Str) -> Bool {
+  opaque
   @criteria.schedule.entries.size > 0
     and not @criteria.schedule.has(name)
     and not @criteria.limits.has(name)
@@ -71,13 +81,33 @@ pub spec fn Subject.changed_at(self, name: Str) -> Stamp {
   max(revised_at, max(@criteria_set_at, @sheets?.opened_at else 0))
 }
 
+// The quantity that one of a team's inputs counts as.
+spec fn counted(subjects: Map<Text, Subject>, team: Team, input: Str) -> [u8] {
+  opaque
+  if input.cut('.') is (part, some(own)) and subjects.get(part) is some(subject) {
+    names.joined(part, subject.criteria.schedule.counts_as(team, own))
+  } else {
+    input.bytes
+  }
+}
+
+// One of these inputs, which are in the team's own names, counts as the quantity.
+pub spec fn lists(
+  subjects: Map<Text, Subject>,
+  team: Team,
+  inputs: [Quantity],
+  quantity: Str,
+) -> Bool {
+  any input in inputs { counted(subjects, team, input) == quantity.bytes }
+}
+
 // The team lists one quantity as an input of its figure for the other, which is in an open part.
 pub spec fn Review.derives(self, team: Team, input: Int, user: Int) -> Bool {
   @findings.get(input) is some(earlier)
     and @findings.get(user) is some(later)
     and @subjects.get(later.part) is some(subject)
     and subject.figure(team, later.name) is some(figure)
-    and any listed in figure.derived_from { counted(@subjects, team, listed) == earlier.quantity }
+    and lists(@subjects, team, figure.derived_from, earlier.quantity)
 }
 
 // `users` has each of the team's edges that leads to one of the first `count` quantities.
@@ -127,9 +157,12 @@ spec fn has_finding(findings: [Finding], part: Str, name: Str) -> Bool {
 }
 
 spec fn has_all_of(findings: [Finding], part: Str, subject: Subject) -> Bool {
-  every name: Text {
-    if subject.compares(name) { has_finding(findings, part, name) }
-  }
+  (every team: Team {
+    subject.criteria.schedule.keeps_apart(team, subject.sheet(team))
+  })
+    and every name: Text {
+      if subject.compares(name) { has_finding(findings, part, name) }
+    }
 }
 
 // `quantity` leads to `user`, which is outdated if the team revised that input after submitting it.
@@ -165,9 +198,10 @@ spec fn is_linked(
       and not finding.is_sealed
       and subjects.get(finding.part) is some(subject)
       and subject.figure(team, finding.name) is some(figure) {
-    every listed in figure.derived_from {
-      quantity = counted(subjects, team, listed)
-      is_edge(findings, numbers, users, quantity, user, team, subject.sheet(team).submitted_at)
+    every quantity: Quantity {
+      if lists(subjects, team, figure.derived_from, quantity) {
+        is_edge(findings, numbers, users, quantity, user, team, subject.sheet(team).submitted_at)
+      }
     }
   }
 }

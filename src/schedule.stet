@@ -109,6 +109,16 @@ pub fn Schedule.find_clash(self, team: Team, sheet: Sheet) -> Text? {
 // When the team last revised its own result for a quantity. If it has none now, that's the one that
 // it withdrew last.
 pub fn Schedule.revised_at(self, team: Team, name: Str, sheet: Sheet) -> Stamp {
+  claim if @result_for(team, name, sheet) is some(own) {
+    result == (sheet.changed_at.get(own) else 0)
+  } else {
+    (every own, stamp in sheet.changed_at {
+      if @counts_as(team, own) == name { stamp <= result }
+    })
+      and (result == 0
+        or any own, stamp in sheet.changed_at { @counts_as(team, own) == name and stamp == result })
+  }
+
   if @result_for(team, name, sheet) is some(own) { return sheet.changed_at.get(own) else 0 }
 
   var latest = 0

@@ -163,6 +163,10 @@ pub fn State.add_sheet(edit self, bridge: Str, part: Str, team: Team, take submi
     backing.backs_other_bridges(@books(), bridge)
   }
 
+  claim if backing.is_next_sheet(old @books(), bridge, part, team, (old submission).sheet) {
+    backing.marks_revisions(old self, self)
+  }
+
   revision = @sheet_revision(bridge, part, team) + 1
   @sheets.insert((bridge, part, team.name, revision), Private(team.name, submission))
   proof backing.others_stay_backed(old @books(), @books(), bridge)

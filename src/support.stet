@@ -1,7 +1,7 @@
 // What a part's clearance means for the figures on the sheets. Nothing calls this code.
 part of clearance
 
-// The team lists `input` for its figure `user`, which is in an open part.
+// The team's figure for `user`, which is in an open part, lists a result that counts as `input`.
 spec fn is_own_input(
   subjects: Map<Text, Subject>,
   team: Team,
@@ -12,7 +12,7 @@ spec fn is_own_input(
     any name: Text {
       user.bytes == names.joined(part, name)
         and subject.figure(team, name) is some(figure)
-        and any listed in figure.derived_from { counted(subjects, team, listed) == input }
+        and lists(subjects, team, figure.derived_from, input)
     }
   }
 }
@@ -52,8 +52,8 @@ spec fn is_resolved(subject: Subject, name: Str, dispute: Dispute?, team: Team) 
   subject.is_agreed(name) or (subject.is_safe(team, name) and is_chosen(dispute, team))
 }
 
-// The quantity is in an open part, is resolved on a figure that its team derived from nothing
-// rejected, and hasn't changed since `version`.
+// The quantity is in an open part, is working or resolved on a figure that its team derived from
+// nothing rejected, and hasn't changed since `version`.
 spec fn is_firm(progress: Progress, quantity: Quantity, version: Stamp) -> Bool {
   progress.review.numbers.get(quantity) is some(at)
     and progress.review.findings.get(at) is some(finding)
@@ -61,11 +61,31 @@ spec fn is_firm(progress: Progress, quantity: Quantity, version: Stamp) -> Bool 
     and progress.review.subjects.get(finding.part) is some(subject)
     and subject.compares(finding.name)
     and (any team: Team {
-      is_resolved(subject, finding.name, progress.disputes[at], team)
+      (is_resolved(subject, finding.name, progress.disputes[at], team)
+          or (progress.is_working[at] and subject.may_be_working(team, finding.part, finding.name)))
         and is_from_nothing_rejected(progress, team, quantity)
     })
     and finding.outdated.size == 0
     and subject.changed_at(finding.name) <= version
+    and is_given_if_scheduled(subject, finding.name)
+    and is_unrevised_by_any_name(subject, finding.name, version)
+}
+
+spec fn is_given_if_scheduled(subject: Subject, name: Str) -> Bool {
+  schedule = subject.criteria.schedule
+  not schedule.has(name) or every team: Team {
+    any own, _ in subject.sheet(team).figures { schedule.counts_as(team, own) == name }
+  }
+}
+
+spec fn is_unrevised_by_any_name(subject: Subject, name: Str, version: Stamp) -> Bool {
+  every team: Team {
+    every own, _ in subject.sheet(team).figures {
+      if subject.criteria.schedule.counts_as(team, own) == name {
+        (subject.sheet(team).changed_at.get(own) else 0) <= version
+      }
+    }
+  }
 }
 
 // Take any of a cleared part's quantities, and follow the inputs on either team's sheets, through
@@ -91,6 +111,29 @@ pub proof fn cleared_part_rests_on_firm_figures(
   any_rejection_undermines(clearance.progress, :checker, trail[trail.size - 1])
 }
 
+// Each result on an open part's sheets is the team's figure for the quantity that it counts as, and
+// that either agrees with the other team's, or raises a query, or is working.
+pub proof fn no_name_hides_a_result(
+  progress: Progress,
+  part: Text,
+  subject: Subject,
+  team: Team,
+  own: Text,
+) {
+  spec name = subject.criteria.schedule.counts_as(team, own)
+
+  require identical(progress.review.subjects.get(part), some(subject))
+  require subject.sheet(team).figures.has(own)
+
+  claim identical(subject.figure(team, name), subject.sheet(team).figures.get(own))
+  claim any at, finding in progress.review.findings {
+    not finding.is_sealed
+      and finding.part == part
+      and finding.name == name
+      and (subject.is_agreed(name) or progress.disputes[at] is not none or progress.is_working[at])
+  }
+}
+
 spec fn is_cleared(clearance: Clearance, quantity: Quantity, version: Stamp) -> Bool {
   clearance.progress.review.numbers.get(quantity) is some(at)
     and 0 <= at < clearance.doubts.size
@@ -102,6 +145,20 @@ proof fn input_is_cleared(clearance: Clearance, input: Quantity, user: Quantity,
   require is_cleared(clearance, user, version),
     is_input_of(clearance.progress.review.subjects, input, user)
   claim is_cleared(clearance, input, version)
+
+  review = clearance.progress.review
+  prove every team: Team {
+    if is_own_input(review.subjects, team, input, user) { is_cleared(clearance, input, version) }
+  } by {
+    own_input_is_linked(review, team, input, user)
+  }
+}
+
+proof fn own_input_is_linked(review: Review, team: Team, input: Quantity, user: Quantity) {
+  require is_own_input(review.subjects, team, input, user)
+  claim review.numbers.get(input) is some(earlier)
+    and review.numbers.get(user) is some(later)
+    and review.derivation.users[earlier].has(later)
 }
 
 proof fn trail_is_cleared(clearance: Clearance, trail: [Quantity], version: Stamp) {
