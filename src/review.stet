@@ -256,8 +256,6 @@ pub fn Review.derivation_by(self, team: Team) -> Derivation {
 
   var users = List.filled(@findings.size, List<Int>())
   for user, finding in @findings {
-    invariant @has_edges_to(team, user, users)
-
     figure = @subjects.get(finding.part)?.given(team, finding.name) else continue
     for done, quantity in figure.derived_from {
       invariant @has_edges_to(team, user, users)
