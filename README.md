@@ -37,6 +37,51 @@ api $checker $bridge/parts/deck/sheets --json '{"revision": 2, "results": {
 api $chief $bridge/parts/deck/certificate  # It's certified.
 ```
 
+## Calculations with different names
+Independent teams don't share names or working. A part's `schedule` says which quantities both have to
+give, and what each team calls them. This goes on from the example above.
+
+```sh
+api $chief $bridge/parts/girder -X PUT --json '{"tolerance_percent": 2}'
+api $designer $bridge/parts/girder/sheets --json '{"revision": 1, "results": {
+  "span": {"value": 40, "unit": "m"},
+  "w_dead": {"value": 100, "unit": "kN/m"},
+  "M_mid": {"value": 20000, "unit": "kNm", "derived_from": ["span", "w_dead"]},
+  "W_el": {"value": 0.1, "unit": "m3"},
+  "stress": {"value": 200, "unit": "MPa", "derived_from": ["M_mid", "W_el"]}}}'
+api $checker $bridge/parts/girder/sheets --json '{"revision": 1, "results": {
+  "L": {"value": 40, "unit": "m"},
+  "g_k": {"value": 100, "unit": "kN/m"},
+  "M_Ed": {"value": 20000, "unit": "kNm", "derived_from": ["L", "g_k"]},
+  "I": {"value": 0.1, "unit": "m4"},
+  "y": {"value": 1, "unit": "m"},
+  "stress": {"value": 200, "unit": "MPa", "derived_from": ["M_Ed", "I", "y"]}}}'
+api $chief $bridge/agenda  # There are nine queries, since only the stress has the same name.
+
+api $chief $bridge/parts/girder -X PUT --json '{"tolerance_percent": 2, "schedule": {
+  "span": {"checker": "L"}, "M": {"designer": "M_mid", "checker": "M_Ed"}, "stress": {}}}'
+api $chief $bridge/parts/girder/certificate  # It's certified on those three, and five of working.
+```
+
+Until both teams have given a scheduled quantity, its query is `revision_needed`.
+
+**Own names.** Here the checker's `L` counts as `span`. A result that isn't listed for its team counts
+as its own name, and nothing is renamed twice. Sheets stay in their team's own names, inputs included.
+Limits, comparisons, the agenda, queries and certificates use the names that results count as.
+Renaming is no revision, and remarks stay under the name that they were made under. A name that's
+listed twice for one team gets 400, and any own name gets 409 `not_open` until both teams have
+submitted the part. Criteria or a sheet get 422 `name_clash` if two of a team's results would count as
+one quantity.
+
+**Working.** In a part with a schedule, a figure is *working* if only one team gave it, it's neither
+scheduled nor limited, that team derives another result in the part directly from it, and it isn't
+rejected. It raises no query, and no disagreement is said to follow from it, but certificates still
+rest on it. It's settled unless it's outdated or undermined. Any other figure that only one team gave
+raises a query, since it may be a check that the other forgot.
+
+In a comparison, on a query's page and in `rests_on`, each quantity has `is_working`, and `own_names`
+for the teams that gave it under another name, as in `{"checker": "L"}`.
+
 ## Routes
 `POST /join` and `POST /login` take a `name` and a `password`, and return a bearer `token`, which
 `POST /logout` ends. A new member's name can't have an @. `POST /bridges` takes a `name`, and makes you
@@ -49,7 +94,7 @@ on the bridge may read.
 | `GET /people` | | Who is on the bridge |
 | `PUT /people/NAME` | chief | Appoints someone. `role` is `designer`, `checker` or `chief` |
 | `DELETE /people/NAME` | chief | Removes them |
-| `PUT /parts/PART` | chief | Adds a part, or amends its `tolerance_percent` and `limits`. A limit has a `unit`, and `at_least`, `at_most` or both |
+| `PUT /parts/PART` | chief | Adds a part, or amends its `tolerance_percent`, `limits` and `schedule`. A limit has a `unit`, and `at_least`, `at_most` or both |
 | `GET /parts/PART` | | Those criteria. `?revision=1` gets earlier ones |
 | `POST /parts/PART/sheets` | team | Replaces all of the team's `results`. `revision` is its next, from 1. An input in another part is written `deck.load` |
 | `GET /parts/PART/sheets/TEAM` | | A team's results, if they're yours or both have submitted. It also takes `?revision=` |
@@ -63,7 +108,7 @@ on the bridge may read.
 
 A query's `reason` is `opposite_sides_of_limit`, `beyond_tolerance`, `different_dimensions`,
 `designer_only`, `checker_only`, `limit_not_met` (the results agree, and both break it) or `missing`
-(it has a limit, and neither team gave it). Its `origin` is `original` or `may_follow`. Its `status`
+(it's scheduled or has a limit, and neither team gave it). Its `origin` is `original` or `may_follow`. Its `status`
 is `awaiting_answers`, `deadlocked`, `revision_needed` or `settled`.
 
 A team's figure is *rejected* while its query is decided for the other team. Any figure that the team
@@ -99,23 +144,31 @@ submissions are listed by hand. How long a reply takes isn't checked, and the nu
 isn't secret. The proofs also don't stop code from measuring a sealed sheet's size, which only the
 allowance does, to charge the member who submits it.
 
-**Verdicts (2, 5).** Proved: every result on an open part's latest sheets is compared, and so is every
-name that has a limit. A quantity raises no query exactly when both teams gave it, in one dimension,
-and both figures meet its own limit and are within its own part's tolerance. Writing the same amount
-in another unit never changes that. Only tested: reading numbers and units, the table of units,
-saving what a request sent, finding every open part, and showing a query and its reason.
+**Verdicts (2, 5).** Proved: every name in an open part that's scheduled, has a limit, or that a result
+counts as, is compared. Unless it's working, a quantity raises no query exactly when both teams gave it,
+in one dimension, and both figures meet its own limit and are within its own part's tolerance. Writing
+the same amount in another unit never changes that. Only tested: reading numbers and units, the table
+of units, saving what a request sent, finding every open part, and showing a query and its reason.
+
+**Names and working (11).** Checked whenever a bridge is compared, as it is before any criteria or sheet
+are saved: no two results on a team's sheet for an open part count as one quantity. Given that, it's
+proved that each of those results is its team's figure for the quantity that it counts as, and that this
+agrees, raises a query or is working. It's also proved that a figure is working only if it meets all of
+the conditions above. Only tested: the refusals of a schedule or a clash, and showing `is_working`,
+`own_names` and renamed inputs.
 
 **Settling (4, 8).** Proved: a query is settled exactly when both teams back one figure, or a ruling
-adopts it, and that figure meets its limit and isn't marked as undermined. Every figure that its team
-derived from a rejected one is marked. A ruling needs both teams to have answered and to differ, and
-is made once. Only tested: that no other figure is marked, and showing `undermined_for` and
-`rejected_inputs`.
+adopts it, that figure meets its limit and isn't marked as undermined, and both teams gave the quantity
+if it's scheduled. Every figure that its team derived from a rejected one is marked. A ruling needs both
+teams to have answered and to differ, and is made once. Only tested: that no other figure is marked,
+and showing `undermined_for` and `rejected_inputs`.
 
-**Certificates (3, 4, 8).** Proved for every route:
+**Certificates (3, 4, 8, 10).** Proved for every route:
 - A certificate is left standing only if all of its part's quantities are settled, and so is all that
   either team's latest sheets derive them from, through any number of figures and parts. None of those
   is sealed or outdated, or has been revised or given new criteria since the certificate's version
-  (src/backing.stet and src/support.stet).
+  (src/backing.stet and src/support.stet). That includes working, and results under any own name.
+- Both teams gave each of those that's scheduled.
 - Each of those is settled on a figure that its team derived from nothing rejected, by any chain of
   its own inputs. Where the results agree, that holds for at least one of the two.
 - A new sheet marks each figure that it adds, changes or withdraws as revised, and no other. New
@@ -131,7 +184,7 @@ issued when it's due, that it names the right revisions, that no others are reop
 a part sets answers aside are only tested.
 
 **Revisions after opening (9).** Proved: a team is found to have revised a figure after opening exactly
-when its latest sheet marks that figure as revised later than both teams' first sheets for the part.
+when its latest sheet marks its own result for it as revised later than both teams' first sheets for the part.
 Only tested: that a certificate's reply shows this, for each figure that it rests on.
 
 **People and the record (6, 7).** Proved for every route, and checked on every change too: nobody
@@ -141,11 +194,13 @@ only be marked as reopened.
 
 **Only tested:** which disagreements are original and what they may follow from, the agenda, keeping
 bridges apart, that valid requests are accepted, races, and crashes and disk faults. Generated
-histories, with amended criteria and several inputs to a figure, are run against a plain model, which
-checks each query's reason, origin, status and possible causes, what's undermined and by what, the
-agenda, the certificates and who revised their figures.
+histories, with amended criteria, schedules and several inputs to a figure, are run against a plain
+model, which checks each query's reason, origin, status and possible causes, own names and working,
+what's undermined and by what, the agenda, the certificates and who revised their figures.
 
 test/largest.py runs the largest bridge, where a request takes up to about half a second, or twice
-that if it decides a query, and other writes wait for a write. test/allowance.py checks that a
-member's allowance stops them before they fill the server's memory. test/old_data.py opens data from
-before rules 8 and 9, and checks its certificates and accounts.
+that if it decides a query, and other writes wait for a write. slow/largest_schedules.py, which is run
+by hand, adds the largest schedules, with which a request takes about half as long again.
+test/allowance.py checks that a member's allowance stops them before they fill the server's memory.
+test/old_data.py opens data from before rules 8 to 11, and checks its certificates, criteria and
+accounts.

@@ -1,5 +1,6 @@
 #!/usr/bin/env python3
-# Runs the largest bridge of test/largest.py with the largest schedule in every part.
+# Runs the largest bridge of test/largest.py with the largest schedule in every part. It takes over a
+# minute. Run it in an empty folder, with PROGRAM set to the built server and PORT to a free port.
 import os
 import sys
 
