@@ -70,7 +70,7 @@ pub type Step =
   | amend(Part, Criteria)
   | schedule(Part, [Entry; 2])
   | drop_input(Team, Quantity, Quantity)
-  | make_working(Team, Quantity, Entry)
+  | make_working(Team, Quantity, Entry, Team?)
   | answer(Team, Quantity, Team)
   | both_answer(Quantity, Team, Team)
   | rule(Quantity, Team)
@@ -396,8 +396,8 @@ fn Model.settle(edit self, job: Job, quantity: Quantity, preferred: Team, way: W
 }
 
 // Single steps seldom add up to working, so this has one team do without a result, and the other
-// derive the part's scheduled quantity from it.
-fn Model.make_working(edit self, job: Job, team: Team, own: Quantity, entry: Entry) {
+// derive the part's scheduled quantity from it. Both may back one team on its query first.
+fn Model.make_working(edit self, job: Job, team: Team, own: Quantity, entry: Entry, backed: Team?) {
   part = Part.of(own / 2) else panic("that's a part")
   for user in all_quantities {
     if @figures.get((team.other(), user))?.inputs.has(own) == true {
@@ -407,13 +407,15 @@ fn Model.make_working(edit self, job: Job, team: Team, own: Quantity, entry: Ent
 
   @take_step(job, :withdraw(team.other(), own))
   @take_step(job, :drop_input(team, own, sibling(own)))
-  @take_step(job, :add_input(team, sibling(own), own))
+  @take_step(job, :drop_input(team, sibling(own), own))
 
   var (criteria, entries) = (@criteria_for(own), [entry; 2])
   criteria.limits[own % 2] = :unlimited
   entries[own % 2] = :unscheduled
   @take_step(job, :amend(part, criteria))
   @take_step(job, :schedule(part, entries))
+  if backed is some(chosen) { @take_step(job, :both_answer(own, chosen, chosen)) }
+  @take_step(job, :add_input(team, sibling(own), own))
 }
 
 fn Model.take_step(edit self, job: Job, step: Step) {
@@ -451,7 +453,7 @@ fn Model.take_step(edit self, job: Job, step: Step) {
     :resubmit(team, part) => @submit(job, team, part, next)
     :amend(part, criteria) => @amend(job, part, criteria, @entries(part))
     :schedule(part, entries) => @amend(job, part, @criteria_for(2 * part), entries)
-    :make_working(team, own, entry) => @make_working(job, team, own, entry)
+    :make_working(team, own, entry, backed) => @make_working(job, team, own, entry, backed)
     :answer(team, quantity, backs) => @answer(job, team, quantity, backs)
     :both_answer(quantity, first, second) => {
       @answer(job, :designer, quantity, first)
@@ -689,7 +691,7 @@ fn random_step(edit rng: random.Rng) -> Step {
     :amend(part, Criteria { tolerance: pick(edit rng, Tolerance.all), limits }),
     :schedule(part, entries),
     :drop_input(team, at, sibling(at)),
-    :make_working(team, at, entries[0]),
+    :make_working(team, at, entries[0], pick(edit rng, [none, some(chosen)])),
     :answer(team, at, chosen),
     :rule(at, chosen),
     :settle_all(chosen, :agreement),
