@@ -149,8 +149,8 @@ data Support {
 fn support(progress: Progress, at: Int) -> Support {
   Support {
     quantity: progress.review.findings[at].quantity,
-    designer: progress.review.figure(at, :designer)?.text(),
-    checker: progress.review.figure(at, :checker)?.text(),
+    designer: progress.review.figure_text(at, :designer),
+    checker: progress.review.figure_text(at, :checker),
     own_names: progress.review.own_names(at),
     is_working: progress.is_working[at],
     positions: progress.disputes[at]?.positions,

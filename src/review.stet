@@ -24,6 +24,7 @@ fn Subject.given(self, team: Team, name: Str) -> read Figure? {
   claim identical(result, @figure(team, name))
 
   sheet = (try @sheets).of(team)
+  if @criteria.schedule.is_empty() { return sheet.figures.get(name) }
   sheet.figures.get(try @criteria.schedule.result_for(team, name, sheet))
 }
 
@@ -32,7 +33,9 @@ fn renamed(subjects: Map<Text, Subject>, team: Team, input: Str) -> Quantity? {
   claim (result else input).bytes == counted(subjects, team, input)
 
   (part, own) = input.cut('.')
-  name = try subjects.get(part)?.criteria.schedule.counts_as(team, try own)
+  schedule = (try subjects.get(part)).criteria.schedule
+  if schedule.is_empty() { return none }
+  name = schedule.counts_as(team, try own)
   if name != own { names.quantity(part, name) } else { none }
 }
 
@@ -211,6 +214,11 @@ pub fn Review.find(self, quantity: Str) -> Int? { @numbers.get(quantity) }
 // A part's quantities, with inputs first.
 pub fn Review.in_part(self, part: Str) -> List<Int> {
   @derivation.in_order().filter(at => @findings[at].part == part)
+}
+
+pub fn Review.figure_text(self, at: Int, team: Team) -> Text? {
+  finding = @findings[at]
+  @subjects.get(finding.part)?.given(team, finding.name)?.text()
 }
 
 // Its inputs have the names that they count as.

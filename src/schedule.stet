@@ -119,6 +119,7 @@ pub fn Schedule.revised_at(self, team: Team, name: Str, sheet: Sheet) -> Stamp {
         or any own, stamp in sheet.changed_at { @counts_as(team, own) == name and stamp == result })
   }
 
+  if @is_empty() { return sheet.changed_at.get(name) else 0 }
   if @result_for(team, name, sheet) is some(own) { return sheet.changed_at.get(own) else 0 }
 
   var latest = 0
