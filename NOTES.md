@@ -1,11 +1,9 @@
 # Notes
 
 ## Open questions
-- Should `{"a": {"checker": "b"}, "b": {}}` get 400? It lists the checker's `b` only once, so it's
-  accepted. But no result of the checker's can then count as `b`, whose query needs an amendment.
-- A team gave both `L` and `span` blind, withdrew `span` after the part opened, and `L` is then
-  scheduled as `span`. Should `revised_after_opening` name that team? It doesn't, since it follows the
-  team's own result, and `L` never changed.
+- A part's saved schedule is one that would now get 400. May a chief engineer send it again unchanged,
+  say to amend only the tolerance? That gets 400 too, since the part can't be certified until the
+  schedule is mended.
 
 ## Rules that must always hold
 1. Neither team sees the other's values for a part until both have submitted.
@@ -25,6 +23,8 @@
 10. No certificate stands unless both teams gave every scheduled quantity that it rests on.
 11. No name hides a result: each one on an open part's latest sheets is compared, queried or shown as
     working.
+12. An entry in `negligible` applies only to its own quantity, in its own part.
+13. An entry in `negligible` never makes two results disagree.
 
 ## Other rules
 People
@@ -42,7 +42,10 @@ Comparing
 - Any sheet counts toward opening a part, even one with a token figure. The one that opens it is blind.
 - Results are matched by part and by the name that they count as, and case matters.
 - Two results agree if they differ by no more than the tolerance, as a percentage of the larger one's
-  size. So 0 agrees only with 0, unless the tolerance is 100%.
+  size, or by no more than their quantity's negligible amount. So without one, 0 agrees only with 0,
+  unless the tolerance is 100%.
+- A negligible difference excuses nothing about a limit. The query is `opposite_sides_of_limit` if one
+  result breaks it (rule 2), and `limit_not_met` if both do.
 - A result that's exactly on a limit meets it. One of another dimension doesn't.
 - Nothing is rounded, except that degrees are converted with 30 decimal places of pi.
 - A saved unit such as `kNm2` or `Nmm^-2` is read as a power of the whole symbol. A certificate on it
@@ -60,8 +63,12 @@ Schedules
 - An own name that's the same as its quantity's still counts as listed, so it needs an open part.
 - A team that has an own name for a quantity may give it under the scheduled name instead, unless
   that name is listed for the team too.
+- A schedule gets 400 if no result of some team's could count as one of its quantities, whatever the
+  sheets have, and even if the part is sealed. One that's already saved stands until it's amended.
 - A team's own result for a quantity is the one on its latest sheet that counts as it. If there's
   none, it's the last such result that the team withdrew.
+- `revised_after_opening` follows the team's own result. So if a team gave `L` and `span` blind, and
+  withdrew `span` after the part opened, it isn't named once `L` is scheduled as `span`.
 - Working takes no answers or comments. Those that were made on its query stay on its page.
 
 Settling
