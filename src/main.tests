@@ -1078,6 +1078,34 @@ test "two names can be swapped, and a schedule that's refused saves nothing" {
   })
 }
 
+test "a schedule is refused if a team couldn't give one of its quantities" {
+  with_server(() => {
+    job = new_job()
+    job.define("deck")
+    unreachable = `{"a":{"checker":"b"},"b":{}}`
+    expect job.schedule("deck", unreachable).text_at("message")
+      == "schedule.b: no result of the checker's could count as it"
+    for part in ["deck", "pier"] {
+      expect refusal_of(job.schedule(part, unreachable)) == "400 bad_request"
+    }
+
+    job.submit(:designer, "deck", "a 1 m; b 2 m")
+    job.submit(:checker, "deck", "b 1 m; c 2 m")
+    for schedule in [
+      unreachable,
+      `{"b":{},"a":{"designer":"b"}}`,
+      `{"a":{"checker":"b"},"b":{"designer":"b"}}`,
+      `{"a":{"checker":"b"},"b":{"checker":"c"},"c":{}}`,
+    ] {
+      expect refusal_of(job.schedule("deck", schedule)) == "400 bad_request"
+    }
+
+    chained = job.schedule("deck", `{"a":{"checker":"b"},"b":{"checker":"c"}}`)
+    expect chained.int_at("revision") == 2
+    expect job.certificate("deck").text_at("status") == "certified"
+  })
+}
+
 // The designer's span is the checker's L.
 fn differently_named_deck() -> Job {
   job = new_job()

@@ -113,6 +113,13 @@ fn Model.has_clash(self) -> Bool {
   Team.all.any(team => all_quantities.any(at => @results_for(team, at).size > 1))
 }
 
+// Whether each team has some name under which to give each scheduled quantity.
+fn Model.can_fill_schedule(self) -> Bool {
+  all_quantities.filter(at => @schedule[at] is not :unscheduled).all(at => {
+    Team.all.all(team => all_quantities.any(own => @counts_as(team, own) == at))
+  })
+}
+
 fn Model.given(self, team: Team, quantity: Int) -> Given? {
   try @figures.get((team, try @results_for(team, quantity).first()))
 }
@@ -320,7 +327,15 @@ fn Model.amend(edit self, job: Job, part: Int, criteria: Criteria, entries: [Ent
   var next = copy self
   for at, entry in entries { next.schedule[2 * part + at] = entry }
   is_too_early = not @is_open(part) and entries.any(entry => not entry.renaming.is_empty())
-  status = if is_too_early { 409 } else if next.has_clash() { 422 } else { 200 }
+  status = if not next.can_fill_schedule() {
+    400
+  } else if is_too_early {
+    409
+  } else if next.has_clash() {
+    422
+  } else {
+    200
+  }
 
   scheduled = [0, 1].filter(at => entries[at] is not :unscheduled)
   schedule = scheduled.map(at => entries[at].json(at)).join(",")

@@ -44,6 +44,7 @@ fn define(
 ) -> Response {
   database.write(request, caller, (state, tx) => {
     chief = access.chief_for(state, tx, bridge)
+    for team in Team.all { refuse_unreachable(criteria.schedule, team) }
     allowance.spend(edit state, caller.id, body)
     latest = state.latest_part(bridge, part)
     if latest is none and state.part_names(bridge).size >= max_parts {
@@ -59,6 +60,14 @@ fn define(
 
     http.json_of(200, view(state, bridge, part, none))
   })
+}
+
+fn refuse_unreachable(schedule: Schedule, team: Team) {
+  name = schedule.find_unreachable(team) else return
+  fail error.with_field(
+    error.bad_request("no result of the {team}'s could count as it"),
+    "schedule.{name}",
+  )
 }
 
 // Own names wait until the part is open, or they'd tell one team how the other went about it, and a

@@ -73,6 +73,22 @@ pub fn Schedule.counts_as(self, team: Team, own: Str) -> Str {
   @listed[Int(team)].get(own) else own
 }
 
+// A scheduled quantity that no result of the team's could count as, if there is one. Reading a
+// schedule doesn't refuse that, since the record may have one, and has to stay readable.
+pub fn Schedule.find_unreachable(self, team: Team) -> Text? {
+  claim if result is some(name) {
+    @has(name) and every own: Text { @counts_as(team, own) != name }
+  } else {
+    every name, own_names in @entries { @counts_as(team, own_names.of(team) else name) == name }
+  }
+
+  for name, own_names in @entries {
+    if own_names.of(team) is none and @counts_as(team, name) != name { return name }
+  }
+
+  none
+}
+
 // The name of the result on a team's sheet that counts as this quantity.
 pub fn Schedule.result_for(self, team: Team, name: Str, sheet: Sheet) -> Text? {
   claim if result is some(own) {

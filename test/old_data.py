@@ -12,11 +12,11 @@ import subprocess
 import tarfile
 import tempfile
 
-ARCHIVE = os.path.join(os.path.dirname(__file__), "old_data.tar.gz")
+HERE = os.path.dirname(__file__)
 tokens = {}
 
 
-def call(who, method, path, body=None):
+def call(who, method, path, body=None, refusal=None):
     headers = {"Content-Type": "application/json"}
     if who:
         headers["Authorization"] = "Bearer " + tokens[who]
@@ -25,19 +25,19 @@ def call(who, method, path, body=None):
     response = connection.getresponse()
     reply = json.loads(response.read())
     connection.close()
-    assert response.status < 300, (method, path, response.status, reply)
+    assert response.status == refusal if refusal else response.status < 300, (method, path, response.status, reply)
     return reply
 
 
 @contextlib.contextmanager
-def old_bridge():
-    with tempfile.TemporaryDirectory(dir=".") as folder, tarfile.open(ARCHIVE) as archive:
+def old_bridge(file="old_data.tar.gz", accounts=("chief", "designer", "checker", "a@b.c")):
+    with tempfile.TemporaryDirectory(dir=".") as folder, tarfile.open(os.path.join(HERE, file)) as archive:
         archive.extractall(folder)
         settings = {**os.environ, "DATA": folder}
         server = subprocess.Popen([os.environ["PROGRAM"]], env=settings, stdout=subprocess.PIPE, stderr=subprocess.DEVNULL)
         try:
             assert server.stdout.readline(), "the server didn't start"
-            for who in ["chief", "designer", "checker", "a@b.c"]:
+            for who in accounts:
                 tokens[who] = call(None, "POST", "/login", {"name": who, "password": "a long password"})["token"]
             yield "/bridges/" + call("chief", "GET", "/bridges")["bridges"][0]["id"]
         finally:
@@ -82,3 +82,21 @@ with old_bridge() as bridge:
     own_names = {"designer": "height", "checker": "height"}
     call("chief", "PUT", f"{bridge}/parts/tower", {**tower["criteria"], "schedule": {"H": own_names}})
     assert call("chief", "GET", f"{bridge}/queries/tower.H")["current"]["own_names"] == own_names
+
+# The build of commit 763cf5d saved a schedule that now gets 400. In its deck, the designer gave a as
+# 1 m and b as 2 m, and the checker gave b as 1 m and c as 2 m.
+with old_bridge("old_schedule.tar.gz", ["chief", "checker"]) as bridge:
+    deck = f"{bridge}/parts/deck"
+    saved = call("chief", "GET", deck)
+    assert saved["criteria"]["schedule"] == {"a": {"checker": "b"}, "b": {}}
+    query = call("chief", "GET", f"{bridge}/queries/deck.b")["current"]["query"]
+    assert (query["reason"], query["status"]) == ("designer_only", "revision_needed")
+
+    # Sheets are still taken while it stands, but it can't be sent again.
+    results = {"b": {"value": 1000, "unit": "mm"}, "c": {"value": 2, "unit": "m"}}
+    call("checker", "POST", f"{deck}/sheets", {"revision": 2, "results": results})
+    call("chief", "PUT", deck, {**saved["criteria"], "tolerance_percent": 3}, refusal=400)
+
+    call("chief", "PUT", deck, {**saved["criteria"], "schedule": {"a": {"checker": "b"}, "b": {"checker": "c"}}})
+    assert call("chief", "GET", f"{deck}/certificate")["status"] == "certified"
+    assert call("chief", "GET", f"{deck}?revision=2") == saved
