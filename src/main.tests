@@ -1135,6 +1135,21 @@ test "remarks stay under their name, and a team may take up the scheduled name i
   })
 }
 
+test "a certificate follows a team's own result, and not a withdrawn one that had its name" {
+  with_server(() => {
+    job = new_job()
+    job.define("deck")
+    job.submit(:designer, "deck", "span 40 m")
+    job.submit(:checker, "deck", "L 40 m; span 44 m")
+    job.submit(:checker, "deck", "L 40 m")
+    expect job.schedule("deck", `{"span":{"checker":"L"}}`).status() == 200
+    expect revised_after_opening(job, "deck") == [`deck.span[]`]
+
+    job.submit(:checker, "deck", "L 40.1 m")
+    expect revised_after_opening(job, "deck") == [`deck.span["checker"]`]
+  })
+}
+
 test "withdrawing a result sets aside the answers on the quantity that it counted as" {
   with_server(() => {
     job = differently_named_deck()
