@@ -20,10 +20,18 @@ fn is_percent(n: Ratio) -> Bool { n.top.sign() >= 0 and not n.is_above(exact.who
 
 pub type Limits = Map<Name, Limit> where it.size <= 200, "can have at most 200 entries"
 
+pub type Difference = Amount where it.exact.top.sign() >= 0, "can't be negative"
+
+// The largest difference between two results that isn't worth discussing.
+pub data Negligible { value: Difference, unit: Unit }
+
+pub type Negligibles = Map<Name, Negligible> where it.size <= 200, "can have at most 200 entries"
+
 pub data Criteria is Json {
   tolerance_percent: Percent,
   limits: Limits = Map(),
   schedule: Schedule = Schedule(),
+  negligible: Negligibles = Map(),
 }
 
 // Whether a result meets the limit that has its name, if there is one.
@@ -37,12 +45,23 @@ pub spec fn is_no_more(a: Magnitude, b: Magnitude) -> Bool {
   a.dimension == b.dimension and not is_less(b.si, a.si)
 }
 
+// Whether two results differ by no more than the entry that has their name, if there is one.
+pub spec fn Criteria.neglects(self, name: Str, a: Magnitude, b: Magnitude) -> Bool {
+  @negligible.get(name) is some(entry) and covers(entry.unit.magnitude(entry.value), a, b)
+}
+
+pub spec fn covers(gap: Magnitude, a: Magnitude, b: Magnitude) -> Bool {
+  a.dimension == gap.dimension
+    and b.dimension == gap.dimension
+    and exact.is_in_reach(a.si, b.si, gap.si)
+}
+
 // Whether two results for a quantity need no discussion.
 pub spec fn Criteria.passes(self, name: Str, a: Magnitude, b: Magnitude) -> Bool {
   @allows(name, a)
     and @allows(name, b)
     and a.dimension == b.dimension
-    and exact.is_close(a.si, b.si, @tolerance_percent.exact.value())
+    and (exact.is_close(a.si, b.si, @tolerance_percent.exact.value()) or @neglects(name, a, b))
 }
 
 // A team may write a result in any unit. If it's the same amount, it gets the same verdict.
@@ -91,6 +110,20 @@ pub fn Bounds.admit(self, given: Measure) -> Bool {
   given.dimension == high.dimension and not given.si.is_above(high.si)
 }
 
+// A quantity's negligible difference, in SI units.
+pub fn Criteria.negligible_for(self, name: Str) -> Measure? {
+  claim every a: Measure, b: Measure {
+    is_negligible(a, b, result) == @neglects(name, a.value(), b.value())
+  }
+
+  entry = try @negligible.get(name)
+  entry.unit.measure(entry.value)
+}
+
+pub spec fn is_negligible(a: Measure, b: Measure, negligible: Measure?) -> Bool {
+  negligible is some(gap) and covers(gap.value(), a.value(), b.value())
+}
+
 // Why a quantity raises a query.
 pub type Reason =
   | missing  // It's scheduled or has a design limit, and neither team gave it.
@@ -116,8 +149,9 @@ pub fn reason_to_query(
   checker: Measure?,
   bounds: Bounds,
   tolerance_percent: Ratio,
+  negligible: Measure?,
 ) -> Reason? {
-  // Results on opposite sides of a limit raise a query, whatever the tolerance.
+  // Results on opposite sides of a limit raise a query, however little they differ.
   claim if designer is some(a) and checker is some(b) and a.dimension == b.dimension {
     (result == :opposite_sides_of_limit) == (is_inside(a, bounds) != is_inside(b, bounds))
   }
@@ -129,7 +163,8 @@ pub fn reason_to_query(
       and is_inside(a, bounds)
       and is_inside(b, bounds)
       and a.dimension == b.dimension
-      and exact.is_close(a.si.value(), b.si.value(), tolerance_percent.value()))
+      and (exact.is_close(a.si.value(), b.si.value(), tolerance_percent.value())
+        or is_negligible(a, b, negligible)))
 
   match (designer, checker) {
     (none, none) => :missing
@@ -139,7 +174,13 @@ pub fn reason_to_query(
       if a.dimension != b.dimension { return :different_dimensions }
       is_met = bounds.admit(a)
       if is_met != bounds.admit(b) { return :opposite_sides_of_limit }
-      if not exact.is_within(a.si, b.si, tolerance_percent) { return :beyond_tolerance }
+      is_neglected = negligible is some(gap)
+        and gap.dimension == a.dimension
+        and not a.si.distance_to(b.si).is_above(gap.si)
+      if not is_neglected and not exact.is_within(a.si, b.si, tolerance_percent) {
+        return :beyond_tolerance
+      }
+
       if is_met { none } else { :limit_not_met }
     }
   }

@@ -52,6 +52,21 @@ pub fn is_within(a: Ratio, b: Ratio, percent: Ratio) -> Bool {
   x.sub(y).abs().mul_int(100).mul(percent.bottom).compare(percent.top.mul(larger)) <= 0
 }
 
+// |a - b| <= gap, with the denominators multiplied out.
+pub spec fn is_in_reach(a: Fraction, b: Fraction, gap: Fraction) -> Bool {
+  (x, y) = (a.top * b.bottom, b.top * a.bottom)
+  max(x - y, y - x) * gap.bottom <= gap.top * (a.bottom * b.bottom)
+}
+
+pub fn Ratio.distance_to(self, other: Ratio) -> Ratio {
+  claim every gap: Ratio {
+    is_less(gap.value(), result.value()) != is_in_reach(@value(), other.value(), gap.value())
+  }
+
+  top = @top.mul(other.bottom).sub(other.top.mul(@bottom)).abs()
+  Ratio { top, bottom: @bottom.mul(other.bottom) }
+}
+
 // Whether two fractions are one number, as 1/2 and 2/4 are.
 pub spec fn is_same(a: Fraction, b: Fraction) -> Bool {
   a.bottom > 0 and b.bottom > 0 and a.top * b.bottom == b.top * a.bottom

@@ -33,7 +33,7 @@ fn set_up_customer(name: Str) -> Customer {
   job.define(name)
   for team in Team.all { job.submit(team, name, "width 9 m; length 40 m deck.span") }
   schedule = `{"b":{"designer":"width","checker":"width"},"length":{}}`
-  expect job.schedule(name, schedule).status() == 200
+  expect job.neglect(name, meter_each(["b", "length"]), schedule).status() == 200
   Customer {
     people: [job.chief, job.designer, job.checker],
     leavers: [(spare, job.chief.new_request("DELETE", "{job.path}/people/{name}-spare", ""))],
@@ -1353,5 +1353,180 @@ test "working that's undermined is on the agenda, with no query" {
 
     revised = "load 12 kN; M 120 kNm load; stress 240 MPa M"
     expect job.send(:designer, "deck", 2, revised).json_at("certificates.issued") == `["deck"]`
+  })
+}
+
+const half_a_knm = `{"M_end":{"value":0.5,"unit":"kNm"}}`
+
+test "a negligible difference certifies a part, until its entry is taken away" {
+  with_server(() => {
+    job = new_job()
+    deck = "{job.path}/parts/deck"
+    job.define("deck")
+    job.submit(:designer, "deck", "load 10 kN; M_end 0 kNm load")
+    job.submit(:checker, "deck", "load 10 kN; M_end 1e-9 kNm load")
+    expect verdict(job, "deck.M_end") == "beyond_tolerance original awaiting_answers"
+
+    for _ in 0..2 {
+      expect job.neglect("deck", half_a_knm).int_at("revision") == 2
+      for _ in 0..2 {
+        expect job.agenda() == "|" and job.certificate("deck").text_at("status") == "certified"
+        expect job.certificate("deck").int_at("number") == 1
+        shown = job.checker.get(deck)
+        expect shown.int_at("revision") == 2
+        expect shown.json_at("criteria.negligible") == `{"M_end":{"value":"0.5","unit":"kNm"}}`
+        kill()
+        start([])
+      }
+    }
+
+    job.define("deck")
+    expect job.certificate("deck").text_at("status") == "unsettled"
+    expect verdict(job, "deck.M_end") == "beyond_tolerance original awaiting_answers"
+    expect job.checker.get(deck).json_at("criteria.negligible") == `{}`
+    expect job.neglect("deck", `{}`).int_at("revision") == 3
+    expect job.checker.get("{deck}?revision=2").text_at("criteria.negligible.M_end.value") == "0.5"
+  })
+}
+
+test "results agree if they're within the entry, in any unit, or within the tolerance" {
+  (designer, checker, is_agreed) = each(
+    ("0 mm", "25.4 mm", true),
+    ("-12.7 mm", "0.5 in", true),
+    ("10 m", "10.1 m", true),
+    ("0 mm", "25.4001 mm", false),
+    ("-13 mm", "13 mm", false),
+  )
+
+  with_server(() => {
+    job = new_job()
+    expect job.neglect("deck", `{"gap":{"value":1,"unit":"in"}}`).status() == 200
+    job.submit(:designer, "deck", "gap {designer}")
+    job.submit(:checker, "deck", "gap {checker}")
+    expect (job.certificate("deck").text_at("status") == "certified") == is_agreed
+    if not is_agreed {
+      expect verdict(job, "deck.gap") == "beyond_tolerance original awaiting_answers"
+    }
+  })
+}
+
+test "an entry applies only to its own quantity, in its own part" {
+  with_server(() => {
+    job = new_job()
+    expect job.neglect("deck", `{"shift":{"value":1,"unit":"mm"}}`).status() == 200
+    job.define("pier")
+    job.submit(:designer, "deck", "shift 0.1 mm; M 100 kNm shift; sway 0.1 mm")
+    job.submit(:checker, "deck", "shift 0.9 mm; M 120 kNm shift; sway 0.9 mm")
+    job.submit(:designer, "pier", "shift 0.1 mm")
+    job.submit(:checker, "pier", "shift 0.9 mm")
+    expect first_on_agenda(job) == ["deck.M", "deck.sway", "pier.shift"]
+    for quantity in first_on_agenda(job) {
+      expect verdict(job, quantity) == "beyond_tolerance original awaiting_answers"
+    }
+  })
+}
+
+// In order of name. Nothing may be left till later.
+fn first_on_agenda(job: Job) -> List<Text> {
+  agenda = job.agenda()
+  expect agenda.ends_with("|")
+  agenda.trim_suffix("|").words().map(quantity => Text(quantity)).sorted()
+}
+
+// An entry of 1 m for each name.
+fn meter_each(names: [Text]) -> Text {
+  entries = names.map(name => "\"{name}\":\{\"value\":1,\"unit\":\"m\"}")
+  "\{{entries.join(",")}}"
+}
+
+test "an entry applies only if both teams gave its quantity in its dimension" {
+  with_server(() => {
+    job = new_job()
+    expect job.neglect("deck", meter_each(["a", "b", "c", "d"])).status() == 200
+    job.submit(:designer, "deck", "a 0 kN; b 0 m; c 0 m")
+    job.submit(:checker, "deck", "a 0.5 N; b 0 kN")
+    expect first_on_agenda(job) == ["deck.a", "deck.b", "deck.c"]
+    expect verdict(job, "deck.a") == "beyond_tolerance original awaiting_answers"
+    expect verdict(job, "deck.b") == "different_dimensions original awaiting_answers"
+    expect verdict(job, "deck.c") == "designer_only original awaiting_answers"
+  })
+}
+
+test "an entry goes by the name that results count as, and leaves working alone" {
+  with_server(() => {
+    job = new_job()
+    job.define("deck")
+    job.submit(:designer, "deck", "M_end 0 kNm")
+    job.submit(:checker, "deck", "e 2 mm; M0 0.2 kNm e")
+    schedule = `{"M_end":{"checker":"M0"}}`
+    entries = `{"M0":{"value":0.5,"unit":"kNm"},"e":{"value":1,"unit":"mm"}}`
+    expect job.neglect("deck", entries, schedule).status() == 200
+    expect job.agenda() == "deck.M_end |"
+    expect verdict(job, "deck.M_end") == "beyond_tolerance original awaiting_answers"
+
+    expect job.neglect("deck", entries.replace("M0", "M_end"), schedule).status() == 200
+    expect job.certificate("deck").text_at("status") == "certified"
+    expect rests_on(job, "deck") == [`deck.M_end{"checker":"M0"}`, `deck.e{} working`]
+  })
+}
+
+test "a malformed entry is refused and saves nothing, and so are over 200" {
+  with_server(() => {
+    job = new_job()
+    job.define("deck")
+    for entry in [
+      `{"value":-1,"unit":"mm"}`,
+      `{"value":"-1e-60","unit":"mm"}`,
+      `{"value":1,"unit":"furlong"}`,
+      `{"value":1,"unit":"kNm2"}`,
+      `{"value":1}`,
+      `{"unit":"mm"}`,
+      `{"value":1,"unit":"mm","derived_from":[]}`,
+      `1`,
+      `null`,
+    ] {
+      expect job.neglect("deck", "\{\"gap\":{entry}}").status() == 400
+    }
+
+    names = List.filled_by(201, at => "q{at}")
+    expect job.neglect("deck", meter_each(names)).status() == 400
+    expect job.neglect("deck", meter_each(["deck.gap"])).status() == 400
+    expect job.neglect("deck", meter_each(["gap", "gap"])).status() == 400
+    expect job.chief.get("{job.path}/parts/deck").int_at("revision") == 1
+
+    expect job.neglect("deck", `{"gap":{"value":0,"unit":"mm"}}`).int_at("revision") == 2
+    expect job.neglect("deck", meter_each(names[..200])).int_at("revision") == 3
+    expect job.neglect("deck", meter_each(names[..200].reversed())).int_at("revision") == 3
+  })
+}
+
+test "a negligible difference excuses nothing about a limit" {
+  with_server(() => {
+    job = new_job()
+    limits = `{"crack":{"at_most":0.3,"unit":"mm"}}`
+    expect job.neglect("deck", meter_each(["crack"]), limits: limits).status() == 200
+    job.submit(:designer, "deck", "crack 0.2 mm")
+    job.submit(:checker, "deck", "crack 0.4 mm")
+    expect verdict(job, "deck.crack") == "opposite_sides_of_limit original awaiting_answers"
+    job.submit(:designer, "deck", "crack 0.5 mm")
+    expect verdict(job, "deck.crack") == "limit_not_met original revision_needed"
+    expect job.certificate("deck").text_at("status") == "unsettled"
+  })
+}
+
+test "amending an entry sets answers aside, and reopens the parts that rest on its part" {
+  with_server(() => {
+    job = disputed_deck()
+    job.define("pier")
+    for team in Team.all { job.submit(team, "pier", "R 100 kN deck.load") }
+    for quantity in ["deck.load", "deck.sag"] { _ = both_back(job, quantity, :designer) }
+    expect job.certificate("pier").text_at("status") == "certified"
+
+    limits = `{"sag":{"at_most":50,"unit":"mm"}}`
+    expect job.neglect("deck", half_a_knm, limits: limits).int_at("revision") == 2
+    expect verdict(job, "deck.load") == "beyond_tolerance original awaiting_answers"
+    for part in ["deck", "pier"] {
+      expect job.certificate(part).text_at("status") == "unsettled"
+    }
   })
 }

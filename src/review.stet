@@ -165,7 +165,7 @@ fn compare(
   proved require subject.sheets is some(own) and identical(own, sheets)
   proved require are_inputs_of(subject, inputs)
 
-  // It raises a query unless the figures agree, by this quantity's limit and this part's tolerance.
+  // It raises a query unless the figures agree, by this part's criteria for this quantity.
   claim (result.reason is none) == subject.is_agreed(name)
 
   // If just one team's figure is safe, there's a query, however close the other's is.
@@ -185,7 +185,8 @@ fn compare(
   measures = Team.all.map(team => subject.given(team, name)?.measure())
   bounds = subject.criteria.bounds(name)
   tolerance = subject.criteria.tolerance_percent.exact
-  reason = criteria.reason_to_query(measures[0], measures[1], bounds, tolerance)
+  negligible = subject.criteria.negligible_for(name)
+  reason = criteria.reason_to_query(measures[0], measures[1], bounds, tolerance, negligible)
   is_owed = subject.criteria.schedule.has(name) and measures.any(given => given is none)
   sound = Team.all.filter(
     team => reason is not none

@@ -22,7 +22,8 @@ pub spec fn Subject.is_safe(self, team: Team, name: Str) -> Bool {
   @figure(team, name) is some(figure) and @criteria.allows(name, figure.magnitude())
 }
 
-// Both teams gave it, and their figures meet its limit and are within this part's tolerance.
+// Both teams gave it, their figures meet its limit, and they're within this part's tolerance or its
+// negligible difference.
 pub spec fn Subject.is_agreed(self, name: Str) -> Bool {
   @figure(:designer, name) is some(a)
     and @figure(:checker, name) is some(b)

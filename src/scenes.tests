@@ -48,6 +48,19 @@ pub fn Job.schedule(
   @chief.put("{@path}/parts/{part}", criteria)
 }
 
+// Adds or amends a part, with negligible differences.
+pub fn Job.neglect(
+  self,
+  part: Str,
+  negligible: Str,
+  schedule: Str = "\{}",
+  limits: Str = "\{}",
+  tolerance: Str = "2",
+) -> Reply {
+  others = "\"tolerance_percent\":{tolerance},\"limits\":{limits},\"schedule\":{schedule}"
+  @chief.put("{@path}/parts/{part}", "\{{others},\"negligible\":{negligible}}")
+}
+
 pub fn Job.client(self, team: Team) -> TestClient {
   if team is :designer { @designer } else { @checker }
 }

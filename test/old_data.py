@@ -73,10 +73,10 @@ for change in [sheet, amendment, decision]:
         assert "reopened" in issued["certificate"]
         assert call("chief", "GET", f"{bridge}/parts/pier/certificate") == pier
 
-# Criteria that were saved with no schedule have an empty one, and can be given another.
+# Criteria that were saved with no schedule or negligible differences show both as empty.
 with old_bridge() as bridge:
     tower = call("chief", "GET", f"{bridge}/parts/tower")
-    assert tower["criteria"]["schedule"] == {}
+    assert tower["criteria"]["schedule"] == tower["criteria"]["negligible"] == {}
     assert call("chief", "PUT", f"{bridge}/parts/tower", tower["criteria"]) == tower
 
     own_names = {"designer": "height", "checker": "height"}
