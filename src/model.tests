@@ -45,7 +45,16 @@ pub table Tolerance | percent: Int {
   exact             | 0
 }
 
-pub data Criteria { tolerance: Tolerance, limits: [Limit; 2] }
+// A negligible difference, in meters or in kN. 90 is exactly 9 from 99, and further from the rest.
+pub table Gap | size: Int? | is_force: Bool | json: Str {
+  absent      | none       | false          | ""
+  narrow      | 1          | false          | `{"value":1000,"unit":"mm"}`
+  wide        | 9          | false          | `{"value":0.009,"unit":"km"}`
+  zero        | 0          | false          | `{"value":0,"unit":"m"}`
+  force       | 10         | true           | `{"value":10,"unit":"kN"}`
+}
+
+pub data Criteria { tolerance: Tolerance, limits: [Limit; 2], gaps: [Gap; 2] }
 
 // A quantity's place in the schedule, and the teams that call it by the part's other name.
 pub table Entry | renaming: [Team] {
@@ -186,7 +195,11 @@ fn Model.reason(self, quantity: Int) -> Text? {
       safe_count = Team.all.count(team => @is_safe(team, quantity))
       if (a.unit is :kn) != (b.unit is :kn) { return "different_dimensions" }
       if safe_count == 1 { return "opposite_sides_of_limit" }
-      if (x - y).abs() * 100 > @criteria_for(quantity).tolerance.percent * max(x, y) {
+      criteria = @criteria_for(quantity)
+      gap = criteria.gaps[quantity % 2]
+      is_negligible =
+        gap.size is some(size) and gap.is_force == (a.unit is :kn) and (x - y).abs() <= size
+      if not is_negligible and (x - y).abs() * 100 > criteria.tolerance.percent * max(x, y) {
         return "beyond_tolerance"
       }
 
@@ -341,8 +354,11 @@ fn Model.amend(edit self, job: Job, part: Int, criteria: Criteria, entries: [Ent
   schedule = scheduled.map(at => entries[at].json(at)).join(",")
   limited = [0, 1].filter(at => criteria.limits[at] is not :unlimited)
   limits = limited.map(at => "\"{short_name(at)}\":{criteria.limits[at].json}").join(",")
+  with_gaps = [0, 1].filter(at => criteria.gaps[at] is not :absent)
+  gaps = with_gaps.map(at => "\"{short_name(at)}\":{criteria.gaps[at].json}").join(",")
   tolerance = "{criteria.tolerance.percent}"
-  expect job.schedule(parts[part], "\{{schedule}}", "\{{limits}}", tolerance).status() == status
+  reply = job.neglect(parts[part], "\{{gaps}}", "\{{schedule}}", "\{{limits}}", tolerance)
+  expect reply.status() == status
   if status != 200 { return }
 
   is_amended = @criteria.put(part, criteria) != criteria or @schedule != next.schedule
@@ -693,6 +709,7 @@ fn random_step(edit rng: random.Rng) -> Step {
   part = Part.of(at / 2) else panic("that's a part")
   value = pick(edit rng, Value.all)
   limits = [pick(edit rng, Limit.all), pick(edit rng, Limit.all)]
+  gaps = [pick(edit rng, Gap.all), pick(edit rng, Gap.all)]
   entries = [pick(edit rng, Entry.all), pick(edit rng, Entry.all)]
   var picks = Picks { preferred: [chosen; 6], is_backward: pick(edit rng, [false, true]) }
   for edit preferred in picks.preferred { preferred = pick(edit rng, Team.all) }
@@ -703,7 +720,7 @@ fn random_step(edit rng: random.Rng) -> Step {
     :add_input(team, at, input),
     :withdraw(team, at),
     :resubmit(team, part),
-    :amend(part, Criteria { tolerance: pick(edit rng, Tolerance.all), limits }),
+    :amend(part, Criteria { tolerance: pick(edit rng, Tolerance.all), limits, gaps }),
     :schedule(part, entries),
     :drop_input(team, at, sibling(at)),
     :make_working(team, at, entries[0], pick(edit rng, [none, some(chosen)])),

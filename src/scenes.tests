@@ -37,14 +37,8 @@ pub fn Job.define(self, part: Str, limits: Str = "\{}", tolerance: Str = "2") {
 }
 
 // Adds or amends a part, with a schedule.
-pub fn Job.schedule(
-  self,
-  part: Str,
-  schedule: Str,
-  limits: Str = "\{}",
-  tolerance: Str = "2",
-) -> Reply {
-  criteria = "\{\"tolerance_percent\":{tolerance},\"limits\":{limits},\"schedule\":{schedule}}"
+pub fn Job.schedule(self, part: Str, schedule: Str, limits: Str = "\{}") -> Reply {
+  criteria = "\{\"tolerance_percent\":2,\"limits\":{limits},\"schedule\":{schedule}}"
   @chief.put("{@path}/parts/{part}", criteria)
 }
 
