@@ -78,6 +78,9 @@ pub proof fn units_never_matter(
   claim criteria.passes(name, other, a) == criteria.passes(name, other, same)
 
   exact.closeness_ignores_form(a.si, same.si, other.si, criteria.tolerance_percent.exact.value())
+  if criteria.negligible.get(name) is some(entry) {
+    exact.reach_ignores_form(a.si, same.si, other.si, entry.unit.magnitude(entry.value).si)
+  }
 }
 
 // A Limit in SI units.
@@ -183,5 +186,20 @@ pub fn reason_to_query(
 
       if is_met { none } else { :limit_not_met }
     }
+  }
+}
+
+// All that an entry can do is turn a difference beyond the tolerance into agreement.
+pub proof fn an_entry_never_makes_a_disagreement(
+  designer: Measure?,
+  checker: Measure?,
+  bounds: Bounds,
+  tolerance_percent: Ratio,
+  negligible: Measure,
+) {
+  claim {
+    before = reason_to_query(designer, checker, bounds, tolerance_percent, none)
+    after = reason_to_query(designer, checker, bounds, tolerance_percent, negligible)
+    after == before or (before == :beyond_tolerance and (after is none or after == :limit_not_met))
   }
 }

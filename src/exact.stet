@@ -98,6 +98,17 @@ proof fn scaling_keeps_closeness(x: Int, y: Int, scale: Int, percent: Fraction) 
   prove max(u - v, v - u) == max(x - y, y - x) * scale
 }
 
+pub proof fn reach_ignores_form(a: Fraction, same: Fraction, b: Fraction, gap: Fraction) {
+  require is_same(a, same), b.bottom > 0
+  claim is_in_reach(a, b, gap) == is_in_reach(same, b, gap)
+  claim is_in_reach(b, a, gap) == is_in_reach(b, same, gap)
+
+  (x, y) = (a.top * b.bottom, b.top * a.bottom)
+  (u, v) = (same.top * b.bottom, b.top * same.bottom)
+  prove x * same.bottom == u * a.bottom and y * same.bottom == v * a.bottom
+  prove max(x - y, y - x) * same.bottom == max(u - v, v - u) * a.bottom
+}
+
 // A decimal number, such as 12.50 or -1.2e-7. It's shown just as it was written.
 pub type Amount { written: Text, pub readonly exact: Ratio }
 pub Amount is Equal

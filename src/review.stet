@@ -210,6 +210,19 @@ fn compare(
   }
 }
 
+// Whether a quantity raises a query doesn't depend on its part's other negligible differences, or
+// on anything in another part. If it raises none without an entry, it raises none with one.
+pub proof fn an_entry_keeps_to_its_quantity(one: Review, other: Review, part: Text, name: Text) {
+  claim if one.subjects.get(part) is some(before)
+      and other.subjects.get(part) is some(after)
+      and after.is_same_but_for_entries(before) {
+    entry = before.criteria.negligible.get(name)
+    (if identical(entry, after.criteria.negligible.get(name)) {
+      one.has_reason(part, name) == other.has_reason(part, name)
+    }) and if entry is none and other.has_reason(part, name) { one.has_reason(part, name) }
+  }
+}
+
 pub fn Review.find(self, quantity: Str) -> Int? { @numbers.get(quantity) }
 
 // A part's quantities, with inputs first.

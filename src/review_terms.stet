@@ -30,6 +30,21 @@ pub spec fn Subject.is_agreed(self, name: Str) -> Bool {
     and @criteria.passes(name, a.magnitude(), b.magnitude())
 }
 
+// The two differ in nothing but their negligible differences, and when their criteria were set.
+spec fn Subject.is_same_but_for_entries(self, other: Subject) -> Bool {
+  identical(@sheets, other.sheets)
+    and identical(@criteria, Criteria { ..other.criteria, negligible: @criteria.negligible })
+}
+
+spec fn Review.has_reason(self, part: Str, name: Str) -> Bool {
+  any finding in @findings {
+    not finding.is_sealed
+      and finding.part == part
+      and finding.name == name
+      and finding.reason is not none
+  }
+}
+
 // It's scheduled, and at least one team hasn't given it.
 pub spec fn Subject.is_owed(self, name: Str) -> Bool {
   @criteria.schedule.has(name)
