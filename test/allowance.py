@@ -37,8 +37,8 @@ def long_name(number):
     return str(number).ljust(64, "_")
 
 
-def criteria(bridge, part, tolerance, limits={}, schedule={}):
-    body = {"tolerance_percent": tolerance, "limits": limits, "schedule": schedule}
+def criteria(bridge, part, tolerance, limits={}, schedule={}, negligible={}):
+    body = {"tolerance_percent": tolerance, "limits": limits, "schedule": schedule, "negligible": negligible}
     return "chief", "PUT", f"{bridge}/parts/{part}", body
 
 
@@ -70,9 +70,12 @@ def costly_figures(bridge):
         yield sheet(bridge, "deck", revision, {n: {"value": 1e-60, "unit": COSTLY_UNIT} for n in range(200)})
 
 
-def costly_limits(bridge):
+# The limits and the negligible differences are each about half, so missing either fills the server.
+def costly_criteria(bridge):
+    negligible = {n: {"value": 1, "unit": COSTLY_UNIT} for n in range(200)}
     for most in itertools.count():
-        yield criteria(bridge, "deck", 2, {n: {"at_most": most, "unit": COSTLY_UNIT} for n in range(200)})
+        limits = {n: {"at_most": most, "unit": COSTLY_UNIT} for n in range(200)}
+        yield criteria(bridge, "deck", 2, limits, negligible=negligible)
 
 
 # A schedule is kept with an index of each team's own names.
@@ -112,7 +115,7 @@ def exhaust(requests):
     call("bystander", "POST", "/bridges", {"name": "Another"})
 
 
-for requests in [withdrawn_names, short_inputs, costly_figures, costly_limits, short_own_names, reissued_certificates]:
+for requests in [withdrawn_names, short_inputs, costly_figures, costly_criteria, short_own_names, reissued_certificates]:
     with tempfile.TemporaryDirectory(dir=".") as folder:
         settings = {**os.environ, "DATA": folder, "STET_MEMORY": "400M"}
         server = subprocess.Popen([os.environ["PROGRAM"]], env=settings, stdout=subprocess.PIPE, stderr=subprocess.DEVNULL)

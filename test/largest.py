@@ -52,7 +52,7 @@ def sheet(part, revision, first_digit, prefix="q"):
     return {"revision": revision, "results": results}
 
 
-# Each team's names begin with its prefix, and those of the limits with q.
+# Each team's names begin with its prefix, and those of the limits and negligible differences with q.
 def fill(prefixes, schedule=None):
     bridge = "/bridges/" + call("chief", "POST", "/bridges", {"name": "Long"}, 201)["id"]
     for team in TEAMS:
@@ -60,8 +60,12 @@ def fill(prefixes, schedule=None):
 
     limit = {"at_least": number(1), "at_most": number(8), "unit": UNIT}
     criteria = {"tolerance_percent": number(1), "limits": {name("q", at): limit for at in range(RESULTS)}}
+    # This is too small to cover the difference in `dispute`, so the tolerance is tried there too.
+    criteria["negligible"] = {name("q", at): {"value": number(0), "unit": UNIT} for at in range(RESULTS)}
+
+    # Criteria that a schedule will replace are kept small, or two bridges would use up the chief's allowance.
     for part in range(PARTS):
-        call("chief", "PUT", f"{bridge}/parts/{name('p', part)}", criteria)
+        call("chief", "PUT", f"{bridge}/parts/{name('p', part)}", {"tolerance_percent": 2} if schedule else criteria)
     call("chief", "PUT", f"{bridge}/parts/another", criteria, 409)
 
     # Own names need an open part. Token sheets open it, while amendments are still quick.
