@@ -64,7 +64,8 @@ Schedules
 - A team that has an own name for a quantity may give it under the scheduled name instead, unless
   that name is listed for the team too.
 - A schedule gets 400 if no result of some team's could count as one of its quantities, whatever the
-  sheets have, and even if the part is sealed. One that's already saved stands until it's amended.
+  sheets have, and even if the part is sealed. One that's already saved stands until it's amended, and
+  the teams may go on submitting under it.
 - A team's own result for a quantity is the one on its latest sheet that counts as it. If there's
   none, it's the last such result that the team withdrew.
 - `revised_after_opening` follows the team's own result. So if a team gave `L` and `span` blind, and

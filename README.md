@@ -69,9 +69,10 @@ Until both teams have given a scheduled quantity, its query is `revision_needed`
 as its own name, and nothing is renamed twice. Sheets stay in their team's own names, inputs included.
 Limits, comparisons, the agenda, queries and certificates use the names that results count as.
 Renaming is no revision, and remarks stay under the name that they were made under. A name that's
-listed twice for one team gets 400, and any own name gets 409 `not_open` until both teams have
-submitted the part. Criteria or a sheet get 422 `name_clash` if two of a team's results would count as
-one quantity.
+listed twice for one team gets 400. So does a schedule with a quantity that no result of some team's
+could count as, like `b` in `{"a": {"checker": "b"}, "b": {}}`. Any own name gets 409 `not_open` until
+both teams have submitted the part. Criteria or a sheet get 422 `name_clash` if two of a team's results
+would count as one quantity.
 
 **Working.** In a part with a schedule, a figure is *working* if only one team gave it, it's neither
 scheduled nor limited, that team derives another result in the part directly from it, and it isn't
@@ -81,6 +82,30 @@ raises a query, since it may be a check that the other forgot.
 
 In a comparison, on a query's page and in `rests_on`, each quantity has `is_working`, and `own_names`
 for the teams that gave it under another name, as in `{"checker": "L"}`.
+
+## Negligible differences
+The moment at a pinned end may be 0 by hand and 1e-9 kNm from a program, which no sensible percentage
+covers. A part's `negligible` says how small a difference isn't worth discussing, for up to 200
+quantities.
+
+```sh
+api $chief $bridge/parts/beam -X PUT --json '{"tolerance_percent": 2,
+  "negligible": {"M_end": {"value": 0.5, "unit": "kNm"}}}'
+api $designer $bridge/parts/beam/sheets --json '{"revision": 1, "results": {
+  "M_end": {"value": 0, "unit": "kNm"}}}'
+api $checker $bridge/parts/beam/sheets --json '{"revision": 1, "results": {
+  "M_end": {"value": 1e-9, "unit": "kNm"}}}'
+api $chief $bridge/parts/beam/certificate  # It's certified.
+```
+
+Two results agree if they differ by no more than their quantity's entry. Otherwise the tolerance
+decides. A result that breaks a design limit still raises a query, however close the other is.
+
+An entry goes by the name that results count as, and applies only if both teams gave that quantity in
+the entry's dimension. It obliges nobody to give it, and doesn't stop a figure from being working. Its
+`value` and `unit` are written as a result's are, and a negative value gets 400. Changing an entry
+amends the criteria, which sets the part's answers aside and reopens the certificates that rest on it.
+A part with no entries shows `"negligible": {}`.
 
 ## Routes
 `POST /join` and `POST /login` take a `name` and a `password`, and return a bearer `token`, which
@@ -94,7 +119,7 @@ on the bridge may read.
 | `GET /people` | | Who is on the bridge |
 | `PUT /people/NAME` | chief | Appoints someone. `role` is `designer`, `checker` or `chief` |
 | `DELETE /people/NAME` | chief | Removes them |
-| `PUT /parts/PART` | chief | Adds a part, or amends its `tolerance_percent`, `limits` and `schedule`. A limit has a `unit`, and `at_least`, `at_most` or both |
+| `PUT /parts/PART` | chief | Adds a part, or amends its `tolerance_percent`, `limits`, `schedule` and `negligible`. A limit has a `unit`, and `at_least`, `at_most` or both |
 | `GET /parts/PART` | | Those criteria. `?revision=1` gets earlier ones |
 | `POST /parts/PART/sheets` | team | Replaces all of the team's `results`. `revision` is its next, from 1. An input in another part is written `deck.load` |
 | `GET /parts/PART/sheets/TEAM` | | A team's results, if they're yours or both have submitted. It also takes `?revision=` |
@@ -146,9 +171,15 @@ allowance does, to charge the member who submits it.
 
 **Verdicts (2, 5).** Proved: every name in an open part that's scheduled, has a limit, or that a result
 counts as, is compared. Unless it's working, a quantity raises no query exactly when both teams gave it,
-in one dimension, and both figures meet its own limit and are within its own part's tolerance. Writing
-the same amount in another unit never changes that. Only tested: reading numbers and units, the table
-of units, saving what a request sent, finding every open part, and showing a query and its reason.
+in one dimension, and both figures meet its own limit and are within its own part's tolerance or its own
+negligible difference. Writing a result in another unit never changes that. Only tested: reading numbers
+and units, the table of units, saving what a request sent, finding every open part, and showing a query
+and its reason.
+
+**Negligible differences (12, 13).** Proved: whether a quantity's results agree doesn't depend on any
+entry but its own, in its own part. All that adding an entry can do to them is turn `beyond_tolerance`
+into agreement, or into `limit_not_met` if both break the limit. Only tested: refusing bad entries, and
+saving and showing good ones.
 
 **Names and working (11).** Checked whenever a bridge is compared, as it is before any criteria or sheet
 are saved: no two results on a team's sheet for an open part count as one quantity. Given that, it's
@@ -194,13 +225,14 @@ only be marked as reopened.
 
 **Only tested:** which disagreements are original and what they may follow from, the agenda, keeping
 bridges apart, that valid requests are accepted, races, and crashes and disk faults. Generated
-histories, with amended criteria, schedules and several inputs to a figure, are run against a plain
-model, which checks each query's reason, origin, status and possible causes, own names and working,
-what's undermined and by what, the agenda, the certificates and who revised their figures.
+histories, with amended criteria, schedules, negligible differences and several inputs to a figure, are
+run against a plain model, which checks each query's reason, origin, status and possible causes, own
+names and working, what's undermined and by what, the agenda, the certificates and who revised their
+figures.
 
 test/largest.py runs the largest bridge, where a request takes up to about half a second, or twice
 that if it decides a query, and other writes wait for a write. slow/largest_schedules.py, which is run
 by hand, adds the largest schedules, with which a request takes about half as long again.
 test/allowance.py checks that a member's allowance stops them before they fill the server's memory.
-test/old_data.py opens data from before rules 8 to 11, and checks its certificates, criteria and
-accounts.
+test/old_data.py opens data from before rules 8 to 13, and checks its certificates, criteria and
+accounts, and a schedule that would now be refused.
