@@ -157,78 +157,81 @@ up to four of these, as in `kN*m`, `N/mm2`, `m^-1` or `1/K`:
 
 ## What's proved, and what isn't
 The numbers are those of the rules in NOTES.md. The proofs take the store and the other libraries on
-trust, and don't show that a request is answered.
+trust, and don't show that a request is answered. They're about what's saved and what's worked out from
+it. So for every rule, it's only tested that a request's numbers, units, inputs and answers are read
+and saved as they were sent, and that replies show what was worked out.
 
-**Sealed figures (1).** Proved: only one function can read a saved sheet, and it gives one to someone
-outside its team only once both teams have submitted the part. Changing what's in a sealed sheet makes
-no difference, for such a person, to asking for a sheet, to the checks on a sheet that they submit, or
-to the sheets that are compared. That includes refusals, and no other code may read a sheet
-(src/secrecy.stet). Only tested: that routes pass the real caller, and that whole replies give nothing
-away. Those tests try every route in two worlds, with one part and with two, except that the checker's
-submissions are listed by hand. How long a reply takes isn't checked, and the number of submissions
-isn't secret. The proofs also don't stop code from measuring a sealed sheet's size, which only the
-allowance does, to charge the member who submits it.
+**Sealed figures (1).** Proved: nobody outside a team can read its sheet until both teams have submitted
+the part. Until then, what's in it makes no difference to any comparison, or to what outsiders get when
+they ask for a sheet or have one of their own checked (src/secrecy.stet). Only tested: that each route
+passes on the real caller, and that nothing else in a reply gives a sealed figure away. How long a reply
+takes isn't checked, and nothing stops code from measuring a sealed sheet's size, which only the
+allowance does. The number of submissions isn't secret, and nor is the name of a sealed figure that an
+open part lists as an input.
 
-**Verdicts (2, 5).** Proved: every name in an open part that's scheduled, has a limit, or that a result
-counts as, is compared. Unless it's working, a quantity raises no query exactly when both teams gave it,
-in one dimension, and both figures meet its own limit and are within its own part's tolerance or its own
-negligible difference. Writing a result in another unit never changes that. Only tested: reading numbers
-and units, the table of units, saving what a request sent, finding every open part, and showing a query
-and its reason.
+**Verdicts (2, 5).** Proved: in an open part, every quantity that's given, scheduled or limited is
+compared. Two results agree exactly when they have one dimension, both meet any limit on that quantity,
+and they're within the part's tolerance or the quantity's negligible difference. Anything else raises a
+query, unless it's working. Writing the same amount in another unit never changes the verdict. Only
+tested: the size of each unit, that every open part is found, and which `reason` a query is given.
 
-**Negligible differences (12, 13).** Proved: whether a quantity's results agree doesn't depend on any
-entry but its own, in its own part. All that adding an entry can do to them is turn `beyond_tolerance`
-into agreement, or into `limit_not_met` if both break the limit. Only tested: refusing bad entries, and
-saving and showing good ones.
+**Negligible differences (12, 13).** Proved: whether two results agree depends on no entry but their
+own, in their own part, and adding an entry never makes results that agreed disagree. Only tested:
+refusing bad entries.
 
-**Names and working (11).** Checked whenever a bridge is compared, as it is before any criteria or sheet
-are saved: no two results on a team's sheet for an open part count as one quantity. Given that, it's
-proved that each of those results is its team's figure for the quantity that it counts as, and that this
-agrees, raises a query or is working. It's also proved that a figure is working only if it meets all of
-the conditions above. Only tested: the refusals of a schedule or a clash, and showing `is_working`,
-`own_names` and renamed inputs.
+**Names and working (11).** Proved: each result in an open part is its team's figure for the quantity
+that it counts as, and that quantity agrees, raises a query or is working. A figure is working only if it
+meets all of the conditions under "Working" above. This needs a team's results to count as different
+quantities, which is checked before any criteria or sheet are saved. Only tested: that a bad schedule or
+a clash gets the right refusal.
 
-**Settling (4, 8).** Proved: a query is settled exactly when both teams back one figure, or a ruling
-adopts it, that figure meets its limit and isn't marked as undermined, and both teams gave the quantity
-if it's scheduled. Every figure that its team derived from a rejected one is marked. A ruling needs both
-teams to have answered and to differ, and is made once. Only tested: that no other figure is marked,
-and showing `undermined_for` and `rejected_inputs`.
+**Settling (4, 8).** Proved:
+- A query is settled exactly when both teams back one figure or a ruling adopts it, and that figure
+  meets its limit and isn't marked as undermined. If the quantity is scheduled, both teams also have to
+  have given it.
+- Every figure that its team derived from a rejected one, through open parts, is marked as undermined.
+- A ruling needs both teams to have answered and to differ, and can't be changed.
 
-**Certificates (3, 4, 8, 10).** Proved for every route:
-- A certificate is left standing only if all of its part's quantities are settled, and so is all that
-  either team's latest sheets derive them from, through any number of figures and parts. None of those
-  is sealed or outdated, or has been revised or given new criteria since the certificate's version
-  (src/backing.stet and src/support.stet). That includes working, and results under any own name.
-- Both teams gave each of those that's scheduled.
-- Each of those is settled on a figure that its team derived from nothing rejected, by any chain of
-  its own inputs. Where the results agree, that holds for at least one of the two.
-- A new sheet marks each figure that it adds, changes or withdraws as revised, and no other. New
-  sheets and criteria take the bridge's next version.
+Only tested: that no other figure is marked, and that an answer or a ruling on an old version is refused.
 
-Checked on every change, which is refused otherwise: a new certificate's version comes before the
-bridge's next, so any later revision is later than it, and the part's previous one has been reopened.
-Nothing checks certificates that were saved before these rules, until the bridge's next revision,
-amendment or decision.
+Answers and rulings, and so rejections, last only until the quantity or something that it's derived from
+is revised or given new criteria. After that, a figure that was ruled against may be certified. If it's
+now working, that takes no new answer or ruling.
 
-It's also proved that certificates are updated after each decision on a query. That one is then
-issued when it's due, that it names the right revisions, that no others are reopened, and that opening
-a part sets answers aside are only tested.
+**Certificates (3, 4, 8, 10).** A certificate rests on its part's quantities, and on all that either team
+derives them from, through any number of figures and parts. It's proved that no route leaves a
+certificate standing unless each of those (src/backing.stet and src/support.stet):
+- agrees, has a settled query, or is working, which the other team hasn't checked
+- is neither sealed nor outdated
+- hasn't been revised, under any name, or given new criteria since the certificate's version
+- was given by both teams, if it's scheduled
+- is settled on a figure that its team derived from nothing rejected. Where the results agree, that
+  holds for at least one of the two. If the rejected figure would otherwise be working, the proof covers
+  the comparison, and it's only tested that this holds the certificate back.
 
-**Revisions after opening (9).** Proved: a team is found to have revised a figure after opening exactly
-when its latest sheet marks its own result for it as revised later than both teams' first sheets for the part.
-Only tested: that a certificate's reply shows this, for each figure that it rests on.
+It's also proved that a sheet marks just the figures that it adds, changes or withdraws as revised, that
+new sheets and criteria take the bridge's next version, and that certificates are updated after each
+decision on a query. Every change is checked, and refused if it would issue a certificate for a version
+that's still to come, or while the part has one standing. A certificate that was saved before these rules
+isn't checked until its bridge's next sheet, amendment or decision.
 
-**People and the record (6, 7).** Proved for every route, and checked on every change too: nobody
-changes sides, only a chief engineer appoints people, sets criteria or rules, and each role writes only
-its own entries. No criteria, sheet, remark or decision is removed or rewritten, and a certificate can
-only be marked as reopened.
+Only tested: that a certificate is issued when it's due, names the right revisions and isn't reopened
+needlessly, and that opening a part sets answers aside.
+
+**Revisions after opening (9).** Proved: a team counts as having revised a figure after opening exactly
+when it last added, changed or withdrew its own result for it later than both teams' first sheets for the
+part. A quantity that no longer appears in the comparison, as when both teams withdraw it, isn't on the
+certificate, so nobody is named for that.
+
+**People and the record (6, 7).** Proved for every route, and checked on every change too: no account
+changes sides, only a chief engineer appoints people, sets criteria or rules, and each team gives only
+its own sheets and answers. No criteria, sheet, remark or decision is removed or rewritten, and a
+certificate can only be marked as reopened.
 
 **Only tested:** which disagreements are original and what they may follow from, the agenda, keeping
-bridges apart, that valid requests are accepted, races, and crashes and disk faults. Generated
-histories, with amended criteria, schedules, negligible differences and several inputs to a figure, are
-run against a plain model, which checks each query's reason, origin, status and possible causes, own
-names and working, what's undermined and by what, the agenda, the certificates and who revised their
-figures.
+bridges apart, that valid requests are accepted, races, and crashes and disk faults. Random histories
+of sheets, amendments, answers and rulings are run against a plain model, which checks the queries, own
+names and working, what's undermined, the agenda and the certificates.
 
 test/largest.py runs the largest bridge, where a request takes up to about half a second, or twice
 that if it decides a query, and other writes wait for a write. slow/largest_schedules.py, which is run
