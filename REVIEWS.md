@@ -1,5 +1,67 @@
 # Reviews
 
+## 2027-01-09, second review, at 482928d
+**Two bugs found.** Both are narrow, and neither issues a certificate wrongly.
+
+### Bugs
+1. **A certificate changes after it's issued, and loses a ruling that it was issued on.**
+   - Input: tolerances are 2%, `deck` has the schedule `{"M": {}}`, and `pier` has none. In `deck`, both
+     teams give `M` 100 kNm, and the designer also gives `k` 0.8. In `pier`, both give `R` 5 kN, and the
+     designer derives it from `deck.k`. Each team backs itself on `deck.k`, and the chief rules for the
+     designer. `GET /parts/pier/certificate` shows certificate 1, whose `rests_on` has `deck.k` with
+     `"is_working": false` and `"positions": {"designer": "designer", "checker": "checker", "ruling": "designer"}`.
+     The designer then resubmits `deck`, changing only `M`'s inputs to `["k"]`.
+   - Right answer: the pier's certificate 1 reads as it did, or else it's reopened and another follows.
+     Rule 7 says that what was ruled or certified is never lost or rewritten.
+   - What it did: the receipt reopened only `deck`. The pier still has certificate 1, with the same version
+     and time of issue, but `deck.k` now has `"is_working": true` and no `positions`. So a figure that the
+     checker contested reads as one that was never queried. Only the query's discussion still has the
+     ruling. A query that both teams settled loses its `positions` in the same way.
+2. **A chief engineer whose saved account has an @ can't be removed.** Only accounts from before 2c61e7f
+   can have one.
+   - Input: open test/old_data.tar.gz. `a@b.c` logs in, creates a bridge, and appoints `chief` as a second
+     chief engineer. `chief` sends `DELETE /people/a@b.c`, or `a%40b.c`.
+   - Right answer: 204, and `a@b.c` loses access. README.md says that a chief removes people, and the only
+     exception in NOTES.md is themselves. It says only that such an account can't be appointed.
+   - What it did: 404 `not_found`, though `GET /people` lists `a@b.c` as chief. That account could still
+     set criteria, and could remove `chief`. A bridge that it had created on an old build was the same.
+
+### What was tried
+All of it was on the built server, and it's mostly what the first review left out.
+- About 1,400 random histories (60,000 changes), checking that a standing certificate never changes, and
+  that the receipts of sheets, answers and rulings name just what was issued and reopened. They found
+  only bug 1.
+- Data from the builds of 704b98b and 7f59a01, with 80 kills during startup on it, and a repeat across
+  the upgrade.
+- Paging through 300 certificates and 300 remarks, with forged and borrowed cursors. Odd account names,
+  revisions and powers. One idempotency key used by two people, and for two requests.
+- A disk that refuses writes, and a data folder that's reached through a link and replaced while in use.
+  Writes were refused with 507 or 503, and nothing that had been acknowledged was lost.
+- Three writers and four readers at once for 40 s. Logging in and removing people once over the allowance.
+- The largest bridge with random inputs, costlier units, and up to 80,000 quantities. The slowest request
+  took 1.1 s alone, and 8 s among 24 at once.
+
+### For the owner to decide
+These are gaps that NOTES.md names, besides the eight below. I reproduced each. The worst is first.
+
+1. **A chief can read a sealed sheet and leave no trace on the bridge.** They appoint a second account of
+   their own as a designer, read the sheet, and remove the account. `GET /people` is then as it was, and
+   a checker who is told the figure is certified as blind. Appointing a checker as a designer by mistake
+   exposes the sheet too, and that account can then never check the bridge. Should the bridge show
+   everyone who was ever appointed, by whom and when?
+2. **Leaving out an input gets round a rejection.** The designer gives `load` 10 kN, and `sag` 40 mm from
+   it. The checker gives 12 kN, and 48 mm from it. The chief rules for the checker's `load`. The designer
+   resubmits the same 40 mm with no inputs, both teams back it, and the part is certified. If the designer
+   never listed the input, no revision is needed. Should it count that the other team lists it?
+3. **A team can undo a ruling against it, and then block the part for good.** The chief rules against the
+   designer's `k` 0.8, which certifies the part. The designer resubmits it as 0.80, which reopens it, and
+   says nothing more. A new ruling gets 409 `not_deadlocked`. Should a chief be able to rule on a silent
+   team, or a ruling outlast a revision to the same amount?
+4. **Old certificates that are known to be unsound show no warning.** In test/old_data.tar.gz, the deck
+   is `certified` while the agenda has `deck.sag` as `revision_needed`, and a finished bridge may never
+   get the change that reopens it. A part that 704b98b certified on 5 MNm2 and 5,000,000 kNm2 stays
+   certified too. Should these be reopened or flagged at startup?
+
 ## 2027-01-09, at c0deb39
 **No bug found.**
 
