@@ -1530,3 +1530,60 @@ test "amending an entry sets answers aside, and reopens the parts that rest on i
     }
   })
 }
+
+test "an amendment that leaves out a part's limits is refused, and an empty field removes them" {
+  with_server(() => {
+    job = new_job()
+    deck = "{job.path}/parts/deck"
+    job.define("deck", `{"sag":{"at_most":50,"unit":"mm"}}`)
+    for team in Team.all { job.submit(team, "deck", "sag 60 mm") }
+
+    refusal = job.chief.put(deck, "\{\"tolerance_percent\":2,\"negligible\":{half_a_knm}}")
+    expect refusal_of(refusal) == "409 would_drop" and refusal.text_at("field") == "limits"
+    expect job.chief.get(deck).int_at("revision") == 1
+    expect verdict(job, "deck.sag") == "limit_not_met original revision_needed"
+
+    on_purpose = "\{\"tolerance_percent\":2,\"negligible\":{half_a_knm},\"limits\":\{}}"
+    expect job.chief.put(deck, on_purpose).status() == 200
+    expect job.certificate("deck").text_at("status") == "certified"
+    expect job.chief.put(deck, `{"tolerance_percent":2}`).json_at("criteria.negligible") == `{}`
+  })
+}
+
+test "an amendment that leaves out a part's schedule is refused, whether it's sealed or open" {
+  with_server(() => {
+    job = new_job()
+    deck = "{job.path}/parts/deck"
+    expect job.schedule("deck", `{"M":{},"V":{}}`).status() == 200
+    expect refusal_of(job.chief.put(deck, `{"tolerance_percent":3}`)) == "409 would_drop"
+
+    for team in Team.all { job.submit(team, "deck", "M 100 kNm") }
+    refusal = job.chief.put(deck, `{"tolerance_percent":3}`)
+    expect refusal_of(refusal) == "409 would_drop" and refusal.text_at("field") == "schedule"
+    expect job.chief.put(deck, `{"tolerance_percent":101}`).status() == 400
+
+    expect job.chief.put(deck, `{"tolerance_percent":3,"schedule":{}}`).int_at("revision") == 2
+    expect job.certificate("deck").text_at("status") == "certified"
+  })
+}
+
+test "an amendment's other refusals come before would_drop, which names all that it leaves out" {
+  with_server(() => {
+    job = new_job()
+    deck = "{job.path}/parts/deck"
+    expect job.schedule("deck", `{"a":{}}`, `{"a":{"at_most":5,"unit":"m"}}`).status() == 200
+    expect job.designer.put(deck, `{"tolerance_percent":3}`).status() == 403
+    for field in [`"limits":null`, `"schedule":null`, `"schedule":{"a":{"checker":"b"},"b":{}}`] {
+      expect job.chief.put(deck, "\{\"tolerance_percent\":3,{field}}").status() == 400
+    }
+
+    renaming = `{"tolerance_percent":3,"schedule":{"a":{"checker":"b"}}}`
+    expect refusal_of(job.chief.put(deck, renaming)) == "409 not_open"
+    for team in Team.all { job.submit(team, "deck", "a 1 m; b 2 m") }
+    expect refusal_of(job.chief.put(deck, renaming)) == "422 name_clash"
+
+    refusal = job.chief.put(deck, `{"tolerance_percent":3}`)
+    expect refusal_of(refusal) == "409 would_drop" and refusal.text_at("field") == "limits"
+    expect refusal.text_at("message").contains("schedule")
+  })
+}
