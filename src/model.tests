@@ -65,6 +65,9 @@ pub table Entry | renaming: [Team] {
   by_both       | [:designer, :checker]
 }
 
+// The fields that an amendment doesn't send.
+pub data LeftOut { limits: Bool = false, schedule: Bool = false, negligible: Bool = false }
+
 pub type Way = agreement | ruling
 
 // Whose figure to prefer for each quantity, and which end of the bridge to start from.
@@ -78,6 +81,7 @@ pub type Step =
   | resubmit(Team, Part)
   | amend(Part, Criteria)
   | schedule(Part, [Entry; 2])
+  | amend_some(Part, Criteria, [Entry; 2], LeftOut)
   | drop_input(Team, Quantity, Quantity)
   | make_working(Team, Quantity, Entry, Team?)
   | answer(Team, Quantity, Team)
@@ -336,18 +340,34 @@ fn Entry.json(self, at: Int) -> Text {
 
 fn Model.entries(self, part: Int) -> [Entry; 2] { [@schedule[2 * part], @schedule[2 * part + 1]] }
 
-fn Model.amend(edit self, job: Job, part: Int, criteria: Criteria, entries: [Entry; 2]) {
+fn Model.amend(
+  edit self,
+  job: Job,
+  part: Int,
+  take criteria: Criteria,
+  take entries: [Entry; 2],
+  left_out: LeftOut = LeftOut {},
+) {
+  // A part's limits and schedule change only by a request that gives them.
+  would_drop = (left_out.limits and @criteria_for(2 * part).limits != [:unlimited; 2])
+    or (left_out.schedule and @entries(part) != [:unscheduled; 2])
+  if left_out.limits { criteria.limits = [:unlimited; 2] }
+  if left_out.schedule { entries = [:unscheduled; 2] }
+  if left_out.negligible { criteria.gaps = [:absent; 2] }
+
   var next = copy self
   for at, entry in entries { next.schedule[2 * part + at] = entry }
   is_too_early = not @is_open(part) and entries.any(entry => not entry.renaming.is_empty())
-  status = if not next.can_fill_schedule() {
-    400
+  (status, code) = if not next.can_fill_schedule() {
+    (400, "bad_request")
   } else if is_too_early {
-    409
+    (409, "not_open")
   } else if next.has_clash() {
-    422
+    (422, "name_clash")
+  } else if would_drop {
+    (409, "would_drop")
   } else {
-    200
+    (200, "")
   }
 
   scheduled = [0, 1].filter(at => entries[at] is not :unscheduled)
@@ -356,10 +376,16 @@ fn Model.amend(edit self, job: Job, part: Int, criteria: Criteria, entries: [Ent
   limits = limited.map(at => "\"{short_name(at)}\":{criteria.limits[at].json}").join(",")
   with_gaps = [0, 1].filter(at => criteria.gaps[at] is not :absent)
   gaps = with_gaps.map(at => "\"{short_name(at)}\":{criteria.gaps[at].json}").join(",")
-  tolerance = "{criteria.tolerance.percent}"
-  reply = job.neglect(parts[part], "\{{gaps}}", "\{{schedule}}", "\{{limits}}", tolerance)
+  var fields = "\"tolerance_percent\":{criteria.tolerance.percent}"
+  if not left_out.limits { fields.add(",\"limits\":\{{limits}}") }
+  if not left_out.schedule { fields.add(",\"schedule\":\{{schedule}}") }
+  if not left_out.negligible { fields.add(",\"negligible\":\{{gaps}}") }
+  reply = job.chief.put("{job.path}/parts/{parts[part]}", "\{{fields}}")
   expect reply.status() == status
-  if status != 200 { return }
+  if status != 200 {
+    expect reply.text_at("error") == code
+    return
+  }
 
   is_amended = @criteria.put(part, criteria) != criteria or @schedule != next.schedule
   @schedule = next.schedule
@@ -484,6 +510,7 @@ fn Model.take_step(edit self, job: Job, step: Step) {
     :resubmit(team, part) => @submit(job, team, part, next)
     :amend(part, criteria) => @amend(job, part, criteria, @entries(part))
     :schedule(part, entries) => @amend(job, part, @criteria_for(2 * part), entries)
+    :amend_some(part, criteria, entries, left_out) => @amend(job, part, criteria, entries, left_out)
     :make_working(team, own, entry, backed) => @make_working(job, team, own, entry, backed)
     :answer(team, quantity, backs) => @answer(job, team, quantity, backs)
     :both_answer(quantity, first, second) => {
@@ -703,6 +730,8 @@ fn pick<T: Copy + Owned>(edit rng: random.Rng, choices: [T]) -> T {
   choices[rng.below(choices.size)]
 }
 
+fn toss(edit rng: random.Rng) -> Bool { pick(edit rng, [false, true]) }
+
 fn random_step(edit rng: random.Rng) -> Step {
   (team, chosen) = (pick(edit rng, Team.all), pick(edit rng, Team.all))
   (at, input) = (pick(edit rng, all_quantities), pick(edit rng, all_quantities))
@@ -711,7 +740,14 @@ fn random_step(edit rng: random.Rng) -> Step {
   limits = [pick(edit rng, Limit.all), pick(edit rng, Limit.all)]
   gaps = [pick(edit rng, Gap.all), pick(edit rng, Gap.all)]
   entries = [pick(edit rng, Entry.all), pick(edit rng, Entry.all)]
-  var picks = Picks { preferred: [chosen; 6], is_backward: pick(edit rng, [false, true]) }
+  criteria = Criteria { tolerance: pick(edit rng, Tolerance.all), limits, gaps }
+  left_out = LeftOut {
+    limits: toss(edit rng),
+    schedule: toss(edit rng),
+    negligible: toss(edit rng),
+  }
+
+  var picks = Picks { preferred: [chosen; 6], is_backward: toss(edit rng) }
   for edit preferred in picks.preferred { preferred = pick(edit rng, Team.all) }
 
   steps: List<Step> = [
@@ -720,8 +756,9 @@ fn random_step(edit rng: random.Rng) -> Step {
     :add_input(team, at, input),
     :withdraw(team, at),
     :resubmit(team, part),
-    :amend(part, Criteria { tolerance: pick(edit rng, Tolerance.all), limits, gaps }),
+    :amend(part, criteria),
     :schedule(part, entries),
+    :amend_some(part, criteria, entries, left_out),
     :drop_input(team, at, sibling(at)),
     :make_working(team, at, entries[0], pick(edit rng, [none, some(chosen)])),
     :answer(team, at, chosen),
