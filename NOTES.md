@@ -1,9 +1,7 @@
 # Notes
 
 ## Open questions
-- A part's saved schedule is one that would now get 400. May a chief engineer send it again unchanged,
-  say to amend only the tolerance? That gets 400 too, since the part can't be certified until the
-  schedule is mended.
+None.
 
 ## Rules that must always hold
 1. Neither team sees the other's values for a part until both have submitted.
@@ -25,6 +23,7 @@
     working.
 12. An entry in `negligible` applies only to its own quantity, in its own part.
 13. An entry in `negligible` never makes two results disagree.
+14. A part's limits and schedule change only by a request that gives them.
 
 ## Other rules
 People
@@ -64,8 +63,8 @@ Schedules
 - A team that has an own name for a quantity may give it under the scheduled name instead, unless
   that name is listed for the team too.
 - A schedule gets 400 if no result of some team's could count as one of its quantities, whatever the
-  sheets have, and even if the part is sealed. One that's already saved stands until it's amended, and
-  the teams may go on submitting under it.
+  sheets have, and even if the part is sealed. One that's already saved stands, and the teams may go on
+  submitting under it. But it gets 400 when it's sent again, so any amendment has to mend or remove it.
 - A team's own result for a quantity is the one on its latest sheet that counts as it. If there's
   none, it's the last such result that the team withdrew.
 - `revised_after_opening` follows the team's own result. So if a team gave `L` and `span` blind, and

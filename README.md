@@ -131,6 +131,11 @@ on the bridge may read.
 | `GET /parts/PART/certificate` | | The certificate and the figures that it rests on, or what's holding it up |
 | `GET /parts/PART/certificates` | | All that it has had, and what reopened each |
 
+An amendment replaces all of a part's criteria. If it leaves out `limits` when the part has some, or
+`schedule` when it has one, it gets 409 `would_drop`, after any other refusal. The error's `field` is the
+first of those, and its message names each. Send `{}` to remove them on purpose. Leaving out `negligible`
+removes its entries.
+
 A query's `reason` is `opposite_sides_of_limit`, `beyond_tolerance`, `different_dimensions`,
 `designer_only`, `checker_only`, `limit_not_met` (the results agree, and both break it) or `missing`
 (it's scheduled or has a limit, and neither team gave it). Its `origin` is `original` or `may_follow`. Its `status`
@@ -178,6 +183,10 @@ tested: the size of each unit, that every open part is found, and which `reason`
 **Negligible differences (12, 13).** Proved: whether two results agree depends on no entry but their
 own, in their own part, and adding an entry never makes results that agreed disagree. Only tested:
 refusing bad entries.
+
+**Amendments (14).** Proved: the criteria that are worked out from a request have the limits and the
+schedule that it gives, or else those that the part had. Only tested: that the route saves just those,
+and which amendments are refused.
 
 **Names and working (11).** Proved: each result in an open part is its team's figure for the quantity
 that it counts as, and that quantity agrees, raises a query or is working. A figure is working only if it

@@ -7,7 +7,7 @@ import ./access { Viewer }
 import ./allowance
 import ./certificates
 import ./comparisons
-import ./criteria { Criteria }
+import ./criteria { Criteria, Limits, Negligibles, Percent }
 import ./names { Name }
 import ./record { Signature }
 import ./roles { Team }
@@ -33,26 +33,72 @@ fn view(state: State, bridge: Str, part: Str, wanted: Int?) -> PartView {
   PartView { part, revision, criteria: found.criteria, signed: found.signed }
 }
 
+// Unlike the criteria that are saved, this tells a field that's left out from one that's empty.
+data NewCriteria {
+  tolerance_percent: Percent,
+  limits: Limits? = none,
+  schedule: Schedule? = none,
+  negligible: Negligibles = Map(),
+}
+
+NewCriteria is Json { null_is_none = false }
+
+// `current` is none for a new part.
+fn NewCriteria.in_place_of(self, current: Criteria?) -> Criteria {
+  // A part's limits and schedule change only by a request that gives them.
+  claim if succeeds {
+    result.limits == (@limits else current?.limits else Map())
+      and result.schedule.entries == (@schedule?.entries else current?.schedule.entries else Map())
+  }
+
+  drops_limits = @limits is none and current?.limits.is_empty() == false
+  drops_schedule = @schedule is none and current?.schedule.is_empty() == false
+  if drops_limits and drops_schedule { fail would_drop("limits", "limits and schedule") }
+  if drops_limits { fail would_drop("limits", "limits") }
+  if drops_schedule { fail would_drop("schedule", "schedule") }
+
+  Criteria {
+    tolerance_percent: @tolerance_percent,
+    limits: @limits else Map(),
+    schedule: @schedule else Schedule(),
+    negligible: @negligible,
+  }
+}
+
+fn would_drop(field: Str, lost: Literal) -> error.Error {
+  error.with_field(
+    error.conflict(
+      "the part would lose its {lost}. Send \{} to remove a field",
+      code: "would_drop",
+    ),
+    field,
+  )
+}
+
 // Adds a part, or amends its criteria.
 fn define(
   caller: SignedIn<Text>,
   request: Request,
   bridge: Str,
   part: Name,
-  criteria: Criteria,
+  new: NewCriteria,
   body: http.Body,
 ) -> Response {
   database.write(request, caller, (state, tx) => {
     chief = access.chief_for(state, tx, bridge)
-    for team in Team.all { refuse_unreachable(criteria.schedule, team) }
+    if new.schedule is some(schedule) {
+      for team in Team.all { refuse_unreachable(schedule, team) }
+    }
+
     allowance.spend(edit state, caller.id, body)
     latest = state.latest_part(bridge, part)
     if latest is none and state.part_names(bridge).size >= max_parts {
       fail error.conflict("A bridge has at most {max_parts} parts.", code: "too_many")
     }
 
+    if new.schedule is some(schedule) { check_own_names(state, chief, part, schedule) }
+    criteria = new.in_place_of(latest?.criteria)
     if latest?.criteria != criteria {
-      check_own_names(state, chief, part, criteria.schedule)
       amended = Part { criteria, stamp: state.next_stamp(bridge), signed: chief.sign(tx.now) }
       state.add_criteria(bridge, part, amended)
       _ = certificates.update(edit state, chief, part, tx.now)

@@ -30,9 +30,9 @@ pub fn Job.appoint(self, name: Str, role: Str) -> Int {
   @chief.put("{@path}/people/{name}", "\{\"role\":\"{role}\"}").status()
 }
 
-// Adds or amends a part.
+// Adds or amends a part, and leaves it with no schedule.
 pub fn Job.define(self, part: Str, limits: Str = "\{}", tolerance: Str = "2") {
-  criteria = "\{\"tolerance_percent\":{tolerance},\"limits\":{limits}}"
+  criteria = "\{\"tolerance_percent\":{tolerance},\"limits\":{limits},\"schedule\":\{}}"
   expect @chief.put("{@path}/parts/{part}", criteria).status() == 200
 }
 

@@ -92,10 +92,11 @@ with old_bridge("old_schedule.tar.gz", ["chief", "checker"]) as bridge:
     query = call("chief", "GET", f"{bridge}/queries/deck.b")["current"]["query"]
     assert (query["reason"], query["status"]) == ("designer_only", "revision_needed")
 
-    # Sheets are still taken while it stands, but it can't be sent again.
+    # Sheets are still taken while it stands, but it can't be sent again or left out.
     results = {"b": {"value": 1000, "unit": "mm"}, "c": {"value": 2, "unit": "m"}}
     call("checker", "POST", f"{deck}/sheets", {"revision": 2, "results": results})
     call("chief", "PUT", deck, {**saved["criteria"], "tolerance_percent": 3}, refusal=400)
+    assert call("chief", "PUT", deck, {"tolerance_percent": 3}, refusal=409)["error"] == "would_drop"
 
     call("chief", "PUT", deck, {**saved["criteria"], "schedule": {"a": {"checker": "b"}, "b": {"checker": "c"}}})
     assert call("chief", "GET", f"{deck}/certificate")["status"] == "certified"
