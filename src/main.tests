@@ -1587,3 +1587,116 @@ test "an amendment's other refusals come before would_drop, which names all that
     expect refusal.text_at("message").contains("schedule")
   })
 }
+
+const with_k = "k 0.8 1; M 100 kNm k"
+
+// Only the designer gives k, and derives M from it. There's no schedule yet.
+fn deck_with_factor() -> Job {
+  job = new_job()
+  job.define("deck")
+  job.submit(:designer, "deck", with_k)
+  job.submit(:checker, "deck", "M 100 kNm")
+  job
+}
+
+fn expect_only_query_on_k(job: Job) {
+  expect job.certificate("deck").text_at("status") == "unsettled" and job.agenda() == "deck.k |"
+  expect verdict(job, "deck.k") == "designer_only original awaiting_answers"
+  expect job.query("deck.k").json_at("current.is_working") == "false"
+}
+
+test "a figure that was ruled against isn't working, until its query is decided for its team" {
+  with_server(() => {
+    job = deck_with_factor()
+    _ = adopt_by_ruling(job, "deck.k", :checker)
+    expect job.schedule("deck", `{"M":{}}`).status() == 200
+    expect_only_query_on_k(job)
+
+    kill()
+    start([])
+    expect_only_query_on_k(job)
+    expect job.neglect("deck", meter_each(["x"]), `{"M":{}}`).status() == 200
+    expect_only_query_on_k(job)
+    job.submit(:designer, "deck", "k 0.80 1; M 100 kNm k")
+    expect_only_query_on_k(job)
+
+    job.submit(:designer, "deck", "M 100 kNm")
+    expect job.certificate("deck").text_at("status") == "certified"
+    job.submit(:designer, "deck", with_k)
+    expect_only_query_on_k(job)
+
+    expect both_back(job, "deck.k", :designer).json_at("certificates.issued") == `["deck"]`
+    expect job.send(:designer, "deck", 5, "k 0.81 1; M 100 kNm k").json_at("certificates")
+      == `{"reopened":["deck"],"issued":["deck"]}`
+    expect rests_on(job, "deck") == [`deck.M{}`, `deck.k{} working`]
+  })
+}
+
+test "a team can't end a deadlock by using its figure" {
+  with_server(() => {
+    job = new_job()
+    expect job.schedule("deck", `{"M":{}}`).status() == 200
+    job.submit(:designer, "deck", "buckling 3 1; M 100 kNm")
+    job.submit(:checker, "deck", "M 100 kNm")
+    for team in Team.all { _ = job.answer(team, "deck.buckling", backs: team) }
+
+    job.submit(:designer, "deck", "buckling 3 1; M 100 kNm buckling")
+    expect job.certificate("deck").text_at("status") == "unsettled"
+    expect verdict(job, "deck.buckling") == "designer_only original deadlocked"
+    expect job.rule("deck.buckling", adopts: :designer).json_at("certificates.issued") == `["deck"]`
+  })
+}
+
+test "a figure under a new name starts afresh, and the other team's stays contested" {
+  with_server(() => {
+    job = new_job()
+    expect job.schedule("deck", `{"M":{}}`).status() == 200
+    job.submit(:designer, "deck", with_k)
+    job.submit(:checker, "deck", "k 1 1; M 100 kNm k")
+    for team in Team.all { _ = job.answer(team, "deck.k", backs: team) }
+
+    job.submit(:checker, "deck", "k2 1 1; M 100 kNm k2")
+    expect_only_query_on_k(job)
+    expect job.query("deck.k2").json_at("current.is_working") == "true"
+  })
+}
+
+test "a comment doesn't contest a figure, and nor does an answer that backs it" {
+  with_server(() => {
+    job = deck_with_factor()
+    expect job.answer(:designer, "deck.k", backs: :designer).status() == 201
+    comment = `{"version":3,"text":"Where is this from?"}`
+    expect job.checker.post("{job.path}/queries/deck.k/answers", comment).status() == 201
+    expect job.schedule("deck", `{"M":{}}`).status() == 200
+    expect rests_on(job, "deck") == [`deck.M{}`, `deck.k{} working`]
+  })
+}
+
+test "one answer for the other team contests a figure, whoever gave it, and even if it's changed" {
+  (team, is_changed) = (each(Team.all), each(false, true))
+  with_server(() => {
+    job = deck_with_factor()
+    expect job.answer(team, "deck.k", backs: :checker).status() == 201
+    if is_changed {
+      expect job.answer(team, "deck.k", backs: :designer).status() == 201
+    }
+
+    expect job.schedule("deck", `{"M":{}}`).status() == 200
+    expect_only_query_on_k(job)
+    expect job.query("deck.M").json_at("current.undermined_for") == "[]"
+  })
+}
+
+test "when an answer races with a sheet that uses its figure, it's refused or the query stays" {
+  with_server(() => {
+    job = deck_with_extra_check()
+    answer = `{"version":3,"backs":"designer","text":"Withdraw it."}`
+    statuses = simulate(only: [], () => tasks.map_index(2, i => match i {
+      0 => job.send(:checker, "deck", 2, buckling_used).status()
+      else => job.designer.post("{job.path}/queries/deck.buckling/answers", answer).status()
+    }))
+
+    expect statuses == [201, 201] or statuses == [201, 404]
+    expect (job.certificate("deck").text_at("status") == "certified") == (statuses[1] == 404)
+  })
+}

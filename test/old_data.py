@@ -101,3 +101,21 @@ with old_bridge("old_schedule.tar.gz", ["chief", "checker"]) as bridge:
     call("chief", "PUT", deck, {**saved["criteria"], "schedule": {"a": {"checker": "b"}, "b": {"checker": "c"}}})
     assert call("chief", "GET", f"{deck}/certificate")["status"] == "certified"
     assert call("chief", "GET", f"{deck}?revision=2") == saved
+
+
+# The build of commit bcc6e3e certified the deck on the designer's k as working, though it had been
+# ruled against, and certified the pier on it too. The tower is as in the first bridge.
+def contested_bridge():
+    return old_bridge("old_contest.tar.gz", ["chief", "designer", "checker"])
+
+
+def certificates(bridge):
+    return [call("chief", "GET", f"{bridge}/parts/{part}/certificate") for part in ["deck", "pier"]]
+
+
+for change in [sheet, amendment, decision]:
+    with contested_bridge() as bridge:
+        assert [shown["number"] for shown in certificates(bridge)] == [1, 1]
+        change(bridge)
+        for shown in certificates(bridge):
+            assert [(item["quantity"], item["query"]["status"]) for item in shown["unsettled"]] == [("deck.k", "awaiting_answers")]
