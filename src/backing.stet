@@ -7,7 +7,7 @@ import ./record { Stamp }
 import ./review { Sheets, Subject }
 import ./roles { Team }
 import ./sheet { Sheet }
-import ./state { Books, State }
+import ./state { Books, Remarks, State }
 
 // Rows are numbered from 1, so the latest one's number is their count.
 spec fn latest(count: Int) -> Int { min(count, Int.max_value()) }
@@ -93,6 +93,52 @@ pub spec fn backs_other_bridges(books: Books, changed: Str) -> Bool {
     every part: Text {
       is_backed(books, bridge, part)
         or (bridge == changed and books.parts.row((bridge, part, 1)) is not none)
+    }
+  }
+}
+
+// An answer or a ruling on the quantity backed the other team, and none of the queries that have
+// been discussed since then was decided for this one.
+pub spec fn is_contested(
+  books: Books,
+  remarks: Remarks,
+  bridge: Str,
+  quantity: Str,
+  team: Team,
+) -> Bool {
+  count = latest(remarks.count_in(:under((bridge, quantity))))
+  any number in 1..=count {
+    remarks.row((bridge, quantity, number))?.backs == team.other()
+      and every later in number..=count {
+        if remarks.row((bridge, quantity, later)) is some(remark) and remark.backs == team {
+          books.positions.row((bridge, quantity, remark.version))?.adopted() != team
+        }
+      }
+  }
+}
+
+pub spec fn has_no_contested_working(
+  books: Books,
+  remarks: Remarks,
+  bridge: Str,
+  progress: Progress,
+) -> Bool {
+  every at, finding in progress.review.findings {
+    if progress.is_working[at] and finding.working_of is some(team) {
+      not is_contested(books, remarks, bridge, finding.quantity, team)
+    }
+  }
+}
+
+// What's saved clears the part of each new certificate, with no contested figure as working.
+pub spec fn issues_on_nothing_contested(before: Books, after: Books, remarks: Remarks) -> Bool {
+  every key: (Text, Text, Int) {
+    if before.certificates.row(key) is none and after.certificates.row(key) is some(issued) {
+      any clearance: Clearance {
+        is_current(after, key.0, clearance.progress)
+          and has_no_contested_working(after, remarks, key.0, clearance.progress)
+          and clearance.clears(key.1, issued.version)
+      }
     }
   }
 }

@@ -73,6 +73,10 @@ pub type Way = agreement | ruling
 // Whose figure to prefer for each quantity, and which end of the bridge to start from.
 pub data Picks { preferred: [Team; 6], is_backward: Bool }
 
+// Who answers a query and whom they back, in order, and then any ruling that's tried.
+pub type Answers = List<(Team, Team)> where it.size <= 3
+pub data Debate { answers: Answers, ruling: Team? }
+
 pub type Step =
   | revise(Team, Quantity, Value, Unit, Inputs)
   | revalue(Team, Quantity, Value)
@@ -83,7 +87,8 @@ pub type Step =
   | schedule(Part, [Entry; 2])
   | amend_some(Part, Criteria, [Entry; 2], LeftOut)
   | drop_input(Team, Quantity, Quantity)
-  | make_working(Team, Quantity, Entry, Team?)
+  | make_working(Team, Quantity, Entry, Debate)
+  | debate(Quantity, Debate)
   | answer(Team, Quantity, Team)
   | both_answer(Quantity, Team, Team)
   | rule(Quantity, Team)
@@ -102,6 +107,7 @@ type Model {
   outdated: Set<(Team, Int, Int)> = Set(),    // by team, quantity and the input that was revised
   revised_in_view: Set<(Team, Int)> = Set(),  // once the team could read the other's sheet
   stances: Map<Int, Stance> = Map(),
+  contested: Set<(Team, Int)> = Set(),  // Unlike stances, this is never set aside.
   standing: Set<Int> = Set(),
   issued: List<Int> = [0, 0, 0],
 }
@@ -185,6 +191,7 @@ fn Model.is_working(self, quantity: Int) -> Bool {
     and @given(team, sibling(quantity)) is some(user)
     and @inputs(team, user).has(quantity)
     and @chosen(quantity) != team.other()
+    and not @contested.has((team, quantity))
 }
 
 // Why a quantity raises a query, in the API's words.
@@ -437,7 +444,14 @@ fn Model.answer(edit self, job: Job, team: Team, quantity: Int, backs: Team) {
   expect job.answer(team, quantities[quantity], backs).status() == if is_heard { 201 } else { 409 }
   if is_heard {
     @stances.get_or_insert(quantity, Stance {}).backs[team] = backs
+    @note_backing(quantity, backs)
   }
+}
+
+// An answer or a ruling has just been saved.
+fn Model.note_backing(edit self, quantity: Int, backed: Team) {
+  @contested.add((backed.other(), quantity))
+  if @chosen(quantity) is some(winner) { _ = @contested.swap_remove((winner, quantity)) }
 }
 
 // Single answers seldom add up to a certificate, so this takes a query all the way if it can.
@@ -453,8 +467,15 @@ fn Model.settle(edit self, job: Job, quantity: Quantity, preferred: Team, way: W
 }
 
 // Single steps seldom add up to working, so this has one team do without a result, and the other
-// derive the part's scheduled quantity from it. Both may back one team on its query first.
-fn Model.make_working(edit self, job: Job, team: Team, own: Quantity, entry: Entry, backed: Team?) {
+// derive the part's scheduled quantity from it. Its query may be debated first.
+fn Model.make_working(
+  edit self,
+  job: Job,
+  team: Team,
+  own: Quantity,
+  entry: Entry,
+  debate: Debate,
+) {
   part = Part.of(own / 2) else panic("that's a part")
   for user in all_quantities {
     if @figures.get((team.other(), user))?.inputs.has(own) == true {
@@ -471,7 +492,7 @@ fn Model.make_working(edit self, job: Job, team: Team, own: Quantity, entry: Ent
   entries[own % 2] = :unscheduled
   @take_step(job, :amend(part, criteria))
   @take_step(job, :schedule(part, entries))
-  if backed is some(chosen) { @take_step(job, :both_answer(own, chosen, chosen)) }
+  @take_step(job, :debate(own, debate))
   @take_step(job, :add_input(team, sibling(own), own))
 }
 
@@ -511,7 +532,11 @@ fn Model.take_step(edit self, job: Job, step: Step) {
     :amend(part, criteria) => @amend(job, part, criteria, @entries(part))
     :schedule(part, entries) => @amend(job, part, @criteria_for(2 * part), entries)
     :amend_some(part, criteria, entries, left_out) => @amend(job, part, criteria, entries, left_out)
-    :make_working(team, own, entry, backed) => @make_working(job, team, own, entry, backed)
+    :make_working(team, own, entry, debate) => @make_working(job, team, own, entry, debate)
+    :debate(quantity, debate) => {
+      for (team, backs) in debate.answers { @answer(job, team, quantity, backs) }
+      if debate.ruling is some(adopts) { @take_step(job, :rule(quantity, adopts)) }
+    }
     :answer(team, quantity, backs) => @answer(job, team, quantity, backs)
     :both_answer(quantity, first, second) => {
       @answer(job, :designer, quantity, first)
@@ -521,7 +546,10 @@ fn Model.take_step(edit self, job: Job, step: Step) {
       is_deadlocked = @status(quantity) == "deadlocked"
       expect job.rule(quantities[quantity], adopts).status()
         == if is_deadlocked { 201 } else { 409 }
-      if is_deadlocked { @stances.get_or_insert(quantity, Stance {}).ruling = adopts }
+      if is_deadlocked {
+        @stances.get_or_insert(quantity, Stance {}).ruling = adopts
+        @note_backing(quantity, adopts)
+      }
     }
     :settle_all(preferred, way) => for at in all_quantities { @settle(job, at, preferred, way) }
     :settle_each(picks, way) => {
@@ -747,6 +775,12 @@ fn random_step(edit rng: random.Rng) -> Step {
     negligible: toss(edit rng),
   }
 
+  answers = [team, team.other(), team].map(speaker => (speaker, pick(edit rng, Team.all)))
+  debate = Debate {
+    answers: copy answers[..1 + rng.below(3)],
+    ruling: pick(edit rng, [none, some(chosen)]),
+  }
+
   var picks = Picks { preferred: [chosen; 6], is_backward: toss(edit rng) }
   for edit preferred in picks.preferred { preferred = pick(edit rng, Team.all) }
 
@@ -760,7 +794,9 @@ fn random_step(edit rng: random.Rng) -> Step {
     :schedule(part, entries),
     :amend_some(part, criteria, entries, left_out),
     :drop_input(team, at, sibling(at)),
-    :make_working(team, at, entries[0], pick(edit rng, [none, some(chosen)])),
+    :make_working(team, at, entries[0], Debate { answers: [], ruling: none }),
+    :make_working(team, at, :plain, debate),
+    :debate(at, debate),
     :answer(team, at, chosen),
     :rule(at, chosen),
     :settle_all(chosen, :agreement),

@@ -52,6 +52,8 @@ pub data Remark is json.Json {
   signed: Signature,
 }
 
+pub type Remarks = store.Table<(Text, Text, Int), Remark>
+
 // Who changed which part, and so reopened a certificate.
 pub data Reopening { part: Text, signed: Signature }
 
@@ -304,6 +306,7 @@ pub State is saved_state.Stored {
     // These are proved and never run, since they read sealed sheets and review whole bridges.
     if not tx.skips_proof {
       proved require backing.marks_revisions(before, after)
+      proved require backing.issues_on_nothing_contested(before.books(), after.books(), remarks)
 
       // No change leaves a certificate standing unless what's saved clears its part at that
       // version.
