@@ -24,6 +24,7 @@ None.
 12. An entry in `negligible` applies only to its own quantity, in its own part.
 13. An entry in `negligible` never makes two results disagree.
 14. A part's limits and schedule change only by a request that gives them.
+15. No certificate is issued on a contested figure as working.
 
 ## Other rules
 People
@@ -78,7 +79,7 @@ Settling
 - A query is deadlocked once both teams have answered, and they back different figures. A team that
   stays silent can't be ruled against.
 - There's no waiver for a figure that breaks a limit. A chief engineer may amend the criteria, on the
-  record, even so that a query goes away with no ruling.
+  record, even so that a query goes away with no ruling. That never makes a contested figure working.
 - A figure is rejected even if the one that was chosen can't be settled on. It undermines figures
   that were chosen before it was rejected too.
 - Only the inputs that a team lists can undermine its figure.
@@ -91,8 +92,10 @@ Settling
   once the revised part is open.
 - A certificate is issued by itself, as soon as all of a part's quantities and all that they're
   derived from are settled. A reopened one never stands again, but a new one may follow at once.
-- A saved certificate that breaks rule 8 stands until its bridge's next sheet, amendment or decision,
-  which reopens it.
+- A team contests its own figure if it backs the other team. A figure that it hasn't given yet can be
+  contested too. Answers and rulings that were saved before rule 15 count.
+- A saved certificate that breaks rule 8 or 15 stands until its bridge's next sheet, amendment or
+  decision, which reopens it.
 
 Sizes
 - A bridge has up to 100 parts and 1,000 people, counting those who were removed. A part has up to

@@ -76,9 +76,16 @@ would count as one quantity.
 
 **Working.** In a part with a schedule, a figure is *working* if only one team gave it, it's neither
 scheduled nor limited, that team derives another result in the part directly from it, and it isn't
-rejected. It raises no query, and no disagreement is said to follow from it, but certificates still
+contested. It raises no query, and no disagreement is said to follow from it, but certificates still
 rest on it. It's settled unless it's outdated or undermined. Any other figure that only one team gave
 raises a query, since it may be a check that the other forgot.
+
+**Contested figures.** A team's figure is *contested* once an answer or a ruling on its quantity backs the
+other team, until that query is next decided for this team. That outlasts changed answers, revisions,
+withdrawals and amendments. Comments don't count. A contested figure is never working, so it raises its
+query as any other does, but it undermines nothing. This goes by the quantity's name, so **a figure under
+a new name starts afresh**: a team that renames its contested `k` to `k2` can have it certified as
+working, and the certificate shows only that `k2` was revised after opening.
 
 In a comparison, on a query's page and in `rests_on`, each quantity has `is_working`, and `own_names`
 for the teams that gave it under another name, as in `{"checker": "L"}`.
@@ -204,8 +211,8 @@ a clash gets the right refusal.
 Only tested: that no other figure is marked, and that an answer or a ruling on an old version is refused.
 
 Answers and rulings, and so rejections, last only until the quantity or something that it's derived from
-is revised or given new criteria. After that, a figure that was ruled against may be certified. If it's
-now working, that takes no new answer or ruling.
+is revised or given new criteria. After that, a figure that was ruled against may be certified, if its
+query is decided for it or the two results now agree.
 
 **Certificates (3, 4, 8, 10).** A certificate rests on its part's quantities, and on all that either team
 derives them from, through any number of figures and parts. It's proved that no route leaves a

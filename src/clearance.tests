@@ -28,7 +28,7 @@ fn versions(deck: Str, positions: Positions) -> List<Stamp?> {
     }
   }
 
-  clearance = Clearance(Progress(Review(subjects), (_, _) => positions))
+  clearance = Clearance(Progress(Review(subjects), (_, _) => positions, (_, _) => false))
   ["deck", "pier", "footing", "parapet"].map(part => clearance.version(part))
 }
 

@@ -23,6 +23,7 @@ pub fn add_routes(edit router: http.Router<Text>) {
 // It's the same for every viewer, since it only has the sheets of parts that are open.
 pub fn progress_for(state: State, viewer: Viewer) -> Progress {
   claim backing.is_current(state.books(), viewer.bridge, result)
+  claim backing.has_no_contested_working(state.books(), state.remarks, viewer.bridge, result)
   claim every at, finding in result.review.findings {
     if result.disputes[at] is some(dispute) {
       dispute.positions == state.positions_on(viewer.bridge, finding.quantity, result.versions[at])
@@ -46,9 +47,11 @@ pub fn progress_for(state: State, viewer: Viewer) -> Progress {
     subjects[name] = Subject { criteria: part.criteria, criteria_set_at: part.stamp, sheets }
   }
 
-  Progress(Review(subjects), (quantity, version) => {
-    state.positions_on(viewer.bridge, quantity, version)
-  })
+  Progress(
+    Review(subjects),
+    (quantity, version) => state.positions_on(viewer.bridge, quantity, version),
+    (quantity, team) => state.is_contested(viewer.bridge, quantity, team),
+  )
 }
 
 // Each part's name, and its sheets unless it's sealed.

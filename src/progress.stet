@@ -48,7 +48,11 @@ pub type Progress {
   }
 
 // `positions_on` is given a quantity and its version.
-pub fn Progress.new(take review: Review, positions_on: fn(Str, Stamp) -> Positions) -> Progress {
+pub fn Progress.new(
+  take review: Review,
+  positions_on: fn(Str, Stamp) -> Positions,
+  is_contested: fn(Str, Team) -> Bool,
+) -> Progress {
   claim identical(result.review, old review)
 
   // Only the answers and rulings on a quantity's current version count.
@@ -62,7 +66,8 @@ pub fn Progress.new(take review: Review, positions_on: fn(Str, Stamp) -> Positio
     result.is_working[at]
       == (finding.working_of is some(team)
         and finding.reason is not none
-        and positions_on(finding.quantity, result.versions[at]).adopted() != team.other())
+        and positions_on(finding.quantity, result.versions[at]).adopted() != team.other()
+        and not is_contested(finding.quantity, team))
   }
 
   versions = review.derivation.highest_upstream(review.findings.map(finding => finding.changed_at))
@@ -75,6 +80,7 @@ pub fn Progress.new(take review: Review, positions_on: fn(Str, Stamp) -> Positio
     review.findings[at].working_of is some(team)
       and saved[at] is some(taken)
       and not is_rejected(taken, team)
+      and not is_contested(review.findings[at].quantity, team)
   })
 
   positions = List.filled_by(versions.size, at => if is_working[at] { none } else { saved[at] })

@@ -50,7 +50,7 @@ pub data Finding {
   // If there's a reason, the teams that gave a figure which meets any limit. It's empty for a
   // scheduled quantity, until both teams have given it.
   sound: List<Team> = [],
-  // The team whose working it is, unless it has been rejected.
+  // The team whose working it is, unless it's rejected or contested.
   working_of: Team? = none,
   // When each team last revised it, by the team's position in `Team.all`.
   revised_at: [Stamp; 2] = [0, 0],

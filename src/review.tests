@@ -25,7 +25,7 @@ fn review(parts: [(Str, Str, Str)]) -> Review {
 
 // Lists each query, with what it may follow from.
 fn Review.summary(self) -> Text {
-  progress = Progress(copy self, (_, _) => Positions {})
+  progress = Progress(copy self, (_, _) => Positions {}, (_, _) => false)
   queries = @derivation.in_order().filter(at => @findings[at].reason is not none)
   queries
     .map(

@@ -178,6 +178,20 @@ pub fn State.positions_on(self, bridge: Str, quantity: Str, version: Stamp) -> P
   @positions.get((bridge, quantity, version)) else Positions {}
 }
 
+// Whether an answer or a ruling on the quantity has backed the other team, since a query on it was
+// last decided for this one. It reads the remarks, since a changed answer leaves no position.
+pub fn State.is_contested(self, bridge: Str, quantity: Str, team: Team) -> Bool {
+  claim result == backing.is_contested(@books(), @remarks, bridge, quantity, team)
+
+  for number in reverse 1..=@remarks.count_under((bridge, quantity)) {
+    remark = @remarks.get((bridge, quantity, number)) else panic("remarks are numbered from 1")
+    if (remark.backs else continue) != team { return true }
+    if @positions_on(bridge, quantity, remark.version).adopted() == team { return false }
+  }
+
+  false
+}
+
 pub fn State.set_positions(
   edit self,
   bridge: Str,
