@@ -1700,3 +1700,42 @@ test "when an answer races with a sheet that uses its figure, it's refused or th
     expect (job.certificate("deck").text_at("status") == "certified") == (statuses[1] == 404)
   })
 }
+
+test "a certificate keeps the decision that it was issued on, while its figure is working or not" {
+  is_ruled = each(false, true)
+  with_server(() => {
+    job = new_job()
+    expect job.schedule("deck", `{"M":{}}`).status() == 200
+    job.define("pier")
+    job.submit(:designer, "deck", "k 0.8 1; M 100 kNm")
+    job.submit(:checker, "deck", "M 100 kNm")
+    job.submit(:designer, "pier", "R 5 kN deck.k")
+    job.submit(:checker, "pier", "R 5 kN")
+    decision = if is_ruled {
+      adopt_by_ruling(job, "deck.k", :designer)
+    } else {
+      both_back(job, "deck.k", :designer)
+    }
+
+    expect decision.json_at("certificates.issued") == `["deck","pier"]`
+    issued = job.certificate("pier")
+    expect issued.text_at("rests_on.0.positions.designer") == "designer"
+    for (revision, results) in [(2, with_k), (3, "k 0.8 1; M 100 kNm")] {
+      expect job.send(:designer, "deck", revision, results).json_at("certificates")
+        == `{"reopened":["deck"],"issued":["deck"]}`
+      expect job.query("deck.k").json_at("current.is_working") == "{results == with_k}"
+      expect job.certificate("pier").body == issued.body
+    }
+  })
+}
+
+test "a certificate keeps its order when a sheet lists the same results in another" {
+  with_server(() => {
+    job = new_job()
+    job.define("deck")
+    for team in Team.all { job.submit(team, "deck", "a 1 m; b 1 m; c 1 m") }
+    issued = job.certificate("deck")
+    job.submit(:designer, "deck", "c 1 m; a 1 m; b 1 m")
+    expect job.certificate("deck").body == issued.body
+  })
+}

@@ -119,3 +119,18 @@ for change in [sheet, amendment, decision]:
         change(bridge)
         for shown in certificates(bridge):
             assert [(item["quantity"], item["query"]["status"]) for item in shown["unsettled"]] == [("deck.k", "awaiting_answers")]
+
+# Until then they show what they were issued on. That decision may be the one that settles k.
+with contested_bridge() as bridge:
+    issued = certificates(bridge)
+    assert [(shown["rests_on"][0]["quantity"], shown["rests_on"][0]["is_working"]) for shown in issued] == [("deck.k", True)] * 2
+    query = f"{bridge}/queries/deck.k"
+    remark = {"version": call("chief", "GET", query)["current"]["query"]["version"], "text": "As calculated."}
+    for team in ["designer", "checker"]:
+        call(team, "POST", f"{query}/answers", {**remark, "backs": team})
+        assert certificates(bridge) == issued
+
+    receipt = call("chief", "POST", f"{query}/ruling", {**remark, "adopts": "designer"})
+    assert receipt["certificates"] == {"reopened": ["deck", "pier"], "issued": ["deck", "pier"]}
+    for shown in certificates(bridge):
+        assert (shown["number"], shown["rests_on"][0]["positions"]["ruling"]) == (2, "designer")
