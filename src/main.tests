@@ -589,6 +589,11 @@ test "the server agrees with a plain model over a long history" (
   with_server(() => model.play_evenly(opening, seed))
 }
 
+test "the server agrees with a plain model while certificates stand" (seed: u64) {
+  set_time_limit(5m)
+  with_server(() => model.play_while_certified(seed))
+}
+
 // Whichever is saved first, the ruling mustn't end up approving a figure that the chief never saw.
 test "a ruling that races with a revision doesn't certify the new figure" {
   with_server(() => {

@@ -110,6 +110,7 @@ type Model {
   contested: Set<(Team, Int)> = Set(),  // Unlike stances, this is never set aside.
   standing: Set<Int> = Set(),
   issued: List<Int> = [0, 0, 0],
+  first_shown: Map<(Int, Int), Text> = Map(),  // by part and certificate
 }
 
 fn Model.is_open(self, part: Int) -> Bool { Team.all.all(team => @revisions.has((team, part))) }
@@ -406,9 +407,10 @@ fn Model.amend(
 fn Model.submit(edit self, job: Job, team: Team, part: Int, take next: Model) {
   own = [2 * part, 2 * part + 1]
   revision = (@revisions.get((team, part)) else 0) + 1
-  lines =
+  var lines =
     own.filter_map(at => "{short_name(at)} {(try next.figures.get((team, at))).text(revision)}")
   if lines.is_empty() { return }
+  if revision % 2 == 0 { lines.reverse() }  // That isn't a change either.
   is_valid = next.holds_together(team) and not next.has_clash()
   expect job.send(team, parts[part], revision, lines.join(";")).status()
     == if is_valid { 201 } else { 422 }
@@ -677,12 +679,18 @@ fn Model.compare_open_part(self, job: Job, part: Int) {
   }
 }
 
-fn Model.compare(self, job: Job) {
+fn Model.compare(edit self, job: Job) {
   var unsettled = Set<Int>()
   for part, name in parts {
     reply = job.certificate(name)
     expect (reply.text_at("status") == "certified") == @standing.has(part)
-    if @standing.has(part) { expect reply.int_at("number") == @issued[part] }
+    if @standing.has(part) {
+      expect reply.int_at("number") == @issued[part]
+
+      // While a certificate stands, no request changes what it shows.
+      expect reply.body == @first_shown.get_or_insert((part, @issued[part]), reply.body)
+    }
+
     if @is_open(part) {
       @compare_open_part(job, part)
       unsettled.extend(@part_support(part).keys().filter(at => not @is_settled(at)))
@@ -752,6 +760,37 @@ pub fn play(opening: Opening, steps: List<Step>) {
 pub fn play_evenly(opening: Opening, seed: u64) {
   var rng = random.new(seed)
   play(opening, List.filled_by(60, _ => random_step(edit rng)))
+}
+
+// Certificates seldom stand for long in that. Here the other parts rest on a figure in the deck
+// that only one team gave. Its use there comes and goes, and the bridge is settled after each
+// change.
+pub fn play_while_certified(seed: u64) {
+  var rng = random.new(seed)
+  team = pick(edit rng, Team.all)
+  var steps: List<Step> = [
+    :make_working(team, 0, :plain, Debate { answers: [], ruling: none }),
+    :add_input(team, 2, 0),
+    :add_input(team, 4, pick(edit rng, all_quantities[..4])),
+  ]
+
+  for _ in 0..10 {
+    changes: List<Step> = [:add_input(team, 1, 0), :drop_input(team, 1, 0), random_step(edit rng)]
+    steps.push(pick(edit rng, changes))
+    steps.push(:resubmit(pick(edit rng, Team.all), pick<Part>(edit rng, [0, 1, 2])))
+    steps.push(:settle_all(team, pick(edit rng, Way.all)))
+  }
+
+  criteria = Criteria { tolerance: :usual, limits: [:unlimited; 2], gaps: [:absent; 2] }
+  agreed = Opening {
+    criteria: [criteria; 3],
+    is_deck_sealed: false,
+    is_checker_backward: false,
+    shapes: [[:from_nothing; 6]; 2],
+    checker_values: [:usual; 6],
+  }
+
+  play(agreed, steps)
 }
 
 fn pick<T: Copy + Owned>(edit rng: random.Rng, choices: [T]) -> T {
