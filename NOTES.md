@@ -25,6 +25,7 @@ None.
 13. An entry in `negligible` never makes two results disagree.
 14. A part's limits and schedule change only by a request that gives them.
 15. No certificate is issued on a contested figure as working.
+16. While a certificate stands, no request changes what it shows.
 
 ## Other rules
 People

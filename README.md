@@ -154,7 +154,9 @@ settled on that. A quantity's `undermined_for` lists the teams whose figure is, 
 lists the rejected quantities that undermine either.
 
 Each figure in a certificate's `rests_on` has `revised_after_opening`: the teams that added, changed or
-withdrew it after its own part opened, even if they changed it back. They could have copied it.
+withdrew it after its own part opened, even if they changed it back. They could have copied it. A figure
+whose query was decided has its `positions` there, and `is_working` is false, even if the comparison shows
+it as working. Inputs come first, and figures that are equally far along are in order of name.
 
 A reply that has `next` goes on at `?from=NEXT`. An error is `{"error": CODE, "message": …}`.
 

@@ -146,14 +146,20 @@ data Support {
   revised_after_opening: List<Team>,
 }
 
-fn support(progress: Progress, at: Int) -> Support {
+// Without being revised, a figure can become working, and its undecided query can get answers. A
+// standing certificate mustn't change, so this shows only a decision, and that in place of working.
+fn support(state: State, bridge: Str, progress: Progress, at: Int) -> Support {
+  finding = progress.review.findings[at]
+  saved =
+    finding.reason.map(_ => state.positions_on(bridge, finding.quantity, progress.versions[at]))
+  is_decided = saved?.adopted() is not none
   Support {
-    quantity: progress.review.findings[at].quantity,
+    quantity: finding.quantity,
     designer: progress.review.figure_text(at, :designer),
     checker: progress.review.figure_text(at, :checker),
     own_names: progress.review.own_names(at),
-    is_working: progress.is_working[at],
-    positions: progress.disputes[at]?.positions,
+    is_working: finding.working_of is not none and not is_decided,
+    positions: if is_decided { saved } else { none },
     revised_after_opening: progress.review.revised_after_opening(at),
   }
 }
@@ -176,7 +182,8 @@ fn show(caller: SignedIn<Text>, request: Request, bridge: Str, part: Name) -> St
     progress = comparisons.progress_for(state, viewer)
     supporting = progress.review.derivation.support(progress.review.in_part(part))
     if state.standing_certificate(bridge, part) is some((number, certificate)) {
-      rests_on = supporting.map(at => support(progress, at))
+      rests_on =
+        progress.review.in_fixed_order(supporting).map(at => support(state, bridge, progress, at))
       return Standing { status: :certified, number, certificate, rests_on }
     }
 

@@ -106,6 +106,19 @@ pub fn Derivation.in_order(self) -> List<Int> {
   List.filled_by(@ranks.size, at => at).sorted_by(at => -@ranks[at])
 }
 
+// How many steps the longest chain that leads to each quantity has. A cycle counts as one quantity.
+pub fn Derivation.depths(self) -> List<Int> {
+  var by_rank = List.filled(@ranks.size + 1, 0)
+  for input in @in_order() {
+    for user in @users[input] {
+      (from, to) = (@ranks[input], @ranks[user])
+      if from != to { by_rank[to] = max(by_rank[to], by_rank[from] + 1) }
+    }
+  }
+
+  @ranks.map(rank => by_rank[rank])
+}
+
 // These quantities and all that they're derived from, in order.
 pub fn Derivation.support(self, quantities: [Int]) -> List<Int> {
   var is_goal = List.filled(@ranks.size, false)

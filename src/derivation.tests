@@ -55,6 +55,15 @@ test "one quantity comes before another if it leads to it, and not back" (
   }
 }
 
+test "a quantity is one deeper than the deepest that it comes after" (edges: List<(Node, Node)>) {
+  depths = derivation(edges).depths()
+  nodes = List.filled_by(size, at => at)
+  for at, depth in depths {
+    earlier = nodes.filter(other => leads_to(edges, other, at) and not leads_to(edges, at, other))
+    expect depth == (earlier.map(other => depths[other] + 1).max() else 0)
+  }
+}
+
 test "when the teams derive two quantities from each other, both come first" {
   subject = derivation([(0, 1), (1, 0), (1, 2)])
   expect subject.comes_after([true; size]) == [false, false, true, false, false, false]

@@ -589,7 +589,14 @@ data Comparison is json.Json { quantities: List<Item> }
 data AgendaLists is json.Json { first: List<Item>, later: List<Item> }
 data Standing is json.Json { rests_on: List<Support>, unsettled: List<Item> }
 data Support { quantity: Text, revised_after_opening: List<Team> }
-data Naming { quantity: Text, is_working: Bool, own_names: Map<Text, Text> }
+
+data Naming {
+  quantity: Text,
+  is_working: Bool,
+  own_names: Map<Text, Text>,
+  positions: Map<Text, Team>? = none,
+}
+
 data Namings is json.Json { quantities: List<Naming> = [], rests_on: List<Naming> = [] }
 
 fn number(name: Str) -> Int {
@@ -630,9 +637,16 @@ fn Model.exists(self, quantity: Int) -> Bool {
 
 fn Model.compare_namings(self, body: Str) {
   Namings { quantities: compared, rests_on } = json.decode<Namings>(body)
+  for row in compared { expect row.is_working == @is_working(number(row.quantity)) }
+  for row in rests_on {
+    // A certificate shows a decision in place of working.
+    at = number(row.quantity)
+    expect row.is_working == (@is_working(at) and @chosen(at) is none)
+    expect (row.positions is none) == (@chosen(at) is none)
+  }
+
   for row in compared + rests_on {
     at = number(row.quantity)
-    expect row.is_working == @is_working(at)
     for team in Team.all {
       own = @results_for(team, at).first_where(own => own != at)
       expect row.own_names.get(team.name) == own.map(other => Text(short_name(other)))

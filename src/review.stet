@@ -230,6 +230,13 @@ pub fn Review.in_part(self, part: Str) -> List<Int> {
   @derivation.in_order().filter(at => @findings[at].part == part)
 }
 
+// Sorts quantities with inputs first, in an order that only depends on their names and on what
+// they're derived from. The review's own order changes with the rest of the bridge.
+pub fn Review.in_fixed_order(self, quantities: [Int]) -> List<Int> {
+  depths = @derivation.depths()
+  quantities.sorted_by(at => (depths[at], @findings[at].quantity[..]))
+}
+
 pub fn Review.figure_text(self, at: Int, team: Team) -> Text? {
   finding = @findings[at]
   @subjects.get(finding.part)?.given(team, finding.name)?.text()
