@@ -96,7 +96,7 @@ Settling
 - A team contests its own figure if it backs the other team. A figure that it hasn't given yet can be
   contested too. Answers and rulings that were saved before rule 15 count.
 - A saved certificate that breaks rule 8 or 15 stands until its bridge's next sheet, amendment or
-  decision, which reopens it.
+  decision, which reopens it. If that decision settles the part, another certificate follows at once.
 
 Sizes
 - A bridge has up to 100 parts and 1,000 people, counting those who were removed. A part has up to

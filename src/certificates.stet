@@ -37,14 +37,24 @@ spec fn only_adds_and_reopens(before: State, after: State) -> Bool {
 }
 
 // Brings all of a bridge's certificates up to date. Call it in any change that saves criteria or a
-// sheet, or that decides a query.
-pub fn update(edit state: State, viewer: Viewer, changed_part: Str, now: Moment) -> Changes {
+// sheet, or that decides a query. `decided` is the quantity of that query.
+pub fn update(
+  edit state: State,
+  viewer: Viewer,
+  changed_part: Str,
+  now: Moment,
+  decided: Quantity? = none,
+) -> Changes {
   claim only_adds_and_reopens(old state, state)
   claim if backing.backs_other_bridges(old state.books(), viewer.bridge) {
     backing.backs_every_certificate(state.books())
   }
 
   clearance = Clearance(comparisons.progress_for(state, viewer))
+
+  // A certificate from an earlier build may rest on that query, and wasn't issued on its decision.
+  stale = decided.map(quantity => clearance.progress.review.parts_resting_on(quantity)) else Set()
+
   var changes = Changes {}
   reopening = Reopening { part: changed_part, signed: viewer.sign(now) }
   parts = state.part_names(viewer.bridge)
@@ -63,7 +73,8 @@ pub fn update(edit state: State, viewer: Viewer, changed_part: Str, now: Moment)
       }
     }
 
-    certify(edit state, viewer.bridge, part, clearance.version(part), reopening, edit changes)
+    cleared = clearance.version(part)
+    certify(edit state, viewer.bridge, part, cleared, stale.has(part), reopening, edit changes)
   }
 
   proof backing.undisturbed_stay_backed(old state.books(), state.books())
@@ -72,12 +83,14 @@ pub fn update(edit state: State, viewer: Viewer, changed_part: Str, now: Moment)
   changes
 }
 
-// Leaves the part with a certificate for the version that's `cleared`, or with none.
+// Leaves the part with a certificate for the version that's `cleared`, or with none. One that's
+// stale is replaced even if it has that version.
 fn certify(
   edit state: State,
   bridge: Str,
   part: Str,
   cleared: Stamp?,
+  is_stale: Bool,
   reopened: Reopening,
   edit changes: Changes,
 ) {
@@ -92,7 +105,7 @@ fn certify(
   }
 
   if state.standing_certificate(bridge, part) is some((number, standing)) {
-    if cleared == standing.version { return }
+    if cleared == standing.version and not is_stale { return }
     state.certificates.put((bridge, part, number), Certificate { ..standing, reopened })
     changes.reopened.push(part)
   }

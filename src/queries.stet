@@ -148,7 +148,8 @@ fn add_remark(
 
   status = Dispute { ..dispute, positions }.status()
   changes = if positions.adopted() is not none and positions != dispute.positions {
-    certificates.update(edit state, viewer, progress.review.findings[at].part, remark.signed.at)
+    part = progress.review.findings[at].part
+    certificates.update(edit state, viewer, part, remark.signed.at, decided: quantity)
   } else {
     certificates.Changes {}
   }

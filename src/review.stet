@@ -230,6 +230,17 @@ pub fn Review.in_part(self, part: Str) -> List<Int> {
   @derivation.in_order().filter(at => @findings[at].part == part)
 }
 
+// A quantity's own part, and those that have a figure derived from it, directly or through others.
+pub fn Review.parts_resting_on(self, quantity: Str) -> Set<Text> {
+  marks = @findings.map(finding => if finding.quantity == quantity { 1 } else { 0 })
+  var parts = Set<Text>()
+  for at, mark in @derivation.highest_upstream(marks) {
+    if mark > 0 { parts.add(@findings[at].part) }
+  }
+
+  parts
+}
+
 // Sorts quantities with inputs first, in an order that only depends on their names and on what
 // they're derived from. The review's own order changes with the rest of the bridge.
 pub fn Review.in_fixed_order(self, quantities: [Int]) -> List<Int> {
