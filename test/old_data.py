@@ -23,26 +23,37 @@ def call(who, method, path, body=None, refusal=None):
     connection = http.client.HTTPConnection("127.0.0.1", int(os.environ["PORT"]), timeout=120)
     connection.request(method, path, body and json.dumps(body), headers)
     response = connection.getresponse()
-    reply = json.loads(response.read())
+    reply = json.loads(response.read() or "null")
     connection.close()
     assert response.status == refusal if refusal else response.status < 300, (method, path, response.status, reply)
     return reply
 
 
 @contextlib.contextmanager
-def old_bridge(file="old_data.tar.gz", accounts=("chief", "designer", "checker", "a@b.c")):
+def unpacked(file):
     with tempfile.TemporaryDirectory(dir=".") as folder, tarfile.open(os.path.join(HERE, file)) as archive:
         archive.extractall(folder)
-        settings = {**os.environ, "DATA": folder}
-        server = subprocess.Popen([os.environ["PROGRAM"]], env=settings, stdout=subprocess.PIPE, stderr=subprocess.DEVNULL)
-        try:
-            assert server.stdout.readline(), "the server didn't start"
-            for who in accounts:
-                tokens[who] = call(None, "POST", "/login", {"name": who, "password": "a long password"})["token"]
-            yield "/bridges/" + call("chief", "GET", "/bridges")["bridges"][0]["id"]
-        finally:
-            server.kill()
-            server.wait()
+        yield folder
+
+
+@contextlib.contextmanager
+def serving(folder, accounts):
+    settings = {**os.environ, "DATA": folder}
+    server = subprocess.Popen([os.environ["PROGRAM"]], env=settings, stdout=subprocess.PIPE, stderr=subprocess.DEVNULL)
+    try:
+        assert server.stdout.readline(), "the server didn't start"
+        for who in accounts:
+            tokens[who] = call(None, "POST", "/login", {"name": who, "password": "a long password"})["token"]
+        yield
+    finally:
+        server.kill()
+        server.wait()
+
+
+@contextlib.contextmanager
+def old_bridge(file="old_data.tar.gz", accounts=("chief", "designer", "checker", "a@b.c")):
+    with unpacked(file) as folder, serving(folder, accounts):
+        yield "/bridges/" + call("chief", "GET", "/bridges")["bridges"][0]["id"]
 
 
 # None of these changes has anything to do with the deck.
@@ -82,6 +93,27 @@ with old_bridge() as bridge:
     own_names = {"designer": "height", "checker": "height"}
     call("chief", "PUT", f"{bridge}/parts/tower", {**tower["criteria"], "schedule": {"H": own_names}})
     assert call("chief", "GET", f"{bridge}/queries/tower.H")["current"]["own_names"] == own_names
+
+
+def check_removed(bridge):
+    assert call("chief", "GET", f"{bridge}/people")["people"] == [{"name": "chief", "role": "chief"}]
+    call("a@b.c", "GET", bridge, refusal=404)
+    call("a@b.c", "DELETE", f"{bridge}/people/chief", refusal=404)
+    call("chief", "PUT", f"{bridge}/people/a@b.c", {"role": "chief"}, refusal=404)
+    call("chief", "DELETE", f"{bridge}/people/x@y.z", refusal=404)
+
+
+# An account with an @ is removed like any other, and still can't be appointed.
+for spelling in ["a@b.c", "a%40b.c", "A@B.C"]:
+    with unpacked("old_data.tar.gz") as folder:
+        with serving(folder, ["chief", "a@b.c"]):
+            bridge = "/bridges/" + call("a@b.c", "POST", "/bridges", {"name": "Narrows"})["id"]
+            call("a@b.c", "PUT", f"{bridge}/people/chief", {"role": "chief"})
+            assert call("a@b.c", "DELETE", f"{bridge}/people/{spelling}", refusal=409)["error"] == "yourself"
+            assert call("chief", "DELETE", f"{bridge}/people/{spelling}") is None
+            check_removed(bridge)
+        with serving(folder, ["chief", "a@b.c"]):
+            check_removed(bridge)
 
 # The build of commit 763cf5d saved a schedule that now gets 400. In its deck, the designer gave a as
 # 1 m and b as 2 m, and the checker gave b as 1 m and c as 2 m.
