@@ -36,8 +36,8 @@ People
 - Someone who is removed can only come back in the same role. A chief engineer can't remove themselves.
 - A chief engineer sees no sealed figures either.
 - Accounts, bridges and parts can't be renamed or deleted.
-- A saved account whose name has an @ can log in, but can't be appointed, since nothing confirms that
-  the address is theirs.
+- A saved account whose name has an @ can log in, create a bridge and be removed from it. It can't be
+  appointed, since nothing confirms that the address is theirs.
 
 Comparing
 - Any sheet counts toward opening a part, even one with a token figure. The one that opens it is blind.

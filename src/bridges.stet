@@ -90,7 +90,9 @@ fn appoint(
 fn remove(caller: SignedIn<Text>, request: Request, bridge: Str, name: Str) -> Response {
   database.write(request, caller, (state, tx) => {
     chief = access.chief_for(state, tx, bridge)
-    member = error.found(tx.members.by_name(name))
+
+    // `by_name` wouldn't find a saved account whose name has an @, and one may have made a bridge.
+    member = error.found(tx.members.any_by_name(name))
 
     // This way a bridge always has a chief engineer.
     if member.id == chief.id {
