@@ -106,6 +106,7 @@ pub spec fn is_contested(
   quantity: Str,
   team: Team,
 ) -> Bool {
+  opaque
   count = latest(remarks.count_in(:under((bridge, quantity))))
   any number in 1..=count {
     remarks.row((bridge, quantity, number))?.backs == team.other()

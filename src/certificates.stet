@@ -36,6 +36,11 @@ spec fn only_adds_and_reopens(before: State, after: State) -> Bool {
     }
 }
 
+// The version of the certificate that has this key, if it has just been added.
+spec fn newly_issued(before: State, after: State, key: (Text, Text, Int)) -> Stamp? {
+  if before.certificates.row(key) is none { after.certificates.row(key)?.version } else { none }
+}
+
 // Brings all of a bridge's certificates up to date. Call it in any change that saves criteria or a
 // sheet, or that decides a query. `decided` is the quantity of that query.
 pub fn update(
@@ -50,6 +55,8 @@ pub fn update(
     backing.backs_every_certificate(state.books())
   }
 
+  claim backing.issues_on_nothing_contested(old state.books(), state.books(), state.remarks)
+
   clearance = Clearance(comparisons.progress_for(state, viewer))
 
   // A certificate from an earlier build may rest on that query, and wasn't issued on its decision.
@@ -60,6 +67,12 @@ pub fn update(
   parts = state.part_names(viewer.bridge)
   for done, part in parts {
     invariant only_adds_and_reopens(old state, state)
+    invariant every key: (Text, Text, Int) {
+      if newly_issued(old state, state, key) is some(version) {
+        key.0 == viewer.bridge and clearance.clears(key.1, version)
+      }
+    }
+
     invariant every bridge: Text {
       every other: Text {
         if bridge == viewer.bridge and parts[..done].has(other) {
@@ -79,6 +92,12 @@ pub fn update(
 
   proof backing.undisturbed_stay_backed(old state.books(), state.books())
   prove backing.is_current(state.books(), viewer.bridge, clearance.progress)
+  prove backing.has_no_contested_working(
+    state.books(),
+    state.remarks,
+    viewer.bridge,
+    clearance.progress,
+  )
   prove every part in parts { backing.is_backed(state.books(), viewer.bridge, part) }
   changes
 }
@@ -96,6 +115,12 @@ fn certify(
 ) {
   claim certified_version(state.books(), bridge, part) == cleared
   claim only_adds_and_reopens(old state, state)
+  claim every key: (Text, Text, Int) {
+    if newly_issued(old state, state, key) is some(version) {
+      key.0 == bridge and key.1 == part and cleared == version
+    }
+  }
+
   claim every other_bridge: Text {
     every other: Text {
       (other_bridge == bridge and other == part)

@@ -73,6 +73,16 @@ pub fn Progress.new(
   versions = review.derivation.highest_upstream(review.findings.map(finding => finding.changed_at))
   var saved = List<Positions?>()
   for at, finding in review.findings {
+    invariant saved.size == at
+    invariant every done in 0..at {
+      saved[done]
+        == if review.findings[done].reason is none {
+          none
+        } else {
+          some(positions_on(review.findings[done].quantity, versions[done]))
+        }
+    }
+
     saved.push(finding.reason.map(_ => positions_on(finding.quantity, versions[at])))
   }
 

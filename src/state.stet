@@ -183,8 +183,15 @@ pub fn State.positions_on(self, bridge: Str, quantity: Str, version: Stamp) -> P
 pub fn State.is_contested(self, bridge: Str, quantity: Str, team: Team) -> Bool {
   claim result == backing.is_contested(@books(), @remarks, bridge, quantity, team)
 
-  for number in reverse 1..=@remarks.count_under((bridge, quantity)) {
-    remark = @remarks.get((bridge, quantity, number)) else panic("remarks are numbered from 1")
+  count = @remarks.count_under((bridge, quantity))
+  for at in reverse 0..count {
+    invariant every later in at + 1..=count {
+      if @remarks.row((bridge, quantity, later)) is some(remark) and remark.backs is some(backed) {
+        backed == team and @positions_on(bridge, quantity, remark.version).adopted() != team
+      }
+    }
+
+    remark = @remarks.get((bridge, quantity, at + 1)) else panic("remarks are numbered from 1")
     if (remark.backs else continue) != team { return true }
     if @positions_on(bridge, quantity, remark.version).adopted() == team { return false }
   }
