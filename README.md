@@ -214,7 +214,7 @@ Only tested: that no other figure is marked, and that an answer or a ruling on a
 
 Answers and rulings, and so rejections, last only until the quantity or something that it's derived from
 is revised or given new criteria. After that, a figure that was ruled against may be certified, if its
-query is decided for it or the two results now agree.
+query is decided for it, the two results now agree, or it's working under a new name.
 
 **Certificates (3, 4, 8, 10).** A certificate rests on its part's quantities, and on all that either team
 derives them from, through any number of figures and parts. It's proved that no route leaves a
@@ -236,6 +236,13 @@ isn't checked until its bridge's next sheet, amendment or decision.
 Only tested: that a certificate is issued when it's due, names the right revisions and isn't reopened
 needlessly, and that opening a part sets answers aside.
 
+**Contested figures (15).** Proved: no route issues a certificate that rests on a figure as working if a
+saved answer or ruling on that quantity backs the other team, and no query on it has since been decided
+for the figure's team. Only tested: that a certificate which was saved before this rule is reopened.
+
+**Standing certificates (16).** A certificate's own row can't be rewritten (rule 7), but its `rests_on` is
+worked out on each request. It's only tested that this stays the same, byte for byte.
+
 **Revisions after opening (9).** Proved: a team counts as having revised a figure after opening exactly
 when it last added, changed or withdrew its own result for it later than both teams' first sheets for the
 part. A quantity that no longer appears in the comparison, as when both teams withdraw it, isn't on the
@@ -249,11 +256,11 @@ certificate can only be marked as reopened.
 **Only tested:** which disagreements are original and what they may follow from, the agenda, keeping
 bridges apart, that valid requests are accepted, races, and crashes and disk faults. Random histories
 of sheets, amendments, answers and rulings are run against a plain model, which checks the queries, own
-names and working, what's undermined, the agenda and the certificates.
+names and working, what's contested or undermined, the agenda and the certificates.
 
 test/largest.py runs the largest bridge, where a request takes up to about half a second, or twice
 that if it decides a query, and other writes wait for a write. slow/largest_schedules.py, which is run
 by hand, adds the largest schedules, with which a request takes about half as long again.
 test/allowance.py checks that a member's allowance stops them before they fill the server's memory.
-test/old_data.py opens data from before rules 8 to 13, and checks its certificates, criteria and
+test/old_data.py opens data from before rules 8 to 16, and checks its certificates, criteria and
 accounts, and a schedule that would now be refused.
