@@ -85,7 +85,8 @@ other team, until that query is next decided for this team. That outlasts change
 withdrawals and amendments. Comments don't count. A contested figure is never working, so it raises its
 query as any other does, but it undermines nothing. This goes by the quantity's name, so **a figure under
 a new name starts afresh**: a team that renames its contested `k` to `k2` can have it certified as
-working, and the certificate shows only that `k2` was revised after opening.
+working, and the certificate shows only that `k2` was revised after opening. A figure that was contested
+under a scheduled name also starts afresh if an amendment returns it to its own name.
 
 In a comparison, on a query's page and in `rests_on`, each quantity has `is_working`, and `own_names`
 for the teams that gave it under another name, as in `{"checker": "L"}`.
