@@ -10,22 +10,20 @@ None.
    to about 30 digits.
 3. Revising a result reopens every certificate that depends on it, whatever it's called, and even if
    it's working.
-4. No part has a certificate while a figure that supports it is unsettled, and nothing is settled on
-   a figure that breaks a design limit.
+4. No part has a certificate while a quantity that supports it is unsettled, or is scheduled and
+   wasn't given by both teams. Nothing is settled on a figure that breaks a design limit.
 5. The units that a team works in never change whether two results agree.
 6. Nobody acts for two sides. Only a team gives its own figures, and only a chief engineer rules.
-7. What was submitted, answered, ruled or certified is never lost or rewritten.
+7. What was submitted, answered, ruled or certified is never lost or rewritten. While a certificate
+   stands, no request changes what it shows.
 8. No certificate is issued unless every quantity that it rests on is settled on a figure that its
-   team derived from nothing rejected.
+   team derived from nothing rejected, and none is issued on a contested figure as working.
 9. A certificate names every team that revised one of its figures after that figure's part opened.
-10. No certificate stands unless both teams gave every scheduled quantity that it rests on.
-11. No name hides a result: each one on an open part's latest sheets is compared, queried or shown as
+10. No name hides a result: each one on an open part's latest sheets is compared, queried or shown as
     working.
-12. An entry in `negligible` applies only to its own quantity, in its own part.
-13. An entry in `negligible` never makes two results disagree.
-14. A part's limits and schedule change only by a request that gives them.
-15. No certificate is issued on a contested figure as working.
-16. While a certificate stands, no request changes what it shows.
+11. An entry in `negligible` applies only to its own quantity, in its own part, and never makes two
+    results disagree.
+12. A part's limits and schedule change only by a request that gives them.
 
 ## Other rules
 People
@@ -94,8 +92,8 @@ Settling
 - A certificate is issued by itself, as soon as all of a part's quantities and all that they're
   derived from are settled. A reopened one never stands again, but a new one may follow at once.
 - A team contests its own figure if it backs the other team. A figure that it hasn't given yet can be
-  contested too. Answers and rulings that were saved before rule 15 count.
-- A saved certificate that breaks rule 8 or 15 stands until its bridge's next sheet, amendment or
+  contested too. Answers and rulings that an earlier build saved count.
+- A saved certificate that breaks rule 8 stands until its bridge's next sheet, amendment or
   decision, which reopens it. If that decision settles the part, another certificate follows at once.
 
 Sizes

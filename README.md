@@ -190,15 +190,15 @@ and they're within the part's tolerance or the quantity's negligible difference.
 query, unless it's working. Writing the same amount in another unit never changes the verdict. Only
 tested: the size of each unit, that every open part is found, and which `reason` a query is given.
 
-**Negligible differences (12, 13).** Proved: whether two results agree depends on no entry but their
+**Negligible differences (11).** Proved: whether two results agree depends on no entry but their
 own, in their own part, and adding an entry never makes results that agreed disagree. Only tested:
 refusing bad entries.
 
-**Amendments (14).** Proved: the criteria that are worked out from a request have the limits and the
+**Amendments (12).** Proved: the criteria that are worked out from a request have the limits and the
 schedule that it gives, or else those that the part had. Only tested: that the route saves just those,
 and which amendments are refused.
 
-**Names and working (11).** Proved: each result in an open part is its team's figure for the quantity
+**Names and working (10).** Proved: each result in an open part is its team's figure for the quantity
 that it counts as, and that quantity agrees, raises a query or is working. A figure is working only if it
 meets all of the conditions under "Working" above. This needs a team's results to count as different
 quantities, which is checked before any criteria or sheet are saved. Only tested: that a bad schedule or
@@ -217,7 +217,7 @@ Answers and rulings, and so rejections, last only until the quantity or somethin
 is revised or given new criteria. After that, a figure that was ruled against may be certified, if its
 query is decided for it, the two results now agree, or it's working under a new name.
 
-**Certificates (3, 4, 8, 10).** A certificate rests on its part's quantities, and on all that either team
+**Certificates (3, 4, 8).** A certificate rests on its part's quantities, and on all that either team
 derives them from, through any number of figures and parts. It's proved that no route leaves a
 certificate standing unless each of those (src/backing.stet and src/support.stet):
 - agrees, has a settled query, or is working, which the other team hasn't checked
@@ -237,11 +237,11 @@ isn't checked until its bridge's next sheet, amendment or decision.
 Only tested: that a certificate is issued when it's due, names the right revisions and isn't reopened
 needlessly, and that opening a part sets answers aside.
 
-**Contested figures (15).** Proved: no route issues a certificate that rests on a figure as working if a
+**Contested figures (8).** Proved: no route issues a certificate that rests on a figure as working if a
 saved answer or ruling on that quantity backs the other team, and no query on it has since been decided
 for the figure's team. Only tested: that a certificate which was saved before this rule is reopened.
 
-**Standing certificates (16).** A certificate's own row can't be rewritten (rule 7), but its `rests_on` is
+**Standing certificates (7).** A certificate's own row can't be rewritten, but its `rests_on` is
 worked out on each request. It's only tested that this stays the same, byte for byte.
 
 **Revisions after opening (9).** Proved: a team counts as having revised a figure after opening exactly
@@ -263,5 +263,5 @@ test/largest.py runs the largest bridge, where a request takes up to about half 
 that if it decides a query, and other writes wait for a write. slow/largest_schedules.py, which is run
 by hand, adds the largest schedules, with which a request takes about half as long again.
 test/allowance.py checks that a member's allowance stops them before they fill the server's memory.
-test/old_data.py opens data from before rules 8 to 16, and checks its certificates, criteria and
+test/old_data.py opens data that earlier builds saved, and checks its certificates, criteria and
 accounts, and a schedule that would now be refused.
