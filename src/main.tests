@@ -18,7 +18,7 @@ fn set_up_customer(name: Str) -> Customer {
   job = new_job(name)
   spare = sign_up("{name}-spare")
   expect job.appoint("{name}-spare", "chief") == 200
-  job.define("deck", `{"sag":{"at_most":50,"unit":"mm"},"span":{"at_least":1,"unit":"m"}}`)
+  job.define("deck", limits: `{"sag":{"at_most":50,"unit":"mm"},"span":{"at_least":1,"unit":"m"}}`)
   job.submit(:designer, "deck", "span 40 m; sag 49 mm span; {name} 1 m")
   job.submit(:checker, "deck", "span 40 m; sag 51 mm span")
   for team in Team.all {
@@ -33,7 +33,7 @@ fn set_up_customer(name: Str) -> Customer {
   job.define(name)
   for team in Team.all { job.submit(team, name, "width 9 m; length 40 m deck.span") }
   schedule = `{"b":{"designer":"width","checker":"width"},"length":{}}`
-  expect job.neglect(name, meter_each(["b", "length"]), schedule).status() == 200
+  job.define(name, schedule: schedule, negligible: meter_each(["b", "length"]))
   Customer {
     people: [job.chief, job.designer, job.checker],
     leavers: [(spare, job.chief.new_request("DELETE", "{job.path}/people/{name}-spare", ""))],
@@ -99,11 +99,11 @@ test "a chief engineer sets a part's criteria, and each amendment is kept" {
     expect job.designer.put(deck, `{"tolerance_percent":50}`).status() == 403
     expect job.designer.get(deck).status() == 404
 
-    job.define("deck", `{"sag":{"at_most":50.0,"unit":"mm"}}`)
-    job.define("deck", `{"sag":{"at_most":50.0,"unit":"mm"}}`)
+    job.define("deck", limits: `{"sag":{"at_most":50.0,"unit":"mm"}}`)
+    job.define("deck", limits: `{"sag":{"at_most":50.0,"unit":"mm"}}`)
     expect job.checker.get(deck).int_at("revision") == 1
 
-    job.define("deck", `{"sag":{"at_most":"2","unit":"in"}}`)
+    job.define("deck", limits: `{"sag":{"at_most":"2","unit":"in"}}`)
     expect job.checker.get(deck).text_at("criteria.limits.sag.unit") == "in"
     expect job.checker.get("{deck}?revision=1").text_at("criteria.limits.sag.at_most") == "50.0"
     expect job.checker.get("{deck}?revision=3").status() == 404
@@ -169,7 +169,7 @@ test "no route gives a sealed figure away through a part that rests on it" {
     with_server,
     worlds => {
       job = new_job()
-      job.define("deck", `{"load":{"at_most":2,"unit":"m"}}`)
+      job.define("deck", limits: `{"load":{"at_most":2,"unit":"m"}}`)
       job.define("pier")
       job.submit(:designer, "deck", "load 1 m")
       job.submit(:designer, "pier", "load 1 m deck.load")
@@ -206,7 +206,7 @@ fn probe_with_sheets(job: Job) {
 test "an open part gives nothing away of a sealed one that it rests on" {
   with_server(() => {
     job = new_job()
-    job.define("deck", `{"weight":{"at_most":900,"unit":"kN"}}`)
+    job.define("deck", limits: `{"weight":{"at_most":900,"unit":"kN"}}`)
     job.define("pier")
     job.submit(:designer, "deck", "weight 850 kN")
     job.submit(:designer, "pier", "load 500 kN deck.weight; height 9 m")
@@ -311,7 +311,10 @@ test "when two colleagues submit the same revision at once, only one is saved" {
 test "a comparison converts units, lists inputs first, and shows where derivations differ" {
   with_server(() => {
     job = new_job()
-    job.define("deck", `{"sag":{"at_most":2,"unit":"in"},"stress":{"at_most":355,"unit":"MPa"}}`)
+    job.define(
+      "deck",
+      limits: `{"sag":{"at_most":2,"unit":"in"},"stress":{"at_most":355,"unit":"MPa"}}`,
+    )
     job.submit(:designer, "deck", "sag 50.8 mm load span; load 10 kN/m span; span 30.48 m")
     expect job.designer.get("{job.path}/parts/deck/comparison").text_at("error") == "sealed"
 
@@ -336,8 +339,7 @@ test "a stiffness in MNm2 is refused, and one in MN*m2 is compared" {
     job.define("deck")
     refused = job.send(:designer, "deck", 1, "EI 1 MNm2")
     expect refused.status() == 400 and refused.text_at("field") == "results.EI.unit"
-    limited = `{"tolerance_percent":2,"limits":{"EI":{"at_least":1,"unit":"kNm2"}}}`
-    expect job.chief.put("{job.path}/parts/deck", limited).status() == 400
+    expect job.send_criteria("deck", limits: `{"EI":{"at_least":1,"unit":"kNm2"}}`).status() == 400
 
     job.submit(:designer, "deck", "EI 1 MN*m2")
     job.submit(:checker, "deck", "EI 1e6 kN*m2")
@@ -377,8 +379,8 @@ test "each part is judged by its own tolerance, as it now stands" {
 test "a limit applies to its own quantity in its own part, whatever the tolerance" {
   with_server(() => {
     job = new_job()
-    job.define("deck", `{"sag":{"at_most":50,"unit":"mm"}}`, tolerance: "100")
-    job.define("pier", `{"gap":{"at_least":5,"unit":"cm"}}`, tolerance: "100")
+    job.define("deck", tolerance: "100", limits: `{"sag":{"at_most":50,"unit":"mm"}}`)
+    job.define("pier", tolerance: "100", limits: `{"gap":{"at_least":5,"unit":"cm"}}`)
     hair = "0".repeat(30)
     for part in ["deck", "pier"] {
       job.submit(:designer, part, "sag 50 mm; gap 50 mm")
@@ -418,7 +420,7 @@ test "the agenda starts at the earliest divergence, and moves on as teams revise
 
 fn disputed_deck() -> Job {
   job = new_job()
-  job.define("deck", `{"sag":{"at_most":50,"unit":"mm"}}`)
+  job.define("deck", limits: `{"sag":{"at_most":50,"unit":"mm"}}`)
   job.submit(:designer, "deck", "load 10 kN; sag 49.9 mm load")
   job.submit(:checker, "deck", "load 12 kN; sag 50.1 mm load")
   job
@@ -516,7 +518,7 @@ test "a part is certified once its queries are settled, on figures that meet its
     expect certified.text_at("rests_on.1.positions.ruling") == "designer"
 
     // Both figures break the new limit, and no agreement can excuse that.
-    job.define("deck", `{"sag":{"at_most":40,"unit":"mm"}}`)
+    job.define("deck", limits: `{"sag":{"at_most":40,"unit":"mm"}}`)
     for team in Team.all {
       expect job.answer(team, "deck.load", backs: :designer).status() == 201
       expect job.answer(team, "deck.sag", backs: :designer).status() == 409
@@ -684,7 +686,7 @@ fn adopt_by_ruling(job: Job, quantity: Str, chosen: Team) -> scenarios.Reply {
 // Each team gets its sag from its own load.
 fn sagging_deck(limit_mm: Int) -> Job {
   job = new_job()
-  job.define("deck", "\{\"sag\":\{\"at_most\":{limit_mm},\"unit\":\"mm\"}}")
+  job.define("deck", limits: "\{\"sag\":\{\"at_most\":{limit_mm},\"unit\":\"mm\"}}")
   job.submit(:designer, "deck", "load 10 kN; sag 45 mm load")
   job.submit(:checker, "deck", "load 12 kN; sag 54 mm load")
   job
@@ -923,8 +925,7 @@ test "a part may have 200 limits, and no more" {
     job = new_job()
     for (count, status) in [(200, 200), (201, 400)] {
       limits = List.filled_by(count, at => "\"q{at}\":\{\"at_most\":1,\"unit\":\"m\"}").join(",")
-      criteria = "\{\"tolerance_percent\":2,\"limits\":\{{limits}}}"
-      expect job.chief.put("{job.path}/parts/deck", criteria).status() == status
+      expect job.send_criteria("deck", limits: "\{{limits}}").status() == status
     }
   })
 }
@@ -956,7 +957,7 @@ fn verdict(job: Job, quantity: Str) -> Text {
 test "only a revision settles a scheduled quantity that a team hasn't given" {
   with_server(() => {
     job = new_job()
-    expect job.schedule("deck", `{"sag":{},"crack":{}}`).status() == 200
+    job.define("deck", schedule: `{"sag":{},"crack":{}}`)
     job.submit(:designer, "deck", "load 10 kN; sag 45 mm load")
     job.submit(:checker, "deck", "load 10 kN")
     expect verdict(job, "deck.sag") == "designer_only original revision_needed"
@@ -978,10 +979,10 @@ test "a schedule is amended like the other criteria, and an empty one is the sam
     job = disputed_deck()
     limits = `{"sag":{"at_most":50,"unit":"mm"}}`
     for quantity in ["deck.load", "deck.sag"] { _ = both_back(job, quantity, :designer) }
-    expect job.schedule("deck", `{}`, limits).int_at("revision") == 1
+    expect job.send_criteria("deck", limits: limits, schedule: `{}`).int_at("revision") == 1
     expect job.certificate("deck").text_at("status") == "certified"
 
-    expect job.schedule("deck", `{"sag":{}}`, limits).int_at("revision") == 2
+    expect job.send_criteria("deck", limits: limits, schedule: `{"sag":{}}`).int_at("revision") == 2
     expect job.certificate("deck").text_at("status") == "unsettled"
     expect verdict(job, "deck.load") == "beyond_tolerance original awaiting_answers"
 
@@ -996,7 +997,7 @@ test "a part may have 200 scheduled quantities, and no more" {
     job = new_job()
     for (count, status) in [(200, 200), (201, 400)] {
       entries = List.filled_by(count, at => "\"q{at}\":\{}").join(",")
-      expect job.schedule("deck", "\{{entries}}").status() == status
+      expect job.send_criteria("deck", schedule: "\{{entries}}").status() == status
     }
   })
 }
@@ -1007,7 +1008,7 @@ test "limits, and inputs from other parts, use the names that results count as" 
   with_server(() => {
     job = new_job()
     limits = `{"sag":{"at_most":50,"unit":"mm"}}`
-    job.define("deck", limits)
+    job.define("deck", limits: limits)
     job.define("pier")
     job.submit(:designer, "deck", "load 10 kN; d_max 49.9 mm load")
     job.submit(:checker, "deck", "F 10 kN; delta 50.1 mm F")
@@ -1016,7 +1017,9 @@ test "limits, and inputs from other parts, use the names that results count as" 
     expect job.certificate("pier").text_at("status") == "unsettled"
 
     schedule = `{"load":{"checker":"F"},"sag":{"designer":"d_max","checker":"delta"}}`
-    expect job.schedule("deck", schedule, limits).json_at("criteria.schedule") == schedule
+    expect job.send_criteria("deck", limits: limits, schedule: schedule)
+        .json_at("criteria.schedule")
+      == schedule
     expect revised_after_opening(job, "pier") == [`deck.load[]`, `pier.R[]`]
     expect job.agenda() == "deck.sag |"
     expect verdict(job, "deck.sag") == "opposite_sides_of_limit original awaiting_answers"
@@ -1042,10 +1045,12 @@ test "two names can be swapped, and a schedule that's refused saves nothing" {
     job.define("deck")
     job.submit(:designer, "deck", "a 1 m; b 2 m")
     swapped = `{"a":{"checker":"b"},"b":{"checker":"a"}}`
-    expect refusal_of(job.schedule("deck", swapped)) == "409 not_open"
-    expect refusal_of(job.schedule("pier", swapped)) == "409 not_open"
-    expect refusal_of(job.schedule("deck", `{"a":{"designer":"a"}}`)) == "409 not_open"
-    expect job.schedule("deck", `{"a":{"checker":"b"},"c":{"checker":"b"}}`).status() == 400
+    expect refusal_of(job.send_criteria("deck", schedule: swapped)) == "409 not_open"
+    expect refusal_of(job.send_criteria("pier", schedule: swapped)) == "409 not_open"
+    expect refusal_of(job.send_criteria("deck", schedule: `{"a":{"designer":"a"}}`))
+      == "409 not_open"
+    expect job.send_criteria("deck", schedule: `{"a":{"checker":"b"},"c":{"checker":"b"}}`).status()
+      == 400
 
     job.submit(:checker, "deck", "a 2 m; b 1 m")
     for malformed in [
@@ -1060,18 +1065,18 @@ test "two names can be swapped, and a schedule that's refused saves nothing" {
       `{"a":"b"}`,
       `["a"]`,
     ] {
-      expect job.schedule("deck", malformed).status() == 400
+      expect job.send_criteria("deck", schedule: malformed).status() == 400
     }
 
     for clashing in [`{"a":{"checker":"b"}}`, `{"b":{"designer":"a"}}`] {
-      expect refusal_of(job.schedule("deck", clashing)) == "422 name_clash"
+      expect refusal_of(job.send_criteria("deck", schedule: clashing)) == "422 name_clash"
     }
 
     expect job.chief.get("{job.path}/parts/deck").int_at("revision") == 1
     expect job.chief.get(job.path).int_at("parts.size") == 1
 
     for schedule in [swapped, `{"b":{"checker":"a"},"a":{"checker":"b"}}`] {
-      expect job.schedule("deck", schedule).int_at("revision") == 2
+      expect job.send_criteria("deck", schedule: schedule).int_at("revision") == 2
       expect job.certificate("deck").int_at("number") == 1
     }
 
@@ -1088,10 +1093,10 @@ test "a schedule is refused if a team couldn't give one of its quantities" {
     job = new_job()
     job.define("deck")
     unreachable = `{"a":{"checker":"b"},"b":{}}`
-    expect job.schedule("deck", unreachable).text_at("message")
+    expect job.send_criteria("deck", schedule: unreachable).text_at("message")
       == "schedule.b: no result of the checker's could count as it"
     for part in ["deck", "pier"] {
-      expect refusal_of(job.schedule(part, unreachable)) == "400 bad_request"
+      expect refusal_of(job.send_criteria(part, schedule: unreachable)) == "400 bad_request"
     }
 
     job.submit(:designer, "deck", "a 1 m; b 2 m")
@@ -1102,10 +1107,10 @@ test "a schedule is refused if a team couldn't give one of its quantities" {
       `{"a":{"checker":"b"},"b":{"designer":"b"}}`,
       `{"a":{"checker":"b"},"b":{"checker":"c"},"c":{}}`,
     ] {
-      expect refusal_of(job.schedule("deck", schedule)) == "400 bad_request"
+      expect refusal_of(job.send_criteria("deck", schedule: schedule)) == "400 bad_request"
     }
 
-    chained = job.schedule("deck", `{"a":{"checker":"b"},"b":{"checker":"c"}}`)
+    chained = job.send_criteria("deck", schedule: `{"a":{"checker":"b"},"b":{"checker":"c"}}`)
     expect chained.int_at("revision") == 2
     expect job.certificate("deck").text_at("status") == "certified"
   })
@@ -1125,7 +1130,7 @@ test "remarks stay under their name, and a team may take up the scheduled name i
     job = differently_named_deck()
     comment = `{"version":3,"text":"Is this the span?"}`
     expect job.designer.post("{job.path}/queries/deck.L/answers", comment).status() == 201
-    expect job.schedule("deck", `{"span":{"checker":"L"}}`).status() == 200
+    job.define("deck", schedule: `{"span":{"checker":"L"}}`)
     expect job.certificate("deck").json_at("rests_on.0.own_names") == `{"checker":"L"}`
     expect job.query("deck.span").json_at("current.own_names") == `{"checker":"L"}`
     expect job.query("deck.span").json_at("discussion") == `[]`
@@ -1147,7 +1152,7 @@ test "a certificate follows a team's own result, and not a withdrawn one that ha
     job.submit(:designer, "deck", "span 40 m")
     job.submit(:checker, "deck", "L 40 m; span 44 m")
     job.submit(:checker, "deck", "L 40 m")
-    expect job.schedule("deck", `{"span":{"checker":"L"}}`).status() == 200
+    job.define("deck", schedule: `{"span":{"checker":"L"}}`)
     expect revised_after_opening(job, "deck") == [`deck.span[]`]
 
     job.submit(:checker, "deck", "L 40.1 m")
@@ -1158,7 +1163,7 @@ test "a certificate follows a team's own result, and not a withdrawn one that ha
 test "withdrawing a result sets aside the answers on the quantity that it counted as" {
   with_server(() => {
     job = differently_named_deck()
-    expect job.schedule("deck", `{"span":{"checker":"L"}}`).status() == 200
+    job.define("deck", schedule: `{"span":{"checker":"L"}}`)
     job.submit(:checker, "deck", "L 44 m")
     expect job.answer(:designer, "deck.span", backs: :designer).status() == 201
     job.submit(:checker, "deck", "width 9 m")
@@ -1174,7 +1179,7 @@ test "a schedule tells a chief engineer nothing of the names on a sealed sheet" 
     job.define("deck")
     replies = ["L 40 m; span 40 m", "width 9 m"].map(results => {
       job.submit(:checker, "deck", results)
-      job.schedule("deck", `{"span":{"checker":"L"}}`).body
+      job.send_criteria("deck", schedule: `{"span":{"checker":"L"}}`).body
     })
 
     expect replies[0] == replies[1]
@@ -1185,7 +1190,7 @@ test "when a schedule races with a sheet that clashes with it, only one is saved
   with_server(() => {
     job = differently_named_deck()
     statuses = simulate(only: [], () => tasks.map_index(2, i => match i {
-      0 => job.schedule("deck", `{"span":{"checker":"L"}}`).status()
+      0 => job.send_criteria("deck", schedule: `{"span":{"checker":"L"}}`).status()
       else => job.send(:checker, "deck", 2, "L 40 m; span 50 m").status()
     }))
 
@@ -1216,7 +1221,7 @@ fn independent_deck() -> Job {
   job.submit(:checker, "deck", "{checkers_loads}; I 0.1 m4; y 1 m; stress 200 MPa M_Ed I y")
   expect job.agenda().count("deck.") == 9
   schedule = `{"span":{"checker":"L"},"M":{"designer":"M_mid","checker":"M_Ed"},"stress":{}}`
-  expect job.schedule("deck", schedule).status() == 200
+  job.define("deck", schedule: schedule)
   job
 }
 
@@ -1285,7 +1290,7 @@ const buckling_used = "{buckling_unused} buckling"
 // Only the checker has checked for buckling.
 fn deck_with_extra_check() -> Job {
   job = new_job()
-  expect job.schedule("deck", `{"stress":{}}`).status() == 200
+  job.define("deck", schedule: `{"stress":{}}`)
   job.submit(:designer, "deck", "stress 200 MPa")
   job.submit(:checker, "deck", buckling_unused)
   job
@@ -1335,9 +1340,9 @@ test "a figure with a limit isn't working, and nor is one in a part with no sche
     job = deck_with_extra_check()
     job.submit(:checker, "deck", buckling_used)
     limits = `{"buckling":{"at_least":4,"unit":"1"}}`
-    expect job.schedule("deck", `{"stress":{}}`, limits).status() == 200
+    job.define("deck", limits: limits, schedule: `{"stress":{}}`)
     expect verdict(job, "deck.buckling") == "checker_only original revision_needed"
-    expect job.schedule("deck", `{}`).status() == 200
+    job.define("deck", schedule: `{}`)
     expect job.agenda() == "deck.I | deck.buckling"
   })
 }
@@ -1345,7 +1350,7 @@ test "a figure with a limit isn't working, and nor is one in a part with no sche
 test "working that's undermined is on the agenda, with no query" {
   with_server(() => {
     job = new_job()
-    expect job.schedule("deck", `{"load":{},"stress":{}}`).status() == 200
+    job.define("deck", schedule: `{"load":{},"stress":{}}`)
     job.submit(:designer, "deck", "load 10 kN; M 100 kNm load; stress 200 MPa M")
     job.submit(:checker, "deck", "load 12 kN; stress 240 MPa load")
     expect job.query("deck.stress").json_at("may_follow_from") == `["deck.load"]`
@@ -1373,7 +1378,7 @@ test "a negligible difference certifies a part, until its entry is taken away" {
     expect verdict(job, "deck.M_end") == "beyond_tolerance original awaiting_answers"
 
     for _ in 0..2 {
-      expect job.neglect("deck", half_a_knm).int_at("revision") == 2
+      expect job.send_criteria("deck", negligible: half_a_knm).int_at("revision") == 2
       for _ in 0..2 {
         expect job.agenda() == "|" and job.certificate("deck").text_at("status") == "certified"
         expect job.certificate("deck").int_at("number") == 1
@@ -1389,7 +1394,7 @@ test "a negligible difference certifies a part, until its entry is taken away" {
     expect job.certificate("deck").text_at("status") == "unsettled"
     expect verdict(job, "deck.M_end") == "beyond_tolerance original awaiting_answers"
     expect job.checker.get(deck).json_at("criteria.negligible") == `{}`
-    expect job.neglect("deck", `{}`).int_at("revision") == 3
+    expect job.send_criteria("deck", negligible: `{}`).int_at("revision") == 3
     expect job.checker.get("{deck}?revision=2").text_at("criteria.negligible.M_end.value") == "0.5"
   })
 }
@@ -1405,7 +1410,7 @@ test "results agree if they're within the entry, in any unit, or within the tole
 
   with_server(() => {
     job = new_job()
-    expect job.neglect("deck", `{"gap":{"value":1,"unit":"in"}}`).status() == 200
+    job.define("deck", negligible: `{"gap":{"value":1,"unit":"in"}}`)
     job.submit(:designer, "deck", "gap {designer}")
     job.submit(:checker, "deck", "gap {checker}")
     expect (job.certificate("deck").text_at("status") == "certified") == is_agreed
@@ -1418,7 +1423,7 @@ test "results agree if they're within the entry, in any unit, or within the tole
 test "an entry applies only to its own quantity, in its own part" {
   with_server(() => {
     job = new_job()
-    expect job.neglect("deck", `{"shift":{"value":1,"unit":"mm"}}`).status() == 200
+    job.define("deck", negligible: `{"shift":{"value":1,"unit":"mm"}}`)
     job.define("pier")
     job.submit(:designer, "deck", "shift 0.1 mm; M 100 kNm shift; sway 0.1 mm")
     job.submit(:checker, "deck", "shift 0.9 mm; M 120 kNm shift; sway 0.9 mm")
@@ -1447,7 +1452,7 @@ fn meter_each(names: [Text]) -> Text {
 test "an entry applies only if both teams gave its quantity in its dimension" {
   with_server(() => {
     job = new_job()
-    expect job.neglect("deck", meter_each(["a", "b", "c", "d"])).status() == 200
+    job.define("deck", negligible: meter_each(["a", "b", "c", "d"]))
     job.submit(:designer, "deck", "a 0 kN; b 0 m; c 0 m")
     job.submit(:checker, "deck", "a 0.5 N; b 0 kN")
     expect first_on_agenda(job) == ["deck.a", "deck.b", "deck.c"]
@@ -1465,11 +1470,11 @@ test "an entry goes by the name that results count as, and leaves working alone"
     job.submit(:checker, "deck", "e 2 mm; M0 0.2 kNm e")
     schedule = `{"M_end":{"checker":"M0"}}`
     entries = `{"M0":{"value":0.5,"unit":"kNm"},"e":{"value":1,"unit":"mm"}}`
-    expect job.neglect("deck", entries, schedule).status() == 200
+    job.define("deck", schedule: schedule, negligible: entries)
     expect job.agenda() == "deck.M_end |"
     expect verdict(job, "deck.M_end") == "beyond_tolerance original awaiting_answers"
 
-    expect job.neglect("deck", entries.replace("M0", "M_end"), schedule).status() == 200
+    job.define("deck", schedule: schedule, negligible: entries.replace("M0", "M_end"))
     expect job.certificate("deck").text_at("status") == "certified"
     expect rests_on(job, "deck") == [`deck.M_end{"checker":"M0"}`, `deck.e{} working`]
   })
@@ -1490,18 +1495,22 @@ test "a malformed entry is refused and saves nothing, and so are over 200" {
       `1`,
       `null`,
     ] {
-      expect job.neglect("deck", "\{\"gap\":{entry}}").status() == 400
+      expect job.send_criteria("deck", negligible: "\{\"gap\":{entry}}").status() == 400
     }
 
     names = List.filled_by(201, at => "q{at}")
-    expect job.neglect("deck", meter_each(names)).status() == 400
-    expect job.neglect("deck", meter_each(["deck.gap"])).status() == 400
-    expect job.neglect("deck", meter_each(["gap", "gap"])).status() == 400
+    expect job.send_criteria("deck", negligible: meter_each(names)).status() == 400
+    expect job.send_criteria("deck", negligible: meter_each(["deck.gap"])).status() == 400
+    expect job.send_criteria("deck", negligible: meter_each(["gap", "gap"])).status() == 400
     expect job.chief.get("{job.path}/parts/deck").int_at("revision") == 1
 
-    expect job.neglect("deck", `{"gap":{"value":0,"unit":"mm"}}`).int_at("revision") == 2
-    expect job.neglect("deck", meter_each(names[..200])).int_at("revision") == 3
-    expect job.neglect("deck", meter_each(names[..200].reversed())).int_at("revision") == 3
+    expect job.send_criteria("deck", negligible: `{"gap":{"value":0,"unit":"mm"}}`)
+        .int_at("revision")
+      == 2
+    expect job.send_criteria("deck", negligible: meter_each(names[..200])).int_at("revision") == 3
+    expect job.send_criteria("deck", negligible: meter_each(names[..200].reversed()))
+        .int_at("revision")
+      == 3
   })
 }
 
@@ -1509,7 +1518,7 @@ test "a negligible difference excuses nothing about a limit" {
   with_server(() => {
     job = new_job()
     limits = `{"crack":{"at_most":0.3,"unit":"mm"}}`
-    expect job.neglect("deck", meter_each(["crack"]), limits: limits).status() == 200
+    job.define("deck", limits: limits, negligible: meter_each(["crack"]))
     job.submit(:designer, "deck", "crack 0.2 mm")
     job.submit(:checker, "deck", "crack 0.4 mm")
     expect verdict(job, "deck.crack") == "opposite_sides_of_limit original awaiting_answers"
@@ -1528,7 +1537,7 @@ test "amending an entry sets answers aside, and reopens the parts that rest on i
     expect job.certificate("pier").text_at("status") == "certified"
 
     limits = `{"sag":{"at_most":50,"unit":"mm"}}`
-    expect job.neglect("deck", half_a_knm, limits: limits).int_at("revision") == 2
+    expect job.send_criteria("deck", limits: limits, negligible: half_a_knm).int_at("revision") == 2
     expect verdict(job, "deck.load") == "beyond_tolerance original awaiting_answers"
     for part in ["deck", "pier"] {
       expect job.certificate(part).text_at("status") == "unsettled"
@@ -1540,7 +1549,7 @@ test "an amendment that leaves out a part's limits is refused, and an empty fiel
   with_server(() => {
     job = new_job()
     deck = "{job.path}/parts/deck"
-    job.define("deck", `{"sag":{"at_most":50,"unit":"mm"}}`)
+    job.define("deck", limits: `{"sag":{"at_most":50,"unit":"mm"}}`)
     for team in Team.all { job.submit(team, "deck", "sag 60 mm") }
 
     refusal = job.chief.put(deck, "\{\"tolerance_percent\":2,\"negligible\":{half_a_knm}}")
@@ -1559,7 +1568,7 @@ test "an amendment that leaves out a part's schedule is refused, whether it's se
   with_server(() => {
     job = new_job()
     deck = "{job.path}/parts/deck"
-    expect job.schedule("deck", `{"M":{},"V":{}}`).status() == 200
+    job.define("deck", schedule: `{"M":{},"V":{}}`)
     expect refusal_of(job.chief.put(deck, `{"tolerance_percent":3}`)) == "409 would_drop"
 
     for team in Team.all { job.submit(team, "deck", "M 100 kNm") }
@@ -1576,7 +1585,7 @@ test "an amendment's other refusals come before would_drop, which names all that
   with_server(() => {
     job = new_job()
     deck = "{job.path}/parts/deck"
-    expect job.schedule("deck", `{"a":{}}`, `{"a":{"at_most":5,"unit":"m"}}`).status() == 200
+    job.define("deck", limits: `{"a":{"at_most":5,"unit":"m"}}`, schedule: `{"a":{}}`)
     expect job.designer.put(deck, `{"tolerance_percent":3}`).status() == 403
     for field in [`"limits":null`, `"schedule":null`, `"schedule":{"a":{"checker":"b"},"b":{}}`] {
       expect job.chief.put(deck, "\{\"tolerance_percent\":3,{field}}").status() == 400
@@ -1614,13 +1623,13 @@ test "a figure that was ruled against isn't working, until its query is decided 
   with_server(() => {
     job = deck_with_factor()
     _ = adopt_by_ruling(job, "deck.k", :checker)
-    expect job.schedule("deck", `{"M":{}}`).status() == 200
+    job.define("deck", schedule: `{"M":{}}`)
     expect_only_query_on_k(job)
 
     kill()
     start([])
     expect_only_query_on_k(job)
-    expect job.neglect("deck", meter_each(["x"]), `{"M":{}}`).status() == 200
+    job.define("deck", schedule: `{"M":{}}`, negligible: meter_each(["x"]))
     expect_only_query_on_k(job)
     job.submit(:designer, "deck", "k 0.80 1; M 100 kNm k")
     expect_only_query_on_k(job)
@@ -1640,7 +1649,7 @@ test "a figure that was ruled against isn't working, until its query is decided 
 test "a team can't end a deadlock by using its figure" {
   with_server(() => {
     job = new_job()
-    expect job.schedule("deck", `{"M":{}}`).status() == 200
+    job.define("deck", schedule: `{"M":{}}`)
     job.submit(:designer, "deck", "buckling 3 1; M 100 kNm")
     job.submit(:checker, "deck", "M 100 kNm")
     for team in Team.all { _ = job.answer(team, "deck.buckling", backs: team) }
@@ -1655,7 +1664,7 @@ test "a team can't end a deadlock by using its figure" {
 test "a figure under a new name starts afresh, and the other team's stays contested" {
   with_server(() => {
     job = new_job()
-    expect job.schedule("deck", `{"M":{}}`).status() == 200
+    job.define("deck", schedule: `{"M":{}}`)
     job.submit(:designer, "deck", with_k)
     job.submit(:checker, "deck", "k 1 1; M 100 kNm k")
     for team in Team.all { _ = job.answer(team, "deck.k", backs: team) }
@@ -1672,7 +1681,7 @@ test "a comment doesn't contest a figure, and nor does an answer that backs it" 
     expect job.answer(:designer, "deck.k", backs: :designer).status() == 201
     comment = `{"version":3,"text":"Where is this from?"}`
     expect job.checker.post("{job.path}/queries/deck.k/answers", comment).status() == 201
-    expect job.schedule("deck", `{"M":{}}`).status() == 200
+    job.define("deck", schedule: `{"M":{}}`)
     expect rests_on(job, "deck") == [`deck.M{}`, `deck.k{} working`]
   })
 }
@@ -1686,7 +1695,7 @@ test "one answer for the other team contests a figure, whoever gave it, and even
       expect job.answer(team, "deck.k", backs: :designer).status() == 201
     }
 
-    expect job.schedule("deck", `{"M":{}}`).status() == 200
+    job.define("deck", schedule: `{"M":{}}`)
     expect_only_query_on_k(job)
     expect job.query("deck.M").json_at("current.undermined_for") == "[]"
   })
@@ -1710,7 +1719,7 @@ test "a certificate keeps the decision that it was issued on, while its figure i
   is_ruled = each(false, true)
   with_server(() => {
     job = new_job()
-    expect job.schedule("deck", `{"M":{}}`).status() == 200
+    job.define("deck", schedule: `{"M":{}}`)
     job.define("pier")
     job.submit(:designer, "deck", "k 0.8 1; M 100 kNm")
     job.submit(:checker, "deck", "M 100 kNm")

@@ -30,29 +30,31 @@ pub fn Job.appoint(self, name: Str, role: Str) -> Int {
   @chief.put("{@path}/people/{name}", "\{\"role\":\"{role}\"}").status()
 }
 
-// Adds or amends a part, and leaves it with no schedule.
-pub fn Job.define(self, part: Str, limits: Str = "\{}", tolerance: Str = "2") {
-  criteria = "\{\"tolerance_percent\":{tolerance},\"limits\":{limits},\"schedule\":\{}}"
-  expect @chief.put("{@path}/parts/{part}", criteria).status() == 200
-}
-
-// Adds or amends a part, with a schedule.
-pub fn Job.schedule(self, part: Str, schedule: Str, limits: Str = "\{}") -> Reply {
-  criteria = "\{\"tolerance_percent\":2,\"limits\":{limits},\"schedule\":{schedule}}"
-  @chief.put("{@path}/parts/{part}", criteria)
-}
-
-// Adds or amends a part, with negligible differences.
-pub fn Job.neglect(
+// Asks to add or amend a part. Each field is JSON. The limits and the schedule are always sent, so
+// any that the part had are replaced.
+pub fn Job.send_criteria(
   self,
   part: Str,
-  negligible: Str,
-  schedule: Str = "\{}",
-  limits: Str = "\{}",
   tolerance: Str = "2",
+  limits: Str = "\{}",
+  schedule: Str = "\{}",
+  negligible: Str? = none,
 ) -> Reply {
-  others = "\"tolerance_percent\":{tolerance},\"limits\":{limits},\"schedule\":{schedule}"
-  @chief.put("{@path}/parts/{part}", "\{{others},\"negligible\":{negligible}}")
+  var fields = "\"tolerance_percent\":{tolerance},\"limits\":{limits},\"schedule\":{schedule}"
+  if negligible is some(entries) { fields.add(",\"negligible\":{entries}") }
+  @chief.put("{@path}/parts/{part}", "\{{fields}}")
+}
+
+// The same, for criteria that have to be accepted.
+pub fn Job.define(
+  self,
+  part: Str,
+  tolerance: Str = "2",
+  limits: Str = "\{}",
+  schedule: Str = "\{}",
+  negligible: Str? = none,
+) {
+  expect @send_criteria(part, tolerance, limits, schedule, negligible).status() == 200
 }
 
 pub fn Job.client(self, team: Team) -> TestClient {
