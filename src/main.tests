@@ -450,14 +450,9 @@ test "a chief engineer rules only on a deadlock, and only once" {
       expect job.answer(team, "deck.sag", backs: team).status() == 201
     }
 
-    path = "{job.path}/queries/deck.sag"
-    expect job.designer.post("{path}/ruling", `{"version":3,"adopts":"designer","text":"Ours."}`)
-        .status()
-      == 403
-    expect job.chief.post("{path}/answers", `{"version":3,"text":"Well?"}`).status() == 403
-    expect job.checker.post("{path}/answers", `{"version":3,"text":"See sheet 4."}`)
-        .text_at("status")
-      == "deadlocked"
+    expect job.acting_as(job.designer).rule("deck.sag", adopts: :designer).status() == 403
+    expect job.acting_as(job.chief).comment(:checker, "deck.sag", "Well?").status() == 403
+    expect job.comment(:checker, "deck.sag", "See sheet 4.").text_at("status") == "deadlocked"
 
     expect job.rule("deck.sag", adopts: :checker).text_at("status") == "revision_needed"
     expect job.rule("deck.sag", adopts: :designer).text_at("error") == "not_deadlocked"
@@ -470,7 +465,8 @@ test "revising an input sets a ruling aside, and an answer to the old figures is
   with_server(() => {
     job = disputed_deck()
     for team in Team.all { _ = job.answer(team, "deck.sag", backs: team) }
-    expect job.rule("deck.sag", adopts: :designer).int_at("version") == 3
+    ruled_on = job.rule("deck.sag", adopts: :designer).int_at("version")
+    expect ruled_on == 3  // The bridge's changes so far are the criteria and the two sheets.
 
     job.submit(:designer, "deck", "load 10 kN; sag 49.9 mm load; unrelated 1 m")
     expect job.query("deck.sag").text_at("current.query.status") == "settled"
@@ -479,10 +475,9 @@ test "revising an input sets a ruling aside, and an answer to the old figures is
     expect job.query("deck.sag").text_at("current.query.status") == "awaiting_answers"
     expect job.query("deck.sag").int_at("discussion.size") == 3
 
-    late = `{"version":3,"backs":"designer","text":"Agreed."}`
-    expect job.checker.post("{job.path}/queries/deck.sag/answers", late).text_at("error")
-      == "wrong_version"
-    expect job.checker.post("{job.path}/queries/deck.load/answers", late).status() == 404
+    late = job.answer(:checker, "deck.sag", backs: :designer, version: ruled_on)
+    expect late.text_at("error") == "wrong_version"
+    expect job.answer(:checker, "deck.load", backs: :designer, version: ruled_on).status() == 404
   })
 }
 
@@ -605,10 +600,10 @@ test "a ruling that races with a revision doesn't certify the new figure" {
     job.submit(:checker, "deck", "load 12 kN")
     for team in Team.all { _ = job.answer(team, "deck.load", backs: team) }
 
-    ruling = `{"version":3,"adopts":"designer","text":"10 kN is right."}`
+    seen = job.version("deck.load")
     statuses = simulate(only: [], () => tasks.map_index(2, i => match i {
       0 => job.send(:designer, "deck", 2, "load 5 kN").status()
-      else => job.chief.post("{job.path}/queries/deck.load/ruling", ruling).status()
+      else => job.rule("deck.load", adopts: :designer, version: seen).status()
     }))
 
     expect statuses == [201, 201] or statuses == [201, 409]
@@ -1128,8 +1123,7 @@ fn differently_named_deck() -> Job {
 test "remarks stay under their name, and a team may take up the scheduled name instead of its own" {
   with_server(() => {
     job = differently_named_deck()
-    comment = `{"version":3,"text":"Is this the span?"}`
-    expect job.designer.post("{job.path}/queries/deck.L/answers", comment).status() == 201
+    expect job.comment(:designer, "deck.L", "Is this the span?").status() == 201
     job.define("deck", schedule: `{"span":{"checker":"L"}}`)
     expect job.certificate("deck").json_at("rests_on.0.own_names") == `{"checker":"L"}`
     expect job.query("deck.span").json_at("current.own_names") == `{"checker":"L"}`
@@ -1323,10 +1317,10 @@ test "a query returns with its answers, and reopens another part that rests on i
     expect job.agenda() == "deck.buckling |"  // A use in another part doesn't make it working.
     expect job.answer(:checker, "deck.buckling", backs: :checker).status() == 201
 
+    seen = job.version("deck.buckling")
     expect job.send(:checker, "deck", 2, buckling_used).json_at("certificates.issued")
       == `["deck","pier"]`
-    answer = `{"version":3,"backs":"designer","text":"Withdraw it."}`
-    expect job.designer.post("{job.path}/queries/deck.buckling/answers", answer).status() == 404
+    expect job.answer(:designer, "deck.buckling", backs: :designer, version: seen).status() == 404
 
     expect job.send(:checker, "deck", 3, buckling_unused).json_at("certificates.reopened")
       == `["deck","pier"]`
@@ -1679,8 +1673,7 @@ test "a comment doesn't contest a figure, and nor does an answer that backs it" 
   with_server(() => {
     job = deck_with_factor()
     expect job.answer(:designer, "deck.k", backs: :designer).status() == 201
-    comment = `{"version":3,"text":"Where is this from?"}`
-    expect job.checker.post("{job.path}/queries/deck.k/answers", comment).status() == 201
+    expect job.comment(:checker, "deck.k", "Where is this from?").status() == 201
     job.define("deck", schedule: `{"M":{}}`)
     expect rests_on(job, "deck") == [`deck.M{}`, `deck.k{} working`]
   })
@@ -1704,10 +1697,10 @@ test "one answer for the other team contests a figure, whoever gave it, and even
 test "when an answer races with a sheet that uses its figure, it's refused or the query stays" {
   with_server(() => {
     job = deck_with_extra_check()
-    answer = `{"version":3,"backs":"designer","text":"Withdraw it."}`
+    seen = job.version("deck.buckling")
     statuses = simulate(only: [], () => tasks.map_index(2, i => match i {
       0 => job.send(:checker, "deck", 2, buckling_used).status()
-      else => job.designer.post("{job.path}/queries/deck.buckling/answers", answer).status()
+      else => job.answer(:designer, "deck.buckling", backs: :designer, version: seen).status()
     }))
 
     expect statuses == [201, 201] or statuses == [201, 404]

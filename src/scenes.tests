@@ -26,6 +26,11 @@ pub fn new_job(firm: Str = "acme") -> Job {
   job
 }
 
+// The same bridge, with one person trying every role's steps.
+pub fn Job.acting_as(self, person: TestClient) -> Job {
+  Job { path: @path, chief: person, designer: person, checker: person }
+}
+
 pub fn Job.appoint(self, name: Str, role: Str) -> Int {
   @chief.put("{@path}/people/{name}", "\{\"role\":\"{role}\"}").status()
 }
@@ -99,18 +104,27 @@ pub fn Job.agenda(self) -> Text {
 
 pub fn Job.query(self, quantity: Str) -> Reply { @chief.get("{@path}/queries/{quantity}") }
 
-// Answers a query as it now stands.
-pub fn Job.answer(self, team: Team, quantity: Str, backs: Team) -> Reply {
-  @client(team).post("{@path}/queries/{quantity}/answers", @remark(quantity, "backs", backs))
+// What a remark has to name to be about the query as it now stands.
+pub fn Job.version(self, quantity: Str) -> Int { @query(quantity).int_at("current.query.version") }
+
+// A remark is on the query's current version, unless the test saved an earlier one.
+pub fn Job.answer(self, team: Team, quantity: Str, backs: Team, version: Int? = none) -> Reply {
+  body = @remark(quantity, version).put("backs", backs.name).finish()
+  @client(team).post("{@path}/queries/{quantity}/answers", body)
 }
 
-pub fn Job.rule(self, quantity: Str, adopts: Team) -> Reply {
-  @chief.post("{@path}/queries/{quantity}/ruling", @remark(quantity, "adopts", adopts))
+pub fn Job.comment(self, team: Team, quantity: Str, text: Str) -> Reply {
+  body = @remark(quantity, version: none, text: text).finish()
+  @client(team).post("{@path}/queries/{quantity}/answers", body)
 }
 
-fn Job.remark(self, quantity: Str, field: Str, team: Team) -> Text {
-  version = @query(quantity).int_at("current.query.version")
-  json.object().put("version", version).put(field, team.name).put("text", "As calculated.").finish()
+pub fn Job.rule(self, quantity: Str, adopts: Team, version: Int? = none) -> Reply {
+  body = @remark(quantity, version).put("adopts", adopts.name).finish()
+  @chief.post("{@path}/queries/{quantity}/ruling", body)
+}
+
+fn Job.remark(self, quantity: Str, version: Int?, text: Str = "As calculated.") -> json.Writer {
+  json.object().put("version", version else @version(quantity)).put("text", text)
 }
 
 pub fn Job.certificate(self, part: Str) -> Reply { @chief.get("{@path}/parts/{part}/certificate") }
