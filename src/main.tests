@@ -753,8 +753,7 @@ test "results that agree are unsettled while both are undermined" {
 
     revised = job.send(:designer, "deck", 2, "load 12 kN; EI 1 MN*m2; sag 45 mm load EI")
     expect revised.json_at("certificates.issued") == `["deck"]`
-    expect revised_after_opening(job, "deck")
-      == ["deck.EI[]", `deck.load["designer"]`, "deck.sag[]"]
+    expect job.rests_on("deck") == ["deck.EI", "deck.load, revised by the designer", "deck.sag"]
   })
 }
 
@@ -826,16 +825,6 @@ test "no certificate is issued when a figure is chosen just as its input is reje
   })
 }
 
-// Each figure that a part's certificate rests on, and the teams that revised it after it opened.
-fn revised_after_opening(job: Job, part: Str) -> List<Text> {
-  reply = job.certificate(part)
-  List
-    .filled_by(reply.int_at("rests_on.size"), at => {
-      reply.text_at("rests_on.{at}.quantity") + reply.json_at("rests_on.{at}.revised_after_opening")
-    })
-    .sorted()
-}
-
 test "a certificate shows that a check was copied, and so do those that rest on it" {
   with_server(() => {
     job = new_job()
@@ -845,13 +834,14 @@ test "a certificate shows that a check was copied, and so do those that rest on 
     job.submit(:checker, "deck", "x 1 1")
     job.submit(:checker, "deck", "load 100 kN; M 200 kNm load")
     expect job.certificate("deck").text_at("status") == "certified"
-    expect revised_after_opening(job, "deck") == [`deck.M["checker"]`, `deck.load["checker"]`]
+    expect job.rests_on("deck")
+      == ["deck.load, revised by the checker", "deck.M, revised by the checker"]
 
     for team in [Team.designer, :checker, :checker] {
       job.submit(team, "pier", "R 50 kN deck.load")
     }
 
-    expect revised_after_opening(job, "pier") == [`deck.load["checker"]`, "pier.R[]"]
+    expect job.rests_on("pier") == ["deck.load, revised by the checker", "pier.R"]
   })
 }
 
@@ -870,8 +860,11 @@ test "a certificate shows a figure that was changed back, or that one team withd
     // Amending the criteria revises no figure, and hides no revision.
     job.define("deck", tolerance: "3")
     _ = both_back(job, "deck.gone", :designer)
-    expect revised_after_opening(job, "deck")
-      == [`deck.back["designer","checker"]`, `deck.gone["checker"]`, "deck.kept[]"]
+    expect job.rests_on("deck") == [
+      "deck.back, revised by the designer, revised by the checker",
+      "deck.gone, revised by the checker",
+      "deck.kept",
+    ]
   })
 }
 
@@ -1015,7 +1008,7 @@ test "limits, and inputs from other parts, use the names that results count as" 
     expect job.send_criteria("deck", limits: limits, schedule: schedule)
         .json_at("criteria.schedule")
       == schedule
-    expect revised_after_opening(job, "pier") == [`deck.load[]`, `pier.R[]`]
+    expect job.rests_on("pier") == ["deck.load, the checker's F", "pier.R"]
     expect job.agenda() == "deck.sag |"
     expect verdict(job, "deck.sag") == "opposite_sides_of_limit original awaiting_answers"
     comparison = job.chief.get("{job.path}/parts/pier/comparison")
@@ -1135,7 +1128,7 @@ test "remarks stay under their name, and a team may take up the scheduled name i
     expect job.send(:checker, "deck", 2, "span 40 m").json_at("certificates")
       == `{"reopened":["deck"],"issued":["deck"]}`
     expect job.certificate("deck").json_at("rests_on.0.own_names") == `{}`
-    expect revised_after_opening(job, "deck") == [`deck.span["checker"]`]
+    expect job.rests_on("deck") == ["deck.span, revised by the checker"]
   })
 }
 
@@ -1147,10 +1140,10 @@ test "a certificate follows a team's own result, and not a withdrawn one that ha
     job.submit(:checker, "deck", "L 40 m; span 44 m")
     job.submit(:checker, "deck", "L 40 m")
     job.define("deck", schedule: `{"span":{"checker":"L"}}`)
-    expect revised_after_opening(job, "deck") == [`deck.span[]`]
+    expect job.rests_on("deck") == ["deck.span, the checker's L"]
 
     job.submit(:checker, "deck", "L 40.1 m")
-    expect revised_after_opening(job, "deck") == [`deck.span["checker"]`]
+    expect job.rests_on("deck") == ["deck.span, the checker's L, revised by the checker"]
   })
 }
 
@@ -1193,17 +1186,6 @@ test "when a schedule races with a sheet that clashes with it, only one is saved
   })
 }
 
-// Each figure that a part's certificate rests on, with its own names, and whether it's working.
-fn rests_on(job: Job, part: Str) -> List<Text> {
-  reply = job.certificate(part)
-  rows = List.filled_by(reply.int_at("rests_on.size"), at => {
-    named = reply.text_at("rests_on.{at}.quantity") + reply.json_at("rests_on.{at}.own_names")
-    if reply.json_at("rests_on.{at}.is_working") == "true" { "{named} working" } else { named }
-  })
-
-  rows.sorted()
-}
-
 const checkers_loads = "L 40 m; g_k 100 kN/m; M_Ed 20000 kNm L g_k"
 
 // The two calculations agree in full, but share only the name of the stress.
@@ -1224,17 +1206,16 @@ test "a schedule certifies two calculations that share no working, and a restart
     job = independent_deck()
     for _ in 0..2 {
       expect job.agenda() == "|" and job.certificate("deck").int_at("number") == 1
-      expect rests_on(job, "deck") == [
-        `deck.I{} working`,
-        `deck.M{"designer":"M_mid","checker":"M_Ed"}`,
-        `deck.W_el{} working`,
-        `deck.g_k{} working`,
-        `deck.span{"checker":"L"}`,
-        `deck.stress{}`,
-        `deck.w_dead{} working`,
-        `deck.y{} working`,
+      expect job.rests_on("deck") == [
+        "deck.I, working",
+        "deck.W_el, working",
+        "deck.g_k, working",
+        "deck.span, the checker's L",
+        "deck.w_dead, working",
+        "deck.y, working",
+        "deck.M, the designer's M_mid, the checker's M_Ed",
+        "deck.stress",
       ]
-      expect revised_after_opening(job, "deck").all(row => row.ends_with("[]"))
       expect job.chief.get("{job.path}/parts/deck/sheets/checker").text_at("results.L.value")
         == "40"
       expect job.query("deck.L").status() == 404
@@ -1273,8 +1254,8 @@ test "revising working reopens a certificate" {
     results = "{checkers_loads}; I 0.1 m4; y 1000 mm; stress 200 MPa M_Ed I y"
     expect job.send(:checker, "deck", 2, results).json_at("certificates")
       == `{"reopened":["deck"],"issued":["deck"]}`
-    expect revised_after_opening(job, "deck").filter(row => not row.ends_with("[]"))
-      == [`deck.y["checker"]`]
+    expect job.rests_on("deck").filter(row => row.contains("revised"))
+      == ["deck.y, working, revised by the checker"]
   })
 }
 
@@ -1470,7 +1451,7 @@ test "an entry goes by the name that results count as, and leaves working alone"
 
     job.define("deck", schedule: schedule, negligible: entries.replace("M0", "M_end"))
     expect job.certificate("deck").text_at("status") == "certified"
-    expect rests_on(job, "deck") == [`deck.M_end{"checker":"M0"}`, `deck.e{} working`]
+    expect job.rests_on("deck") == ["deck.e, working", "deck.M_end, the checker's M0"]
   })
 }
 
@@ -1636,7 +1617,8 @@ test "a figure that was ruled against isn't working, until its query is decided 
     expect both_back(job, "deck.k", :designer).json_at("certificates.issued") == `["deck"]`
     expect job.send(:designer, "deck", 5, "k 0.81 1; M 100 kNm k").json_at("certificates")
       == `{"reopened":["deck"],"issued":["deck"]}`
-    expect rests_on(job, "deck") == [`deck.M{}`, `deck.k{} working`]
+    expect job.rests_on("deck")
+      == ["deck.k, working, revised by the designer", "deck.M, revised by the designer"]
   })
 }
 
@@ -1675,7 +1657,7 @@ test "a comment doesn't contest a figure, and nor does an answer that backs it" 
     expect job.answer(:designer, "deck.k", backs: :designer).status() == 201
     expect job.comment(:checker, "deck.k", "Where is this from?").status() == 201
     job.define("deck", schedule: `{"M":{}}`)
-    expect rests_on(job, "deck") == [`deck.M{}`, `deck.k{} working`]
+    expect job.rests_on("deck") == ["deck.k, working", "deck.M"]
   })
 }
 

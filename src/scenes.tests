@@ -128,3 +128,25 @@ fn Job.remark(self, quantity: Str, version: Int?, text: Str = "As calculated.") 
 }
 
 pub fn Job.certificate(self, part: Str) -> Reply { @chief.get("{@path}/parts/{part}/certificate") }
+
+data Support {
+  quantity: Text,
+  own_names: Map<Text, Text>,
+  is_working: Bool,
+  revised_after_opening: List<Team>,
+}
+
+data Standing is json.Json { rests_on: List<Support> }
+
+// The figures that a part's certificate rests on, in its order, and all that it notes about each,
+// as in "deck.span, the checker's L, revised by the checker" or "deck.k, working".
+pub fn Job.rests_on(self, part: Str) -> List<Text> {
+  standing = json.try_decode<Standing>(@certificate(part).body) else panic("that's a certificate")
+  standing.rests_on.map(row => {
+    var notes: List<Text> = [row.quantity]
+    for team, own in row.own_names { notes.push("the {team}'s {own}") }
+    if row.is_working { notes.push("working") }
+    for team in row.revised_after_opening { notes.push("revised by the {team}") }
+    notes.join(", ")
+  })
+}
