@@ -7,7 +7,7 @@ import server/scenarios { anonymous, as_user, kill, start, wait }
 import server/two_worlds
 import ./model
 import ./roles { Team }
-import ./scenes { Job, new_job, sign_up }
+import ./scenes { Job, log_in, new_job, sign_up }
 
 with scenarios
 
@@ -1726,5 +1726,145 @@ test "a certificate keeps its order when a sheet lists the same results in anoth
     issued = job.certificate("deck")
     job.submit(:designer, "deck", "c 1 m; a 1 m; b 1 m")
     expect job.certificate("deck").body == issued.body
+  })
+}
+
+test "a certificate lists inputs first, and then goes by name" {
+  with_server(() => {
+    job = new_job()
+    job.define("deck")
+    for team in Team.all {
+      job.submit(team, "deck", "z 1 m; b 1 m z; a 1 m b; c 1 m; B 1 m")
+    }
+
+    expect job.rests_on("deck") == ["deck.B", "deck.c", "deck.z", "deck.b", "deck.a"]
+  })
+}
+
+// The deck is certified, only the checker has submitted the pier, and nobody has the tower.
+fn partly_submitted_bridge() -> Job {
+  job = new_job()
+  for part in ["deck", "pier", "tower"] { job.define(part) }
+  for team in Team.all { job.submit(team, "deck", "a 1 m") }
+  job.submit(:checker, "pier", "a 1 m")
+  job
+}
+
+test "a bridge shows each part's status, and a sealed part has no certificate" {
+  with_server(() => {
+    job = partly_submitted_bridge()
+    overview = job.chief.get(job.path)
+    expect List.filled_by(overview.int_at("parts.size"), at => overview.json_at("parts.{at}")) == [
+      `{"part":"deck","status":"certified","submitted_by":["designer","checker"]}`,
+      `{"part":"pier","status":"sealed","submitted_by":["checker"]}`,
+      `{"part":"tower","status":"sealed","submitted_by":[]}`,
+    ]
+    expect job.certificate("pier").body == `{"status":"sealed","rests_on":[],"unsettled":[]}`
+    expect job.chief.get("{job.path}/parts/pier/certificates").json_at("certificates") == "[]"
+  })
+}
+
+test "each page of a part that doesn't exist gets 404" {
+  with_server(() => {
+    job = partly_submitted_bridge()
+    for reader in [job.chief, job.designer, job.checker] {
+      for page in ["", "/comparison", "/certificate", "/certificates", "/sheets/designer"] {
+        expect reader.get("{job.path}/parts/cable{page}").status() == 404
+      }
+    }
+  })
+}
+
+test "a part's certificates come in pages, with the newest first" {
+  with_server(() => {
+    job = new_job()
+    job.define("deck")
+    job.submit(:checker, "deck", "a 100 m")
+    for value in ["100", "100.1", "100.2", "100.3", "100.4"] {
+      job.submit(:designer, "deck", "a {value} m")
+    }
+
+    path = "{job.path}/parts/deck/certificates"
+    pages = job.pages(path, limit: 2).map(page => {
+      List.filled_by(page.int_at("certificates.size"), at => {
+        is_reopened = page.json_at("certificates.{at}.certificate").contains("reopened")
+        "{page.int_at("certificates.{at}.number")} {if is_reopened { "reopened" } else { "stands" }}"
+      })
+    })
+
+    expect pages == [["5 stands", "4 reopened"], ["3 reopened", "2 reopened"], ["1 reopened"]]
+    for (limit, status) in [(200, 200), (0, 400), (201, 400)] {
+      expect job.chief.get("{path}?limit={limit}").status() == status
+    }
+  })
+}
+
+test "a discussion comes in pages, with the oldest first, and comments decide nothing" {
+  with_server(() => {
+    job = new_job()
+    job.define("deck")
+    job.submit(:designer, "deck", "a 1 m")
+    job.submit(:checker, "deck", "a 1 kN")
+    for text in ["one", "two", "three"] {
+      expect job.comment(:checker, "deck.a", text).status() == 201
+    }
+
+    pages = job.pages("{job.path}/queries/deck.a", limit: 2).map(page => {
+      List.filled_by(page.int_at("discussion.size"), at => page.text_at("discussion.{at}.text"))
+    })
+
+    expect pages == [["one", "two"], ["three"]]
+    expect verdict(job, "deck.a") == "different_dimensions original awaiting_answers"
+    expect not job.query("deck.a").contains("checker_in_designer_unit")
+  })
+}
+
+test "logging out ends only that token, and a restart keeps it so" {
+  with_server(() => {
+    job = new_job()
+    second = log_in("acme-designer")
+    expect second.post("/logout", "").status() == 204
+    for _ in 0..2 {
+      expect second.get(job.path).status() == 401
+      expect job.designer.get(job.path).status() == 200
+      kill()
+      start([])
+    }
+  })
+}
+
+test "a repeat gets the first reply until its sender is removed, and their sheet still counts" {
+  with_server(() => {
+    job = new_job()
+    job.define("deck")
+    keyed = job.acting_as(job.designer.with_header("Idempotency-Key", "first-sheet"))
+    first = keyed.send(:designer, "deck", 1, "a 1 m")
+    repeat = keyed.send(:designer, "deck", 1, "a 1 m")
+    expect first.status() == 201 and repeat.status() == 201 and repeat.body == first.body
+    expect refusal_of(job.send(:designer, "deck", 1, "a 1 m")) == "409 wrong_revision"
+
+    expect job.chief.delete("{job.path}/people/acme-designer").status() == 204
+    expect keyed.send(:designer, "deck", 1, "a 1 m").status() == 409
+
+    job.submit(:checker, "deck", "a 1 m")
+    expect job.certificate("deck").text_at("status") == "certified"
+    expect job.chief.get("{job.path}/parts/deck/sheets/designer").text_at("signed.name")
+      == "acme-designer"
+  })
+}
+
+test "a figure can be contested before its team has given it" {
+  with_server(() => {
+    job = new_job()
+    job.define("deck", schedule: `{"M":{}}`)
+    job.submit(:designer, "deck", "M 100 kNm")
+    job.submit(:checker, "deck", "M 100 kNm; k 1 1")
+    expect job.answer(:checker, "deck.k", backs: :checker).status() == 201
+    job.submit(:checker, "deck", "M 100 kNm")
+    expect job.certificate("deck").text_at("status") == "certified"
+
+    expect job.send(:designer, "deck", 2, with_k).json_at("certificates")
+      == `{"reopened":["deck"],"issued":[]}`
+    expect_only_query_on_k(job)
   })
 }

@@ -3,8 +3,12 @@ import json
 import server/scenarios { Reply, TestClient, anonymous, as_user }
 import ./roles { Team }
 
-pub fn sign_up(name: Str) -> TestClient {
-  as_user(name).with_login(anonymous().post("/join", "name={name}&password={name}+password", :form))
+pub fn sign_up(name: Str) -> TestClient { signed_in("/join", name) }
+
+pub fn log_in(name: Str) -> TestClient { signed_in("/login", name) }
+
+fn signed_in(route: Str, name: Str) -> TestClient {
+  as_user(name).with_login(anonymous().post(route, "name={name}&password={name}+password", :form))
 }
 
 // A bridge, and one person in each role.
@@ -88,6 +92,17 @@ pub fn Job.submit(self, team: Team, part: Str, text: Str) {
   latest = @client(team).get("{@path}/parts/{part}/sheets/{team}")
   revision = if latest.status() == 200 { latest.int_at("revision") + 1 } else { 1 }
   expect @send(team, part, revision, text).status() == 201
+}
+
+// Each page of a list, found by following `next` until there's none.
+pub fn Job.pages(self, path: Str, limit: Int) -> List<Reply> {
+  var pages: List<Reply> = [@chief.get("{path}?limit={limit}")]
+  while pages.last() is some(page) and page.body.contains(`"next"`) {
+    from = page.text_at("next").percent_encode()
+    pages.push(@chief.get("{path}?limit={limit}&from={from}"))
+  }
+
+  pages
 }
 
 // The quantities to discuss first, then a bar, and then those to leave till later.
