@@ -7,11 +7,11 @@ import server/scenarios { anonymous, as_user, kill, start, wait }
 import server/two_worlds
 import ./model
 import ./roles { Team }
-import ./scenes { Job, log_in, new_job, sign_up }
+import ./scenes/steps { Job, disputed_deck, log_in, meter_each, new_job, refusal_of, sign_up }
 
 with scenarios
 
-fn with_server(scenario: fn()) { scenarios.run(main, scenario) }
+pub fn with_server(scenario: fn()) { scenarios.run(main, scenario) }
 
 // Makes one bridge. The next two tests find each route by themselves, and start from this.
 fn set_up_customer(name: Str) -> Customer {
@@ -21,14 +21,10 @@ fn set_up_customer(name: Str) -> Customer {
   job.define("deck", limits: `{"sag":{"at_most":50,"unit":"mm"},"span":{"at_least":1,"unit":"m"}}`)
   job.submit(:designer, "deck", "span 40 m; sag 49 mm span; {name} 1 m")
   job.submit(:checker, "deck", "span 40 m; sag 51 mm span")
-  for team in Team.all {
-    expect job.answer(team, "deck.sag", backs: team).status() == 201
-  }
+  job.deadlock("deck.sag")
 
   expect job.rule("deck.sag", adopts: :designer).status() == 201
-  for team in Team.all {
-    expect job.answer(team, "deck.{name}", backs: team).status() == 201
-  }
+  job.deadlock("deck.{name}")
 
   job.define(name)
   for team in Team.all { job.submit(team, name, "width 9 m; length 40 m deck.span") }
@@ -181,9 +177,7 @@ test "no route gives a sealed figure away through a part that rests on it" {
         () => job.send(:designer, "deck", 2, "load 1 km span; span 1 m"),
       )
       if not is_chief { probe_with_sheets(job) }
-      for team in Team.all {
-        expect job.answer(team, "pier.load", backs: team).status() == 201
-      }
+      job.deadlock("pier.load")
     },
     except: if is_chief { [] } else { [submit_route] },
   )
@@ -418,14 +412,6 @@ test "the agenda starts at the earliest divergence, and moves on as teams revise
   })
 }
 
-fn disputed_deck() -> Job {
-  job = new_job()
-  job.define("deck", limits: `{"sag":{"at_most":50,"unit":"mm"}}`)
-  job.submit(:designer, "deck", "load 10 kN; sag 49.9 mm load")
-  job.submit(:checker, "deck", "load 12 kN; sag 50.1 mm load")
-  job
-}
-
 test "a query is settled when both teams back one figure, and the next comes up" {
   with_server(() => {
     job = disputed_deck()
@@ -464,7 +450,7 @@ test "a chief engineer rules only on a deadlock, and only once" {
 test "revising an input sets a ruling aside, and an answer to the old figures is refused" {
   with_server(() => {
     job = disputed_deck()
-    for team in Team.all { _ = job.answer(team, "deck.sag", backs: team) }
+    job.deadlock("deck.sag")
     ruled_on = job.rule("deck.sag", adopts: :designer).int_at("version")
     expect ruled_on == 3  // The bridge's changes so far are the criteria and the two sheets.
 
@@ -487,7 +473,7 @@ test "a discussion can still be read once its quantity is withdrawn" {
     job.define("deck")
     job.submit(:designer, "deck", "load 10 kN; factor 2 1")
     job.submit(:checker, "deck", "load 10 kN")
-    for team in Team.all { _ = job.answer(team, "deck.factor", backs: :checker) }
+    _ = job.both_back("deck.factor", :checker)
     expect job.query("deck.factor").text_at("current.query.status") == "revision_needed"
 
     job.submit(:designer, "deck", "load 10 kN")
@@ -499,7 +485,7 @@ test "a discussion can still be read once its quantity is withdrawn" {
 test "a part is certified once its queries are settled, on figures that meet its limits" {
   with_server(() => {
     job = disputed_deck()
-    for team in Team.all { _ = job.answer(team, "deck.sag", backs: team) }
+    job.deadlock("deck.sag")
     _ = job.rule("deck.sag", adopts: :designer)
     expect job.certificate("deck").text_at("status") == "unsettled"
     expect job.certificate("deck").text_at("unsettled.0.quantity") == "deck.load"
@@ -598,7 +584,7 @@ test "a ruling that races with a revision doesn't certify the new figure" {
     job.define("deck")
     job.submit(:designer, "deck", "load 10 kN")
     job.submit(:checker, "deck", "load 12 kN")
-    for team in Team.all { _ = job.answer(team, "deck.load", backs: team) }
+    job.deadlock("deck.load")
 
     seen = job.version("deck.load")
     statuses = simulate(only: [], () => tasks.map_index(2, i => match i {
@@ -642,7 +628,7 @@ test "an answer is set aside when a sealed input comes into view" {
     job.submit(:designer, "deck", "weight 100 kN")
     job.submit(:designer, "pier", "load 50 kN deck.weight")
     job.submit(:checker, "pier", "load 60 kN")
-    for team in Team.all { _ = job.answer(team, "pier.load", backs: :designer) }
+    _ = job.both_back("pier.load", :designer)
 
     job.submit(:checker, "deck", "width 9 m")
     expect job.query("pier.load").text_at("current.query.status") == "awaiting_answers"
@@ -655,27 +641,10 @@ test "withdrawing a certified figure reopens its certificate" {
     job.define("deck")
     job.submit(:designer, "deck", "load 10 kN; factor 2 1")
     job.submit(:checker, "deck", "load 10 kN")
-    for team in Team.all { _ = job.answer(team, "deck.factor", backs: :designer) }
+    _ = job.both_back("deck.factor", :designer)
     expect job.send(:designer, "deck", 2, "load 10 kN").json_at("certificates.reopened")
       == `["deck"]`
   })
-}
-
-fn both_back(job: Job, quantity: Str, chosen: Team) -> scenarios.Reply {
-  expect job.answer(:designer, quantity, backs: chosen).status() == 201
-  reply = job.answer(:checker, quantity, backs: chosen)
-  expect reply.status() == 201
-  reply
-}
-
-fn adopt_by_ruling(job: Job, quantity: Str, chosen: Team) -> scenarios.Reply {
-  for team in Team.all {
-    expect job.answer(team, quantity, backs: team).status() == 201
-  }
-
-  reply = job.rule(quantity, adopts: chosen)
-  expect reply.status() == 201
-  reply
 }
 
 // Each team gets its sag from its own load.
@@ -690,8 +659,8 @@ fn sagging_deck(limit_mm: Int) -> Job {
 test "a figure that both teams chose is unsettled once its input is rejected" {
   with_server(() => {
     job = sagging_deck(limit_mm: 50)
-    _ = both_back(job, "deck.sag", :designer)
-    ruling = adopt_by_ruling(job, "deck.load", :checker)
+    _ = job.both_back("deck.sag", :designer)
+    ruling = job.adopt_by_ruling("deck.load", :checker)
     expect ruling.text_at("status") == "settled" and ruling.json_at("certificates.issued") == "[]"
     expect job.certificate("deck").text_at("status") == "unsettled"
 
@@ -708,7 +677,7 @@ test "a figure that both teams chose is unsettled once its input is rejected" {
 test "a query needs a revision at once if one figure is undermined and the other breaks a limit" {
   with_server(() => {
     job = sagging_deck(limit_mm: 50)
-    _ = adopt_by_ruling(job, "deck.load", :checker)
+    _ = job.adopt_by_ruling("deck.load", :checker)
     expect job.query("deck.sag").text_at("current.query.status") == "revision_needed"
     for team in Team.all {
       refusal = job.answer(team, "deck.sag", backs: team)
@@ -721,14 +690,14 @@ test "a query can still be settled on the figure that isn't undermined, and only
   (chosen, is_ruled) = (each(Team.all), each(false, true))
   with_server(() => {
     job = sagging_deck(limit_mm: 60)
-    _ = both_back(job, "deck.load", :checker)
+    _ = job.both_back("deck.load", :checker)
     expect job.query("deck.sag").text_at("current.query.status") == "awaiting_answers"
     expect job.query("deck.sag").json_at("current.undermined_for") == `["designer"]`
 
     decision = if is_ruled {
-      adopt_by_ruling(job, "deck.sag", chosen)
+      job.adopt_by_ruling("deck.sag", chosen)
     } else {
-      both_back(job, "deck.sag", chosen)
+      job.both_back("deck.sag", chosen)
     }
 
     expect (decision.text_at("status"), decision.json_at("certificates.issued"))
@@ -742,8 +711,8 @@ test "results that agree are unsettled while both are undermined" {
     job.define("deck")
     job.submit(:designer, "deck", "load 10 kN; EI 1 MN*m2; sag 45 mm load EI")
     job.submit(:checker, "deck", "load 12 kN; EI 1.2 MN*m2; sag 45 mm load EI")
-    _ = both_back(job, "deck.load", :checker)
-    _ = both_back(job, "deck.EI", :designer)
+    _ = job.both_back("deck.load", :checker)
+    _ = job.both_back("deck.EI", :designer)
     expect job.certificate("deck").text_at("status") == "unsettled"
     expect job.agenda() == "deck.sag |"
     agenda = job.chief.get("{job.path}/agenda")
@@ -766,8 +735,8 @@ test "a rejection reaches another part, through results that agree" {
       job.submit(team, "pier", "R 100 kN deck.load; stress {stress} MPa R")
     }
 
-    _ = both_back(job, "pier.stress", :designer)
-    expect both_back(job, "deck.load", :checker).json_at("certificates.issued") == `["deck"]`
+    _ = job.both_back("pier.stress", :designer)
+    expect job.both_back("deck.load", :checker).json_at("certificates.issued") == `["deck"]`
     expect job.agenda() == "pier.stress |"
     expect job.query("pier.stress").text_at("current.query.status") == "revision_needed"
     comparison = job.chief.get("{job.path}/parts/pier/comparison")
@@ -783,8 +752,8 @@ test "a figure is only undermined through its own team's inputs" {
     job.define("deck")
     job.submit(:designer, "deck", "load 10 kN; sag 45 mm")
     job.submit(:checker, "deck", "load 12 kN; sag 54 mm load")
-    _ = both_back(job, "deck.load", :checker)
-    expect both_back(job, "deck.sag", :designer).json_at("certificates.issued") == `["deck"]`
+    _ = job.both_back("deck.load", :checker)
+    expect job.both_back("deck.sag", :designer).json_at("certificates.issued") == `["deck"]`
     for quantity in ["deck.load", "deck.sag"] {
       expect job.query(quantity).json_at("current.undermined_for") == "[]"
     }
@@ -797,7 +766,7 @@ test "a rejection doesn't pass through a sealed sheet until it opens" {
     for part in ["soil", "deck", "pier"] { job.define(part) }
     job.submit(:designer, "soil", "density 18 kN/m3")
     job.submit(:checker, "soil", "density 20 kN/m3")
-    _ = both_back(job, "soil.density", :checker)
+    _ = job.both_back("soil.density", :checker)
     job.submit(:designer, "deck", "weight 850 kN")
     job.submit(:designer, "pier", "load 500 kN deck.weight")
     job.submit(:checker, "pier", "load 600 kN")
@@ -859,7 +828,7 @@ test "a certificate shows a figure that was changed back, or that one team withd
 
     // Amending the criteria revises no figure, and hides no revision.
     job.define("deck", tolerance: "3")
-    _ = both_back(job, "deck.gone", :designer)
+    _ = job.both_back("deck.gone", :designer)
     expect job.rests_on("deck") == [
       "deck.back, revised by the designer, revised by the checker",
       "deck.gone, revised by the checker",
@@ -936,26 +905,20 @@ test "a bridge may have 1,000 people, counting those who were removed, and no mo
   })
 }
 
-// A query's reason, origin and status.
-fn verdict(job: Job, quantity: Str) -> Text {
-  reply = job.query(quantity)
-  ["reason", "origin", "status"].map(field => reply.text_at("current.query.{field}")).join(" ")
-}
-
 test "only a revision settles a scheduled quantity that a team hasn't given" {
   with_server(() => {
     job = new_job()
     job.define("deck", schedule: `{"sag":{},"crack":{}}`)
     job.submit(:designer, "deck", "load 10 kN; sag 45 mm load")
     job.submit(:checker, "deck", "load 10 kN")
-    expect verdict(job, "deck.sag") == "designer_only original revision_needed"
-    expect verdict(job, "deck.crack") == "missing original revision_needed"
+    expect job.verdict("deck.sag") == "designer_only original revision_needed"
+    expect job.verdict("deck.crack") == "missing original revision_needed"
     refusal = job.answer(:checker, "deck.sag", backs: :designer)
     expect refusal.status() == 409 and refusal.text_at("error") == "already_decided"
 
     job.submit(:checker, "deck", "load 10 kN; sag 50 mm load; crack 0.2 mm")
-    expect verdict(job, "deck.crack") == "checker_only original revision_needed"
-    expect both_back(job, "deck.sag", :checker).text_at("status") == "settled"
+    expect job.verdict("deck.crack") == "checker_only original revision_needed"
+    expect job.both_back("deck.sag", :checker).text_at("status") == "settled"
     expect job.send(:designer, "deck", 2, "load 10 kN; sag 45 mm load; crack 0.2 mm")
         .json_at("certificates.issued")
       == `["deck"]`
@@ -966,13 +929,13 @@ test "a schedule is amended like the other criteria, and an empty one is the sam
   with_server(() => {
     job = disputed_deck()
     limits = `{"sag":{"at_most":50,"unit":"mm"}}`
-    for quantity in ["deck.load", "deck.sag"] { _ = both_back(job, quantity, :designer) }
+    for quantity in ["deck.load", "deck.sag"] { _ = job.both_back(quantity, :designer) }
     expect job.send_criteria("deck", limits: limits, schedule: `{}`).int_at("revision") == 1
     expect job.certificate("deck").text_at("status") == "certified"
 
     expect job.send_criteria("deck", limits: limits, schedule: `{"sag":{}}`).int_at("revision") == 2
     expect job.certificate("deck").text_at("status") == "unsettled"
-    expect verdict(job, "deck.load") == "beyond_tolerance original awaiting_answers"
+    expect job.verdict("deck.load") == "beyond_tolerance original awaiting_answers"
 
     deck = "{job.path}/parts/deck"
     expect job.checker.get(deck).json_at("criteria.schedule") == `{"sag":{}}`
@@ -989,8 +952,6 @@ test "a part may have 200 scheduled quantities, and no more" {
     }
   })
 }
-
-fn refusal_of(reply: scenarios.Reply) -> Text { "{reply.status()} {reply.text_at("error")}" }
 
 test "limits, and inputs from other parts, use the names that results count as" {
   with_server(() => {
@@ -1010,7 +971,7 @@ test "limits, and inputs from other parts, use the names that results count as" 
       == schedule
     expect job.rests_on("pier") == ["deck.load, the checker's F", "pier.R"]
     expect job.agenda() == "deck.sag |"
-    expect verdict(job, "deck.sag") == "opposite_sides_of_limit original awaiting_answers"
+    expect job.verdict("deck.sag") == "opposite_sides_of_limit original awaiting_answers"
     comparison = job.chief.get("{job.path}/parts/pier/comparison")
     for team in Team.all {
       expect comparison.json_at("quantities.0.{team}.derived_from") == `["deck.load"]`
@@ -1071,7 +1032,7 @@ test "two names can be swapped, and a schedule that's refused saves nothing" {
     job.define("deck")
     expect job.certificate("deck").text_at("status") == "unsettled"
     for quantity in ["deck.a", "deck.b"] {
-      expect verdict(job, quantity) == "beyond_tolerance original awaiting_answers"
+      expect job.verdict(quantity) == "beyond_tolerance original awaiting_answers"
     }
   })
 }
@@ -1154,7 +1115,7 @@ test "withdrawing a result sets aside the answers on the quantity that it counte
     job.submit(:checker, "deck", "L 44 m")
     expect job.answer(:designer, "deck.span", backs: :designer).status() == 201
     job.submit(:checker, "deck", "width 9 m")
-    expect verdict(job, "deck.span") == "designer_only original revision_needed"
+    expect job.verdict("deck.span") == "designer_only original revision_needed"
     expect job.query("deck.span").json_at("current.query.positions") == `{}`
     expect job.query("deck.span").json_at("current.own_names") == `{}`
   })
@@ -1234,7 +1195,7 @@ test "a disagreement is traced through own names, and never to working" {
         .json_at("certificates")
       == `{"reopened":["deck"],"issued":[]}`
     expect job.agenda() == "deck.span | deck.M deck.stress"
-    expect verdict(job, "deck.span") == "beyond_tolerance original awaiting_answers"
+    expect job.verdict("deck.span") == "beyond_tolerance original awaiting_answers"
     expect job.query("deck.stress").json_at("may_follow_from") == `["deck.span","deck.M"]`
   })
 }
@@ -1244,7 +1205,7 @@ test "a disagreement that comes from working is original" {
     job = independent_deck()
     job.submit(:checker, "deck", "{checkers_loads}; I 0.08 m4; y 1 m; stress 250 MPa M_Ed I y")
     expect job.agenda() == "deck.stress |"
-    expect verdict(job, "deck.stress") == "beyond_tolerance original awaiting_answers"
+    expect job.verdict("deck.stress") == "beyond_tolerance original awaiting_answers"
   })
 }
 
@@ -1275,16 +1236,16 @@ test "a figure is only working while its team uses it, and while it isn't reject
   with_server(() => {
     job = deck_with_extra_check()
     expect job.agenda() == "deck.buckling |"
-    expect verdict(job, "deck.buckling") == "checker_only original awaiting_answers"
+    expect job.verdict("deck.buckling") == "checker_only original awaiting_answers"
     expect job.send(:checker, "deck", 2, buckling_used).json_at("certificates.issued") == `["deck"]`
     expect job.send(:checker, "deck", 3, buckling_unused).json_at("certificates")
       == `{"reopened":["deck"],"issued":[]}`
     expect job.agenda() == "deck.buckling |"
 
-    _ = both_back(job, "deck.buckling", :designer)
+    _ = job.both_back("deck.buckling", :designer)
     expect job.send(:checker, "deck", 4, buckling_used).json_at("certificates.issued") == `[]`
     expect job.query("deck.buckling").json_at("current.is_working") == "false"
-    expect verdict(job, "deck.buckling") == "checker_only original revision_needed"
+    expect job.verdict("deck.buckling") == "checker_only original revision_needed"
     expect job.query("deck.stress").json_at("current.undermined_for") == `["checker"]`
   })
 }
@@ -1316,7 +1277,7 @@ test "a figure with a limit isn't working, and nor is one in a part with no sche
     job.submit(:checker, "deck", buckling_used)
     limits = `{"buckling":{"at_least":4,"unit":"1"}}`
     job.define("deck", limits: limits, schedule: `{"stress":{}}`)
-    expect verdict(job, "deck.buckling") == "checker_only original revision_needed"
+    expect job.verdict("deck.buckling") == "checker_only original revision_needed"
     job.define("deck", schedule: `{}`)
     expect job.agenda() == "deck.I | deck.buckling"
   })
@@ -1329,7 +1290,7 @@ test "working that's undermined is on the agenda, with no query" {
     job.submit(:designer, "deck", "load 10 kN; M 100 kNm load; stress 200 MPa M")
     job.submit(:checker, "deck", "load 12 kN; stress 240 MPa load")
     expect job.query("deck.stress").json_at("may_follow_from") == `["deck.load"]`
-    for quantity in ["deck.load", "deck.stress"] { _ = both_back(job, quantity, :checker) }
+    for quantity in ["deck.load", "deck.stress"] { _ = job.both_back(quantity, :checker) }
     expect job.certificate("deck").text_at("status") == "unsettled"
     expect job.agenda() == "deck.M |"
     agenda = job.chief.get("{job.path}/agenda")
@@ -1350,7 +1311,7 @@ test "a negligible difference certifies a part, until its entry is taken away" {
     job.define("deck")
     job.submit(:designer, "deck", "load 10 kN; M_end 0 kNm load")
     job.submit(:checker, "deck", "load 10 kN; M_end 1e-9 kNm load")
-    expect verdict(job, "deck.M_end") == "beyond_tolerance original awaiting_answers"
+    expect job.verdict("deck.M_end") == "beyond_tolerance original awaiting_answers"
 
     for _ in 0..2 {
       expect job.send_criteria("deck", negligible: half_a_knm).int_at("revision") == 2
@@ -1367,7 +1328,7 @@ test "a negligible difference certifies a part, until its entry is taken away" {
 
     job.define("deck")
     expect job.certificate("deck").text_at("status") == "unsettled"
-    expect verdict(job, "deck.M_end") == "beyond_tolerance original awaiting_answers"
+    expect job.verdict("deck.M_end") == "beyond_tolerance original awaiting_answers"
     expect job.checker.get(deck).json_at("criteria.negligible") == `{}`
     expect job.send_criteria("deck", negligible: `{}`).int_at("revision") == 3
     expect job.checker.get("{deck}?revision=2").text_at("criteria.negligible.M_end.value") == "0.5"
@@ -1390,7 +1351,7 @@ test "results agree if they're within the entry, in any unit, or within the tole
     job.submit(:checker, "deck", "gap {checker}")
     expect (job.certificate("deck").text_at("status") == "certified") == is_agreed
     if not is_agreed {
-      expect verdict(job, "deck.gap") == "beyond_tolerance original awaiting_answers"
+      expect job.verdict("deck.gap") == "beyond_tolerance original awaiting_answers"
     }
   })
 }
@@ -1406,7 +1367,7 @@ test "an entry applies only to its own quantity, in its own part" {
     job.submit(:checker, "pier", "shift 0.9 mm")
     expect first_on_agenda(job) == ["deck.M", "deck.sway", "pier.shift"]
     for quantity in first_on_agenda(job) {
-      expect verdict(job, quantity) == "beyond_tolerance original awaiting_answers"
+      expect job.verdict(quantity) == "beyond_tolerance original awaiting_answers"
     }
   })
 }
@@ -1418,12 +1379,6 @@ fn first_on_agenda(job: Job) -> List<Text> {
   agenda.trim_suffix("|").words().map(quantity => Text(quantity)).sorted()
 }
 
-// An entry of 1 m for each name.
-fn meter_each(names: [Text]) -> Text {
-  entries = names.map(name => "\"{name}\":\{\"value\":1,\"unit\":\"m\"}")
-  "\{{entries.join(",")}}"
-}
-
 test "an entry applies only if both teams gave its quantity in its dimension" {
   with_server(() => {
     job = new_job()
@@ -1431,9 +1386,9 @@ test "an entry applies only if both teams gave its quantity in its dimension" {
     job.submit(:designer, "deck", "a 0 kN; b 0 m; c 0 m")
     job.submit(:checker, "deck", "a 0.5 N; b 0 kN")
     expect first_on_agenda(job) == ["deck.a", "deck.b", "deck.c"]
-    expect verdict(job, "deck.a") == "beyond_tolerance original awaiting_answers"
-    expect verdict(job, "deck.b") == "different_dimensions original awaiting_answers"
-    expect verdict(job, "deck.c") == "designer_only original awaiting_answers"
+    expect job.verdict("deck.a") == "beyond_tolerance original awaiting_answers"
+    expect job.verdict("deck.b") == "different_dimensions original awaiting_answers"
+    expect job.verdict("deck.c") == "designer_only original awaiting_answers"
   })
 }
 
@@ -1447,7 +1402,7 @@ test "an entry goes by the name that results count as, and leaves working alone"
     entries = `{"M0":{"value":0.5,"unit":"kNm"},"e":{"value":1,"unit":"mm"}}`
     job.define("deck", schedule: schedule, negligible: entries)
     expect job.agenda() == "deck.M_end |"
-    expect verdict(job, "deck.M_end") == "beyond_tolerance original awaiting_answers"
+    expect job.verdict("deck.M_end") == "beyond_tolerance original awaiting_answers"
 
     job.define("deck", schedule: schedule, negligible: entries.replace("M0", "M_end"))
     expect job.certificate("deck").text_at("status") == "certified"
@@ -1496,9 +1451,9 @@ test "a negligible difference excuses nothing about a limit" {
     job.define("deck", limits: limits, negligible: meter_each(["crack"]))
     job.submit(:designer, "deck", "crack 0.2 mm")
     job.submit(:checker, "deck", "crack 0.4 mm")
-    expect verdict(job, "deck.crack") == "opposite_sides_of_limit original awaiting_answers"
+    expect job.verdict("deck.crack") == "opposite_sides_of_limit original awaiting_answers"
     job.submit(:designer, "deck", "crack 0.5 mm")
-    expect verdict(job, "deck.crack") == "limit_not_met original revision_needed"
+    expect job.verdict("deck.crack") == "limit_not_met original revision_needed"
     expect job.certificate("deck").text_at("status") == "unsettled"
   })
 }
@@ -1508,12 +1463,12 @@ test "amending an entry sets answers aside, and reopens the parts that rest on i
     job = disputed_deck()
     job.define("pier")
     for team in Team.all { job.submit(team, "pier", "R 100 kN deck.load") }
-    for quantity in ["deck.load", "deck.sag"] { _ = both_back(job, quantity, :designer) }
+    for quantity in ["deck.load", "deck.sag"] { _ = job.both_back(quantity, :designer) }
     expect job.certificate("pier").text_at("status") == "certified"
 
     limits = `{"sag":{"at_most":50,"unit":"mm"}}`
     expect job.send_criteria("deck", limits: limits, negligible: half_a_knm).int_at("revision") == 2
-    expect verdict(job, "deck.load") == "beyond_tolerance original awaiting_answers"
+    expect job.verdict("deck.load") == "beyond_tolerance original awaiting_answers"
     for part in ["deck", "pier"] {
       expect job.certificate(part).text_at("status") == "unsettled"
     }
@@ -1530,7 +1485,7 @@ test "an amendment that leaves out a part's limits is refused, and an empty fiel
     refusal = job.chief.put(deck, "\{\"tolerance_percent\":2,\"negligible\":{half_a_knm}}")
     expect refusal_of(refusal) == "409 would_drop" and refusal.text_at("field") == "limits"
     expect job.chief.get(deck).int_at("revision") == 1
-    expect verdict(job, "deck.sag") == "limit_not_met original revision_needed"
+    expect job.verdict("deck.sag") == "limit_not_met original revision_needed"
 
     on_purpose = "\{\"tolerance_percent\":2,\"negligible\":{half_a_knm},\"limits\":\{}}"
     expect job.chief.put(deck, on_purpose).status() == 200
@@ -1590,14 +1545,14 @@ fn deck_with_factor() -> Job {
 
 fn expect_only_query_on_k(job: Job) {
   expect job.certificate("deck").text_at("status") == "unsettled" and job.agenda() == "deck.k |"
-  expect verdict(job, "deck.k") == "designer_only original awaiting_answers"
+  expect job.verdict("deck.k") == "designer_only original awaiting_answers"
   expect job.query("deck.k").json_at("current.is_working") == "false"
 }
 
 test "a figure that was ruled against isn't working, until its query is decided for its team" {
   with_server(() => {
     job = deck_with_factor()
-    _ = adopt_by_ruling(job, "deck.k", :checker)
+    _ = job.adopt_by_ruling("deck.k", :checker)
     job.define("deck", schedule: `{"M":{}}`)
     expect_only_query_on_k(job)
 
@@ -1614,7 +1569,7 @@ test "a figure that was ruled against isn't working, until its query is decided 
     job.submit(:designer, "deck", with_k)
     expect_only_query_on_k(job)
 
-    expect both_back(job, "deck.k", :designer).json_at("certificates.issued") == `["deck"]`
+    expect job.both_back("deck.k", :designer).json_at("certificates.issued") == `["deck"]`
     expect job.send(:designer, "deck", 5, "k 0.81 1; M 100 kNm k").json_at("certificates")
       == `{"reopened":["deck"],"issued":["deck"]}`
     expect job.rests_on("deck")
@@ -1628,11 +1583,11 @@ test "a team can't end a deadlock by using its figure" {
     job.define("deck", schedule: `{"M":{}}`)
     job.submit(:designer, "deck", "buckling 3 1; M 100 kNm")
     job.submit(:checker, "deck", "M 100 kNm")
-    for team in Team.all { _ = job.answer(team, "deck.buckling", backs: team) }
+    job.deadlock("deck.buckling")
 
     job.submit(:designer, "deck", "buckling 3 1; M 100 kNm buckling")
     expect job.certificate("deck").text_at("status") == "unsettled"
-    expect verdict(job, "deck.buckling") == "designer_only original deadlocked"
+    expect job.verdict("deck.buckling") == "designer_only original deadlocked"
     expect job.rule("deck.buckling", adopts: :designer).json_at("certificates.issued") == `["deck"]`
   })
 }
@@ -1643,7 +1598,7 @@ test "a figure under a new name starts afresh, and the other team's stays contes
     job.define("deck", schedule: `{"M":{}}`)
     job.submit(:designer, "deck", with_k)
     job.submit(:checker, "deck", "k 1 1; M 100 kNm k")
-    for team in Team.all { _ = job.answer(team, "deck.k", backs: team) }
+    job.deadlock("deck.k")
 
     job.submit(:checker, "deck", "k2 1 1; M 100 kNm k2")
     expect_only_query_on_k(job)
@@ -1701,9 +1656,9 @@ test "a certificate keeps the decision that it was issued on, while its figure i
     job.submit(:designer, "pier", "R 5 kN deck.k")
     job.submit(:checker, "pier", "R 5 kN")
     decision = if is_ruled {
-      adopt_by_ruling(job, "deck.k", :designer)
+      job.adopt_by_ruling("deck.k", :designer)
     } else {
-      both_back(job, "deck.k", :designer)
+      job.both_back("deck.k", :designer)
     }
 
     expect decision.json_at("certificates.issued") == `["deck","pier"]`
@@ -1814,7 +1769,7 @@ test "a discussion comes in pages, with the oldest first, and comments decide no
     })
 
     expect pages == [["one", "two"], ["three"]]
-    expect verdict(job, "deck.a") == "different_dimensions original awaiting_answers"
+    expect job.verdict("deck.a") == "different_dimensions original awaiting_answers"
     expect not job.query("deck.a").contains("checker_in_designer_unit")
   })
 }

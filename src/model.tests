@@ -5,7 +5,7 @@ import json
 import random
 import server/scenarios { kill, start }
 import ./roles { Team }
-import ./scenes { Job, new_job }
+import ./scenes/steps { Job, new_job }
 
 const parts = ["deck", "pier", "tower"]
 

@@ -1,7 +1,7 @@
 // The steps that the tests of the whole server share.
 import json
 import server/scenarios { Reply, TestClient, anonymous, as_user }
-import ./roles { Team }
+import ../roles { Team }
 
 pub fn sign_up(name: Str) -> TestClient { signed_in("/join", name) }
 
@@ -119,6 +119,12 @@ pub fn Job.agenda(self) -> Text {
 
 pub fn Job.query(self, quantity: Str) -> Reply { @chief.get("{@path}/queries/{quantity}") }
 
+// A query's reason, origin and status.
+pub fn Job.verdict(self, quantity: Str) -> Text {
+  reply = @query(quantity)
+  ["reason", "origin", "status"].map(field => reply.text_at("current.query.{field}")).join(" ")
+}
+
 // What a remark has to name to be about the query as it now stands.
 pub fn Job.version(self, quantity: Str) -> Int { @query(quantity).int_at("current.query.version") }
 
@@ -140,6 +146,27 @@ pub fn Job.rule(self, quantity: Str, adopts: Team, version: Int? = none) -> Repl
 
 fn Job.remark(self, quantity: Str, version: Int?, text: Str = "As calculated.") -> json.Writer {
   json.object().put("version", version else @version(quantity)).put("text", text)
+}
+
+// Returns the reply to the second answer.
+pub fn Job.both_back(self, quantity: Str, chosen: Team) -> Reply {
+  expect @answer(:designer, quantity, backs: chosen).status() == 201
+  reply = @answer(:checker, quantity, backs: chosen)
+  expect reply.status() == 201
+  reply
+}
+
+// Each team backs its own figure.
+pub fn Job.deadlock(self, quantity: Str) {
+  for team in Team.all { expect @answer(team, quantity, backs: team).status() == 201 }
+}
+
+// Returns the reply to the ruling.
+pub fn Job.adopt_by_ruling(self, quantity: Str, chosen: Team) -> Reply {
+  @deadlock(quantity)
+  reply = @rule(quantity, adopts: chosen)
+  expect reply.status() == 201
+  reply
 }
 
 pub fn Job.certificate(self, part: Str) -> Reply { @chief.get("{@path}/parts/{part}/certificate") }
@@ -165,3 +192,20 @@ pub fn Job.rests_on(self, part: Str) -> List<Text> {
     notes.join(", ")
   })
 }
+
+// The teams differ on the load, and their sags are on opposite sides of its limit.
+pub fn disputed_deck() -> Job {
+  job = new_job()
+  job.define("deck", limits: `{"sag":{"at_most":50,"unit":"mm"}}`)
+  job.submit(:designer, "deck", "load 10 kN; sag 49.9 mm load")
+  job.submit(:checker, "deck", "load 12 kN; sag 50.1 mm load")
+  job
+}
+
+// A negligible difference of 1 m for each name.
+pub fn meter_each(names: [Text]) -> Text {
+  entries = names.map(name => "\"{name}\":\{\"value\":1,\"unit\":\"m\"}")
+  "\{{entries.join(",")}}"
+}
+
+pub fn refusal_of(reply: Reply) -> Text { "{reply.status()} {reply.text_at("error")}" }
