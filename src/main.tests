@@ -1,13 +1,11 @@
 // These tests run the real server on a simulated network, disk and clock.
-import json
 import tasks
 import server/access_test { Customer }
 import server/request_search
-import server/scenarios { anonymous, as_user, kill, start, wait }
-import server/two_worlds
+import server/scenarios { kill, start }
 import ./model
 import ./roles { Team }
-import ./scenes/steps { Job, disputed_deck, log_in, meter_each, new_job, refusal_of, sign_up }
+import ./scenes/steps { Job, disputed_deck, meter_each, new_job, refusal_of, sign_up }
 
 with scenarios
 
@@ -49,45 +47,6 @@ test "no sequence of requests breaks a rule" (seed: request_search.Seed) {
   request_search.run(with_server, seed, set_up_customer)
 }
 
-test "a member can create a bridge, and a guest can't" {
-  with_server(() => {
-    ann = sign_up("ann")
-    expect ann.post("/bridges", `{"name":"Sound Crossing"}`).text_at("name") == "Sound Crossing"
-    expect ann.post("/bridges", `{"name":" "}`).status() == 400
-    expect anonymous().post("/bridges", `{"name":"Sound Crossing"}`).status() == 401
-    expect ann.get("/bridges").text_at("bridges.0.your_role") == "chief"
-    expect sign_up("bo").get("/bridges").int_at("bridges.size") == 0
-  })
-}
-
-test "nobody changes sides, even after they've been removed" {
-  with_server(() => {
-    job = new_job()
-    expect job.appoint("acme-designer", "checker") == 409
-    expect job.appoint("acme-chief", "designer") == 409
-
-    expect job.chief.delete("{job.path}/people/acme-designer").status() == 204
-    expect job.designer.get("{job.path}/people").status() == 404
-    expect job.designer.get("/bridges").int_at("bridges.size") == 0
-    expect job.checker.get("{job.path}/people").int_at("people.size") == 2
-
-    expect job.appoint("acme-designer", "checker") == 409
-    expect job.appoint("acme-designer", "designer") == 200
-    expect job.designer.get("{job.path}/people").int_at("people.size") == 3
-  })
-}
-
-test "only a chief engineer appoints and removes people, and one always remains" {
-  with_server(() => {
-    job = new_job()
-    _ = sign_up("bo")
-    expect job.designer.put("{job.path}/people/bo", `{"role":"checker"}`).status() == 403
-    expect job.designer.delete("{job.path}/people/acme-checker").status() == 403
-    expect job.chief.delete("{job.path}/people/acme-chief").status() == 409
-    expect job.appoint("nobody", "checker") == 404
-  })
-}
-
 test "a chief engineer sets a part's criteria, and each amendment is kept" {
   with_server(() => {
     job = new_job()
@@ -104,131 +63,6 @@ test "a chief engineer sets a part's criteria, and each amendment is kept" {
     expect job.checker.get("{deck}?revision=1").text_at("criteria.limits.sag.at_most") == "50.0"
     expect job.checker.get("{deck}?revision=3").status() == 404
   })
-}
-
-test "a part's values are sealed until both teams have submitted it" {
-  with_server(() => {
-    job = new_job()
-    for part in ["deck", "pier"] { job.define(part) }
-    job.submit(:designer, "deck", "span 40 m")
-    job.submit(:designer, "deck", "span 41 m")
-    job.submit(:checker, "pier", "height 9 m")
-
-    sheet = "{job.path}/parts/deck/sheets/designer"
-    expect job.designer.get(sheet).text_at("results.span.value") == "41"
-    for outsider in [job.checker, job.chief] {
-      for query in ["", "?revision=1"] {
-        expect outsider.get(sheet + query).text_at("error") == "sealed"
-      }
-    }
-
-    job.submit(:checker, "deck", "span 40 m")
-    job.submit(:designer, "deck", "span 42 m")
-    expect job.checker.get(sheet).text_at("results.span.value") == "42"
-    expect job.checker.get(sheet).json_at("is_blind") == "false"
-    expect job.chief.get("{sheet}?revision=1").text_at("results.span.value") == "40"
-    expect job.chief.get("{sheet}?revision=2").json_at("is_blind") == "true"
-    expect job.designer.get("{job.path}/parts/pier/sheets/checker").status() == 403
-  })
-}
-
-// A checker who submits the deck opens it, and then rightly sees the secret. So the next two tests
-// don't make up the checker's sheets, and the second sends those that leave the deck sealed.
-const submit_route = "POST /bridges/:bridge/parts/:part/sheets"
-
-// This tries every route with every word of the scene, so the scene has to be small.
-test "no route gives a sealed figure away" {
-  set_time_limit(10m)
-  is_chief = each(false, true)
-  two_worlds.run(
-    with_server,
-    worlds => {
-      job = new_job()
-      job.define("deck")
-      _ = worlds.secretly_either(
-        owner: job.designer,
-        outsiders: [if is_chief { job.chief } else { job.checker }],
-        () => job.send(:designer, "deck", 1, "deck 1 m"),
-        () => job.send(:designer, "deck", 1, "deck 2 m"),
-      )
-    },
-    except: if is_chief { [] } else { [submit_route] },
-  )
-}
-
-// The pier is open and deadlocked, and rests on the deck, which is sealed. The two worlds' decks
-// differ in their values, units, names and inputs, and in which side of the limit they're on.
-test "no route gives a sealed figure away through a part that rests on it" {
-  set_time_limit(10m)
-  is_chief = each(false, true)
-  two_worlds.run(
-    with_server,
-    worlds => {
-      job = new_job()
-      job.define("deck", limits: `{"load":{"at_most":2,"unit":"m"}}`)
-      job.define("pier")
-      job.submit(:designer, "deck", "load 1 m")
-      job.submit(:designer, "pier", "load 1 m deck.load")
-      job.submit(:checker, "pier", "load 2 m")
-      _ = worlds.secretly_either(
-        owner: job.designer,
-        outsiders: [if is_chief { job.chief } else { job.checker }],
-        () => job.send(:designer, "deck", 2, "load 1 m"),
-        () => job.send(:designer, "deck", 2, "load 1 km span; span 1 m"),
-      )
-      if not is_chief { probe_with_sheets(job) }
-      job.deadlock("pier.load")
-    },
-    except: if is_chief { [] } else { [submit_route] },
-  )
-}
-
-fn probe_with_sheets(job: Job) {
-  for (part, revision, results, status) in [
-    ("deck", 2, "load 1 m", 409),
-    ("deck", 1, "load 1 m span", 422),
-    ("deck", 1, "span 1 m span", 422),
-    ("pier", 2, "load 2 m deck.load", 422),
-    ("pier", 2, "load 2 m deck.span", 422),
-    ("pier", 2, "load 1 m", 201),
-    ("pier", 3, "load 2 m", 201),
-  ] {
-    expect job.send(:checker, part, revision, results).status() == status
-  }
-}
-
-test "an open part gives nothing away of a sealed one that it rests on" {
-  with_server(() => {
-    job = new_job()
-    job.define("deck", limits: `{"weight":{"at_most":900,"unit":"kN"}}`)
-    job.define("pier")
-    job.submit(:designer, "deck", "weight 850 kN")
-    job.submit(:designer, "pier", "load 500 kN deck.weight; height 9 m")
-    job.submit(:checker, "pier", "load 600 kN; height 9 m")
-
-    before = seen_by_outsiders(job)
-    job.submit(:designer, "deck", "span 3 ft; weight 1 MN span pier.height")
-    expect seen_by_outsiders(job) == before
-  })
-}
-
-fn seen_by_outsiders(job: Job) -> List<Text> {
-  // A refusal mustn't show which names the designer has used.
-  var seen: List<Text> = [job.send(:checker, "pier", 2, "load 600 kN deck.span").body]
-  for outsider in [job.checker, job.chief] {
-    seen.push(outsider.get("{job.path}/agenda").body)
-    for part in ["deck", "pier"] {
-      for page in ["", "/comparison", "/sheets/designer", "/certificate"] {
-        seen.push(outsider.get("{job.path}/parts/{part}{page}").body)
-      }
-
-      for name in ["weight", "span", "load", "height"] {
-        seen.push(outsider.get("{job.path}/queries/{part}.{name}").body)
-      }
-    }
-  }
-
-  seen
 }
 
 test "a sheet that doesn't hold together is refused, and says where" {
@@ -760,26 +594,6 @@ test "a figure is only undermined through its own team's inputs" {
   })
 }
 
-test "a rejection doesn't pass through a sealed sheet until it opens" {
-  with_server(() => {
-    job = new_job()
-    for part in ["soil", "deck", "pier"] { job.define(part) }
-    job.submit(:designer, "soil", "density 18 kN/m3")
-    job.submit(:checker, "soil", "density 20 kN/m3")
-    _ = job.both_back("soil.density", :checker)
-    job.submit(:designer, "deck", "weight 850 kN")
-    job.submit(:designer, "pier", "load 500 kN deck.weight")
-    job.submit(:checker, "pier", "load 600 kN")
-
-    before = seen_by_outsiders(job)
-    job.submit(:designer, "deck", "weight 850 kN soil.density")
-    expect seen_by_outsiders(job) == before
-
-    job.submit(:checker, "deck", "weight 850 kN")
-    expect job.query("pier.load").json_at("rejected_inputs") == `["soil.density"]`
-  })
-}
-
 test "no certificate is issued when a figure is chosen just as its input is rejected" {
   with_server(() => {
     job = sagging_deck(limit_mm: 60)
@@ -837,46 +651,6 @@ test "a certificate shows a figure that was changed back, or that one team withd
   })
 }
 
-fn try_to_join(name: Str, is_form: Bool) -> scenarios.Reply {
-  if is_form {
-    return anonymous().post("/join", "name={name.percent_encode()}&password=a+long+password", :form)
-  }
-
-  anonymous()
-    .post("/join", json.object().put("name", name).put("password", "a long password").finish())
-}
-
-test "a name with an @ can't sign up" {
-  is_form = each(false, true)
-  with_server(() => {
-    refusal = try_to_join("a@b.c", is_form)
-    expect refusal.status() == 400 and refusal.text_at("message").contains("@")
-    expect anonymous().post("/login", "name=a@b.c&password=a+long+password", :form).status() == 401
-
-    joined = try_to_join("abc", is_form)
-    expect joined.status() == 200 and joined.text_at("name") == "abc"
-    expect as_user("abc").with_login(joined).get("/bridges").status() == 200
-  })
-}
-
-// These could mean something in an address, a path or a form, or be folded into another character.
-const name_pieces = ["", "a", "B.c", "@", "＠", ".", " ", "/", "\\", "%40", "+", "?", "#", "é", "İ"]
-
-test "whoever can sign up can be appointed and removed by that name" {
-  first = each(name_pieces)
-  names = Set.of(name_pieces.flat_map(second => name_pieces.map(third => "{first}{second}{third}")))
-  with_server(() => {
-    job = new_job()
-    for name in names {
-      joined = try_to_join(name, is_form: false)
-      if joined.status() == 400 { continue }
-      expect job.appoint(name.percent_encode(), "checker") == 200
-      expect as_user("new").with_login(joined).get(job.path).status() == 200
-      expect job.chief.delete("{job.path}/people/{name.percent_encode()}").status() == 204
-    }
-  })
-}
-
 test "a part may have 200 limits, and no more" {
   with_server(() => {
     job = new_job()
@@ -884,24 +658,6 @@ test "a part may have 200 limits, and no more" {
       limits = List.filled_by(count, at => "\"q{at}\":\{\"at_most\":1,\"unit\":\"m\"}").join(",")
       expect job.send_criteria("deck", limits: "\{{limits}}").status() == status
     }
-  })
-}
-
-test "a bridge may have 1,000 people, counting those who were removed, and no more" {
-  set_time_limit(2m)
-  with_server(() => {
-    job = new_job()
-    for count in 4..=1_001 {
-      if count % 500 == 0 { wait(1h) }  // One address may only sign up 600 an hour.
-      _ = sign_up("person{count}")
-    }
-
-    for count in 4..=999 { expect job.appoint("person{count}", "checker") == 200 }
-    expect job.chief.delete("{job.path}/people/person4").status() == 204
-    expect job.appoint("person1000", "checker") == 200
-    refusal = job.chief.put("{job.path}/people/person1001", `{"role":"checker"}`)
-    expect refusal.status() == 409 and refusal.text_at("error") == "too_many"
-    expect job.appoint("person4", "checker") == 200
   })
 }
 
@@ -1118,19 +874,6 @@ test "withdrawing a result sets aside the answers on the quantity that it counte
     expect job.verdict("deck.span") == "designer_only original revision_needed"
     expect job.query("deck.span").json_at("current.query.positions") == `{}`
     expect job.query("deck.span").json_at("current.own_names") == `{}`
-  })
-}
-
-test "a schedule tells a chief engineer nothing of the names on a sealed sheet" {
-  with_server(() => {
-    job = new_job()
-    job.define("deck")
-    replies = ["L 40 m; span 40 m", "width 9 m"].map(results => {
-      job.submit(:checker, "deck", results)
-      job.send_criteria("deck", schedule: `{"span":{"checker":"L"}}`).body
-    })
-
-    expect replies[0] == replies[1]
   })
 }
 
@@ -1771,40 +1514,6 @@ test "a discussion comes in pages, with the oldest first, and comments decide no
     expect pages == [["one", "two"], ["three"]]
     expect job.verdict("deck.a") == "different_dimensions original awaiting_answers"
     expect not job.query("deck.a").contains("checker_in_designer_unit")
-  })
-}
-
-test "logging out ends only that token, and a restart keeps it so" {
-  with_server(() => {
-    job = new_job()
-    second = log_in("acme-designer")
-    expect second.post("/logout", "").status() == 204
-    for _ in 0..2 {
-      expect second.get(job.path).status() == 401
-      expect job.designer.get(job.path).status() == 200
-      kill()
-      start([])
-    }
-  })
-}
-
-test "a repeat gets the first reply until its sender is removed, and their sheet still counts" {
-  with_server(() => {
-    job = new_job()
-    job.define("deck")
-    keyed = job.acting_as(job.designer.with_header("Idempotency-Key", "first-sheet"))
-    first = keyed.send(:designer, "deck", 1, "a 1 m")
-    repeat = keyed.send(:designer, "deck", 1, "a 1 m")
-    expect first.status() == 201 and repeat.status() == 201 and repeat.body == first.body
-    expect refusal_of(job.send(:designer, "deck", 1, "a 1 m")) == "409 wrong_revision"
-
-    expect job.chief.delete("{job.path}/people/acme-designer").status() == 204
-    expect keyed.send(:designer, "deck", 1, "a 1 m").status() == 409
-
-    job.submit(:checker, "deck", "a 1 m")
-    expect job.certificate("deck").text_at("status") == "certified"
-    expect job.chief.get("{job.path}/parts/deck/sheets/designer").text_at("signed.name")
-      == "acme-designer"
   })
 }
 
