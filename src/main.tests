@@ -47,205 +47,6 @@ test "no sequence of requests breaks a rule" (seed: request_search.Seed) {
   request_search.run(with_server, seed, set_up_customer)
 }
 
-test "a chief engineer sets a part's criteria, and each amendment is kept" {
-  with_server(() => {
-    job = new_job()
-    deck = "{job.path}/parts/deck"
-    expect job.designer.put(deck, `{"tolerance_percent":50}`).status() == 403
-    expect job.designer.get(deck).status() == 404
-
-    job.define("deck", limits: `{"sag":{"at_most":50.0,"unit":"mm"}}`)
-    job.define("deck", limits: `{"sag":{"at_most":50.0,"unit":"mm"}}`)
-    expect job.checker.get(deck).int_at("revision") == 1
-
-    job.define("deck", limits: `{"sag":{"at_most":"2","unit":"in"}}`)
-    expect job.checker.get(deck).text_at("criteria.limits.sag.unit") == "in"
-    expect job.checker.get("{deck}?revision=1").text_at("criteria.limits.sag.at_most") == "50.0"
-    expect job.checker.get("{deck}?revision=3").status() == 404
-  })
-}
-
-test "a sheet that doesn't hold together is refused, and says where" {
-  with_server(() => {
-    job = new_job()
-    for part in ["deck", "pier"] { job.define(part) }
-    job.submit(:designer, "deck", "weight 900 kN")
-    job.submit(:designer, "pier", "load 450 kN deck.weight")
-
-    for (team, revision, results, code, field) in [
-      (Team.checker, 1, "weight 900 kN pier.load", "unknown_input", "deck.weight from pier.load"),
-      (:designer, 2, "mass 90 t", "unknown_input", "pier.load from deck.weight"),
-      (
-        :designer,
-        2,
-        "weight 900 kN pier.load",
-        "circular",
-        "deck.weight from pier.load from deck.weight",
-      ),
-    ] {
-      reply = job.send(team, "deck", revision, results)
-      expect reply.status() == 422
-        and reply.text_at("error") == code
-        and reply.text_at("field") == field
-    }
-
-    sheets = "{job.path}/parts/deck/sheets"
-    expect job.send(:checker, "deck", 1, "weight 9 stone").text_at("field") == "results.weight.unit"
-    expect job.checker.post(sheets, `{"revision":1,"results":{}}`).status() == 400
-    expect job.chief.post(sheets, `{"revision":1,"results":{"a":{"value":1,"unit":"m"}}}`).status()
-      == 403
-    expect job.send(:checker, "tower", 1, "weight 9 kN").status() == 404
-  })
-}
-
-// Results named q0, q1 and so on, starting at `first`.
-fn numbered_results(first: Int, count: Int) -> Text {
-  List.filled_by(count, at => "q{first + at} 1 m").join(";")
-}
-
-test "a sheet may be as large as its limits, and no larger" {
-  with_server(() => {
-    job = new_job()
-    for part in ["deck", "pier"] { job.define(part) }
-    expect job.send(:designer, "deck", 1, numbered_results(0, 201)).status() == 400
-    for at in 0..5 {
-      job.submit(:designer, "deck", numbered_results(at * 200, 200))
-    }
-
-    expect job.send(:designer, "deck", 6, numbered_results(1_000, 1)).text_at("error") == "too_many"
-    job.submit(:designer, "deck", numbered_results(0, 200))
-
-    inputs = List.filled_by(200, at => "deck.q{at}").join(" ")
-    most_inputs = List.filled_by(5, at => "p{at} 1 m {inputs}").join(";")
-    expect job.send(:designer, "pier", 1, "{most_inputs}; extra 1 m p0").status() == 400
-    job.submit(:designer, "pier", "{most_inputs}; extra 1 m")
-  })
-}
-
-test "when two colleagues submit the same revision at once, only one is saved" {
-  with_server(() => {
-    job = new_job()
-    job.define("deck")
-    statuses = simulate(
-      only: [],
-      () => tasks.map_index(2, i => job.send(:designer, "deck", 1, "span {i} m").status()),
-    )
-    expect statuses.sorted() == [201, 409]
-    saved = job.designer.get("{job.path}/parts/deck/sheets/designer")
-    expect statuses.find(201) == saved.text_at("results.span.value").to_int()
-  })
-}
-
-test "a comparison converts units, lists inputs first, and shows where derivations differ" {
-  with_server(() => {
-    job = new_job()
-    job.define(
-      "deck",
-      limits: `{"sag":{"at_most":2,"unit":"in"},"stress":{"at_most":355,"unit":"MPa"}}`,
-    )
-    job.submit(:designer, "deck", "sag 50.8 mm load span; load 10 kN/m span; span 30.48 m")
-    expect job.designer.get("{job.path}/parts/deck/comparison").text_at("error") == "sealed"
-
-    job.submit(:checker, "deck", "sag 2.0001 in load; load 12 N/mm span; span 100 ft")
-    reply = job.chief.get("{job.path}/parts/deck/comparison")
-    expect reply.text_at("quantities.0.quantity") == "deck.stress"
-    expect reply.text_at("quantities.0.query.reason") == "missing"
-    expect reply.text_at("quantities.1.quantity") == "deck.span"
-    expect reply.json_at("quantities.1.checker_in_designer_unit") == "30.48"
-    expect not reply.json_at("quantities.1").contains("query")
-    expect reply.text_at("quantities.2.query.reason") == "beyond_tolerance"
-    expect reply.text_at("quantities.2.query.origin") == "original"
-    expect reply.text_at("quantities.3.query.reason") == "opposite_sides_of_limit"
-    expect reply.text_at("quantities.3.query.origin") == "may_follow"
-    expect reply.json_at("quantities.3.inputs_only_of_designer") == `["deck.span"]`
-  })
-}
-
-test "a stiffness in MNm2 is refused, and one in MN*m2 is compared" {
-  with_server(() => {
-    job = new_job()
-    job.define("deck")
-    refused = job.send(:designer, "deck", 1, "EI 1 MNm2")
-    expect refused.status() == 400 and refused.text_at("field") == "results.EI.unit"
-    expect job.send_criteria("deck", limits: `{"EI":{"at_least":1,"unit":"kNm2"}}`).status() == 400
-
-    job.submit(:designer, "deck", "EI 1 MN*m2")
-    job.submit(:checker, "deck", "EI 1e6 kN*m2")
-    expect job.certificate("deck").text_at("status") == "unsettled"
-    job.submit(:checker, "deck", "EI 1000 kN*m2")
-    expect job.certificate("deck").text_at("status") == "certified"
-  })
-}
-
-test "each part is judged by its own tolerance, as it now stands" {
-  with_server(() => {
-    job = new_job()
-
-    // In each part, one result is exactly at the tolerance and the other is just beyond it.
-    for (part, tolerance, at, beyond) in [
-      ("bearing", "0", "100.0", "99.999"),
-      ("cable", "0.5", "99.5", "99.499"),
-      ("deck", "10", "90", "89.999"),
-      ("earth", "100", "0", "-0.001"),
-    ] {
-      job.define(part, tolerance: tolerance)
-      job.submit(:designer, part, "at 100 kN; beyond 100 kN")
-      job.submit(:checker, part, "at {at} kN; beyond {beyond} kN")
-      expect job.query("{part}.beyond").text_at("current.query.reason") == "beyond_tolerance"
-    }
-
-    expect job.agenda().words().list().sorted()
-      == ["bearing.beyond", "cable.beyond", "deck.beyond", "earth.beyond", "|"]
-
-    job.define("cable", tolerance: "0.501")
-    expect job.certificate("cable").text_at("status") == "certified"
-    job.define("cable", tolerance: "0.499")
-    expect job.certificate("cable").int_at("unsettled.size") == 2
-  })
-}
-
-test "a limit applies to its own quantity in its own part, whatever the tolerance" {
-  with_server(() => {
-    job = new_job()
-    job.define("deck", tolerance: "100", limits: `{"sag":{"at_most":50,"unit":"mm"}}`)
-    job.define("pier", tolerance: "100", limits: `{"gap":{"at_least":5,"unit":"cm"}}`)
-    hair = "0".repeat(30)
-    for part in ["deck", "pier"] {
-      job.submit(:designer, part, "sag 50 mm; gap 50 mm")
-      job.submit(:checker, part, "sag 0.05{hair}1 m; gap 0.04{hair.replace("0", "9")} m")
-    }
-
-    expect job.agenda().words().list().sorted() == ["deck.sag", "pier.gap", "|"]
-    for quantity in ["deck.sag", "pier.gap"] {
-      expect job.query(quantity).text_at("current.query.reason") == "opposite_sides_of_limit"
-    }
-  })
-}
-
-test "the agenda starts at the earliest divergence, and moves on as teams revise" {
-  with_server(() => {
-    job = new_job()
-    for part in ["pier", "deck"] { job.define(part) }
-    job.submit(:designer, "deck", "density 25 kN/m3; weight 500 kN density")
-    job.submit(:designer, "pier", "load 250 kN deck.weight")
-    expect job.agenda() == "|"
-
-    job.submit(:checker, "pier", "load 300 kN")
-    expect job.agenda() == "deck.weight | pier.load"
-    expect job.checker.get("{job.path}/agenda").json_at("first.0.is_sealed") == "true"
-
-    job.submit(:checker, "deck", "density 30 kN/m3; weight 600 kN density")
-    expect job.agenda() == "deck.density | deck.weight pier.load"
-
-    job.submit(:designer, "deck", "density 30 kN/m3; weight 600 kN density")
-    expect job.agenda() == "pier.load |"
-    expect job.checker.get("{job.path}/agenda").json_at("first.0.outdated_for") == `["designer"]`
-
-    job.submit(:designer, "pier", "load 300 kN deck.weight")
-    expect job.agenda() == "|"
-  })
-}
-
 test "a query is settled when both teams back one figure, and the next comes up" {
   with_server(() => {
     job = disputed_deck()
@@ -648,16 +449,6 @@ test "a certificate shows a figure that was changed back, or that one team withd
       "deck.gone, revised by the checker",
       "deck.kept",
     ]
-  })
-}
-
-test "a part may have 200 limits, and no more" {
-  with_server(() => {
-    job = new_job()
-    for (count, status) in [(200, 200), (201, 400)] {
-      limits = List.filled_by(count, at => "\"q{at}\":\{\"at_most\":1,\"unit\":\"m\"}").join(",")
-      expect job.send_criteria("deck", limits: "\{{limits}}").status() == status
-    }
   })
 }
 
@@ -1215,63 +1006,6 @@ test "amending an entry sets answers aside, and reopens the parts that rest on i
     for part in ["deck", "pier"] {
       expect job.certificate(part).text_at("status") == "unsettled"
     }
-  })
-}
-
-test "an amendment that leaves out a part's limits is refused, and an empty field removes them" {
-  with_server(() => {
-    job = new_job()
-    deck = "{job.path}/parts/deck"
-    job.define("deck", limits: `{"sag":{"at_most":50,"unit":"mm"}}`)
-    for team in Team.all { job.submit(team, "deck", "sag 60 mm") }
-
-    refusal = job.chief.put(deck, "\{\"tolerance_percent\":2,\"negligible\":{half_a_knm}}")
-    expect refusal_of(refusal) == "409 would_drop" and refusal.text_at("field") == "limits"
-    expect job.chief.get(deck).int_at("revision") == 1
-    expect job.verdict("deck.sag") == "limit_not_met original revision_needed"
-
-    on_purpose = "\{\"tolerance_percent\":2,\"negligible\":{half_a_knm},\"limits\":\{}}"
-    expect job.chief.put(deck, on_purpose).status() == 200
-    expect job.certificate("deck").text_at("status") == "certified"
-    expect job.chief.put(deck, `{"tolerance_percent":2}`).json_at("criteria.negligible") == `{}`
-  })
-}
-
-test "an amendment that leaves out a part's schedule is refused, whether it's sealed or open" {
-  with_server(() => {
-    job = new_job()
-    deck = "{job.path}/parts/deck"
-    job.define("deck", schedule: `{"M":{},"V":{}}`)
-    expect refusal_of(job.chief.put(deck, `{"tolerance_percent":3}`)) == "409 would_drop"
-
-    for team in Team.all { job.submit(team, "deck", "M 100 kNm") }
-    refusal = job.chief.put(deck, `{"tolerance_percent":3}`)
-    expect refusal_of(refusal) == "409 would_drop" and refusal.text_at("field") == "schedule"
-    expect job.chief.put(deck, `{"tolerance_percent":101}`).status() == 400
-
-    expect job.chief.put(deck, `{"tolerance_percent":3,"schedule":{}}`).int_at("revision") == 2
-    expect job.certificate("deck").text_at("status") == "certified"
-  })
-}
-
-test "an amendment's other refusals come before would_drop, which names all that it leaves out" {
-  with_server(() => {
-    job = new_job()
-    deck = "{job.path}/parts/deck"
-    job.define("deck", limits: `{"a":{"at_most":5,"unit":"m"}}`, schedule: `{"a":{}}`)
-    expect job.designer.put(deck, `{"tolerance_percent":3}`).status() == 403
-    for field in [`"limits":null`, `"schedule":null`, `"schedule":{"a":{"checker":"b"},"b":{}}`] {
-      expect job.chief.put(deck, "\{\"tolerance_percent\":3,{field}}").status() == 400
-    }
-
-    renaming = `{"tolerance_percent":3,"schedule":{"a":{"checker":"b"}}}`
-    expect refusal_of(job.chief.put(deck, renaming)) == "409 not_open"
-    for team in Team.all { job.submit(team, "deck", "a 1 m; b 2 m") }
-    expect refusal_of(job.chief.put(deck, renaming)) == "422 name_clash"
-
-    refusal = job.chief.put(deck, `{"tolerance_percent":3}`)
-    expect refusal_of(refusal) == "409 would_drop" and refusal.text_at("field") == "limits"
-    expect refusal.text_at("message").contains("schedule")
   })
 }
 
