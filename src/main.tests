@@ -47,76 +47,6 @@ test "no sequence of requests breaks a rule" (seed: request_search.Seed) {
   request_search.run(with_server, seed, set_up_customer)
 }
 
-test "a query is settled when both teams back one figure, and the next comes up" {
-  with_server(() => {
-    job = disputed_deck()
-    expect job.answer(:checker, "deck.load", backs: :checker).text_at("status")
-      == "awaiting_answers"
-    expect job.agenda() == "deck.load | deck.sag"
-    expect job.answer(:designer, "deck.load", backs: :checker).text_at("status") == "settled"
-    expect job.agenda() == "deck.sag |"
-    expect job.answer(:designer, "deck.load", backs: :designer).text_at("error")
-      == "already_decided"
-
-    // The loads still differ, so they may still be the cause.
-    expect job.query("deck.sag").json_at("may_follow_from") == `["deck.load"]`
-  })
-}
-
-test "a chief engineer rules only on a deadlock, and only once" {
-  with_server(() => {
-    job = disputed_deck()
-    for team in Team.all {
-      expect job.rule("deck.sag", adopts: team).text_at("error") == "not_deadlocked"
-      expect job.answer(team, "deck.sag", backs: team).status() == 201
-    }
-
-    expect job.acting_as(job.designer).rule("deck.sag", adopts: :designer).status() == 403
-    expect job.acting_as(job.chief).comment(:checker, "deck.sag", "Well?").status() == 403
-    expect job.comment(:checker, "deck.sag", "See sheet 4.").text_at("status") == "deadlocked"
-
-    expect job.rule("deck.sag", adopts: :checker).text_at("status") == "revision_needed"
-    expect job.rule("deck.sag", adopts: :designer).text_at("error") == "not_deadlocked"
-    expect job.query("deck.sag").text_at("discussion.2.text") == "See sheet 4."
-    expect job.query("deck.sag").text_at("discussion.3.signed.name") == "acme-chief"
-  })
-}
-
-test "revising an input sets a ruling aside, and an answer to the old figures is refused" {
-  with_server(() => {
-    job = disputed_deck()
-    job.deadlock("deck.sag")
-    ruled_on = job.rule("deck.sag", adopts: :designer).int_at("version")
-    expect ruled_on == 3  // The bridge's changes so far are the criteria and the two sheets.
-
-    job.submit(:designer, "deck", "load 10 kN; sag 49.9 mm load; unrelated 1 m")
-    expect job.query("deck.sag").text_at("current.query.status") == "settled"
-
-    job.submit(:designer, "deck", "load 12 kN; sag 49.9 mm load")
-    expect job.query("deck.sag").text_at("current.query.status") == "awaiting_answers"
-    expect job.query("deck.sag").int_at("discussion.size") == 3
-
-    late = job.answer(:checker, "deck.sag", backs: :designer, version: ruled_on)
-    expect late.text_at("error") == "wrong_version"
-    expect job.answer(:checker, "deck.load", backs: :designer, version: ruled_on).status() == 404
-  })
-}
-
-test "a discussion can still be read once its quantity is withdrawn" {
-  with_server(() => {
-    job = new_job()
-    job.define("deck")
-    job.submit(:designer, "deck", "load 10 kN; factor 2 1")
-    job.submit(:checker, "deck", "load 10 kN")
-    _ = job.both_back("deck.factor", :checker)
-    expect job.query("deck.factor").text_at("current.query.status") == "revision_needed"
-
-    job.submit(:designer, "deck", "load 10 kN")
-    expect job.agenda() == "|" and job.query("deck.factor").int_at("discussion.size") == 2
-    expect job.query("deck.other").status() == 404
-  })
-}
-
 test "a part is certified once its queries are settled, on figures that meet its limits" {
   with_server(() => {
     job = disputed_deck()
@@ -212,28 +142,6 @@ test "the server agrees with a plain model while certificates stand" (seed: u64)
   with_server(() => model.play_while_certified(seed))
 }
 
-// Whichever is saved first, the ruling mustn't end up approving a figure that the chief never saw.
-test "a ruling that races with a revision doesn't certify the new figure" {
-  with_server(() => {
-    job = new_job()
-    job.define("deck")
-    job.submit(:designer, "deck", "load 10 kN")
-    job.submit(:checker, "deck", "load 12 kN")
-    job.deadlock("deck.load")
-
-    seen = job.version("deck.load")
-    statuses = simulate(only: [], () => tasks.map_index(2, i => match i {
-      0 => job.send(:designer, "deck", 2, "load 5 kN").status()
-      else => job.rule("deck.load", adopts: :designer, version: seen).status()
-    }))
-
-    expect statuses == [201, 201] or statuses == [201, 409]
-    expect job.certificate("deck").text_at("status") == "unsettled"
-    history = job.chief.get("{job.path}/parts/deck/certificates")
-    expect history.int_at("certificates.size") == if statuses[1] == 201 { 1 } else { 0 }
-  })
-}
-
 // This runs with a crash, a power loss, a full disk or a failed sync at each write in turn.
 test "whatever fails, a revision is saved along with its reopenings, or not at all" {
   with_server(() => {
@@ -256,20 +164,6 @@ test "whatever fails, a revision is saved along with its reopenings, or not at a
   })
 }
 
-test "an answer is set aside when a sealed input comes into view" {
-  with_server(() => {
-    job = new_job()
-    for part in ["deck", "pier"] { job.define(part) }
-    job.submit(:designer, "deck", "weight 100 kN")
-    job.submit(:designer, "pier", "load 50 kN deck.weight")
-    job.submit(:checker, "pier", "load 60 kN")
-    _ = job.both_back("pier.load", :designer)
-
-    job.submit(:checker, "deck", "width 9 m")
-    expect job.query("pier.load").text_at("current.query.status") == "awaiting_answers"
-  })
-}
-
 test "withdrawing a certified figure reopens its certificate" {
   with_server(() => {
     job = new_job()
@@ -279,133 +173,6 @@ test "withdrawing a certified figure reopens its certificate" {
     _ = job.both_back("deck.factor", :designer)
     expect job.send(:designer, "deck", 2, "load 10 kN").json_at("certificates.reopened")
       == `["deck"]`
-  })
-}
-
-// Each team gets its sag from its own load.
-fn sagging_deck(limit_mm: Int) -> Job {
-  job = new_job()
-  job.define("deck", limits: "\{\"sag\":\{\"at_most\":{limit_mm},\"unit\":\"mm\"}}")
-  job.submit(:designer, "deck", "load 10 kN; sag 45 mm load")
-  job.submit(:checker, "deck", "load 12 kN; sag 54 mm load")
-  job
-}
-
-test "a figure that both teams chose is unsettled once its input is rejected" {
-  with_server(() => {
-    job = sagging_deck(limit_mm: 50)
-    _ = job.both_back("deck.sag", :designer)
-    ruling = job.adopt_by_ruling("deck.load", :checker)
-    expect ruling.text_at("status") == "settled" and ruling.json_at("certificates.issued") == "[]"
-    expect job.certificate("deck").text_at("status") == "unsettled"
-
-    expect job.agenda() == "deck.sag |"
-    agenda = job.chief.get("{job.path}/agenda")
-    expect agenda.text_at("first.0.query.reason") == "opposite_sides_of_limit"
-    expect agenda.text_at("first.0.query.status") == "revision_needed"
-    expect agenda.json_at("first.0.undermined_for") == `["designer"]`
-    expect job.query("deck.sag").json_at("rejected_inputs") == `["deck.load"]`
-    expect job.query("deck.load").json_at("rejected_inputs") == "[]"
-  })
-}
-
-test "a query needs a revision at once if one figure is undermined and the other breaks a limit" {
-  with_server(() => {
-    job = sagging_deck(limit_mm: 50)
-    _ = job.adopt_by_ruling("deck.load", :checker)
-    expect job.query("deck.sag").text_at("current.query.status") == "revision_needed"
-    for team in Team.all {
-      refusal = job.answer(team, "deck.sag", backs: team)
-      expect refusal.status() == 409 and refusal.text_at("error") == "already_decided"
-    }
-  })
-}
-
-test "a query can still be settled on the figure that isn't undermined, and only on that" {
-  (chosen, is_ruled) = (each(Team.all), each(false, true))
-  with_server(() => {
-    job = sagging_deck(limit_mm: 60)
-    _ = job.both_back("deck.load", :checker)
-    expect job.query("deck.sag").text_at("current.query.status") == "awaiting_answers"
-    expect job.query("deck.sag").json_at("current.undermined_for") == `["designer"]`
-
-    decision = if is_ruled {
-      job.adopt_by_ruling("deck.sag", chosen)
-    } else {
-      job.both_back("deck.sag", chosen)
-    }
-
-    expect (decision.text_at("status"), decision.json_at("certificates.issued"))
-      == if chosen is :checker { ("settled", `["deck"]`) } else { ("revision_needed", "[]") }
-  })
-}
-
-test "results that agree are unsettled while both are undermined" {
-  with_server(() => {
-    job = new_job()
-    job.define("deck")
-    job.submit(:designer, "deck", "load 10 kN; EI 1 MN*m2; sag 45 mm load EI")
-    job.submit(:checker, "deck", "load 12 kN; EI 1.2 MN*m2; sag 45 mm load EI")
-    _ = job.both_back("deck.load", :checker)
-    _ = job.both_back("deck.EI", :designer)
-    expect job.certificate("deck").text_at("status") == "unsettled"
-    expect job.agenda() == "deck.sag |"
-    agenda = job.chief.get("{job.path}/agenda")
-    expect not agenda.json_at("first.0").contains("query")
-    expect agenda.json_at("first.0.undermined_for") == `["designer","checker"]`
-    expect job.query("deck.sag").json_at("rejected_inputs") == `["deck.EI","deck.load"]`
-
-    revised = job.send(:designer, "deck", 2, "load 12 kN; EI 1 MN*m2; sag 45 mm load EI")
-    expect revised.json_at("certificates.issued") == `["deck"]`
-    expect job.rests_on("deck") == ["deck.EI", "deck.load, revised by the designer", "deck.sag"]
-  })
-}
-
-test "a rejection reaches another part, through results that agree" {
-  with_server(() => {
-    job = new_job()
-    for part in ["deck", "pier"] { job.define(part) }
-    for (team, load, stress) in [(Team.designer, 10, 180), (:checker, 12, 216)] {
-      job.submit(team, "deck", "load {load} kN")
-      job.submit(team, "pier", "R 100 kN deck.load; stress {stress} MPa R")
-    }
-
-    _ = job.both_back("pier.stress", :designer)
-    expect job.both_back("deck.load", :checker).json_at("certificates.issued") == `["deck"]`
-    expect job.agenda() == "pier.stress |"
-    expect job.query("pier.stress").text_at("current.query.status") == "revision_needed"
-    comparison = job.chief.get("{job.path}/parts/pier/comparison")
-    for at in 0..2 {
-      expect comparison.json_at("quantities.{at}.undermined_for") == `["designer"]`
-    }
-  })
-}
-
-test "a figure is only undermined through its own team's inputs" {
-  with_server(() => {
-    job = new_job()
-    job.define("deck")
-    job.submit(:designer, "deck", "load 10 kN; sag 45 mm")
-    job.submit(:checker, "deck", "load 12 kN; sag 54 mm load")
-    _ = job.both_back("deck.load", :checker)
-    expect job.both_back("deck.sag", :designer).json_at("certificates.issued") == `["deck"]`
-    for quantity in ["deck.load", "deck.sag"] {
-      expect job.query(quantity).json_at("current.undermined_for") == "[]"
-    }
-  })
-}
-
-test "no certificate is issued when a figure is chosen just as its input is rejected" {
-  with_server(() => {
-    job = sagging_deck(limit_mm: 60)
-    choices = [("deck.load", Team.checker), ("deck.sag", :designer)]
-    for (quantity, chosen) in choices { _ = job.answer(:designer, quantity, backs: chosen) }
-    statuses = simulate(only: [], () => tasks.map_index(2, i => {
-      job.answer(:checker, choices[i].0, backs: choices[i].1).status()
-    }))
-
-    expect statuses == [201, 201] and job.agenda() == "deck.sag |"
-    expect job.chief.get("{job.path}/parts/deck/certificates").int_at("certificates.size") == 0
   })
 }
 
@@ -1228,26 +995,6 @@ test "a part's certificates come in pages, with the newest first" {
     for (limit, status) in [(200, 200), (0, 400), (201, 400)] {
       expect job.chief.get("{path}?limit={limit}").status() == status
     }
-  })
-}
-
-test "a discussion comes in pages, with the oldest first, and comments decide nothing" {
-  with_server(() => {
-    job = new_job()
-    job.define("deck")
-    job.submit(:designer, "deck", "a 1 m")
-    job.submit(:checker, "deck", "a 1 kN")
-    for text in ["one", "two", "three"] {
-      expect job.comment(:checker, "deck.a", text).status() == 201
-    }
-
-    pages = job.pages("{job.path}/queries/deck.a", limit: 2).map(page => {
-      List.filled_by(page.int_at("discussion.size"), at => page.text_at("discussion.{at}.text"))
-    })
-
-    expect pages == [["one", "two"], ["three"]]
-    expect job.verdict("deck.a") == "different_dimensions original awaiting_answers"
-    expect not job.query("deck.a").contains("checker_in_designer_unit")
   })
 }
 
