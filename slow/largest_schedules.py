@@ -6,7 +6,8 @@ import sys
 
 sys.dont_write_bytecode = True
 sys.path.insert(0, os.path.join(os.path.dirname(os.path.abspath(__file__)), "..", "test"))
-from largest import PARTS, RESULTS, TEAMS, call, dispute, fill, name, run, undermine
+from harness import TEAMS, call
+from largest import PARTS, RESULTS, dispute, fill, name, run, undermine
 
 
 # The first prefix is that of the quantities, and the others are those of the teams' own names.

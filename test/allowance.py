@@ -2,35 +2,13 @@
 # One member writes for as long as they're let. Their allowance of 200 MB has to stop them before the
 # server is full, which would refuse everyone's writes. It's full at three quarters of STET_MEMORY.
 # There's a run for each way that a request can keep much more than it sends.
-import http.client
 import itertools
-import json
-import os
 import string
-import subprocess
-import tempfile
+
+from harness import PEOPLE, TEAMS, call, empty_folder, new_bridge, send, serving, sign_in
 
 METER = {"value": 1, "unit": "m"}
 COSTLY_UNIT = "deg6*deg6*deg6*deg6"  # Its exact size has over 1,500 digits.
-tokens = {}
-
-
-def send(who, method, path, body):
-    headers = {"Content-Type": "application/json"}
-    if who:
-        headers["Authorization"] = "Bearer " + tokens[who]
-    connection = http.client.HTTPConnection("127.0.0.1", int(os.environ["PORT"]), timeout=120)
-    connection.request(method, path, json.dumps(body, separators=(",", ":")), headers)
-    response = connection.getresponse()
-    reply = json.loads(response.read())
-    connection.close()
-    return response.status, reply
-
-
-def call(*request):
-    status, reply = send(*request)
-    assert status < 300, (request[:3], status, reply)
-    return reply
 
 
 def long_name(number):
@@ -81,7 +59,7 @@ def costly_criteria(bridge):
 # A schedule is kept with an index of each team's own names.
 def short_own_names(bridge):
     yield criteria(bridge, "deck", 2)
-    for team in ["designer", "checker"]:
+    for team in TEAMS:
         yield sheet(bridge, "deck", 1, {"a": METER}, team)
     schedule = {n: {"designer": str(n), "checker": str(n)} for n in range(200)}
     for tolerance in itertools.cycle([3, 4]):
@@ -93,19 +71,15 @@ def reissued_certificates(bridge):
     for part in range(100):
         yield criteria(bridge, long_name(part), 2)
         figure = {**METER, "derived_from": [long_name(0) + ".a"] if part else []}
-        for team in ["designer", "checker"]:
+        for team in TEAMS:
             yield sheet(bridge, long_name(part), 1, {"a": figure}, team)
     for tolerance in itertools.cycle([3, 4]):
         yield criteria(bridge, long_name(0), tolerance)
 
 
 def exhaust(requests):
-    for who in ["chief", "designer", "checker", "bystander"]:
-        tokens[who] = call(None, "POST", "/join", {"name": who, "password": "a long password"})["token"]
-    bridge = "/bridges/" + call("chief", "POST", "/bridges", {"name": "Full"})["id"]
-    for team in ["designer", "checker"]:
-        call("chief", "PUT", f"{bridge}/people/{team}", {"role": team})
-
+    sign_in("/join", PEOPLE + ["bystander"])
+    bridge = new_bridge("Full")
     for count, request in enumerate(requests(bridge)):
         status, reply = send(*request)
         if status >= 300:
@@ -116,12 +90,5 @@ def exhaust(requests):
 
 
 for requests in [withdrawn_names, short_inputs, costly_figures, costly_criteria, short_own_names, reissued_certificates]:
-    with tempfile.TemporaryDirectory(dir=".") as folder:
-        settings = {**os.environ, "DATA": folder, "STET_MEMORY": "400M"}
-        server = subprocess.Popen([os.environ["PROGRAM"]], env=settings, stdout=subprocess.PIPE, stderr=subprocess.DEVNULL)
-        try:
-            assert server.stdout.readline(), "the server didn't start"
-            exhaust(requests)
-        finally:
-            server.kill()
-            server.wait()
+    with empty_folder() as folder, serving(folder, STET_MEMORY="400M"):
+        exhaust(requests)

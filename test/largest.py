@@ -1,38 +1,10 @@
 #!/usr/bin/env python3
 # Runs the largest bridge that the limits allow through the built server, with the longest names and
 # numbers and a costly unit. Each part is derived from the one before it, so one revision reopens all.
-import http.client
-import json
-import os
-import subprocess
-import time
+from harness import PEOPLE, TEAMS, call, empty_folder, new_bridge, serving, sign_in, slowest
 
 PARTS, RESULTS, INPUTS_EACH = 100, 200, 5
-TEAMS = ["designer", "checker"]
 UNIT = "ksi^6*deg^6/mph^6/psf^6"
-tokens, slowest = {}, {}
-
-
-def start():
-    server = subprocess.Popen([os.environ["PROGRAM"]], stdout=subprocess.PIPE, stderr=subprocess.DEVNULL)
-    assert server.stdout.readline(), "the server didn't start"
-    return server
-
-
-def call(who, method, path, body=None, status=200):
-    connection = http.client.HTTPConnection("127.0.0.1", int(os.environ["PORT"]), timeout=120)
-    headers = {"Content-Type": "application/json"}
-    if who:
-        headers["Authorization"] = "Bearer " + tokens[who]
-    began = time.monotonic()
-    connection.request(method, path, body and json.dumps(body), headers)
-    response = connection.getresponse()
-    text = response.read()
-    connection.close()
-    route = method + " " + next(word for word in reversed(path.split("/")) if word.isalpha())
-    slowest[route] = max(slowest.get(route, 0), time.monotonic() - began)
-    assert response.status == status, (method, path, response.status, text[:300])
-    return json.loads(text)
 
 
 def name(prefix, number):
@@ -54,10 +26,7 @@ def sheet(part, revision, first_digit, prefix="q"):
 
 # Each team's names begin with its prefix, and those of the limits and negligible differences with q.
 def fill(prefixes, schedule=None):
-    bridge = "/bridges/" + call("chief", "POST", "/bridges", {"name": "Long"}, 201)["id"]
-    for team in TEAMS:
-        call("chief", "PUT", f"{bridge}/people/{team}", {"role": team})
-
+    bridge = new_bridge("Long")
     limit = {"at_least": number(1), "at_most": number(8), "unit": UNIT}
     criteria = {"tolerance_percent": number(1), "limits": {name("q", at): limit for at in range(RESULTS)}}
     # This is too small to cover the difference in `dispute`, so the tolerance is tried there too.
@@ -66,27 +35,27 @@ def fill(prefixes, schedule=None):
     # Criteria that a schedule will replace are kept small, or two bridges would use up the chief's allowance.
     for part in range(PARTS):
         call("chief", "PUT", f"{bridge}/parts/{name('p', part)}", {"tolerance_percent": 2} if schedule else criteria)
-    call("chief", "PUT", f"{bridge}/parts/another", criteria, 409)
+    call("chief", "PUT", f"{bridge}/parts/another", criteria, status=409)
 
     # Own names need an open part. Token sheets open it, while amendments are still quick.
     if schedule:
         token = {"revision": 1, "results": {"token": {"value": 1, "unit": "m"}}}
         for part in range(PARTS):
             for team in TEAMS:
-                call(team, "POST", f"{bridge}/parts/{name('p', part)}/sheets", token, 201)
+                call(team, "POST", f"{bridge}/parts/{name('p', part)}/sheets", token)
             call("chief", "PUT", f"{bridge}/parts/{name('p', part)}", {**criteria, "schedule": schedule})
 
     for team, prefix in zip(TEAMS, prefixes):
         for part in range(PARTS):
             results = sheet(part, 2 if schedule else 1, 2, prefix)
-            call(team, "POST", f"{bridge}/parts/{name('p', part)}/sheets", results, 201)
+            call(team, "POST", f"{bridge}/parts/{name('p', part)}/sheets", results)
     return bridge
 
 
 def dispute(bridge, revision=2, prefix="q"):
     first, last = (f"{bridge}/parts/{name('p', part)}" for part in [0, PARTS - 1])
     assert len(call("chief", "GET", f"{last}/certificate")["rests_on"]) == PARTS * RESULTS
-    receipt = call("checker", "POST", f"{first}/sheets", sheet(0, revision, 3, prefix), 201)
+    receipt = call("checker", "POST", f"{first}/sheets", sheet(0, revision, 3, prefix))
     assert len(receipt["certificates"]["reopened"]) == PARTS
 
     agenda = call("chief", "GET", f"{bridge}/agenda")
@@ -94,8 +63,8 @@ def dispute(bridge, revision=2, prefix="q"):
     query = f"{bridge}/queries/{agenda['first'][0]['quantity']}"
     remark = {"version": agenda["first"][0]["query"]["version"], "text": "x" * 10_000}
     for team in TEAMS:
-        call(team, "POST", f"{query}/answers", {**remark, "backs": team}, 201)
-    assert call("chief", "POST", f"{query}/ruling", {**remark, "adopts": "checker"}, 201)["status"] == "settled"
+        call(team, "POST", f"{query}/answers", {**remark, "backs": team})
+    assert call("chief", "POST", f"{query}/ruling", {**remark, "adopts": "checker"})["status"] == "settled"
     assert len(call("chief", "GET", f"{last}/comparison")["quantities"]) == RESULTS
     return query
 
@@ -106,7 +75,7 @@ def undermine(bridge):
     version = call("chief", "GET", f"{bridge}/queries/{second}")["current"]["query"]["version"]
     answer = {"version": version, "backs": "designer", "text": "x" * 10_000}
     for team in TEAMS:
-        call(team, "POST", f"{bridge}/queries/{second}/answers", answer, 201)
+        call(team, "POST", f"{bridge}/queries/{second}/answers", answer)
 
     later = call("chief", "GET", f"{bridge}/agenda")["later"]
     assert [item["undermined_for"] for item in later] == [TEAMS] * (PARTS * RESULTS - 2)
@@ -125,23 +94,19 @@ def read_most_queries(bridge):
 
 # `build` returns a bridge, and its query that was ruled on.
 def run(build):
-    server = start()
     try:
-        for who in ["chief"] + TEAMS:
-            tokens[who] = call(None, "POST", "/join", {"name": who, "password": "a long password"})["token"]
-        bridge, query = build()
+        with empty_folder() as folder:
+            with serving(folder):
+                sign_in("/join", PEOPLE)
+                bridge, query = build()
 
-        # It's all really on the disk.
-        server.kill()
-        server.wait()
-        server = start()
-        assert len(call("checker", "GET", query)["discussion"]) == 3
-        assert all(part["status"] == "unsettled" for part in call("chief", "GET", bridge)["parts"])
-
-        server.terminate()
-        assert server.wait(30) == 0
+            # That server was killed, so this shows that it's all really on the disk.
+            with serving(folder) as server:
+                assert len(call("checker", "GET", query)["discussion"]) == 3
+                assert all(part["status"] == "unsettled" for part in call("chief", "GET", bridge)["parts"])
+                server.terminate()
+                assert server.wait(30) == 0
     finally:
-        server.kill()
         for route, seconds in slowest.items():
             print(f"{route}: at most {seconds:.2f} s")
 

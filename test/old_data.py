@@ -5,54 +5,25 @@
 # - The pier is certified on a figure that the checker sent after a token sheet.
 # - The tower has a query, on which the designer has backed its own height.
 import contextlib
-import http.client
-import json
 import os
-import subprocess
 import tarfile
-import tempfile
+
+from harness import call, empty_folder, serving, sign_in
 
 HERE = os.path.dirname(__file__)
-tokens = {}
-
-
-def call(who, method, path, body=None, refusal=None):
-    headers = {"Content-Type": "application/json"}
-    if who:
-        headers["Authorization"] = "Bearer " + tokens[who]
-    connection = http.client.HTTPConnection("127.0.0.1", int(os.environ["PORT"]), timeout=120)
-    connection.request(method, path, body and json.dumps(body), headers)
-    response = connection.getresponse()
-    reply = json.loads(response.read() or "null")
-    connection.close()
-    assert response.status == refusal if refusal else response.status < 300, (method, path, response.status, reply)
-    return reply
 
 
 @contextlib.contextmanager
 def unpacked(file):
-    with tempfile.TemporaryDirectory(dir=".") as folder, tarfile.open(os.path.join(HERE, file)) as archive:
+    with empty_folder() as folder, tarfile.open(os.path.join(HERE, file)) as archive:
         archive.extractall(folder)
         yield folder
 
 
 @contextlib.contextmanager
-def serving(folder, accounts):
-    settings = {**os.environ, "DATA": folder}
-    server = subprocess.Popen([os.environ["PROGRAM"]], env=settings, stdout=subprocess.PIPE, stderr=subprocess.DEVNULL)
-    try:
-        assert server.stdout.readline(), "the server didn't start"
-        for who in accounts:
-            tokens[who] = call(None, "POST", "/login", {"name": who, "password": "a long password"})["token"]
-        yield
-    finally:
-        server.kill()
-        server.wait()
-
-
-@contextlib.contextmanager
 def old_bridge(file="old_data.tar.gz", accounts=("chief", "designer", "checker", "a@b.c")):
-    with unpacked(file) as folder, serving(folder, accounts):
+    with unpacked(file) as folder, serving(folder):
+        sign_in("/login", accounts)
         yield "/bridges/" + call("chief", "GET", "/bridges")["bridges"][0]["id"]
 
 
@@ -97,22 +68,24 @@ with old_bridge() as bridge:
 
 def check_removed(bridge):
     assert call("chief", "GET", f"{bridge}/people")["people"] == [{"name": "chief", "role": "chief"}]
-    call("a@b.c", "GET", bridge, refusal=404)
-    call("a@b.c", "DELETE", f"{bridge}/people/chief", refusal=404)
-    call("chief", "PUT", f"{bridge}/people/a@b.c", {"role": "chief"}, refusal=404)
-    call("chief", "DELETE", f"{bridge}/people/x@y.z", refusal=404)
+    call("a@b.c", "GET", bridge, status=404)
+    call("a@b.c", "DELETE", f"{bridge}/people/chief", status=404)
+    call("chief", "PUT", f"{bridge}/people/a@b.c", {"role": "chief"}, status=404)
+    call("chief", "DELETE", f"{bridge}/people/x@y.z", status=404)
 
 
 # An account with an @ is removed like any other, and still can't be appointed.
 for spelling in ["a@b.c", "a%40b.c", "A@B.C"]:
     with unpacked("old_data.tar.gz") as folder:
-        with serving(folder, ["chief", "a@b.c"]):
+        with serving(folder):
+            sign_in("/login", ["chief", "a@b.c"])
             bridge = "/bridges/" + call("a@b.c", "POST", "/bridges", {"name": "Narrows"})["id"]
             call("a@b.c", "PUT", f"{bridge}/people/chief", {"role": "chief"})
-            assert call("a@b.c", "DELETE", f"{bridge}/people/{spelling}", refusal=409)["error"] == "yourself"
+            assert call("a@b.c", "DELETE", f"{bridge}/people/{spelling}", status=409)["error"] == "yourself"
             assert call("chief", "DELETE", f"{bridge}/people/{spelling}") is None
             check_removed(bridge)
-        with serving(folder, ["chief", "a@b.c"]):
+        with serving(folder):
+            sign_in("/login", ["chief", "a@b.c"])
             check_removed(bridge)
 
 # The build of commit 763cf5d saved a schedule that now gets 400. In its deck, the designer gave a as
@@ -127,8 +100,8 @@ with old_bridge("old_schedule.tar.gz", ["chief", "checker"]) as bridge:
     # Sheets are still taken while it stands, but it can't be sent again or left out.
     results = {"b": {"value": 1000, "unit": "mm"}, "c": {"value": 2, "unit": "m"}}
     call("checker", "POST", f"{deck}/sheets", {"revision": 2, "results": results})
-    call("chief", "PUT", deck, {**saved["criteria"], "tolerance_percent": 3}, refusal=400)
-    assert call("chief", "PUT", deck, {"tolerance_percent": 3}, refusal=409)["error"] == "would_drop"
+    call("chief", "PUT", deck, {**saved["criteria"], "tolerance_percent": 3}, status=400)
+    assert call("chief", "PUT", deck, {"tolerance_percent": 3}, status=409)["error"] == "would_drop"
 
     call("chief", "PUT", deck, {**saved["criteria"], "schedule": {"a": {"checker": "b"}, "b": {"checker": "c"}}})
     assert call("chief", "GET", f"{deck}/certificate")["status"] == "certified"
