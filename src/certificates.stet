@@ -4,18 +4,18 @@ import json { Json }
 import server/http { Request, SignedIn }
 import server/verbs { Verbs }
 import ./access { Viewer }
-import ./agenda { Item }
 import ./backing { certified_version }
 import ./bridges { Wanted }
 import ./clearance { Clearance }
-import ./comparisons
 import ./dispute { Positions }
+import ./loading
 import ./names { Name, Quantity }
 import ./progress { Progress }
 import ./record { Stamp }
 import ./roles { Team }
 import ./schedule { OwnNames }
 import ./state { database, Certificate, Reopening, State }
+import ./views { UnsettledView }
 
 pub fn add_routes(edit router: http.Router<Text>) {
   router.read("GET /bridges/:bridge", show_bridge)
@@ -57,7 +57,7 @@ pub fn update(
 
   claim backing.issues_on_nothing_contested(old state.books(), state.books(), state.remarks)
 
-  clearance = Clearance(comparisons.progress_for(state, viewer))
+  clearance = Clearance(loading.progress_for(state, viewer))
 
   // A certificate from an earlier build may rest on that query, and wasn't issued on its decision.
   stale = decided.map(quantity => clearance.progress.review.parts_resting_on(quantity)) else Set()
@@ -207,7 +207,7 @@ data Standing is Json {
   number: Int? = none,
   certificate: Certificate? = none,
   rests_on: List<Support> = [],
-  unsettled: List<Item> = [],
+  unsettled: List<UnsettledView> = [],
 }
 
 // Shows a part's certificate and all that it rests on, or else what's holding it up.
@@ -217,7 +217,7 @@ fn show(caller: SignedIn<Text>, request: Request, bridge: Str, part: Name) -> St
     if state.part_revision(bridge, part) == 0 { fail error.not_found() }
     if not state.is_open(bridge, part) { return Standing { status: :sealed } }
 
-    progress = comparisons.progress_for(state, viewer)
+    progress = loading.progress_for(state, viewer)
     supporting = progress.review.derivation.support(progress.review.in_part(part))
     if state.standing_certificate(bridge, part) is some((number, certificate)) {
       rests_on =
@@ -226,7 +226,10 @@ fn show(caller: SignedIn<Text>, request: Request, bridge: Str, part: Name) -> St
     }
 
     unsettled = supporting.filter(at => not progress.is_settled(at))
-    Standing { status: :unsettled, unsettled: unsettled.map(at => agenda.item(progress, at)) }
+    Standing {
+      status: :unsettled,
+      unsettled: unsettled.map(at => views.unsettled_view(progress, at)),
+    }
   })
 }
 

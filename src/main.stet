@@ -16,6 +16,7 @@ import ./agenda
 import ./bridges
 import ./certificates
 import ./comparisons
+import ./loading
 import ./parts
 import ./queries
 import ./secrecy
@@ -29,7 +30,7 @@ claim never uses private_rows.read_as except [access.read_submission]
 claim never uses access.read_submission except [
   sheets.view,
   sheets.revised_sheet,
-  comparisons.open_sheets,
+  loading.open_sheets,
 ]
 
 // Answers and rulings are saved in one place, which updates the certificates after a decision.

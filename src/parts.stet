@@ -6,8 +6,8 @@ import server/verbs { Verbs }
 import ./access { Viewer }
 import ./allowance
 import ./certificates
-import ./comparisons
 import ./criteria { Criteria, Limits, Negligibles, Percent }
+import ./loading
 import ./names { Name }
 import ./record { Signature }
 import ./roles { Team }
@@ -120,7 +120,7 @@ fn refuse_unreachable(schedule: Schedule, team: Team) {
 // clash would tell the chief engineer what's on a sealed sheet.
 fn check_own_names(state: State, chief: Viewer, part: Str, schedule: Schedule) {
   if not schedule.has_own_names() { return }
-  sheets = comparisons.open_sheets(state, chief).first_where(((name, _)) => name == part)?.1
+  sheets = loading.open_sheets(state, chief).first_where(((name, _)) => name == part)?.1
     else fail error.conflict("Own names have to wait until the part is open.", code: "not_open")
   for team in Team.all { refuse_clash(schedule, team, sheets.of(team)) }
 }

@@ -7,12 +7,13 @@ import ./access { Viewer }
 import ./allowance
 import ./bridges { Wanted }
 import ./certificates
-import ./comparisons { QuantityView }
 import ./dispute { Dispute, Positions, Refusal, Status }
+import ./loading
 import ./names { Quantity, Reference }
 import ./record { Stamp }
 import ./roles { Team }
 import ./state { database, Remark, State, Words }
+import ./views { QuantityView }
 
 pub fn add_routes(edit router: http.Router<Text>) {
   router.read("GET /bridges/:bridge/queries/:quantity", show)
@@ -36,7 +37,7 @@ fn show(
   wanted: Wanted,
 ) -> Thread {
   database.read(request, state => {
-    progress = comparisons.progress_for(state, access.viewer_for(state, caller, bridge))
+    progress = loading.progress_for(state, access.viewer_for(state, caller, bridge))
     found = progress.review.find(quantity)
     if found is none and state.remarks.count_under((bridge, quantity)) == 0 {
       fail error.not_found()
@@ -45,7 +46,7 @@ fn show(
     remarks = state.remarks.all().under((bridge, quantity))
     page = remarks.page(wanted.from, wanted.limit, (_, remark) => remark)
     Thread {
-      current: found.map(at => comparisons.quantity_view(progress, at)),
+      current: found.map(at => views.quantity_view(progress, at)),
       may_follow_from: found.map(at => progress.possible_causes(at)) else [],
       rejected_inputs: found.map(at => progress.rejected_inputs(at)) else [],
       discussion: page.items,
@@ -128,7 +129,7 @@ fn add_remark(
     saved.adopted() is none or certificates.update called
   }
 
-  progress = comparisons.progress_for(state, viewer)
+  progress = loading.progress_for(state, viewer)
   at = error.found(progress.review.find(quantity))
   dispute = progress.disputes[at] else fail error.not_found("That quantity raises no query.")
   if remark.version != progress.versions[at] {

@@ -3,7 +3,7 @@
 import error
 import server/private_rows { Private }
 import ./access { Viewer }
-import ./comparisons
+import ./loading
 import ./roles { Team }
 import ./sheets { NewSheet }
 import ./state { State, Submission }
@@ -66,8 +66,8 @@ pub fn secret_changes_no_review(edit state: State, viewer: Viewer, swap: Swap) -
     fails nothing {
   claim result
 
-  before = comparisons.open_sheets(state, viewer)
+  before = loading.open_sheets(state, viewer)
   swap_secret(edit state, viewer, swap)
-  after = comparisons.open_sheets(state, viewer)
+  after = loading.open_sheets(state, viewer)
   proof_only(identical(before, after))
 }
