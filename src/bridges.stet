@@ -5,6 +5,7 @@ import server/http { Created, Reply, Request, Response, SignedIn }
 import server/verbs { Verbs }
 import ./access
 import ./allowance
+import ./params { WhichPage }
 import ./roles { Role }
 import ./state { database, Bridge, Seat, Title }
 
@@ -33,14 +34,12 @@ fn create(caller: SignedIn<Text>, request: Request, new: NewBridge, body: http.B
   })
 }
 
-pub type PageSize = Int where 1 <= it <= 200
-pub data Wanted is http.Query { from: Text = "", limit: PageSize = 50 }
 data BridgeList is Json { bridges: List<BridgeView>, next: Text? }
 
-fn list(caller: SignedIn<Text>, request: Request, wanted: Wanted) -> BridgeList {
+fn list(caller: SignedIn<Text>, request: Request, which: WhichPage) -> BridgeList {
   database.read(request, state => {
     seats = state.seats.all_with_key(it => it.member, caller.id)
-    page = seats.page(wanted.from, wanted.limit, ((id, _), seat) => {
+    page = seats.page(which.from, which.limit, ((id, _), seat) => {
       bridge = state.bridges.get(id) else panic("bridges are never deleted")
       BridgeView { id, name: bridge.name, your_role: seat.role }
     })

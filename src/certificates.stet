@@ -5,13 +5,14 @@ import server/http { Request, SignedIn }
 import server/verbs { Verbs }
 import ./access { Viewer }
 import ./backing { certified_version }
-import ./bridges { Wanted }
 import ./clearance { Clearance }
 import ./dispute { Positions }
 import ./loading
 import ./names { Name, Quantity }
+import ./params { WhichPage }
 import ./progress { Progress }
 import ./record { Stamp }
+import ./refusals
 import ./roles { Team }
 import ./schedule { OwnNames }
 import ./state { database, Certificate, Reopening, State }
@@ -214,7 +215,7 @@ data Standing is Json {
 fn show(caller: SignedIn<Text>, request: Request, bridge: Str, part: Name) -> Standing {
   database.read(request, state => {
     viewer = access.viewer_for(state, caller, bridge)
-    if state.part_revision(bridge, part) == 0 { fail error.not_found() }
+    refusals.check_part_exists(state, bridge, part)
     if not state.is_open(bridge, part) { return Standing { status: :sealed } }
 
     progress = loading.progress_for(state, viewer)
@@ -242,13 +243,13 @@ fn list(
   request: Request,
   bridge: Str,
   part: Name,
-  wanted: Wanted,
+  which: WhichPage,
 ) -> History {
   database.read(request, state => {
     _ = access.viewer_for(state, caller, bridge)
-    if state.part_revision(bridge, part) == 0 { fail error.not_found() }
+    refusals.check_part_exists(state, bridge, part)
     rows = state.certificates.all().under((bridge, part)).reversed()
-    page = rows.page(wanted.from, wanted.limit, ((_, _, number), certificate) => Numbered {
+    page = rows.page(which.from, which.limit, ((_, _, number), certificate) => Numbered {
       number,
       certificate,
     })

@@ -9,10 +9,11 @@ import ./certificates
 import ./criteria { Criteria, Limits, Negligibles, Percent }
 import ./loading
 import ./names { Name }
+import ./params { WhichRevision }
 import ./record { Signature }
+import ./refusals
 import ./roles { Team }
 import ./schedule { Schedule }
-import ./sheet { Sheet }
 import ./state { database, Part, State }
 
 const max_parts = 100
@@ -23,9 +24,6 @@ pub fn add_routes(edit router: http.Router<Text>) {
 }
 
 data PartView is Json { part: Text, revision: Int, criteria: Criteria, signed: Signature }
-
-// Without a revision, a route shows the latest.
-pub data WhichRevision is http.Query { revision: Int? = none }
 
 fn view(state: State, bridge: Str, part: Str, wanted: Int?) -> PartView {
   revision = wanted else state.part_revision(bridge, part)
@@ -87,7 +85,7 @@ fn define(
   database.write(request, caller, (state, tx) => {
     chief = access.chief_for(state, tx, bridge)
     if new.schedule is some(schedule) {
-      for team in Team.all { refuse_unreachable(schedule, team) }
+      for team in Team.all { check_reachable(schedule, team) }
     }
 
     allowance.spend(edit state, caller.id, body)
@@ -108,7 +106,7 @@ fn define(
   })
 }
 
-fn refuse_unreachable(schedule: Schedule, team: Team) {
+fn check_reachable(schedule: Schedule, team: Team) {
   name = schedule.find_unreachable(team) else return
   fail error.with_field(
     error.bad_request("no result of the {team}'s could count as it"),
@@ -122,15 +120,7 @@ fn check_own_names(state: State, chief: Viewer, part: Str, schedule: Schedule) {
   if not schedule.has_own_names() { return }
   sheets = loading.open_sheets(state, chief).first_where(((name, _)) => name == part)?.1
     else fail error.conflict("Own names have to wait until the part is open.", code: "not_open")
-  for team in Team.all { refuse_clash(schedule, team, sheets.of(team)) }
-}
-
-pub fn refuse_clash(schedule: Schedule, team: Team, sheet: Sheet) {
-  name = schedule.find_clash(team, sheet) else return
-  fail error.with_field(
-    error.new(422, "two of the {team}'s results would count as it", code: "name_clash"),
-    name,
-  )
+  for team in Team.all { refusals.check_no_clash(schedule, team, sheets.of(team)) }
 }
 
 fn show(

@@ -5,11 +5,11 @@ import server/http { Created, Reply, Request, Response, SignedIn }
 import server/verbs { Verbs }
 import ./access { Viewer }
 import ./allowance
-import ./bridges { Wanted }
 import ./certificates
 import ./dispute { Dispute, Positions, Refusal, Status }
 import ./loading
 import ./names { Quantity, Reference }
+import ./params { WhichPage }
 import ./record { Stamp }
 import ./roles { Team }
 import ./state { database, Remark, State, Words }
@@ -34,7 +34,7 @@ fn show(
   request: Request,
   bridge: Str,
   quantity: Reference,
-  wanted: Wanted,
+  which: WhichPage,
 ) -> Thread {
   database.read(request, state => {
     progress = loading.progress_for(state, access.viewer_for(state, caller, bridge))
@@ -44,7 +44,7 @@ fn show(
     }
 
     remarks = state.remarks.all().under((bridge, quantity))
-    page = remarks.page(wanted.from, wanted.limit, (_, remark) => remark)
+    page = remarks.page(which.from, which.limit, (_, remark) => remark)
     Thread {
       current: found.map(at => views.quantity_view(progress, at)),
       may_follow_from: found.map(at => progress.possible_causes(at)) else [],

@@ -9,8 +9,9 @@ import ./backing
 import ./certificates
 import ./exact { Amount }
 import ./names { Name, Reference }
-import ./parts { WhichRevision }
+import ./params { WhichRevision }
 import ./record { Signature }
+import ./refusals
 import ./roles { Team }
 import ./sheet { Figure, Flaw, Sheet }
 import ./state { database, State, Submission }
@@ -67,7 +68,7 @@ fn submit(
     viewer = access.writer_for(state, tx, bridge)
     allowance.spend(edit state, caller.id, body)
     team = viewer.own_team()
-    if state.part_revision(bridge, part) == 0 { fail error.not_found() }
+    refusals.check_part_exists(state, bridge, part)
     revision = state.sheet_revision(bridge, part, team) + 1
     if new.revision != revision {
       fail error.conflict("Your team's next revision is {revision}.", code: "wrong_revision")
@@ -109,7 +110,7 @@ pub fn revised_sheet(state: State, viewer: Viewer, part: Str, new: NewSheet) -> 
   }
 
   if state.latest_part(viewer.bridge, part) is some(latest) {
-    parts.refuse_clash(latest.criteria.schedule, team, revised)
+    refusals.check_no_clash(latest.criteria.schedule, team, revised)
   }
 
   calculation[part] = revised
@@ -159,7 +160,7 @@ fn show(
 }
 
 pub fn view(state: State, viewer: Viewer, part: Str, team: Team, wanted: Int?) -> SheetView {
-  if state.part_revision(viewer.bridge, part) == 0 { fail error.not_found() }
+  refusals.check_part_exists(state, viewer.bridge, part)
   if not access.may_see(state, viewer, part, team) { fail access.sealed() }
 
   revision = wanted else state.sheet_revision(viewer.bridge, part, team)
