@@ -87,7 +87,7 @@ pub spec fn backs_every_certificate(books: Books) -> Bool {
   }
 }
 
-// Between saving something and `certificates.update`, one bridge's parts may be out of date.
+// Between saving something and `issuing.update`, one bridge's parts may be out of date.
 pub spec fn backs_other_bridges(books: Books, changed: Str) -> Bool {
   every bridge: Text {
     every part: Text {

@@ -17,6 +17,7 @@ import ./bridges
 import ./certificates
 import ./comparisons
 import ./loading
+import ./overview
 import ./parts
 import ./queries
 import ./secrecy
@@ -49,6 +50,7 @@ fn add_routes(edit router: http.Router<Text>) {
     agenda.add_routes(edit group)
     queries.add_routes(edit group)
     certificates.add_routes(edit group)
+    overview.add_routes(edit group)
   })
 
   router.health("/healthz", () => true)

@@ -5,8 +5,8 @@ import server/http { Request, Response, SignedIn }
 import server/verbs { Verbs }
 import ./access { Viewer }
 import ./allowance
-import ./certificates
 import ./criteria { Criteria, Limits, Negligibles, Percent }
+import ./issuing
 import ./loading
 import ./names { Name }
 import ./params { WhichRevision }
@@ -99,7 +99,7 @@ fn define(
     if latest?.criteria != criteria {
       amended = Part { criteria, stamp: state.next_stamp(bridge), signed: chief.sign(tx.now) }
       state.add_criteria(bridge, part, amended)
-      _ = certificates.update(edit state, chief, part, tx.now)
+      _ = issuing.update(edit state, chief, part, tx.now)
     }
 
     http.json_of(200, view(state, bridge, part, none))

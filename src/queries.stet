@@ -5,8 +5,8 @@ import server/http { Created, Reply, Request, Response, SignedIn }
 import server/verbs { Verbs }
 import ./access { Viewer }
 import ./allowance
-import ./certificates
 import ./dispute { Dispute, Positions, Refusal, Status }
+import ./issuing
 import ./loading
 import ./names { Quantity, Reference }
 import ./params { WhichPage }
@@ -113,7 +113,7 @@ data Outcome is Json {
   quantity: Text,
   version: Stamp,
   status: Status,
-  certificates: certificates.Changes,
+  certificates: issuing.Changes,
 }
 
 // Saves a remark, and the positions that `decide` says it leads to. It has to be about the query's
@@ -126,7 +126,7 @@ fn add_remark(
   decide: fn(Dispute) -> Positions fails Refusal,
 ) -> Response {
   claim after State.set_positions(_, _, _, _, saved) returned _ {
-    saved.adopted() is none or certificates.update called
+    saved.adopted() is none or issuing.update called
   }
 
   progress = loading.progress_for(state, viewer)
@@ -150,9 +150,9 @@ fn add_remark(
   status = Dispute { ..dispute, positions }.status()
   changes = if positions.adopted() is not none and positions != dispute.positions {
     part = progress.review.findings[at].part
-    certificates.update(edit state, viewer, part, remark.signed.at, decided: quantity)
+    issuing.update(edit state, viewer, part, remark.signed.at, decided: quantity)
   } else {
-    certificates.Changes {}
+    issuing.Changes {}
   }
 
   Created(Outcome { quantity, version: remark.version, status, certificates: changes }).respond()

@@ -6,8 +6,8 @@ import server/verbs { Verbs }
 import ./access { Viewer }
 import ./allowance
 import ./backing
-import ./certificates
 import ./exact { Amount }
+import ./issuing
 import ./names { Name, Reference }
 import ./params { WhichRevision }
 import ./record { Signature }
@@ -53,7 +53,7 @@ data Receipt is Json {
   team: Team,
   revision: Int,
   is_open: Bool,
-  certificates: certificates.Changes,
+  certificates: issuing.Changes,
 }
 
 fn submit(
@@ -82,7 +82,7 @@ fn submit(
     }
 
     state.add_sheet(bridge, part, team, submission)
-    changes = certificates.update(edit state, viewer, part, tx.now)
+    changes = issuing.update(edit state, viewer, part, tx.now)
     is_open = state.is_open(bridge, part)
     Created(Receipt { part, team, revision, is_open, certificates: changes }).respond()
   })

@@ -150,7 +150,7 @@ pub fn State.next_stamp(self, bridge: Str) -> Stamp {
   @parts.count_under(bridge) + @sheets.count_under(bridge) + 1
 }
 
-// A change that calls this or `add_sheet` has to call `certificates.update` afterward.
+// A change that calls this or `add_sheet` has to call `issuing.update` afterward.
 pub fn State.add_criteria(edit self, bridge: Str, part: Str, take row: Part) {
   claim if backing.backs_every_certificate(old @books()) {
     backing.backs_other_bridges(@books(), bridge)

@@ -92,3 +92,5 @@ pub fn unsettled_view(progress: Progress, at: Int) -> UnsettledView {
     undermined_for: progress.undermined[at],
   }
 }
+
+pub type PartStatus = sealed | unsettled | certified
