@@ -80,7 +80,7 @@ pub type State {
   // by bridge, quantity and version
   pub positions: store.Table<(Text, Text, Stamp), Positions> = store.Table(),
   // by bridge, quantity and number
-  pub remarks: store.Table<(Text, Text, Int), Remark> = store.Table(),
+  pub remarks: Remarks = store.Table(),
   // by bridge, part and number
   pub certificates: store.Table<(Text, Text, Int), Certificate> = store.Table(),
   // by member
@@ -89,7 +89,9 @@ pub type State {
 
 pub State is store.Tables
 
-// The tables that certificates are about, for claims.
+// The tables that keep a certificate standing, for claims. Whatever edits one of them has to prove
+// that every certificate is still backed. A remark can't undo that, so the remarks are left out,
+// and saving one needs no proof. The claims about contested figures take them separately.
 pub spec data Books {
   parts: store.Table<(Text, Text, Int), Part, store.InMemory, PartIndexes>,
   sheets: store.Table<(Text, Text, Text, Int), Private<Submission>>,
