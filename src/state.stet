@@ -1,4 +1,6 @@
 // The stored data, and the rules that every change to it follows.
+part rules
+
 import json
 import server/private_rows { Private }
 import server/saved_state { Tx }
@@ -227,104 +229,23 @@ pub State is saved_state.Stored {
   // These run after every change, whichever route made it. If one is broken, nothing is saved.
   fn rules(before: State, after: State, edit tx: Tx) {
     // A new table won't compile until it's listed here.
-    State { bridges, seats, parts, sheets, positions, remarks, certificates, bytes_stored } = after
+    State {
+      bridges: _,
+      seats: _,
+      parts: _,
+      sheets: _,
+      positions: _,
+      remarks,
+      certificates: _,
+      bytes_stored: _,
+    } = after
 
-    bridges_are_fixed = bridges.all_old_rows(before.bridges, _ => false)
-    kept_bridges_are_fixed = tx.keeps_rule("a bridge is never rewritten", bridges_are_fixed)
-    proved require kept_bridges_are_fixed
-
-    roles_are_fixed =
-      seats.all_changes(before.seats, (_, was, now) => { was is none or now?.role == was?.role })
-    kept_roles_are_fixed = tx.keeps_rule("nobody changes sides", roles_are_fixed)
-    proved require kept_roles_are_fixed
-
-    seated_by_chief = seats.all_changes(before.seats, ((bridge, _), _, _) => {
-      not before.bridges.has(bridge) or before.role(bridge, tx.user_id) == :chief
-    })
-
-    kept_seated_by_chief =
-      tx.keeps_rule("only a chief engineer appoints or removes people", seated_by_chief)
-    proved require kept_seated_by_chief
-
-    set_by_chief = parts.all_changes(before.parts, ((bridge, _, _), was, _) => {
-      was is none and before.role(bridge, tx.user_id) == :chief
-    })
-
-    kept_set_by_chief =
-      tx.keeps_rule("criteria are only added to, and by a chief engineer", set_by_chief)
-    proved require kept_set_by_chief
-
-    by_own_team = sheets.all_changes(before.sheets, ((bridge, _, team, _), was, now) => {
-      was is none and now?.owner == team and before.role(bridge, tx.user_id)?.team()?.name == team
-    })
-
-    kept_by_own_team = tx.keeps_rule("sheets are only added to, and by their own team", by_own_team)
-    proved require kept_by_own_team
-
-    speaks_for_self = positions.all_changes(before.positions, ((bridge, _, _), was, now) => {
-      earlier = was else Positions {}
-      earlier.adopted() is none and now is some(later) and match before.role(bridge, tx.user_id) {
-        some(:designer) => later == Positions { ..earlier, designer: later.designer }
-        some(:checker) => later == Positions { ..earlier, checker: later.checker }
-        some(:chief) => later == Positions { ..earlier, ruling: later.ruling }
-        none => false
-      }
-    })
-
-    kept_speaks_for_self =
-      tx.keeps_rule("each role speaks only for itself, and a decision is final", speaks_for_self)
-    proved require kept_speaks_for_self
-
-    on_deadlock = positions.all_changes(before.positions, (_, was, now) => {
-      now?.ruling is none or (was?.designer is some(a) and was?.checker is some(b) and a != b)
-    })
-
-    kept_on_deadlock = tx.keeps_rule("a ruling is only made on a deadlock", on_deadlock)
-    proved require kept_on_deadlock
-
-    in_own_role = remarks.all_changes(before.remarks, ((bridge, _, _), was, now) => {
-      was is none and now is some(remark) and before.role(bridge, tx.user_id) == remark.role
-    })
-
-    kept_in_own_role =
-      tx.keeps_rule("remarks are only added to, and in their author's own role", in_own_role)
-    proved require kept_in_own_role
-
-    only_reopened = certificates.all_changes(before.certificates, (_, was, now) => {
-      was is none or (now is some(later) and was == Certificate { ..later, reopened: none })
-    })
-
-    kept_only_reopened =
-      tx.keeps_rule("a certificate can only be reopened, and only once", only_reopened)
-    proved require kept_only_reopened
-
-    // With the next rule, this makes each change later than every certificate issued before it.
-    stamped_in_order = parts.all_changes(before.parts, ((bridge, part, revision), _, now) => {
-      now?.stamp == before.next_stamp(bridge) and revision == before.part_revision(bridge, part) + 1
-    })
-
-    kept_stamped_in_order =
-      tx.keeps_rule("criteria take the next stamp and revision", stamped_in_order)
-    proved require kept_stamped_in_order
-
-    issued_in_turn = certificates.all_changes(
-      before.certificates,
-      ((bridge, part, number), was, now) => {
-        was is not none
-          or (now is some(new)
-            and new.version < after.next_stamp(bridge)
-            and number == before.certificates.count_under((bridge, part)) + 1
-            and (number == 1 or certificates.get((bridge, part, number - 1))?.reopened is not none))
-      },
-    )
-
-    tx.guard_rule(
-      "a new certificate is for a saved version, and follows a reopened one",
-      issued_in_turn,
-    )
-
-    had_room = bytes_stored.all_old_rows(before.bytes_stored, total => total <= allowance.max_bytes)
-    tx.guard_rule("nobody who is over their allowance stores more", had_room)
+    bridge_rules(before, after, edit tx)
+    criteria_rules(before, after, edit tx)
+    sheet_rules(before, after, edit tx)
+    discussion_rules(before, after, edit tx)
+    certificate_rules(before, after, edit tx)
+    allowance_rules(before, after, edit tx)
 
     // These are proved and never run, since they read sealed sheets and review whole bridges.
     if not tx.skips_proof {
