@@ -4,8 +4,8 @@ import ./access { Viewer }
 import ./backing { certified_version }
 import ./clearance { Clearance }
 import ./loading
-import ./names { Quantity }
 import ./record { Stamp }
+import ./review { Finding, Review }
 import ./state { Certificate, Reopening, State }
 
 // These are parts' names. A part is in both if its revised figures are settled already.
@@ -27,14 +27,8 @@ spec fn newly_issued(before: State, after: State, key: (Text, Text, Int)) -> Sta
 }
 
 // Brings all of a bridge's certificates up to date. Call it in any change that saves criteria or a
-// sheet, or that decides a query. `decided` is the quantity of that query.
-pub fn update(
-  edit state: State,
-  viewer: Viewer,
-  changed_part: Str,
-  now: Moment,
-  decided: Quantity? = none,
-) -> Changes {
+// sheet.
+pub fn update(edit state: State, viewer: Viewer, changed_part: Str, now: Moment) -> Changes {
   claim only_adds_and_reopens(old state, state)
   claim if backing.backs_other_bridges(old state.books(), viewer.bridge) {
     backing.backs_every_certificate(state.books())
@@ -43,10 +37,6 @@ pub fn update(
   claim backing.issues_on_nothing_contested(old state.books(), state.books(), state.remarks)
 
   clearance = Clearance(loading.progress_for(state, viewer))
-
-  // A certificate from an earlier build may rest on that query, and wasn't issued on its decision.
-  stale = decided.map(quantity => clearance.progress.review.parts_resting_on(quantity)) else Set()
-
   var changes = Changes {}
   reopening = Reopening { part: changed_part, signed: viewer.sign(now) }
   parts = state.part_names(viewer.bridge)
@@ -71,8 +61,7 @@ pub fn update(
       }
     }
 
-    cleared = clearance.version(part)
-    certify(edit state, viewer.bridge, part, cleared, stale.has(part), reopening, edit changes)
+    certify(edit state, viewer.bridge, part, clearance.version(part), reopening, edit changes)
   }
 
   proof backing.undisturbed_stay_backed(old state.books(), state.books())
@@ -87,14 +76,12 @@ pub fn update(
   changes
 }
 
-// Leaves the part with a certificate for the version that's `cleared`, or with none. One that's
-// stale is replaced even if it has that version.
+// Leaves the part with a certificate for the version that's `cleared`, or with none.
 fn certify(
   edit state: State,
   bridge: Str,
   part: Str,
   cleared: Stamp?,
-  is_stale: Bool,
   reopened: Reopening,
   edit changes: Changes,
 ) {
@@ -115,7 +102,7 @@ fn certify(
   }
 
   if state.standing_certificate(bridge, part) is some((number, standing)) {
-    if cleared == standing.version and not is_stale { return }
+    if cleared == standing.version { return }
     state.certificates.put((bridge, part, number), Certificate { ..standing, reopened })
     changes.reopened.push(part)
   }
@@ -133,4 +120,53 @@ fn certify(
     certificate,
   )
   changes.issued.push(part)
+}
+
+// Call this in place of `update` when a query has been decided. `review` is the bridge's.
+pub fn update_after_decision(
+  edit state: State,
+  viewer: Viewer,
+  review: Review,
+  decided: Finding,
+  now: Moment,
+) -> Changes {
+  reopening = Reopening { part: decided.part, signed: viewer.sign(now) }
+  affected = review.parts_resting_on(decided.quantity)
+  from_earlier_builds = reopen_old_certificates(edit state, viewer.bridge, affected, reopening)
+  changes = update(edit state, viewer, decided.part, now)
+  Changes { reopened: (from_earlier_builds + changes.reopened).sorted(), issued: changes.issued }
+}
+
+// This is only for old data. No certificate is issued on an undecided query now, but an earlier
+// build issued them on contested working. Deciding that query changes no version, so `update` could
+// leave one standing, to show a decision that came after it. Returns the parts that had one.
+fn reopen_old_certificates(
+  edit state: State,
+  bridge: Str,
+  resting_on_query: Set<Text>,
+  reopened: Reopening,
+) -> List<Text> {
+  claim only_adds_and_reopens(old state, state)
+  claim every key: (Text, Text, Int) { newly_issued(old state, state, key) is none }
+  claim if backing.backs_every_certificate(old state.books()) {
+    backing.backs_every_certificate(state.books())
+  }
+
+  var changes = Changes {}
+  for part in resting_on_query {
+    invariant only_adds_and_reopens(old state, state)
+    invariant every key: (Text, Text, Int) { newly_issued(old state, state, key) is none }
+    invariant every other_bridge: Text {
+      every other: Text {
+        certified_version(state.books(), other_bridge, other) is none
+          or certified_version(state.books(), other_bridge, other)
+            == certified_version(old state.books(), other_bridge, other)
+      }
+    }
+
+    certify(edit state, bridge, part, cleared: none, reopened: reopened, changes: edit changes)
+  }
+
+  proof backing.undisturbed_stay_backed(old state.books(), state.books())
+  changes.reopened
 }

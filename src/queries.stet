@@ -149,8 +149,8 @@ fn add_remark(
 
   status = Dispute { ..dispute, positions }.status()
   changes = if positions.adopted() is not none and positions != dispute.positions {
-    part = progress.review.findings[at].part
-    issuing.update(edit state, viewer, part, remark.signed.at, decided: quantity)
+    decided = progress.review.findings[at]
+    issuing.update_after_decision(edit state, viewer, progress.review, decided, remark.signed.at)
   } else {
     issuing.Changes {}
   }
