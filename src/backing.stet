@@ -125,7 +125,7 @@ pub spec fn has_no_contested_working(
   progress: Progress,
 ) -> Bool {
   every at, finding in progress.review.findings {
-    if progress.is_working[at] and finding.working_of is some(team) {
+    if progress.is_working[at] and finding.working_candidate is some(team) {
       not is_contested(books, remarks, bridge, finding.quantity, team)
     }
   }

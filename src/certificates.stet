@@ -11,7 +11,7 @@ import ./progress { Progress }
 import ./refusals
 import ./roles { Team }
 import ./schedule { OwnNames }
-import ./state { database, Certificate, State }
+import ./state { database, Certificate }
 import ./views { PartStatus, UnsettledView }
 
 pub fn add_routes(edit router: http.Router<Text>) {
@@ -30,20 +30,15 @@ data Support {
   revised_after_opening: List<Team>,
 }
 
-// Without being revised, a figure can become working, and its undecided query can get answers. A
-// standing certificate mustn't change, so this shows only a decision, and that in place of working.
-fn support(state: State, bridge: Str, progress: Progress, at: Int) -> Support {
-  finding = progress.review.findings[at]
-  saved =
-    finding.reason.map(_ => state.positions_on(bridge, finding.quantity, progress.versions[at]))
-  is_decided = saved?.adopted() is not none
+fn support(progress: Progress, at: Int) -> Support {
+  grounds = progress.grounds(at)
   Support {
-    quantity: finding.quantity,
+    quantity: progress.review.findings[at].quantity,
     designer: progress.review.figure_text(at, :designer),
     checker: progress.review.figure_text(at, :checker),
     own_names: progress.review.own_names(at),
-    is_working: finding.working_of is not none and not is_decided,
-    positions: if is_decided { saved } else { none },
+    is_working: grounds is :working,
+    positions: if grounds is :decision(positions) { positions } else { none },
     revised_after_opening: progress.review.revised_after_opening(at),
   }
 }
@@ -66,8 +61,7 @@ fn show(caller: SignedIn<Text>, request: Request, bridge: Str, part: Name) -> St
     progress = loading.progress_for(state, viewer)
     supporting = progress.review.derivation.support(progress.review.in_part(part))
     if state.standing_certificate(bridge, part) is some((number, certificate)) {
-      rests_on =
-        progress.review.in_fixed_order(supporting).map(at => support(state, bridge, progress, at))
+      rests_on = progress.review.in_fixed_order(supporting).map(at => support(progress, at))
       return Standing { status: :certified, number, certificate, rests_on }
     }
 

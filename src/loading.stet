@@ -16,7 +16,7 @@ pub fn progress_for(state: State, viewer: Viewer) -> Progress {
   }
 
   claim every at, finding in result.review.findings {
-    if result.is_working[at] and finding.working_of is some(team) {
+    if result.is_working[at] and finding.working_candidate is some(team) {
       saved = state.positions_on(viewer.bridge, finding.quantity, result.versions[at])
       saved.adopted() != team.other()
     }

@@ -6,6 +6,7 @@ import ./names { Quantity }
 import ./record { Stamp }
 import ./review { Finding, Review }
 import ./roles { Team }
+import ./working { Grounds }
 
 // Its lists number the quantities as the review does.
 pub type Progress {
@@ -13,7 +14,9 @@ pub type Progress {
   // A quantity's version is when it, or anything that it's derived from, last changed. Answers and
   // rulings are about one version, so a revision sets aside all of those that come after it.
   pub readonly versions: List<Stamp>,
-  // Whether it's a step in one team's calculation, which the other needn't give.
+  // The answers and ruling on that version, for each quantity that has a reason for a query.
+  positions: List<Positions?>,
+  // A quantity that's working raises no query, though it has a reason for one.
   pub readonly is_working: List<Bool>,
   // A quantity has one if it raises a query.
   pub readonly disputes: List<Dispute?>,
@@ -21,14 +24,14 @@ pub type Progress {
   pub readonly undermined: List<List<Team>>,
   follows_divergence: List<Bool>,
 }
-  claim @is_working.size == @review.findings.size
+  claim @is_working.size == @review.findings.size and @positions.size == @review.findings.size
   claim @versions.size == @review.findings.size and @disputes.size == @review.findings.size
   claim @versions.size == @review.derivation.users.size and @versions.size == @undermined.size
   claim every at, finding in @review.findings { @versions[at] >= finding.changed_at }
   claim never_falls(@review.derivation.users, @versions)
   claim every at, finding in @review.findings {
     (@disputes[at] is none) == (finding.reason is none or @is_working[at])
-      and (if @is_working[at] { finding.working_of is not none })
+      and (if @is_working[at] { finding.working_candidate is not none })
       and if @disputes[at] is some(dispute) {
         every team: Team {
           dispute.sound.has(team) == (finding.sound.has(team) and not @undermined[at].has(team))
@@ -64,18 +67,62 @@ pub fn Progress.new(
 
   claim every at, finding in result.review.findings {
     result.is_working[at]
-      == (finding.working_of is some(team)
+      == (finding.working_candidate is some(team)
         and finding.reason is not none
         and positions_on(finding.quantity, result.versions[at]).adopted() != team.other()
         and not is_contested(finding.quantity, team))
   }
 
   versions = review.derivation.highest_upstream(review.findings.map(finding => finding.changed_at))
-  var saved = List<Positions?>()
+  positions = current_positions(review, versions, positions_on)
+  is_working = List.filled_by(versions.size, at => {
+    working.is_working(review.findings[at], positions[at], is_contested)
+  })
+
+  // Working raises no query, so nobody's figure for it is rejected.
+  rejected = List.filled_by(versions.size, at => {
+    if is_working[at] { none } else { positions[at]?.adopted()?.other() }
+  })
+
+  by_team = [
+    undermined_figures(review, rejected, :designer),
+    undermined_figures(review, rejected, :checker),
+  ]
+  undermined = List.filled_by(versions.size, at => Team.all.filter(team => by_team[Int(team)][at]))
+  disputes = List.filled_by(versions.size, at => {
+    if is_working[at] {
+      none
+    } else {
+      dispute_on(review.findings[at], positions[at], undermined[at])
+    }
+  })
+
+  diverging = List.filled_by(versions.size, at => may_diverge(review.findings[at], is_working[at]))
+  follows_divergence = review.derivation.comes_after(diverging)
+  Progress { review, versions, positions, is_working, disputes, undermined, follows_divergence }
+}
+
+fn current_positions(
+  review: Review,
+  versions: [Stamp],
+  positions_on: fn(Str, Stamp) -> Positions,
+) -> List<Positions?> {
+  require versions.size == review.findings.size
+  claim result.size == versions.size
+  claim every at, finding in review.findings {
+    result[at]
+      == if finding.reason is none {
+        none
+      } else {
+        some(positions_on(finding.quantity, versions[at]))
+      }
+  }
+
+  var found = List<Positions?>()
   for at, finding in review.findings {
-    invariant saved.size == at
+    invariant found.size == at
     invariant every done in 0..at {
-      saved[done]
+      found[done]
         == if review.findings[done].reason is none {
           none
         } else {
@@ -83,31 +130,22 @@ pub fn Progress.new(
         }
     }
 
-    saved.push(finding.reason.map(_ => positions_on(finding.quantity, versions[at])))
+    found.push(finding.reason.map(_ => positions_on(finding.quantity, versions[at])))
   }
 
-  is_working = List.filled_by(versions.size, at => {
-    review.findings[at].working_of is some(team)
-      and saved[at] is some(taken)
-      and not is_rejected(taken, team)
-      and not is_contested(review.findings[at].quantity, team)
-  })
+  found
+}
 
-  positions = List.filled_by(versions.size, at => if is_working[at] { none } else { saved[at] })
+fn dispute_on(finding: Finding, positions: Positions?, undermined: [Team]) -> Dispute? {
+  Dispute {
+    positions: try positions,
+    sound: finding.sound.filter(team => not undermined.has(team)),
+  }
+}
 
-  by_team = [
-    undermined_figures(review, positions, :designer),
-    undermined_figures(review, positions, :checker),
-  ]
-  undermined = List.filled_by(versions.size, at => Team.all.filter(team => by_team[Int(team)][at]))
-  disputes = List.filled_by(versions.size, at => positions[at].map(taken => Dispute {
-    positions: taken,
-    sound: review.findings[at].sound.filter(team => not undermined[at].has(team)),
-  }))
-
-  diverging = List.filled_by(versions.size, at => may_diverge(review.findings[at], is_working[at]))
-  follows_divergence = review.derivation.comes_after(diverging)
-  Progress { review, versions, is_working, disputes, undermined, follows_divergence }
+// It only means something for a quantity that a standing certificate rests on.
+pub fn Progress.grounds(self, at: Int) -> Grounds {
+  working.grounds(@review.findings[at], @positions[at])
 }
 
 // Whether it could explain a disagreement in something that's derived from it.
@@ -137,22 +175,22 @@ pub fn Progress.possible_causes(self, at: Int) -> List<Quantity> {
 // Whether there's a query, which has been decided for the other team.
 fn is_rejected(positions: Positions?, team: Team) -> Bool { positions?.adopted() == team.other() }
 
-// Whether the team's figure for each quantity is undermined.
-fn undermined_figures(review: Review, positions: [Positions?], team: Team) -> List<Bool> {
-  require positions.size == review.findings.size
-  claim result.size == positions.size
+// Whether the team's figure for each quantity is undermined, given whose figure for each is
+// rejected.
+fn undermined_figures(review: Review, rejected: [Team?], team: Team) -> List<Bool> {
+  require rejected.size == review.findings.size
+  claim result.size == rejected.size
   claim every input in 0..result.size {
     every user in 0..result.size {
-      if review.derives(team, input, user)
-          and (is_rejected(positions[input], team) or result[input]) {
+      if review.derives(team, input, user) and (rejected[input] == team or result[input]) {
         result[user]
       }
     }
   }
 
-  rejected = positions.map(taken => is_rejected(taken, team))
-  if not rejected.has(true) { return rejected }
-  review.derivation_by(team).derived_from_any(rejected)
+  marks = rejected.map(loser => loser == team)
+  if not marks.has(true) { return marks }
+  review.derivation_by(team).derived_from_any(marks)
 }
 
 // The rejected quantities that undermine either team's figure for this one, in order of name.

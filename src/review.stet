@@ -50,8 +50,9 @@ pub data Finding {
   // If there's a reason, the teams that gave a figure which meets any limit. It's empty for a
   // scheduled quantity, until both teams have given it.
   sound: List<Team> = [],
-  // The team whose working it is, unless it's rejected or contested.
-  working_of: Team? = none,
+  // The team whose working it could be, going only by the criteria and the sheets. working.stet
+  // decides whether it is.
+  working_candidate: Team? = none,
   // When each team last revised it, by the team's position in `Team.all`.
   revised_at: [Stamp; 2] = [0, 0],
   // When either team last revised it, or its part was opened or given new criteria.
@@ -139,7 +140,7 @@ fn inputs_in(sheet: Sheet) -> Set<Quantity> {
   found
 }
 
-fn working_of(part: Str, name: Str, subject: Subject, inputs: [Set<Quantity>; 2]) -> Team? {
+fn working_candidate(part: Str, name: Str, subject: Subject, inputs: [Set<Quantity>; 2]) -> Team? {
   proved require are_inputs_of(subject, inputs)
   claim every team: Team { (result == team) == subject.may_be_working(team, part, name) }
 
@@ -204,7 +205,7 @@ fn compare(
     name,
     reason,
     sound,
-    working_of: working_of(part, name, subject, inputs),
+    working_candidate: working_candidate(part, name, subject, inputs),
     revised_at: [by_designer, by_checker],
     changed_at: max(part_changed_at, max(by_designer, by_checker)),
   }

@@ -145,8 +145,8 @@ spec fn is_about(finding: Finding, part: Str, subject: Subject) -> Bool {
     and has_query != subject.is_agreed(name)
     and finding.sound.has(:designer) == (can_settle and subject.is_safe(:designer, name))
     and finding.sound.has(:checker) == (can_settle and subject.is_safe(:checker, name))
-    and (finding.working_of == :designer) == subject.may_be_working(:designer, part, name)
-    and (finding.working_of == :checker) == subject.may_be_working(:checker, part, name)
+    and (finding.working_candidate == :designer) == subject.may_be_working(:designer, part, name)
+    and (finding.working_candidate == :checker) == subject.may_be_working(:checker, part, name)
     and finding.revised_at[0] == subject.revised_at(:designer, name)
     and finding.revised_at[1] == subject.revised_at(:checker, name)
     and finding.changed_at == subject.changed_at(name)
