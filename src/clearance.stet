@@ -1,7 +1,7 @@
 // Which parts may have a certificate.
 part support
 
-import ./derivation { is_chain, never_falls }
+import ./derivation { never_falls }
 import ./dispute { Dispute }
 import ./names { Quantity }
 import ./progress { Progress, is_beyond_dispute }
@@ -55,19 +55,4 @@ pub fn Clearance.version(self, part: Str) -> Stamp? {
   }
 
   latest
-}
-
-// Take any quantity that leads to a part's figures, through however many others and parts. If the
-// part is cleared, that quantity is settled, and hasn't been revised since the cleared version.
-pub proof fn support_is_settled_and_unrevised(clearance: Clearance, part: Str, chain: [Int]) {
-  require is_chain(clearance.progress.review.derivation.users, chain)
-  require clearance.progress.review.findings[chain[chain.size - 1]].part == part
-  claim if clearance.version(part) is some(version) {
-    is_beyond_dispute(clearance.progress, chain[0])
-      and clearance.progress.review.findings[chain[0]].changed_at <= version
-  }
-
-  users = clearance.progress.review.derivation.users
-  derivation.never_falls_along(users, clearance.doubts, chain)
-  derivation.never_falls_along(users, clearance.progress.versions, chain)
 }

@@ -131,17 +131,3 @@ pub fn Derivation.support(self, quantities: [Int]) -> List<Int> {
 pub fn Derivation.before(self, quantity: Int) -> List<Int> {
   @support([quantity]).filter(at => @ranks[at] != @ranks[quantity])
 }
-
-// Whether each of these quantities is an input of the next. One quantity alone is a chain too.
-pub spec fn is_chain(users: [List<Int>], chain: [Int]) -> Bool {
-  chain.size > 0
-    and (every at in chain { 0 <= at < users.size })
-    and every link in 1..chain.size { users[chain[link - 1]].has(chain[link]) }
-}
-
-pub proof fn never_falls_along(users: [List<Int>], values: [Int], chain: [Int]) {
-  require values.size == users.size, never_falls(users, values), is_chain(users, chain)
-  claim values[chain[0]] <= values[chain[chain.size - 1]]
-
-  if chain.size > 1 { never_falls_along(users, values, chain[..chain.size - 1]) }
-}

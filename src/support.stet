@@ -106,6 +106,10 @@ pub proof fn cleared_part_rests_on_firm_figures(
 
   claim is_firm(clearance.progress, trail[trail.size - 1], version)
 
+  // It's also shown as settled, which goes by what's marked as undermined and not by the sheets.
+  claim clearance.progress.review.numbers.get(trail[trail.size - 1]) is some(at)
+    and is_beyond_dispute(clearance.progress, at)
+
   trail_is_cleared(clearance, trail, version)
   any_rejection_undermines(clearance.progress, :designer, trail[trail.size - 1])
   any_rejection_undermines(clearance.progress, :checker, trail[trail.size - 1])
