@@ -74,7 +74,11 @@ pub fn Progress.new(
   }
 
   versions = review.derivation.highest_upstream(review.findings.map(finding => finding.changed_at))
-  positions = current_positions(review, versions, positions_on)
+  positions = List.filled_by(versions.size, at => {
+    finding = review.findings[at]
+    finding.reason.map(_ => positions_on(finding.quantity, versions[at]))
+  })
+
   is_working = List.filled_by(versions.size, at => {
     working.is_working(review.findings[at], positions[at], is_contested)
   })
@@ -100,40 +104,6 @@ pub fn Progress.new(
   diverging = List.filled_by(versions.size, at => may_diverge(review.findings[at], is_working[at]))
   follows_divergence = review.derivation.comes_after(diverging)
   Progress { review, versions, positions, is_working, disputes, undermined, follows_divergence }
-}
-
-fn current_positions(
-  review: Review,
-  versions: [Stamp],
-  positions_on: fn(Str, Stamp) -> Positions,
-) -> List<Positions?> {
-  require versions.size == review.findings.size
-  claim result.size == versions.size
-  claim every at, finding in review.findings {
-    result[at]
-      == if finding.reason is none {
-        none
-      } else {
-        some(positions_on(finding.quantity, versions[at]))
-      }
-  }
-
-  var found = List<Positions?>()
-  for at, finding in review.findings {
-    invariant found.size == at
-    invariant every done in 0..at {
-      found[done]
-        == if review.findings[done].reason is none {
-          none
-        } else {
-          some(positions_on(review.findings[done].quantity, versions[done]))
-        }
-    }
-
-    found.push(finding.reason.map(_ => positions_on(finding.quantity, versions[at])))
-  }
-
-  found
 }
 
 fn dispute_on(finding: Finding, positions: Positions?, undermined: [Team]) -> Dispute? {
