@@ -1,7 +1,25 @@
 # Independent Bridge Design Check
 
-An HTTP service that compares a designer's and a checker's separate calculations, and directs their
-discussion to the earliest quantities where they diverge.
+A long bridge is calculated twice, by a designer and a checker who work independently. This HTTP service
+compares the two calculations, directs the teams' discussion to the earliest quantities where they
+diverge, and certifies each part of the bridge once the figures that support it are settled.
+
+## How a check goes
+1. A chief engineer creates a bridge, appoints the teams, and adds its *parts*, such as the deck. A part's
+   *criteria* give the tolerance for its results, and any design limits.
+2. Each team submits a *sheet* for the part. It has the team's results, or *figures*, each with a name, a
+   value, a unit and the inputs that it was derived from. Figures of the same name are for one *quantity*.
+3. The part is *sealed* until both teams have submitted it, so nobody outside a team can see its figures.
+   From then on the part is *open*, and everyone on the bridge can see both sheets.
+4. The service converts the units and compares the figures. A quantity raises a *query* if its figures
+   differ by more than the tolerance, if either breaks a limit, or if only one team gave it. The *agenda*
+   puts first the queries that the others may follow from.
+5. Each team *answers* a query by backing one team's figure. If they back different figures, the query is
+   *deadlocked*, and a chief engineer makes a *ruling* that adopts one. A query is *decided* once both
+   teams back the same figure or there's a ruling. A team may also revise its sheet at any time.
+6. A quantity is *settled* if its figures agree, or if its query is decided for a figure that meets its
+   limit. A part gets a *certificate* as soon as all of its quantities are settled, along with all that
+   they're derived from. Revising any of them *reopens* the certificate.
 
 ## Running it
 Build it with `stet build`, and run `tmp/main`. It listens on `HOST` and `PORT` (127.0.0.1:8080), and
@@ -11,9 +29,15 @@ keeps its data in the folder `DATA` (data/). If other machines call it, set `HOS
 member to a bridge of their own. Someone with several accounts can fill the server, or keep everyone's
 writes waiting behind those to a very large bridge.
 
+The examples run in bash, one after another, against a new server. A comment at the end of a line shows
+what it prints. First, three people sign up, and the chief engineer sets up a bridge with one part.
+
 ```sh
 api() { curl -s "127.0.0.1:8080$2" -H "Authorization: Bearer $1" "${@:3}"; echo; }
-field() { python3 -c "import json, sys; print(json.load(sys.stdin)['$1'])"; }
+field() { python3 -c "import json, sys
+value = json.load(sys.stdin)
+for key in '$1'.split('.'): value = value[int(key) if key.isdigit() else key]
+print(value)"; }
 join() { curl -s 127.0.0.1:8080/join -d "name=$1&password=a+long+password" | field token; }
 chief=$(join cho); designer=$(join dee); checker=$(join chen)
 
@@ -22,24 +46,63 @@ api $chief $bridge/people/dee -X PUT --json '{"role": "designer"}'
 api $chief $bridge/people/chen -X PUT --json '{"role": "checker"}'
 api $chief $bridge/parts/deck -X PUT --json \
   '{"tolerance_percent": 2, "limits": {"sag": {"at_most": 50, "unit": "mm"}}}'
+```
 
+Each team submits a sheet in its own units. The loads are 5% apart. The sags are close, but the checker's
+is just over the limit. Both raise a query, and the load comes first, since the sag is derived from it.
+
+```sh
 api $designer $bridge/parts/deck/sheets --json '{"revision": 1, "results": {
   "load": {"value": 100, "unit": "kN/m"},
   "sag": {"value": 49.9, "unit": "mm", "derived_from": ["load"]}}}'
 api $checker $bridge/parts/deck/sheets --json '{"revision": 1, "results": {
   "load": {"value": 7.2, "unit": "kip/ft"},
   "sag": {"value": 1.97, "unit": "in", "derived_from": ["load"]}}}'
-api $chief $bridge/agenda  # The load comes first, and the sag may follow from it.
-
-api $checker $bridge/parts/deck/sheets --json '{"revision": 2, "results": {
-  "load": {"value": 6.85, "unit": "kip/ft"},
-  "sag": {"value": 1.96, "unit": "in", "derived_from": ["load"]}}}'
-api $chief $bridge/parts/deck/certificate  # It's certified.
+api $chief $bridge/agenda | field first.0.quantity  # deck.load
+api $chief $bridge/agenda | field later.0.query.reason  # opposite_sides_of_limit
 ```
 
+Each team stands by its own load, so the chief engineer rules. An answer or a ruling names the query's
+`version`, so that nobody approves figures that have changed since they looked.
+
+```sh
+load=$bridge/queries/deck.load
+version=$(api $chief $load | field current.query.version)
+api $designer $load/answers --json '{"version": '$version', "backs": "designer",
+  "text": "The surfacing is 80 mm thick."}' | field status  # awaiting_answers
+api $checker $load/answers --json '{"version": '$version', "backs": "checker",
+  "text": "We allowed for 120 mm."}' | field status  # deadlocked
+api $chief $load/ruling --json '{"version": '$version', "adopts": "designer",
+  "text": "The contract says 80 mm."}' | field status  # settled
+```
+
+The teams then both back the designer's sag, which settles the last query and certifies the deck.
+
+```sh
+sag=$bridge/queries/deck.sag
+version=$(api $chief $sag | field current.query.version)
+answer='{"version": '$version', "backs": "designer", "text": "It follows from the load."}'
+api $designer $sag/answers --json "$answer" | field status  # awaiting_answers
+api $checker $sag/answers --json "$answer" | field status  # settled
+api $chief $bridge/parts/deck/certificate | field status  # certified
+api $chief $bridge/parts/deck/certificate | field rests_on.0.positions.ruling  # designer
+```
+
+## What unsettles a figure
+A team's figure is *rejected* while its query is decided for the other team. Any figure that the team
+derived from it, through any chain of its own inputs on open sheets, is *undermined*, and nothing is
+settled on that. In the example, the ruling rejected the checker's load, and so undermined its sag.
+
+When a team revises a figure, those in its other parts that are derived directly from it are *outdated*.
+They're unsettled until the team submits those parts again, even unchanged.
+
+Answers and rulings, and so rejections, last only until the quantity or something that it's derived from
+is revised or given new criteria. After that, a figure that was ruled against may be certified, if its
+query is decided for it, the two results now agree, or it's working (see below) under a new name.
+
 ## Calculations with different names
-Independent teams don't share names or working. A part's `schedule` says which quantities both have to
-give, and what each team calls them. This goes on from the example above.
+Independent teams don't share names or intermediate steps. A part's `schedule` says which quantities both have to
+give, and what each team calls them.
 
 ```sh
 api $chief $bridge/parts/girder -X PUT --json '{"tolerance_percent": 2}'
@@ -56,11 +119,16 @@ api $checker $bridge/parts/girder/sheets --json '{"revision": 1, "results": {
   "I": {"value": 0.1, "unit": "m4"},
   "y": {"value": 1, "unit": "m"},
   "stress": {"value": 200, "unit": "MPa", "derived_from": ["M_Ed", "I", "y"]}}}'
-api $chief $bridge/agenda  # There are nine queries, since only the stress has the same name.
+api $chief $bridge/parts/girder/certificate | field status  # unsettled
+```
 
+That raises nine queries, since only the stress has the same name on both sheets. With a schedule, the
+girder is certified on three quantities, and the other five figures are working.
+
+```sh
 api $chief $bridge/parts/girder -X PUT --json '{"tolerance_percent": 2, "schedule": {
   "span": {"checker": "L"}, "M": {"designer": "M_mid", "checker": "M_Ed"}, "stress": {}}}'
-api $chief $bridge/parts/girder/certificate  # It's certified on those three, and five of working.
+api $chief $bridge/parts/girder/certificate | field status  # certified
 ```
 
 Until both teams have given a scheduled quantity, its query is `revision_needed`.
@@ -103,7 +171,7 @@ api $designer $bridge/parts/beam/sheets --json '{"revision": 1, "results": {
   "M_end": {"value": 0, "unit": "kNm"}}}'
 api $checker $bridge/parts/beam/sheets --json '{"revision": 1, "results": {
   "M_end": {"value": 1e-9, "unit": "kNm"}}}'
-api $chief $bridge/parts/beam/certificate  # It's certified.
+api $chief $bridge/parts/beam/certificate | field status  # certified
 ```
 
 Two results agree if they differ by no more than their quantity's entry. Otherwise the tolerance
@@ -146,20 +214,21 @@ removes its entries.
 
 A query's `reason` is `opposite_sides_of_limit`, `beyond_tolerance`, `different_dimensions`,
 `designer_only`, `checker_only`, `limit_not_met` (the results agree, and both break it) or `missing`
-(it's scheduled or has a limit, and neither team gave it). Its `origin` is `original` or `may_follow`. Its `status`
-is `awaiting_answers`, `deadlocked`, `revision_needed` or `settled`.
+(it's scheduled or has a limit, and neither team gave it). Its `origin` is `may_follow` if an earlier
+disagreement or a sealed figure could explain it, and otherwise `original`. Its `status` is
+`awaiting_answers`, `deadlocked`, `settled`, or `revision_needed` if no answer or ruling can settle it now.
+Its `positions` say whom each team backs, and whose figure any ruling adopts.
 
-A team's figure is *rejected* while its query is decided for the other team. Any figure that the team
-derived from it, through any chain of its own inputs on open sheets, is *undermined*, and nothing is
-settled on that. A quantity's `undermined_for` lists the teams whose figure is, and `rejected_inputs`
-lists the rejected quantities that undermine either.
+A quantity's `outdated_for` and `undermined_for` list the teams whose figure is outdated or undermined, and
+`rejected_inputs` lists the rejected quantities that undermine either.
 
 Each figure in a certificate's `rests_on` has `revised_after_opening`: the teams that added, changed or
 withdrew it after its own part opened, even if they changed it back. They could have copied it. A figure
 whose query was decided has its `positions` there, and `is_working` is false, even if the comparison shows
 it as working. Inputs come first, and figures that are equally far along are in order of name.
 
-A reply that has `next` goes on at `?from=NEXT`. An error is `{"error": CODE, "message": …}`.
+A reply that has `next` goes on at `?from=NEXT`, and `?limit=` sets a page's size, from 1 to 200.
+An error is `{"error": CODE, "message": …}`.
 
 A value is a JSON number or a string, and comes back as a string, just as it was written. A unit is
 up to four of these, as in `kN*m`, `N/mm2`, `m^-1` or `1/K`:
