@@ -239,98 +239,108 @@ up to four of these, as in `kN*m`, `N/mm2`, `m^-1` or `1/K`:
 
 `Nmm`, `Nm`, `kNm` and `MNm` take no power, so write `kN*m2` and not `kNm2`.
 
-## What's proved, and what isn't
+## What's proved, and what's only tested
 The numbers are those of the rules in NOTES.md. The proofs take the store and the other libraries on
 trust, and don't show that a request is answered. They're about what's saved and what's worked out from
 it. So for every rule, it's only tested that a request's numbers, units, inputs and answers are read
 and saved as they were sent, and that replies show what was worked out.
 
-**Sealed figures (1).** Proved: nobody outside a team can read its sheet until both teams have submitted
-the part. Until then, what's in it makes no difference to any comparison, or to what outsiders get when
-they ask for a sheet or have one of their own checked (src/secrecy.stet). Only tested: that each route
-passes on the real caller, and that nothing else in a reply gives a sealed figure away. How long a reply
-takes isn't checked, and nothing stops code from measuring a sealed sheet's size, which only the
-allowance does. The number of submissions isn't secret, and nor is the name of a sealed figure that an
-open part lists as an input.
+A certificate *rests on* its part's quantities, and on all that either team derives them from, through any
+number of figures and parts. One that was saved before rules 3, 4 and 8 were enforced isn't checked until
+its bridge's next sheet, amendment or decision.
 
-**Verdicts (2, 5).** Proved: in an open part, every quantity that's given, scheduled or limited is
-compared. Two results agree exactly when they have one dimension, both meet any limit on that quantity,
-and they're within the part's tolerance or the quantity's negligible difference. Anything else raises a
-query, unless it's working. Writing the same amount in another unit never changes the verdict. Only
-tested: the size of each unit, that every open part is found, and which `reason` a query is given.
+**1. Sealed figures**
+- *Proved:* Nobody outside a team can read its sheet until both teams have submitted the part. Until then,
+  what's in it makes no difference to any comparison, or to what outsiders get when they ask for a sheet or
+  have one of their own checked.
+- *Only tested:* Each route passes on the real caller, and nothing else in a reply gives a sealed figure away.
+- *Not checked:* A reply's timing could give something away, and nothing stops code from measuring a sealed
+  sheet's size, which only the allowance does. The number of submissions isn't secret, and nor is the name
+  of a sealed figure that an open part lists as an input.
 
-**Negligible differences (11).** Proved: whether two results agree depends on no entry but their
-own, in their own part, and adding an entry never makes results that agreed disagree. Only tested:
-refusing bad entries.
+**2. Limits and queries**
+- *Proved:* In an open part, every quantity that's given, scheduled or limited is compared. Two results
+  agree exactly when they have one dimension, both meet any limit on that quantity, and they're within the
+  part's tolerance or the quantity's negligible difference. Anything else raises a query, unless it's working.
+- *Only tested:* Every open part is found, and each query is given the right `reason`.
 
-**Amendments (12).** Proved: the criteria that are worked out from a request have the limits and the
-schedule that it gives, or else those that the part had. Only tested: that the route saves just those,
-and which amendments are refused.
+**3. Revisions reopen certificates**
+- *Proved:* No route leaves a certificate standing if a quantity that it rests on has been revised, under
+  any name, or given new criteria since the certificate's version. A sheet marks just the figures that it
+  adds, changes or withdraws as revised, and new sheets and criteria take the bridge's next version.
+- *Checked on every change:* No certificate is issued for a version that's still to come, or while its part
+  has one standing.
+- *Only tested:* A certificate names the right revisions, and isn't reopened needlessly.
 
-**Names and working (10).** Proved: each result in an open part is its team's figure for the quantity
-that it counts as, and that quantity agrees, raises a query or is working. A figure is working only if it
-meets all of the conditions under "Working" above. This needs a team's results to count as different
-quantities, which is checked before any criteria or sheet are saved. Only tested: that a bad schedule or
-a clash gets the right refusal.
+**4. Only settled figures are certified**
+- *Proved:* No route leaves a certificate standing unless each quantity that it rests on agrees, has a
+  settled query, or is working, which the other team hasn't checked. None of them is sealed or outdated, and
+  both teams gave those that are scheduled. Certificates are updated after each decision on a query.
+- *Proved:* A query is settled exactly when both teams back one figure or a ruling adopts it, and that
+  figure meets its limit and isn't marked as undermined. If the quantity is scheduled, both teams also have
+  to have given it.
+- *Only tested:* A certificate is issued when it's due. An answer or a ruling on an old version is refused,
+  and opening a part sets answers aside.
 
-**Settling (4, 8).** Proved:
-- A query is settled exactly when both teams back one figure or a ruling adopts it, and that figure
-  meets its limit and isn't marked as undermined. If the quantity is scheduled, both teams also have to
-  have given it.
-- Every figure that its team derived from a rejected one, through open parts, is marked as undermined.
-- A ruling needs both teams to have answered and to differ, and can't be changed.
+**5. Units**
+- *Proved:* Writing the same amount in another unit never changes whether two results agree.
+- *Only tested:* Each unit has the right size.
 
-Only tested: that no other figure is marked, and that an answer or a ruling on an old version is refused.
+**6. Nobody acts for two sides**
+- *Proved, and checked on every change:* No account changes sides. Only a chief engineer appoints people,
+  sets criteria or rules, and each team gives only its own sheets and answers. A ruling needs both teams to
+  have answered and to differ.
 
-Answers and rulings, and so rejections, last only until the quantity or something that it's derived from
-is revised or given new criteria. After that, a figure that was ruled against may be certified, if its
-query is decided for it, the two results now agree, or it's working under a new name.
+**7. The record is kept**
+- *Proved, and checked on every change:* No criteria, sheet, remark or decision is removed or rewritten, and
+  a certificate can only be marked as reopened.
+- *Only tested:* A standing certificate's `rests_on`, which is worked out on each request, stays the same
+  byte for byte. The record survives crashes and disk faults.
 
-**Certificates (3, 4, 8).** A certificate rests on its part's quantities, and on all that either team
-derives them from, through any number of figures and parts. It's proved that no route leaves a
-certificate standing unless each of those (src/backing.stet and src/support.stet):
-- agrees, has a settled query, or is working, which the other team hasn't checked
-- is neither sealed nor outdated
-- hasn't been revised, under any name, or given new criteria since the certificate's version
-- was given by both teams, if it's scheduled
-- is settled on a figure that its team derived from nothing rejected. Where the results agree, that
-  holds for at least one of the two. If the rejected figure would otherwise be working, the proof covers
-  the comparison, and it's only tested that this holds the certificate back.
+**8. Rejected and contested figures**
+- *Proved:* Every figure that its team derived from a rejected one, through open parts, is marked as
+  undermined. No route leaves a certificate standing unless each quantity that it rests on is settled on a
+  figure that its team derived from nothing rejected. Where the results agree, that holds for at least one
+  of the two.
+- *Proved:* No route issues a certificate that rests on a figure as working if a saved answer or ruling on
+  that quantity backs the other team, and no query on it has since been decided for the figure's team.
+- *Only tested:* No other figure is marked as undermined. If a rejected figure would otherwise be working,
+  the proof covers the comparison, and it's only tested that this holds the certificate back. A certificate
+  that an earlier build issued on contested working is reopened.
 
-It's also proved that a sheet marks just the figures that it adds, changes or withdraws as revised, that
-new sheets and criteria take the bridge's next version, and that certificates are updated after each
-decision on a query. Every change is checked, and refused if it would issue a certificate for a version
-that's still to come, or while the part has one standing. A certificate that was saved before these rules
-isn't checked until its bridge's next sheet, amendment or decision.
+**9. Revisions after opening**
+- *Proved:* A team counts as having revised a figure after opening exactly when it last added, changed or
+  withdrew its own result for it later than both teams' first sheets for the part. This covers only the
+  quantities that are still in the comparison.
 
-Only tested: that a certificate is issued when it's due, names the right revisions and isn't reopened
-needlessly, and that opening a part sets answers aside.
+**10. No name hides a result**
+- *Proved:* Each result in an open part is its team's figure for the quantity that it counts as, and that
+  quantity agrees, raises a query or is working. A figure is working only if it meets all of the conditions
+  under "Working" above.
+- *Checked before any criteria or sheet are saved:* A team's results count as different quantities, which
+  that proof needs.
+- *Only tested:* A bad schedule or a clash gets the right refusal.
 
-**Contested figures (8).** Proved: no route issues a certificate that rests on a figure as working if a
-saved answer or ruling on that quantity backs the other team, and no query on it has since been decided
-for the figure's team. Only tested: that a certificate which was saved before this rule is reopened.
+**11. Negligible differences**
+- *Proved:* Whether two results agree depends on no entry but their own, in their own part, and adding an
+  entry never makes results that agreed disagree.
+- *Only tested:* Bad entries are refused.
 
-**Standing certificates (7).** A certificate's own row can't be rewritten, but its `rests_on` is
-worked out on each request. It's only tested that this stays the same, byte for byte.
+**12. Amendments**
+- *Proved:* The criteria that are worked out from a request have the limits and the schedule that it gives,
+  or else those that the part had.
+- *Only tested:* The route saves just those, and refuses the right amendments.
 
-**Revisions after opening (9).** Proved: a team counts as having revised a figure after opening exactly
-when it last added, changed or withdrew its own result for it later than both teams' first sheets for the
-part. A quantity that no longer appears in the comparison, as when both teams withdraw it, isn't on the
-certificate, so nobody is named for that.
+**The rest is only tested.** That includes which disagreements are original and what they may follow from,
+the agenda, keeping bridges apart, accepting valid requests, and races. Random histories of sheets,
+amendments, answers and rulings are run against a plain model, which checks the queries, own names and
+working, what's contested or undermined, the agenda and the certificates.
 
-**People and the record (6, 7).** Proved for every route, and checked on every change too: no account
-changes sides, only a chief engineer appoints people, sets criteria or rules, and each team gives only
-its own sheets and answers. No criteria, sheet, remark or decision is removed or rewritten, and a
-certificate can only be marked as reopened.
-
-**Only tested:** which disagreements are original and what they may follow from, the agenda, keeping
-bridges apart, that valid requests are accepted, races, and crashes and disk faults. Random histories
-of sheets, amendments, answers and rulings are run against a plain model, which checks the queries, own
-names and working, what's contested or undermined, the agenda and the certificates.
-
-test/largest.py runs the largest bridge, where a request takes up to about half a second, or twice
-that if it decides a query, and other writes wait for a write. slow/largest_schedules.py, which is run
-by hand, adds the largest schedules, with which a request takes about half as long again.
-test/allowance.py checks that a member's allowance stops them before they fill the server's memory.
-test/old_data.py opens data that earlier builds saved, and checks its certificates, criteria and
-accounts, and a schedule that would now be refused.
+`stet prove --thorough` checks the proofs, and `stet test --thorough --scripts` runs the tests and these
+scripts:
+- test/largest.py runs the largest bridge. A request takes up to about half a second there, or twice that if
+  it decides a query, and other writes wait for a write. slow/largest_schedules.py, which is run by hand,
+  adds the largest schedules, with which a request takes about half as long again.
+- test/allowance.py checks that a member's allowance stops them before they fill the server's memory.
+- test/old_data.py opens data that earlier builds saved, and checks its certificates, criteria and accounts.
+- test/readme.py runs the examples on this page.
