@@ -151,10 +151,9 @@ raises a query, since it may be a check that the other forgot.
 **Contested figures.** A team's figure is *contested* once an answer or a ruling on its quantity backs the
 other team, until that query is next decided for this team. That outlasts changed answers, revisions,
 withdrawals and amendments. Comments don't count. A contested figure is never working, so it raises its
-query as any other does, but it undermines nothing. This goes by the quantity's name, so **a figure under
-a new name starts afresh**: a team that renames its contested `k` to `k2` can have it certified as
-working, and the certificate shows only that `k2` was revised after opening. A figure that was contested
-under a scheduled name also starts afresh if an amendment returns it to its own name.
+query as any other does, but it undermines nothing. This goes by the quantity's name, so a figure under
+a new name starts afresh. So does one that was contested under a scheduled name, if an amendment returns
+it to its own.
 
 In a comparison, on a query's page and in `rests_on`, each quantity has `is_working`, and `own_names`
 for the teams that gave it under another name, as in `{"checker": "L"}`.
@@ -238,6 +237,30 @@ up to four of these, as in `kN*m`, `N/mm2`, `m^-1` or `1/K`:
     K deltaC deltaF   rad mrad deg
 
 `Nmm`, `Nm`, `kNm` and `MNm` take no power, so write `kN*m2` and not `kNm2`.
+
+## Limits that a chief engineer should know
+- **A chief engineer can read a sealed sheet unnoticed,** by appointing a second account of their own to a
+  team and then removing it. Appointing someone to the wrong team exposes its sheets too, and that account
+  can never join the other.
+- **Any sheet opens a part,** even one with a single token figure, and its team can then copy the other's.
+  The certificate names that team in `revised_after_opening`.
+- **Only the inputs that a team lists can undermine its figure.** If it leaves out one that was rejected,
+  the same figure can be certified.
+- **A team can undo a ruling and then block the part.** Even rewriting 0.8 as 0.80 sets the ruling aside,
+  and a team that then stays silent can't be ruled against.
+- **A contested figure can be renamed.** If `k` becomes `k2`, it can be certified as working, and the
+  certificate shows only that `k2` was revised after opening.
+- **A disagreement that both teams withdraw leaves no mark on the certificate.** Only a schedule or a limit
+  makes them give a quantity.
+- **An own name can take a result away from its limit.** With `{"defl": {"checker": "sag"}}`, a limit on
+  `sag` no longer applies to the checker's `sag`, so the part can be certified though that breaks it.
+- **A disagreement in a cycle can look original.** Quantities that the teams derive from each other, as in
+  an iterative design, count as equally early.
+- **An unsound certificate from an earlier build shows no warning.** One that breaks rule 8 in NOTES.md
+  stands until its bridge's next sheet, amendment or decision. One on a unit such as `kNm2`, which is now
+  refused, stands until that figure is revised.
+- **A chief engineer who has used up their allowance can't appoint a successor,** or rule or amend. Each
+  member may store 200 MB for life, so appoint a second chief engineer early.
 
 ## What's proved, and what's only tested
 The numbers are those of the rules in NOTES.md. The proofs take the store and the other libraries on
