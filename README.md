@@ -101,8 +101,8 @@ is revised or given new criteria. After that, a figure that was ruled against ma
 query is decided for it, the two results now agree, or it's working (see below) under a new name.
 
 ## Calculations with different names
-Independent teams don't share names or intermediate steps. A part's `schedule` says which quantities both have to
-give, and what each team calls them.
+Independent teams don't share names or intermediate steps. A part's `schedule` says which quantities both
+have to give, and what each team calls them.
 
 ```sh
 api $chief $bridge/parts/girder -X PUT --json '{"tolerance_percent": 2}'
@@ -258,7 +258,7 @@ up to four of these, as in `kN*m`, `N/mm2`, `m^-1` or `1/K`:
   an iterative design, count as equally early.
 - **An unsound certificate from an earlier build shows no warning.** One that breaks rule 8 in NOTES.md
   stands until its bridge's next sheet, amendment or decision. One on a unit such as `kNm2`, which is now
-  refused, stands until that figure is revised.
+  refused, may be wrong until its team revises that figure.
 - **A chief engineer who has used up their allowance can't appoint a successor,** or rule or amend. Each
   member may store 200 MB for life, so appoint a second chief engineer early.
 
